@@ -1,0 +1,52 @@
+// What the caller says about a floating item, and the homes that it can have.
+import ./geometry { Corner, Dimensions, Distance, Edge, Length }
+
+// How far along an edge a home is, from its top or left end. A ratio keeps its meaning when the
+// screen rotates, and unlike a float it gives back the very pixel that it was made from.
+pub data Fraction { part: Distance, whole: Length } where part <= whole
+
+pub fn Fraction.new(part: Distance, whole: Length) -> Fraction {
+  require part <= whole
+
+  Fraction { part, whole }
+}
+
+pub type Home = corner(Corner) | edge(Edge, Fraction)
+
+// Whether an item may have its home on an edge.
+pub type EdgeUse = closed | park
+
+pub data Edges {
+  left: EdgeUse = :park,
+  right: EdgeUse = :park,
+  top: EdgeUse = :park,
+  bottom: EdgeUse = :park,
+}
+
+// Whether an item's home has to be at an end of an edge, as is usual for a video.
+pub type Snap = corners | edges
+
+pub data Item {
+  size: Dimensions,
+  home: Home = :corner(:bottom_right),
+  snap: Snap = :corners,
+  edges: Edges = Edges {},
+}
+
+internal fn Item.use_of(self, edge: Edge) -> EdgeUse {
+  match edge {
+    :left => @edges.left
+    :right => @edges.right
+    :top => @edges.top
+    :bottom => @edges.bottom
+  }
+}
+
+internal fn Item.can_park(self, edge: Edge) -> Bool { @use_of(edge) is not :closed }
+
+pub fn Item.allows(self, home: Home) -> Bool {
+  match home {
+    :corner(corner) => @can_park(corner.side) or @can_park(corner.end)
+    :edge(edge, _) => @can_park(edge) and @snap is :edges
+  }
+}

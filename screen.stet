@@ -1,0 +1,81 @@
+// Turns an item's home into a rectangle on a particular screen.
+import ./geometry { Dimensions, Distance, Edge, Rect }
+import ./item { Fraction, Item }
+
+// This leaves room around the screen, within 32 bits, for items that hang off it.
+pub const max_screen_coordinate = 1 << 28
+
+pub fn is_usable(bounds: Rect) -> Bool {
+  -max_screen_coordinate <= bounds.x < bounds.right() <= max_screen_coordinate
+    and -max_screen_coordinate <= bounds.y < bounds.bottom() <= max_screen_coordinate
+}
+
+pub data Settings {
+  // The space that's left between a parked item and the screen's edges.
+  margin: Distance = 16,
+}
+
+pub data Screen { bounds: Rect, settings: Settings } where is_usable(bounds)
+
+// On a tiny screen the margin gives way, so that there's always some room inside it.
+pub fn Screen.margin(self) -> Distance {
+  min(@settings.margin, min(@bounds.width, @bounds.height) / 4)
+}
+
+// The part of the screen that parked items stay inside.
+pub fn Screen.room(self) -> Rect {
+  margin = @margin()
+  Rect(
+    @bounds.x + margin,
+    @bounds.y + margin,
+    @bounds.width - 2 * margin,
+    @bounds.height - 2 * margin,
+  )
+}
+
+// The size that an item is shown at. One that's too large for the room shrinks, and keeps its
+// shape.
+pub fn Screen.size_of(self, item: Item) -> Dimensions {
+  claim result.width <= @room().width and result.height <= @room().height
+
+  room = @room()
+  size = item.size
+  if size.width <= room.width and size.height <= room.height { return size }
+
+  Dimensions {
+    width: (size.width * room.height / size.height).clamp(1, room.width),
+    height: (size.height * room.width / size.width).clamp(1, room.height),
+  }
+}
+
+pub fn Screen.home_frame(self, item: Item) -> Rect {
+  claim @room().contains(result)
+
+  size = @size_of(item)
+  match item.home {
+    :corner(corner) => {
+      @parked_frame(size, corner.side, Fraction(if corner.end is :top { 0 } else { 1 }, 1))
+    }
+    :edge(edge, along) => @parked_frame(size, edge, along)
+  }
+}
+
+fn Screen.parked_frame(self, size: Dimensions, edge: Edge, along: Fraction) -> Rect {
+  room = @room()
+  spare_width = room.width - size.width
+  spare_height = room.height - size.height
+  (across, down) = match edge {
+    :left => (0, share(spare_height, along))
+    :right => (spare_width, share(spare_height, along))
+    :top => (share(spare_width, along), 0)
+    :bottom => (share(spare_width, along), spare_height)
+  }
+
+  Rect(room.x + across, room.y + down, size.width, size.height)
+}
+
+fn share(distance: Distance, fraction: Fraction) -> Int {
+  claim 0 <= result <= distance
+
+  distance * fraction.part / fraction.whole
+}
