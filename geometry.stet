@@ -34,3 +34,26 @@ pub fn Rect.bottom(self) -> Int { @y + @height }
 pub fn Rect.contains(self, inner: Rect) -> Bool {
   @x <= inner.x and inner.right() <= @right() and @y <= inner.y and inner.bottom() <= @bottom()
 }
+
+// Whether they share a pixel. Rectangles that only touch don't, and nor does an empty one.
+pub fn Rect.overlaps(self, other: Rect) -> Bool {
+  @shared_width(other) > 0 and @shared_height(other) > 0
+}
+
+internal fn Rect.shared_width(self, other: Rect) -> Distance {
+  max(min(@right(), other.right()) - max(@x, other.x), 0)
+}
+
+internal fn Rect.shared_height(self, other: Rect) -> Distance {
+  max(min(@bottom(), other.bottom()) - max(@y, other.y), 0)
+}
+
+// How far `inner` is from one of this rectangle's edges. It's negative if `inner` sticks out there.
+internal fn Rect.gap(self, edge: Edge, inner: Rect) -> Int {
+  match edge {
+    :left => inner.x - @x
+    :right => @right() - inner.right()
+    :top => inner.y - @y
+    :bottom => @bottom() - inner.bottom()
+  }
+}
