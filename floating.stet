@@ -1,24 +1,24 @@
-// Parks small floating videos and buttons along the edges of a screen.
+// Parks small floating videos and buttons along the edges of a screen, and moves them clear of
+// keyboards and toolbars for as long as those are in the way.
 //
 // Tell a Layout what happens, and then ask it for `placements()`. It draws nothing and keeps no
 // time, so animating an item toward its rectangle is up to you.
 
 pub module
 
+import ./arrange { Area, Floater }
 import ./geometry
 import ./item as items
 import ./screen as screens { Screen }
 
-pub type Distance = geometry.Distance
-
 pub type Coordinate = geometry.Coordinate
-
-pub type Length = geometry.Length
-
 pub type Corner = geometry.Corner
 pub type Dimensions = geometry.Dimensions
+pub type Distance = geometry.Distance
 pub type Edge = geometry.Edge
+pub type Length = geometry.Length
 pub type Rect = geometry.Rect
+
 pub type EdgeUse = items.EdgeUse
 pub type Edges = items.Edges
 pub type Fraction = items.Fraction
@@ -27,7 +27,10 @@ pub type Item = items.Item
 pub type Snap = items.Snap
 pub type Settings = screens.Settings
 
-pub data Placement { id: Text, frame: Rect }
+pub type Obstruction = arrange.Obstruction
+pub type Placement = arrange.Placement
+pub type Rank = arrange.Rank
+pub type Status = arrange.Status
 
 // A call that fails changes nothing.
 pub type Problem =
@@ -49,12 +52,12 @@ Problem is Shown {
   }
 }
 
-// One screen, and the items that float on it.
-pub type Layout { screen: Screen, items: Map<Text, Item> }
+// One screen, the items that float on it, and the areas that they keep clear.
+pub type Layout { screen: Screen, items: Map<Text, Item>, areas: List<Area> }
 
 pub fn Layout.new(bounds: Rect, settings: Settings = Settings {}) -> Layout fails Problem {
   if not screens.is_usable(bounds) { fail :unusable_screen(bounds) }
-  Layout { screen: Screen { bounds, settings }, items: Map() }
+  Layout { screen: Screen { bounds, settings }, items: Map(), areas: [] }
 }
 
 // Call this when the screen rotates or is resized.
@@ -63,6 +66,20 @@ pub fn Layout.set_screen(edit self, bounds: Rect) fails Problem {
   @screen = Screen { ..@screen, bounds }
 }
 
+// Adds an area for items to avoid, or replaces the one that has this name.
+pub fn Layout.keep_clear(edit self, name: Str, rect: Rect, rank: Rank = 0) {
+  area = Area { name, rect, rank }
+  if @areas.find_where(other => other.name == name) is some(at) {
+    @areas[at] = area
+  } else {
+    @areas.push(area)
+  }
+}
+
+// It's fine if there's no such area, since a system may say twice that its keyboard has gone.
+pub fn Layout.remove_area(edit self, name: Str) { @areas.retain(area => area.name != name) }
+
+// When two items want the same place, the one that was added first gets it.
 pub fn Layout.add(edit self, id: Str, item: Item) fails Problem {
   if @items.has(id) { fail :duplicate_item(id) }
   if not item.allows(item.home) { fail :home_not_allowed(id) }
@@ -79,7 +96,7 @@ pub fn Layout.item(self, id: Str) -> Item? { @items.get(id) }
 
 // Returns where each item belongs now, in the order that they were added.
 pub fn Layout.placements(self) -> List<Placement> {
-  @items.map((id, item) => Placement { id, frame: @screen.home_frame(item) })
+  arrange.arrange(@screen, @items.map((id, item) => Floater { id, item }), @areas)
 }
 
 // Returns one of `placements()`, at the cost of working out all of them.

@@ -10,7 +10,12 @@ pub type Length = Int where 1 <= it <= max_coordinate
 pub data Dimensions { width: Length, height: Length }
 pub data Rect { x: Coordinate, y: Coordinate, width: Distance, height: Distance }
 
-pub type Edge = left | right | top | bottom
+pub table Edge | is_vertical: Bool {
+  left         | true
+  right        | true
+  top          | false
+  bottom       | false
+}
 
 pub table Corner | side: Edge | end: Edge {
   top_left       | :left      | :top
@@ -20,6 +25,11 @@ pub table Corner | side: Edge | end: Edge {
 }
 
 pub fn Dimensions.new(width: Length, height: Length) -> Dimensions { Dimensions { width, height } }
+
+// How far something of this size extends from an edge that it's against.
+internal fn Dimensions.depth(self, edge: Edge) -> Length {
+  if edge.is_vertical { @width } else { @height }
+}
 
 pub fn Rect.new(x: Coordinate, y: Coordinate, width: Distance, height: Distance) -> Rect {
   Rect { x, y, width, height }
@@ -55,5 +65,22 @@ internal fn Rect.gap(self, edge: Edge, inner: Rect) -> Int {
     :right => @right() - inner.right()
     :top => inner.y - @y
     :bottom => @bottom() - inner.bottom()
+  }
+}
+
+// The part that's inside `bounds`, which may be empty.
+internal fn Rect.clipped(self, bounds: Rect) -> Rect {
+  Rect(max(@x, bounds.x), max(@y, bounds.y), @shared_width(bounds), @shared_height(bounds))
+}
+
+// The part that's within `depth` pixels of an edge.
+internal fn Rect.strip(self, edge: Edge, depth: Size) -> Rect {
+  width = min(depth, @width)
+  height = min(depth, @height)
+  match edge {
+    :left => Rect { ..self, width }
+    :right => Rect { ..self, x: @right() - width, width }
+    :top => Rect { ..self, height }
+    :bottom => Rect { ..self, y: @bottom() - height, height }
   }
 }

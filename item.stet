@@ -1,5 +1,5 @@
 // What the caller says about a floating item, and the homes that it can have.
-import ./geometry { Corner, Dimensions, Distance, Edge, Length }
+import ./geometry { Corner, Dimensions, Distance, Edge, Length, max_coordinate }
 
 // How far along an edge a home is, from its top or left end. A ratio keeps its meaning when the
 // screen rotates, and unlike a float it gives back the very pixel that it was made from.
@@ -31,6 +31,8 @@ pub data Item {
   home: Home = :corner(:bottom_right),
   snap: Snap = :corners,
   edges: Edges = Edges {},
+  // How far in from its edges it may stand to keep something clear. With 0, it only slides.
+  reach: Distance = max_coordinate,
 }
 
 internal fn Item.use_of(self, edge: Edge) -> EdgeUse {

@@ -1,6 +1,7 @@
-// Turns an item's home into a rectangle on a particular screen.
+// Turns an item's home and its allowed spots into rectangles on a particular screen.
 import ./geometry { Dimensions, Distance, Edge, Rect }
 import ./item { Fraction, Item }
+import ./search { Zone }
 
 // This leaves room around the screen, within 32 bits, for items that hang off it.
 pub const max_screen_coordinate = 1 << 28
@@ -58,6 +59,16 @@ pub fn Screen.home_frame(self, item: Item) -> Rect {
     }
     :edge(edge, along) => @parked_frame(size, edge, along)
   }
+}
+
+// An item's allowed spots are the rectangles of its size that are inside one of these.
+pub fn Screen.zones(self, item: Item) -> List<Zone> {
+  Edge.all.filter_map(edge => @zone(item, edge))
+}
+
+fn Screen.zone(self, item: Item, edge: Edge) -> Zone? {
+  if not item.can_park(edge) { return none }
+  Zone { rect: @room().strip(edge, @size_of(item).depth(edge) + item.reach), edge }
 }
 
 fn Screen.parked_frame(self, size: Dimensions, edge: Edge, along: Fraction) -> Rect {

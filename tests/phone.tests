@@ -4,6 +4,8 @@ import floating { Dimensions, Fraction, Item, Layout, Rect, Settings }
 pub const portrait = Rect(0, 0, 400, 800)
 pub const landscape = Rect(0, 0, 800, 400)
 
+pub const keyboard = Rect(0, 500, 400, 300)
+
 pub const video = Item { size: Dimensions(160, 90) }
 pub const video_home = Rect(230, 700, 160, 90)
 

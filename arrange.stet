@@ -1,0 +1,85 @@
+// Decides where every item goes, and why. The answer depends only on how things are now, so an item
+// has no temporary spot to forget when its way home clears.
+import ./geometry { Rect }
+import ./item { Item }
+import ./screen { Screen }
+import ./search { Obstacle }
+
+// An area with a higher rank matters more.
+pub type Rank = Int where it >= 0
+
+// Covering another item is better than covering any area.
+const item_rank = -1
+
+pub data Area { name: Text, rect: Rect, rank: Rank }
+pub data Floater { id: Text, item: Item }
+
+// An area by its name, or another item by its id.
+pub type Obstruction = area(Text) | item(Text)
+
+// `displaced` lists what's in the way at the item's home, starting with the highest rank.
+pub type Status = at_home | displaced(List<Obstruction>)
+
+pub data Placement {
+  id: Text,
+  frame: Rect,
+  status: Status,
+  // What the item couldn't avoid. When two items overlap, the one that gave way lists the other.
+  covers: List<Obstruction>,
+}
+
+data Blocker { source: Obstruction, obstacle: Obstacle }
+
+pub fn arrange(screen: Screen, floaters: [Floater], areas: [Area]) -> List<Placement> {
+  var blockers = areas.map(area => blocker(screen, :area(area.name), area.rect, area.rank))
+
+  // Items whose homes are clear go first, so that a displaced item never takes one of those.
+  var settled = List<Placement?>()
+  for floater in floaters {
+    is_blocked = is_blocked_at(screen.home_frame(floater.item), blockers)
+    settled.push(if is_blocked { none } else { settle(screen, floater, edit blockers) })
+  }
+
+  var placements = List<Placement>()
+  for index, floater in floaters {
+    placements.push(settled[index] else settle(screen, floater, edit blockers))
+  }
+
+  placements
+}
+
+// Places one item, which then blocks those that are placed after it.
+fn settle(screen: Screen, floater: Floater, edit blockers: List<Blocker>) -> Placement {
+  home = screen.home_frame(floater.item)
+  frame = target_frame(screen, floater.item, blockers)
+  placement = Placement {
+    id: floater.id,
+    frame,
+    status: if frame == home { :at_home } else { :displaced(obstructions_at(home, blockers)) },
+    covers: obstructions_at(frame, blockers),
+  }
+
+  blockers.push(blocker(screen, :item(floater.id), frame, item_rank))
+  placement
+}
+
+fn target_frame(screen: Screen, item: Item, blockers: [Blocker]) -> Rect {
+  home = screen.home_frame(item)
+  if not is_blocked_at(home, blockers) { return home }
+  search.best_frame(home, screen.zones(item), blockers.map(each => each.obstacle))
+}
+
+// Only what's on the screen can be covered.
+fn blocker(screen: Screen, take source: Obstruction, rect: Rect, rank: Int) -> Blocker {
+  Blocker { source, obstacle: Obstacle { rect: rect.clipped(screen.bounds), rank } }
+}
+
+fn is_blocked_at(frame: Rect, blockers: [Blocker]) -> Bool {
+  blockers.any(each => frame.overlaps(each.obstacle.rect))
+}
+
+fn obstructions_at(frame: Rect, blockers: [Blocker]) -> List<Obstruction> {
+  var found = blockers.filter(each => frame.overlaps(each.obstacle.rect))
+  found.sort_with((a, b) => a.obstacle.rank > b.obstacle.rank)
+  found.map(each => each.source)
+}
