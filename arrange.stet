@@ -66,7 +66,24 @@ fn settle(screen: Screen, floater: Floater, edit blockers: List<Blocker>) -> Pla
 fn target_frame(screen: Screen, item: Item, blockers: [Blocker]) -> Rect {
   home = screen.home_frame(item)
   if not is_blocked_at(home, blockers) { return home }
-  search.best_frame(home, screen.zones(item), blockers.map(each => each.obstacle))
+  best = search.best_frame(home, screen.zones(item), blockers.map(each => each.obstacle))
+  spaced_out(screen, item, best, blockers) else best
+}
+
+const steps = [(0, 0), (0, -1), (0, 1), (-1, 0), (1, 0), (-1, -1), (1, -1), (-1, 1), (1, 1)]
+
+// Steps back by the margin from whatever the frame touches, if there's room. Padding the obstacles
+// before the search would be simpler, but would miss a free spot that's only just large enough.
+fn spaced_out(screen: Screen, item: Item, frame: Rect, blockers: [Blocker]) -> Rect? {
+  margin = screen.margin()
+  for (across, down) in steps {
+    moved = Rect { ..frame, x: frame.x + across * margin, y: frame.y + down * margin }
+    if screen.is_allowed(item, moved) and not is_blocked_at(moved.grown(margin), blockers) {
+      return moved
+    }
+  }
+
+  none
 }
 
 // Only what's on the screen can be covered.

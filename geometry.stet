@@ -68,6 +68,10 @@ internal fn Rect.gap(self, edge: Edge, inner: Rect) -> Int {
   }
 }
 
+internal fn Rect.grown(self, amount: Distance) -> Rect {
+  Rect(@x - amount, @y - amount, @width + 2 * amount, @height + 2 * amount)
+}
+
 // The part that's inside `bounds`, which may be empty.
 internal fn Rect.clipped(self, bounds: Rect) -> Rect {
   Rect(max(@x, bounds.x), max(@y, bounds.y), @shared_width(bounds), @shared_height(bounds))

@@ -12,7 +12,8 @@ pub fn is_usable(bounds: Rect) -> Bool {
 }
 
 pub data Settings {
-  // The space that's left between a parked item and the screen's edges.
+  // The space that's left between a parked item and the screen's edges. Where there's room, a
+  // displaced item also stays this far from what it avoids.
   margin: Distance = 16,
 }
 
@@ -61,7 +62,14 @@ pub fn Screen.home_frame(self, item: Item) -> Rect {
   }
 }
 
-// An item's allowed spots are the rectangles of its size that are inside one of these.
+// An item's allowed spots are the rectangles of its size that are inside one of its zones.
+pub fn Screen.is_allowed(self, item: Item, frame: Rect) -> Bool {
+  size = @size_of(item)
+  frame.width == size.width
+    and frame.height == size.height
+    and @zones(item).any(zone => zone.rect.contains(frame))
+}
+
 pub fn Screen.zones(self, item: Item) -> List<Zone> {
   Edge.all.filter_map(edge => @zone(item, edge))
 }

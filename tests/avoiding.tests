@@ -105,3 +105,19 @@ test "items cover each other before they cover an area" {
   expect layout.placements().all(each => each.frame == Rect(240, 0, 160, 90))
   expect layout.placement("film").covers == [:item("call")]
 }
+
+test "a displaced item keeps the margin between itself and what it avoids" {
+  var layout = phone_with("call", video)
+  layout.keep_clear("keyboard", keyboard)
+  expect layout.placement("call").frame == Rect(230, 400, 160, 90)
+  layout.keep_clear("dock", Rect(370, 0, 30, 800))
+  expect layout.placement("call").frame == Rect(200, 400, 160, 90)
+}
+
+test "a free spot is used even if it has no room for the margin" {
+  var layout = phone_with("call", video)
+  layout.keep_clear("keyboard", keyboard)
+  layout.keep_clear("page", Rect(0, 0, 400, 410))
+  call = layout.placement("call")
+  expect call.frame == Rect(230, 410, 160, 90) and call.covers.is_empty()
+}
