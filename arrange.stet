@@ -23,6 +23,9 @@ pub type Status = at_home | displaced(List<Obstruction>)
 pub data Placement {
   id: Text,
   frame: Rect,
+  // The part of the frame that's on the screen. For a tucked item, that's its handle.
+  visible: Rect,
+  is_tucked: Bool,
   status: Status,
   // What the item couldn't avoid. When two items overlap, the one that gave way lists the other.
   covers: List<Obstruction>,
@@ -55,6 +58,8 @@ fn settle(screen: Screen, floater: Floater, edit blockers: List<Blocker>) -> Pla
   placement = Placement {
     id: floater.id,
     frame,
+    visible: frame.clipped(screen.bounds),
+    is_tucked: floater.item.home is :tucked(_, _),
     status: if frame == home { :at_home } else { :displaced(obstructions_at(home, blockers)) },
     covers: obstructions_at(frame, blockers),
   }

@@ -11,19 +11,21 @@ pub fn Fraction.new(part: Distance, whole: Length) -> Fraction {
   Fraction { part, whole }
 }
 
-pub type Home = corner(Corner) | edge(Edge, Fraction)
+// A tucked item is mostly off the screen, with just a handle showing.
+pub type Home = corner(Corner) | edge(Edge, Fraction) | tucked(Edge, Fraction)
 
-// Whether an item may have its home on an edge.
-pub type EdgeUse = closed | park
+// Whether an item may have its home on an edge, and whether it may be tucked there.
+pub type EdgeUse = closed | park | park_or_tuck
 
 pub data Edges {
-  left: EdgeUse = :park,
-  right: EdgeUse = :park,
+  left: EdgeUse = :park_or_tuck,
+  right: EdgeUse = :park_or_tuck,
   top: EdgeUse = :park,
   bottom: EdgeUse = :park,
 }
 
-// Whether an item's home has to be at an end of an edge, as is usual for a video.
+// Whether an item parks only in corners, as is usual for a video, or anywhere along its edges.
+// Either kind can be tucked anywhere along an edge.
 pub type Snap = corners | edges
 
 pub data Item {
@@ -45,10 +47,12 @@ internal fn Item.use_of(self, edge: Edge) -> EdgeUse {
 }
 
 internal fn Item.can_park(self, edge: Edge) -> Bool { @use_of(edge) is not :closed }
+internal fn Item.can_tuck(self, edge: Edge) -> Bool { @use_of(edge) is :park_or_tuck }
 
 pub fn Item.allows(self, home: Home) -> Bool {
   match home {
     :corner(corner) => @can_park(corner.side) or @can_park(corner.end)
     :edge(edge, _) => @can_park(edge) and @snap is :edges
+    :tucked(edge, _) => @can_tuck(edge)
   }
 }

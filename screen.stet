@@ -1,5 +1,5 @@
 // Turns an item's home and its allowed spots into rectangles on a particular screen.
-import ./geometry { Dimensions, Distance, Edge, Rect }
+import ./geometry { Dimensions, Distance, Edge, Length, Rect }
 import ./item { Fraction, Item }
 import ./search { Zone }
 
@@ -15,6 +15,8 @@ pub data Settings {
   // The space that's left between a parked item and the screen's edges. Where there's room, a
   // displaced item also stays this far from what it avoids.
   margin: Distance = 16,
+  // How many pixels of a tucked item stay on the screen.
+  handle: Length = 24,
 }
 
 pub data Screen { bounds: Rect, settings: Settings } where is_usable(bounds)
@@ -51,7 +53,7 @@ pub fn Screen.size_of(self, item: Item) -> Dimensions {
 }
 
 pub fn Screen.home_frame(self, item: Item) -> Rect {
-  claim @room().contains(result)
+  claim item.home is :tucked(_, _) or @room().contains(result)
 
   size = @size_of(item)
   match item.home {
@@ -59,6 +61,7 @@ pub fn Screen.home_frame(self, item: Item) -> Rect {
       @parked_frame(size, corner.side, Fraction(if corner.end is :top { 0 } else { 1 }, 1))
     }
     :edge(edge, along) => @parked_frame(size, edge, along)
+    :tucked(edge, along) => @tucked(@parked_frame(size, edge, along), size, edge)
   }
 }
 
@@ -75,8 +78,30 @@ pub fn Screen.zones(self, item: Item) -> List<Zone> {
 }
 
 fn Screen.zone(self, item: Item, edge: Edge) -> Zone? {
+  size = @size_of(item)
+  if item.home is :tucked(_, _) {
+    if not item.can_tuck(edge) { return none }
+    return Zone { rect: @tucked(@room().strip(edge, size.depth(edge)), size, edge), edge }
+  }
+
   if not item.can_park(edge) { return none }
-  Zone { rect: @room().strip(edge, @size_of(item).depth(edge) + item.reach), edge }
+  Zone { rect: @room().strip(edge, size.depth(edge) + item.reach), edge }
+}
+
+// A small item gets a thinner handle than the settings ask for, so that most of it is still hidden.
+fn Screen.handle(self, size: Dimensions, edge: Edge) -> Length {
+  ((size.depth(edge) - 1) / 2).clamp(1, @settings.handle)
+}
+
+// Pushes a rectangle that's as deep as an item of this size over an edge, as far as its handle.
+fn Screen.tucked(self, rect: Rect, size: Dimensions, edge: Edge) -> Rect {
+  handle = @handle(size, edge)
+  match edge {
+    :left => Rect { ..rect, x: @bounds.x + handle - size.width }
+    :right => Rect { ..rect, x: @bounds.right() - handle }
+    :top => Rect { ..rect, y: @bounds.y + handle - size.height }
+    :bottom => Rect { ..rect, y: @bounds.bottom() - handle }
+  }
 }
 
 fn Screen.parked_frame(self, size: Dimensions, edge: Edge, along: Fraction) -> Rect {
