@@ -12,13 +12,15 @@ pub type Rank = Int where it >= 0
 const item_rank = -1
 
 pub data Area { name: Text, rect: Rect, rank: Rank }
-pub data Floater { id: Text, item: Item }
+
+// `held` is the frame that a person is holding the item in.
+pub data Floater { id: Text, item: Item, held: Rect? }
 
 // An area by its name, or another item by its id.
 pub type Obstruction = area(Text) | item(Text)
 
 // `displaced` lists what's in the way at the item's home, starting with the highest rank.
-pub type Status = at_home | displaced(List<Obstruction>)
+pub type Status = at_home | held | displaced(List<Obstruction>)
 
 pub data Placement {
   id: Text,
@@ -51,20 +53,32 @@ pub fn arrange(screen: Screen, floaters: [Floater], areas: [Area]) -> List<Place
   placements
 }
 
-// Places one item, which then blocks those that are placed after it.
+// Places one item, which then blocks those that are placed after it. One that's held blocks
+// nothing, or the others would scatter as it passed.
 fn settle(screen: Screen, floater: Floater, edit blockers: List<Blocker>) -> Placement {
   home = screen.home_frame(floater.item)
-  frame = target_frame(screen, floater.item, blockers)
+  frame = floater.held else target_frame(screen, floater.item, blockers)
+  status: Status = if floater.held is not none {
+    :held
+  } else if frame == home {
+    :at_home
+  } else {
+    :displaced(obstructions_at(home, blockers))
+  }
+
   placement = Placement {
     id: floater.id,
     frame,
     visible: frame.clipped(screen.bounds),
-    is_tucked: floater.item.home is :tucked(_, _),
-    status: if frame == home { :at_home } else { :displaced(obstructions_at(home, blockers)) },
+    is_tucked: floater.held is none and floater.item.home is :tucked(_, _),
+    status,
     covers: obstructions_at(frame, blockers),
   }
 
-  blockers.push(blocker(screen, :item(floater.id), frame, item_rank))
+  if floater.held is none {
+    blockers.push(blocker(screen, :item(floater.id), frame, item_rank))
+  }
+
   placement
 }
 
@@ -83,7 +97,7 @@ fn spaced_out(screen: Screen, item: Item, frame: Rect, blockers: [Blocker]) -> R
   margin = screen.margin()
   for (across, down) in steps {
     moved = Rect { ..frame, x: frame.x + across * margin, y: frame.y + down * margin }
-    if screen.is_allowed(item, moved) and not is_blocked_at(moved.grown(margin), blockers) {
+    if screen.is_allowed(item, moved) and not is_blocked_at(moved.grown(margin, margin), blockers) {
       return moved
     }
   }

@@ -8,6 +8,7 @@ pub module
 
 import ./arrange { Area, Floater }
 import ./geometry
+import ./gesture { Hold }
 import ./item as items
 import ./screen as screens { Screen }
 
@@ -18,6 +19,7 @@ pub type Distance = geometry.Distance
 pub type Edge = geometry.Edge
 pub type Length = geometry.Length
 pub type Rect = geometry.Rect
+pub type Vector = geometry.Vector
 
 pub type EdgeUse = items.EdgeUse
 pub type Edges = items.Edges
@@ -53,17 +55,29 @@ Problem is Shown {
 }
 
 // One screen, the items that float on it, and the areas that they keep clear.
-pub type Layout { screen: Screen, items: Map<Text, Item>, areas: List<Area> }
+pub type Layout {
+  screen: Screen,
+  items: Map<Text, Item>,
+  holds: Map<Text, Hold>,
+  areas: List<Area>,
+}
 
 pub fn Layout.new(bounds: Rect, settings: Settings = Settings {}) -> Layout fails Problem {
   if not screens.is_usable(bounds) { fail :unusable_screen(bounds) }
-  Layout { screen: Screen { bounds, settings }, items: Map(), areas: [] }
+  Layout { screen: Screen { bounds, settings }, items: Map(), holds: Map(), areas: [] }
 }
 
 // Call this when the screen rotates or is resized.
 pub fn Layout.set_screen(edit self, bounds: Rect) fails Problem {
   if not screens.is_usable(bounds) { fail :unusable_screen(bounds) }
-  @screen = Screen { ..@screen, bounds }
+  if bounds == @screen.bounds { return }
+
+  screen = Screen { ..@screen, bounds }
+  for id, item in @items {
+    if edit @holds.get(id) is some(hold) { hold.carry_over(@screen, screen, item) }
+  }
+
+  @screen = screen
 }
 
 // Adds an area for items to avoid, or replaces the one that has this name.
@@ -89,6 +103,39 @@ pub fn Layout.add(edit self, id: Str, item: Item) fails Problem {
 pub fn Layout.remove(edit self, id: Str) fails Problem {
   if not @items.has(id) { fail :unknown_item(id) }
   @items.retain((other, _) => other != id)
+  _ = @holds.swap_remove(id)
+}
+
+// Picks an item up if it isn't held yet, and moves it. `translation` is how far the finger has come
+// since the gesture began.
+pub fn Layout.drag(edit self, id: Str, translation: Vector) fails Problem {
+  var hold = @hold_of(id)
+  hold.translation = translation
+  @holds[id] = hold
+}
+
+// Ends a gesture, and gives the item the home that it was dropped or thrown toward. `velocity` is
+// in pixels a second. It does nothing to an item that isn't held.
+pub fn Layout.release(edit self, id: Str, velocity: Vector = Vector(0, 0)) fails Problem {
+  edit item = @items.get(id) else fail :unknown_item(id)
+  if @holds.swap_remove(id) is some(hold) { item = hold.released(@screen, item, velocity) }
+}
+
+// Ends a gesture as if it had never begun, as when the system takes the touch away.
+pub fn Layout.cancel(edit self, id: Str) fails Problem {
+  if not @items.has(id) { fail :unknown_item(id) }
+  _ = @holds.swap_remove(id)
+}
+
+// Brings a tucked item out. Call it when the person taps the handle.
+pub fn Layout.untuck(edit self, id: Str) fails Problem {
+  edit item = @items.get(id) else fail :unknown_item(id)
+  if item.home is :tucked(_, _) { item.home = gesture.untucked_home(@screen, item) }
+}
+
+// A gesture starts from where the item is shown, which may not be its home.
+fn Layout.hold_of(self, id: Str) -> Hold fails Problem {
+  @holds.get(id) else Hold(@placement(id).frame)
 }
 
 // Returns the item as it is now. Adding that to a later Layout puts it back where it was left.
@@ -96,7 +143,11 @@ pub fn Layout.item(self, id: Str) -> Item? { @items.get(id) }
 
 // Returns where each item belongs now, in the order that they were added.
 pub fn Layout.placements(self) -> List<Placement> {
-  arrange.arrange(@screen, @items.map((id, item) => Floater { id, item }), @areas)
+  floaters = @items.map((id, item) => {
+    Floater { id, item, held: @holds.get(id).map(hold => hold.frame(@screen, item)) }
+  })
+
+  arrange.arrange(@screen, floaters, @areas)
 }
 
 // Returns one of `placements()`, at the cost of working out all of them.

@@ -7,6 +7,7 @@ pub type Coordinate = Int where -max_coordinate - 1 <= it <= max_coordinate
 pub type Distance = Int where 0 <= it <= max_coordinate
 pub type Length = Int where 1 <= it <= max_coordinate
 
+pub data Vector { x: Coordinate, y: Coordinate }
 pub data Dimensions { width: Length, height: Length }
 pub data Rect { x: Coordinate, y: Coordinate, width: Distance, height: Distance }
 
@@ -23,6 +24,8 @@ pub table Corner | side: Edge | end: Edge {
   bottom_left    | :left      | :bottom
   bottom_right   | :right     | :bottom
 }
+
+pub fn Vector.new(x: Coordinate, y: Coordinate) -> Vector { Vector { x, y } }
 
 pub fn Dimensions.new(width: Length, height: Length) -> Dimensions { Dimensions { width, height } }
 
@@ -68,8 +71,22 @@ internal fn Rect.gap(self, edge: Edge, inner: Rect) -> Int {
   }
 }
 
-internal fn Rect.grown(self, amount: Distance) -> Rect {
-  Rect(@x - amount, @y - amount, @width + 2 * amount, @height + 2 * amount)
+internal fn Rect.center(self) -> Vector { Vector(@x + @width / 2, @y + @height / 2) }
+
+// The rectangle of this size that's inside this one, and starts as near to (x, y) as it can.
+internal fn Rect.nearest_inside(self, x: Int, y: Int, size: Dimensions) -> Rect {
+  require size.width <= @width and size.height <= @height
+
+  Rect(
+    x.clamp(@x, @right() - size.width),
+    y.clamp(@y, @bottom() - size.height),
+    size.width,
+    size.height,
+  )
+}
+
+internal fn Rect.grown(self, across: Distance, down: Distance) -> Rect {
+  Rect(@x - across, @y - down, @width + 2 * across, @height + 2 * down)
 }
 
 // The part that's inside `bounds`, which may be empty.

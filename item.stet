@@ -14,6 +14,13 @@ pub fn Fraction.new(part: Distance, whole: Length) -> Fraction {
 // A tucked item is mostly off the screen, with just a handle showing.
 pub type Home = corner(Corner) | edge(Edge, Fraction) | tucked(Edge, Fraction)
 
+internal fn Home.is_on(self, edge: Edge) -> Bool {
+  match self {
+    :corner(corner) => corner.side == edge or corner.end == edge
+    :edge(own, _) | :tucked(own, _) => own == edge
+  }
+}
+
 // Whether an item may have its home on an edge, and whether it may be tucked there.
 pub type EdgeUse = closed | park | park_or_tuck
 

@@ -17,6 +17,12 @@ pub data Settings {
   margin: Distance = 16,
   // How many pixels of a tucked item stay on the screen.
   handle: Length = 24,
+  // A throw carries an item as far as its speed would take it in this many milliseconds.
+  glide_ms: Distance = 250,
+  // A gesture that moves an item no further than this, across or down, leaves its home alone.
+  slop: Distance = 8,
+  // An item that lands on an edge within this distance of a corner takes the corner as its home.
+  corner_pull: Distance = 24,
 }
 
 pub data Screen { bounds: Rect, settings: Settings } where is_usable(bounds)
@@ -104,7 +110,14 @@ fn Screen.tucked(self, rect: Rect, size: Dimensions, edge: Edge) -> Rect {
   }
 }
 
-fn Screen.parked_frame(self, size: Dimensions, edge: Edge, along: Fraction) -> Rect {
+// However an item of this size is dragged, it stays inside this, and so leaves a handle showing.
+pub fn Screen.limits(self, size: Dimensions) -> Rect {
+  across = size.width - @handle(size, :left)
+  down = size.height - @handle(size, :top)
+  @bounds.grown(across, down)
+}
+
+pub fn Screen.parked_frame(self, size: Dimensions, edge: Edge, along: Fraction) -> Rect {
   room = @room()
   spare_width = room.width - size.width
   spare_height = room.height - size.height
@@ -116,6 +129,13 @@ fn Screen.parked_frame(self, size: Dimensions, edge: Edge, along: Fraction) -> R
   }
 
   Rect(room.x + across, room.y + down, size.width, size.height)
+}
+
+// How far along an edge a frame that's inside the room is.
+pub fn Screen.fraction_along(self, edge: Edge, frame: Rect) -> Fraction {
+  before = @room().gap(if edge.is_vertical { :top } else { :left }, frame)
+  after = @room().gap(if edge.is_vertical { :bottom } else { :right }, frame)
+  if before == after { Fraction(1, 2) } else { Fraction(before, before + after) }
 }
 
 fn share(distance: Distance, fraction: Fraction) -> Int {

@@ -1,0 +1,121 @@
+// Follows an item while a person holds it, and picks its home when they let go.
+import ./geometry { Coordinate, Corner, Edge, Rect, Vector }
+import ./item { Home, Item }
+import ./screen { Screen }
+
+// A gesture that's under way. The item's center was at `center` when the drag had reached `since`.
+pub type Hold { center: Vector, since: Vector, pub translation: Vector }
+
+pub fn Hold.new(frame: Rect) -> Hold {
+  Hold { center: frame.center(), since: Vector(0, 0), translation: Vector(0, 0) }
+}
+
+// A held item follows the finger, until only a handle of it is left on the screen.
+pub fn Hold.frame(self, screen: Screen, item: Item) -> Rect {
+  size = screen.size_of(item)
+  x = @center.x + @translation.x - @since.x - size.width / 2
+  y = @center.y + @translation.y - @since.y - size.height / 2
+  screen.limits(size).nearest_inside(x, y, size)
+}
+
+// Keeps the item at the same place in proportion to a screen that has changed. Otherwise a screen
+// that shrank would leave it over the edge, as if the person had pushed it there.
+pub fn Hold.carry_over(edit self, from: Screen, to: Screen, item: Item) {
+  center = @frame(from, item).center()
+  @center = Vector(
+    to.bounds.x + rescaled(center.x - from.bounds.x, from.bounds.width, to.bounds.width),
+    to.bounds.y + rescaled(center.y - from.bounds.y, from.bounds.height, to.bounds.height),
+  )
+  @since = @translation
+}
+
+// Any part of the offset that's off the screen isn't scaled.
+fn rescaled(offset: Int, from: Int, to: Int) -> Int {
+  inside = offset.clamp(0, from)
+  inside * to / from + offset - inside
+}
+
+// Returns the item as it is once it has been let go.
+pub fn Hold.released(self, screen: Screen, item: Item, velocity: Vector) -> Item {
+  glide = Glide {
+    x: velocity.x * screen.settings.glide_ms / 1000,
+    y: velocity.y * screen.settings.glide_ms / 1000,
+  }
+
+  // A tap on a displaced item mustn't make a home of its temporary spot.
+  moved = max((@translation.x + glide.x).abs(), (@translation.y + glide.y).abs())
+  if moved <= screen.settings.slop { return item }
+
+  Item { ..item, home: thrown_home(screen, item, @frame(screen, item), glide) }
+}
+
+// Returns the home that a tucked item comes out to.
+pub fn untucked_home(screen: Screen, item: Item) -> Home {
+  frame = screen.home_frame(item)
+  parked_home(screen, item, screen.room().nearest_inside(frame.x, frame.y, screen.size_of(item)))
+}
+
+// How far a throw would carry an item if the screen had no edges.
+data Glide { x: Int, y: Int }
+
+fn Glide.toward(self, edge: Edge) -> Int {
+  match edge {
+    :left => -@x
+    :right => @x
+    :top => -@y
+    :bottom => @y
+  }
+}
+
+fn thrown_home(screen: Screen, item: Item, frame: Rect, glide: Glide) -> Home {
+  landing = screen.room().nearest_inside(frame.x + glide.x, frame.y + glide.y, screen.size_of(item))
+  pushed =
+    Edge.all.filter(edge => item.can_tuck(edge) and is_pushed_over(screen, edge, frame, glide))
+  if pushed.min_by(edge => screen.bounds.gap(edge, frame) - glide.toward(edge)) is some(edge) {
+    return :tucked(edge, screen.fraction_along(edge, landing))
+  }
+
+  parked_home(screen, item, landing)
+}
+
+// An item has to be over the edge already when it's let go, so that a hard throw across the screen
+// doesn't hide it. Nor does a throw that runs mostly along the edge, and drifts outward.
+fn is_pushed_over(screen: Screen, edge: Edge, frame: Rect, glide: Glide) -> Bool {
+  overhang = -screen.bounds.gap(edge, frame)
+  (depth, sideways) = if edge.is_vertical {
+    (frame.width, glide.y)
+  } else {
+    (frame.height, glide.x)
+  }
+
+  outward = glide.toward(edge)
+  push = if 0 < outward < sideways.abs() { 0 } else { outward }
+  overhang > 0 and 2 * (overhang + push) >= depth
+}
+
+// Picks the nearest allowed home. A tie goes to the edges that the item already has its home on, so
+// that one which fills the screen's width keeps its side.
+fn parked_home(screen: Screen, item: Item, landing: Rect) -> Home {
+  if item.snap is :corners { return :corner(nearest_corner(screen, item, landing)) }
+
+  edges = Edge.all.filter(each => item.can_park(each))
+  edge = edges.min_by(each => (screen.room().gap(each, landing), not item.home.is_on(each)))
+    else panic("an item can park on the edge that its home is on")
+  along = screen.fraction_along(edge, landing)
+  parked = screen.parked_frame(screen.size_of(item), edge, along)
+  corner = nearest_corner(screen, item, parked)
+  if distance_to(screen, corner, parked) <= screen.settings.corner_pull { return :corner(corner) }
+  :edge(edge, along)
+}
+
+fn nearest_corner(screen: Screen, item: Item, frame: Rect) -> Corner {
+  corners = Corner.all.filter(corner => item.allows(:corner(corner)))
+  corners.min_by(corner => {
+    new_edges = [corner.side, corner.end].count(edge => not item.home.is_on(edge))
+    (distance_to(screen, corner, frame), new_edges)
+  }) else panic("an item can park at the ends of the edge that its home is on")
+}
+
+fn distance_to(screen: Screen, corner: Corner, frame: Rect) -> Int {
+  screen.room().gap(corner.side, frame) + screen.room().gap(corner.end, frame)
+}

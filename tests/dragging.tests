@@ -1,0 +1,128 @@
+import floating { Dimensions, Edges, Fraction, Home, Item, Layout, Rect, Vector }
+import ./phone { button, button_home, keyboard, landscape, phone_with, portrait, video, video_home }
+
+fn home_after(item: Item, translation: Vector, velocity: Vector = Vector(0, 0)) -> Home? {
+  var layout = phone_with("it", item)
+  layout.drag("it", translation)
+  layout.release("it", velocity)
+  layout.item("it")?.home
+}
+
+test "a held item follows the finger from where it's shown, even over an area" {
+  var layout = phone_with("call", video)
+  layout.keep_clear("keyboard", keyboard)
+  layout.drag("call", Vector(-5, 5))
+  layout.drag("call", Vector(-100, 150))
+  call = layout.placement("call")
+  expect call.frame == Rect(130, 550, 160, 90)
+  expect call.status == :held and call.covers == [:area("keyboard")]
+  layout.cancel("call")
+  layout.release("call", Vector(-3000, 0))
+  expect layout.item("call") == video and layout.placement("call").frame.y == 400
+}
+
+test "a held item can't be dragged out of sight" {
+  var layout = phone_with("call", video)
+  layout.drag("call", Vector(2_000_000_000, -2_000_000_000))
+  expect layout.placement("call").visible == Rect(376, 0, 24, 24)
+}
+
+test "other items stay still as a held one passes over them" {
+  var layout = phone_with("call", video)
+  layout.add("chat", button)
+  layout.drag("call", Vector(-220, -330))
+  expect layout.placement("chat").frame == button_home
+}
+
+test "a dropped video goes to the nearest corner that it allows" {
+  expect home_after(video, Vector(-100, -300)) == :corner(:bottom_right)
+  expect home_after(video, Vector(-120, -400)) == :corner(:top_left)
+  right_only = Item { ..video, edges: Edges { left: :closed, top: :closed, bottom: :closed } }
+  expect home_after(right_only, Vector(-220, -400)) == :corner(:top_right)
+}
+
+test "a video that fills the width keeps its side" {
+  expect home_after(Item { ..video, size: Dimensions(380, 200) }, Vector(0, -500))
+    == :corner(:top_right)
+}
+
+test "a dropped button goes straight to the nearest edge, or to a corner that's close" {
+  var layout = phone_with("chat", button)
+  layout.drag("chat", Vector(250, -137))
+  layout.release("chat")
+  expect layout.placement("chat").frame == Rect(330, 233, 60, 60)
+  expect home_after(button, Vector(160, -330)) == :edge(:top, Fraction(1, 2))
+  expect home_after(button, Vector(10, -336)) == :corner(:top_left)
+  expect home_after(button, Vector(10, -335)) == :edge(:left, Fraction(25, 720))
+}
+
+test "a throw carries an item on, and however hard it is, doesn't tuck it" {
+  expect home_after(video, Vector(-20, -20), Vector(-100, -100)) == :corner(:bottom_right)
+  expect home_after(video, Vector(-20, -20), Vector(0, -2000)) == :corner(:top_right)
+  expect home_after(video, Vector(-20, 0), Vector(-2_000_000_000, 0)) == :corner(:bottom_left)
+}
+
+test "an item tucks when half of it is pushed or flicked over an edge that allows that" {
+  expect home_after(button, Vector(-39, 0)) == button.home
+  expect home_after(button, Vector(-40, 0)) == :tucked(:left, Fraction(1, 2))
+  expect home_after(button, Vector(-12, 0), Vector(-400, 0)) == :tucked(:left, Fraction(1, 2))
+  expect home_after(video, Vector(0, 500)) == video.home
+}
+
+test "a throw along an edge doesn't tuck an item by drifting outward" {
+  expect home_after(video, Vector(15, -80), Vector(600, -3000)) == :corner(:top_right)
+}
+
+test "a tucked item can be slid along its edge, pulled out or flicked out" {
+  tucked = Item { ..button, home: :tucked(:left, Fraction(1, 2)) }
+  expect home_after(tucked, Vector(3, 100)) == :tucked(:left, Fraction(460, 720))
+  expect home_after(tucked, Vector(20, 0)) == button.home
+  expect home_after(tucked, Vector(3, 0), Vector(200, 0)) == button.home
+}
+
+test "a tap on the handle brings an item out" {
+  (item, frame) = each((video, video_home), (button, Rect(330, 550, 60, 60)))
+  var layout = phone_with("it", Item { ..item, home: :tucked(:right, Fraction(3, 4)) })
+  layout.untuck("it")
+  expect layout.placement("it").frame == frame
+}
+
+test "a tap on a displaced item leaves its home alone" {
+  var layout = phone_with("chat", button)
+  layout.keep_clear("sheet", Rect(0, 200, 400, 600))
+  layout.drag("chat", Vector(8, -8))
+  layout.release("chat")
+  expect layout.item("chat") == button
+}
+
+test "an item that's dropped on the keyboard waits above it, and then goes where it was dropped" {
+  var layout = phone_with("chat", button)
+  layout.keep_clear("keyboard", keyboard)
+  layout.drag("chat", Vector(0, 230))
+  layout.release("chat")
+  expect layout.placement("chat").frame == Rect(10, 430, 60, 60)
+  layout.remove_area("keyboard")
+  expect layout.placement("chat").frame == Rect(10, 600, 60, 60)
+}
+
+test "a rotation during a drag doesn't push the item over the edge" {
+  var layout = Layout(landscape)
+  layout.add("call", video)
+  layout.drag("call", Vector(-20, 0))
+  layout.set_screen(portrait)
+  layout.drag("call", Vector(-25, 0))
+  layout.release("call")
+  expect layout.item("call") == video
+}
+
+test "an item that's removed takes its gesture with it" {
+  var layout = phone_with("call", video)
+  layout.drag("call", Vector(-200, 0))
+  layout.remove("call")
+  expect layout.drag("call", Vector(0, 0)) fails :unknown_item("call")
+  expect layout.release("call") fails :unknown_item("call")
+  expect layout.cancel("call") fails :unknown_item("call")
+  expect layout.untuck("call") fails :unknown_item("call")
+  layout.add("call", video)
+  expect layout.placement("call").status == :at_home
+}
