@@ -40,6 +40,8 @@ pub type Problem =
   | unknown_item(Text)
   | duplicate_item(Text)
   | home_not_allowed(Text)
+  | invalid_zoom(Text)
+  | invalid_scale(F64)
 
 Problem is Shown {
   fn text(self) -> Text {
@@ -50,6 +52,8 @@ Problem is Shown {
       :unknown_item(id) => "there's no item called {id}"
       :duplicate_item(id) => "there's already an item called {id}"
       :home_not_allowed(id) => "the home of {id} isn't one that its edges and snap allow"
+      :invalid_zoom(id) => "{id} needs a finite zoom, with 0 < min_zoom <= zoom <= max_zoom"
+      :invalid_scale(scale) => "a pinch can't have a scale of {scale}"
     }
   }
 }
@@ -97,7 +101,14 @@ pub fn Layout.remove_area(edit self, name: Str) { @areas.retain(area => area.nam
 pub fn Layout.add(edit self, id: Str, item: Item) fails Problem {
   if @items.has(id) { fail :duplicate_item(id) }
   if not item.allows(item.home) { fail :home_not_allowed(id) }
+  if not item.has_valid_zoom() { fail :invalid_zoom(id) }
   @items[id] = item
+}
+
+// Changes an item's size before its zoom, as when the other end of a call turns their camera.
+pub fn Layout.set_size(edit self, id: Str, size: Dimensions) fails Problem {
+  edit item = @items.get(id) else fail :unknown_item(id)
+  item.size = size
 }
 
 pub fn Layout.remove(edit self, id: Str) fails Problem {
@@ -111,6 +122,15 @@ pub fn Layout.remove(edit self, id: Str) fails Problem {
 pub fn Layout.drag(edit self, id: Str, translation: Vector) fails Problem {
   var hold = @hold_of(id)
   hold.translation = translation
+  @holds[id] = hold
+}
+
+// Picks an item up if it isn't held yet, and resizes it about its center. `scale` is how much the
+// fingers have spread since the gesture began. One gesture may both drag and pinch.
+pub fn Layout.pinch(edit self, id: Str, scale: F64) fails Problem {
+  if not scale.is_finite() or scale < 0.0 { fail :invalid_scale(scale) }
+  var hold = @hold_of(id)
+  hold.scale = scale
   @holds[id] = hold
 }
 

@@ -4,7 +4,7 @@ import ./item { Home, Item }
 import ./screen { Screen }
 
 // A gesture that's under way. The item's center was at `center` when the drag had reached `since`.
-pub type Hold { center: Vector, since: Vector, pub translation: Vector }
+pub type Hold { center: Vector, since: Vector, pub translation: Vector, pub scale: F64 = 1.0 }
 
 pub fn Hold.new(frame: Rect) -> Hold {
   Hold { center: frame.center(), since: Vector(0, 0), translation: Vector(0, 0) }
@@ -12,10 +12,20 @@ pub fn Hold.new(frame: Rect) -> Hold {
 
 // A held item follows the finger, until only a handle of it is left on the screen.
 pub fn Hold.frame(self, screen: Screen, item: Item) -> Rect {
-  size = screen.size_of(item)
+  size = screen.size_of(@pinched(screen, item))
   x = @center.x + @translation.x - @since.x - size.width / 2
   y = @center.y + @translation.y - @since.y - size.height / 2
   screen.limits(size).nearest_inside(x, y, size)
+}
+
+// A pinch starts from the size that's shown and stops at what fits, so it has no slack to take up.
+// If it makes no difference, an item that was shrunk to fit keeps the zoom that it will grow back
+// to.
+fn Hold.pinched(self, screen: Screen, item: Item) -> Item {
+  shown = screen.fitted_zoom(item, item.zoom)
+  wanted = screen.fitted_zoom(item, shown * @scale)
+  if wanted == shown { return item }
+  Item { ..item, zoom: wanted.clamp(item.min_zoom, item.max_zoom) }
 }
 
 // Keeps the item at the same place in proportion to a screen that has changed. Otherwise a screen
@@ -37,16 +47,17 @@ fn rescaled(offset: Int, from: Int, to: Int) -> Int {
 
 // Returns the item as it is once it has been let go.
 pub fn Hold.released(self, screen: Screen, item: Item, velocity: Vector) -> Item {
+  pinched = @pinched(screen, item)
   glide = Glide {
     x: velocity.x * screen.settings.glide_ms / 1000,
     y: velocity.y * screen.settings.glide_ms / 1000,
   }
 
-  // A tap on a displaced item mustn't make a home of its temporary spot.
+  // A tap or a pinch on a displaced item mustn't make a home of its temporary spot.
   moved = max((@translation.x + glide.x).abs(), (@translation.y + glide.y).abs())
-  if moved <= screen.settings.slop { return item }
+  if moved <= screen.settings.slop { return pinched }
 
-  Item { ..item, home: thrown_home(screen, item, @frame(screen, item), glide) }
+  Item { ..pinched, home: thrown_home(screen, pinched, @frame(screen, item), glide) }
 }
 
 // Returns the home that a tucked item comes out to.

@@ -42,6 +42,14 @@ pub data Item {
   edges: Edges = Edges {},
   // How far in from its edges it may stand to keep something clear. With 0, it only slides.
   reach: Distance = max_coordinate,
+  // It's shown at `size` times `zoom`, which a pinch changes within these limits.
+  zoom: F64 = 1.0,
+  min_zoom: F64 = 1.0,
+  max_zoom: F64 = 1.0,
+}
+
+internal fn Item.has_valid_zoom(self) -> Bool {
+  0.0 < @min_zoom <= @zoom <= @max_zoom and @zoom.is_finite()
 }
 
 internal fn Item.use_of(self, edge: Edge) -> EdgeUse {

@@ -48,14 +48,18 @@ pub fn Screen.room(self) -> Rect {
 pub fn Screen.size_of(self, item: Item) -> Dimensions {
   claim result.width <= @room().width and result.height <= @room().height
 
-  room = @room()
-  size = item.size
-  if size.width <= room.width and size.height <= room.height { return size }
-
+  zoom = @fitted_zoom(item, item.zoom)
   Dimensions {
-    width: (size.width * room.height / size.height).clamp(1, room.width),
-    height: (size.height * room.width / size.width).clamp(1, room.height),
+    width: (F64(item.size.width) * zoom).round().to_int_clamped(1, @room().width),
+    height: (F64(item.size.height) * zoom).round().to_int_clamped(1, @room().height),
   }
+}
+
+// Lowers a zoom until the item fits in the room.
+pub fn Screen.fitted_zoom(self, item: Item, zoom: F64) -> F64 {
+  across = F64(@room().width) / F64(item.size.width)
+  down = F64(@room().height) / F64(item.size.height)
+  min(zoom, min(across, down))
 }
 
 pub fn Screen.home_frame(self, item: Item) -> Rect {

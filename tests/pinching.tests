@@ -1,0 +1,87 @@
+import floating { Dimensions, Fraction, Item, Layout, Rect, Vector }
+import ./phone { landscape, phone_with, portrait, video, video_home }
+
+const zoomable = Item { ..video, min_zoom: 0.5, max_zoom: 4.0 }
+
+fn pinch_and_release(edit layout: Layout, scale: F64) -> Rect {
+  layout.pinch("call", scale)
+  layout.release("call")
+  layout.placement("call").frame
+}
+
+test "a pinched item grows about its center, and then settles into its corner" {
+  var layout = phone_with("call", zoomable)
+  layout.pinch("call", 1.5)
+  expect layout.placement("call").frame == Rect(190, 678, 240, 135)
+  expect pinch_and_release(edit layout, 2.0) == Rect(70, 610, 320, 180)
+}
+
+test "a pinch stops at the item's limits and at the screen's" {
+  var layout = phone_with("call", zoomable)
+  expect pinch_and_release(edit layout, 0.0).width == 80
+  expect pinch_and_release(edit layout, 1e308).width == 380
+  expect pinch_and_release(edit layout, 0.5).width == 190
+  layout.set_screen(landscape)
+  expect pinch_and_release(edit layout, 100.0).width == 640
+}
+
+test "an item keeps its size unless it's given a range of zooms" {
+  var layout = phone_with("call", video)
+  expect pinch_and_release(edit layout, each(0.5, 2.0)) == video_home
+}
+
+test "a pinch on a displaced item leaves its home alone" {
+  var layout = phone_with("call", zoomable)
+  layout.keep_clear("sheet", Rect(0, 200, 400, 600))
+  expect pinch_and_release(edit layout, 1.5) == Rect(150, 55, 240, 135)
+  expect layout.item("call")?.home == video.home
+}
+
+test "one gesture can drag and pinch, and canceling undoes both" {
+  var layout = phone_with("call", zoomable)
+  layout.drag("call", Vector(-200, -600))
+  layout.pinch("call", 2.0)
+  var canceled = copy layout
+  canceled.cancel("call")
+  expect canceled.placement("call").frame == video_home
+  layout.release("call")
+  expect layout.placement("call").frame == Rect(10, 10, 320, 180)
+}
+
+test "a drag on a small screen doesn't lose the zoom that was chosen on a large one" {
+  var layout = phone_with("call", Item { ..zoomable, zoom: 4.0 })
+  layout.drag("call", Vector(0, -500))
+  layout.release("call")
+  layout.set_screen(landscape)
+  expect layout.placement("call").frame == Rect(150, 10, 640, 360)
+}
+
+test "a tucked item keeps its handle as it's pinched smaller" {
+  var layout = phone_with("call", Item { ..zoomable, home: :tucked(:left, Fraction(1, 2)) })
+  layout.pinch("call", 0.5)
+  expect layout.placement("call").visible.width == 24
+}
+
+test "a video that changes shape keeps its home and its zoom" {
+  var layout = phone_with("call", Item { ..zoomable, zoom: 2.0 })
+  layout.set_size("call", Dimensions(90, 160))
+  expect layout.placement("call").frame == Rect(210, 470, 180, 320)
+  expect layout.set_size("film", video.size) fails :unknown_item("film")
+}
+
+test "a scale or a zoom that makes no sense is refused" {
+  bad = each(-1.0, 0.0 / 0.0, F64.infinity())
+  var layout = phone_with("call", zoomable)
+  expect layout.pinch("call", bad) fails :invalid_scale(_)
+  expect layout.placement("call").status == :at_home
+  expect layout.add("film", Item { ..zoomable, zoom: bad }) fails :invalid_zoom("film")
+}
+
+test "an item that's added to a new layout is where it was left" {
+  var layout = Layout(portrait), restored = Layout(portrait)
+  layout.add("call", zoomable)
+  layout.drag("call", Vector(150, -333))
+  _ = pinch_and_release(edit layout, 1.3)
+  restored.add("call", layout.item("call") else panic("it was added above"))
+  expect restored.placements() == layout.placements()
+}
