@@ -1,0 +1,241 @@
+// Plays random sessions through the public calls, and checks the rules in NOTES.md after each step.
+// The checks try every pixel, and share no geometry with the package.
+import floating {
+  Corner, Dimensions, Edge, EdgeUse, Edges, Item, Layout, Obstruction, Placement, Rank, Rect,
+  Settings, Vector,
+}
+import random
+
+type Name = a | b | c
+
+type Step =
+  | add(Name, Item)
+  | remove(Name)
+  | set_size(Name, Dimensions)
+  | set_screen(Rect)
+  | keep_clear(Name, Rect, Rank)
+  | remove_area(Name)
+  | drag(Name, Vector)
+  | pinch(Name, F64)
+  | release(Name, Vector)
+  | cancel(Name)
+  | untuck(Name)
+
+// A layout, and the test's own record of what it has been told.
+type Session {
+  layout: Layout,
+  bounds: Rect,
+  settings: Settings,
+  areas: Map<Text, (Rect, Rank)> = Map(),
+}
+
+fn Session.new(bounds: Rect, settings: Settings) -> Session {
+  Session { layout: Layout(bounds, settings), bounds, settings }
+}
+
+fn Session.apply(edit self, step: Step) {
+  match step {
+    :add(id, item) => @layout.add(id.name, item)
+    :remove(id) => @layout.remove(id.name)
+    :set_size(id, size) => @layout.set_size(id.name, size)
+    :set_screen(bounds) => {
+      @layout.set_screen(bounds)
+      @bounds = bounds
+    }
+    :keep_clear(area, rect, rank) => {
+      @layout.keep_clear(area.name, rect, rank)
+      @areas[area.name] = (rect, rank)
+    }
+    :remove_area(area) => {
+      @layout.remove_area(area.name)
+      _ = @areas.swap_remove(area.name)
+    }
+    :drag(id, translation) => @layout.drag(id.name, translation)
+    :pinch(id, scale) => @layout.pinch(id.name, scale)
+    :release(id, velocity) => @layout.release(id.name, velocity)
+    :cancel(id) => @layout.cancel(id.name)
+    :untuck(id) => @layout.untuck(id.name)
+  }
+}
+
+// Takes a step, and checks the rules that are cheap on a screen of any size.
+fn Session.play(edit self, step: Step) {
+  before = copy @layout
+  @apply(step) catch _ { expect @layout.placements() == before.placements() }
+  for id in Name.all {
+    is_own_gesture = step is :release(target, _) | :untuck(target) and target == id
+    if before.item(id.name) is some(was) and @layout.item(id.name) is some(now) {
+      expect now.home == was.home or is_own_gesture
+      expect now.allows(now.home)
+    }
+  }
+
+  for placement in @layout.placements() { @check_in_sight(placement) }
+}
+
+fn Session.check_in_sight(self, placement: Placement) {
+  frame = placement.frame
+  visible = placement.visible
+  expect common_part([frame, @bounds]) == visible
+  if placement.is_tucked {
+    expect visible.width == frame.width or visible.height == frame.height
+    expect visible.width <= @settings.handle or visible.height <= @settings.handle
+  } else if placement.status is not :held {
+    expect visible == frame
+  }
+}
+
+fn common_part(rects: [Rect]) -> Rect? {
+  x = try rects.map(rect => rect.x).max()
+  y = try rects.map(rect => rect.y).max()
+  right = try rects.map(rect => rect.x + rect.width).min()
+  bottom = try rects.map(rect => rect.y + rect.height).min()
+  if x < right and y < bottom { Rect(x, y, right - x, bottom - y) } else { none }
+}
+
+fn Session.allowed_spots(self, item: Item, shape: Rect) -> List<Rect> {
+  margin = min(@settings.margin, min(@bounds.width, @bounds.height) / 4)
+  var spots = List<Rect>()
+  for left in -shape.width..@bounds.width {
+    for top in -shape.height..@bounds.height {
+      right = @bounds.width - shape.width - left
+      bottom = @bounds.height - shape.height - top
+      sides = [
+        (item.edges.left, left, min(top, bottom), shape.width),
+        (item.edges.right, right, min(top, bottom), shape.width),
+        (item.edges.top, top, min(left, right), shape.height),
+        (item.edges.bottom, bottom, min(left, right), shape.height),
+      ]
+
+      is_allowed = sides.any(((usage, gap, end_gap, depth)) => {
+        if item.home is :tucked(_, _) {
+          handle = max(1, min(@settings.handle, (depth - 1) / 2))
+          return usage is :park_or_tuck and gap == handle - depth and end_gap >= margin
+        }
+
+        usage is not :closed and gap - margin <= item.reach and sides.all(side => side.1 >= margin)
+      })
+
+      if is_allowed {
+        spots.push(Rect { ..shape, x: @bounds.x + left, y: @bounds.y + top })
+      }
+    }
+  }
+
+  spots
+}
+
+// The highest rank that a frame covers, or -1 if it's free.
+fn Session.worst_rank(self, frame: Rect) -> Int {
+  var worst = -1
+  for _, (rect, rank) in @areas {
+    if common_part([frame, rect, @bounds]) is not none { worst = max(worst, rank) }
+  }
+
+  worst
+}
+
+fn Session.rect_of(self, obstruction: Obstruction) -> Rect {
+  match obstruction {
+    :area(name) => @areas[name].0
+    :item(id) => @layout.placement(id).frame
+  }
+}
+
+fn Session.check_well_placed(self, placement: Placement) {
+  item = @layout.item(placement.id) else panic("only items are placed")
+  spots = @allowed_spots(item, placement.frame)
+  expect spots.has(placement.frame)
+  expect spots.map(spot => @worst_rank(spot)).min() == @worst_rank(placement.frame)
+
+  var alone = Layout(@bounds, @settings)
+  alone.add(placement.id, item)
+  home = alone.placement(placement.id).frame
+  :displaced(reasons) = placement.status else {
+    expect placement.frame == home
+    return
+  }
+
+  expect placement.frame != home and reasons.size > 0 and not reasons.has(:item(placement.id))
+  for reason in reasons {
+    expect common_part([home, @rect_of(reason), @bounds]) is not none
+  }
+
+  for name, (rect, _) in @areas {
+    expect reasons.has(:area(name)) == (common_part([home, rect, @bounds]) is not none)
+    expect placement.covers.has(:area(name)) == (common_part([placement.visible, rect]) is not none)
+  }
+}
+
+fn small_screen(edit rng: random.Rng) -> Rect {
+  Rect(rng.below(5) - 2, rng.below(5) - 2, 1 + rng.below(24), 1 + rng.below(24))
+}
+
+fn small_item(edit rng: random.Rng) -> Item {
+  usages = List.filled_by(4, _ => EdgeUse.all[rng.below(3)])
+  Item {
+    size: Dimensions(1 + rng.below(8), 1 + rng.below(8)),
+    home: :corner(Corner.all[rng.below(4)]),
+    snap: if rng.below(2) == 0 { :corners } else { :edges },
+    edges: Edges { left: usages[0], right: usages[1], top: usages[2], bottom: usages[3] },
+    reach: [0, 2, 100][rng.below(3)],
+    min_zoom: 0.5,
+    max_zoom: 3.0,
+  }
+}
+
+fn small_step(edit rng: random.Rng) -> Step {
+  name = Name.all[rng.below(3)]
+  vector = Vector(rng.below(41) - 20, rng.below(41) - 20)
+  match rng.below(20) {
+    0..=2 => :add(name, small_item(edit rng))
+    3 => :remove(name)
+    4 => :set_size(name, small_item(edit rng).size)
+    5 => :set_screen(small_screen(edit rng))
+    6..=9 => {
+      rect = Rect(rng.below(24) - 6, rng.below(24) - 6, rng.below(20), rng.below(20))
+      :keep_clear(name, rect, rng.below(3))
+    }
+    10 => :remove_area(name)
+    11..=12 => :drag(name, vector)
+    13 => :pinch(name, 3.0 * rng.float())
+    14..=17 => :release(name, vector)
+    18 => :cancel(name)
+    else => :untuck(name)
+  }
+}
+
+test "the rules hold at every step of sessions on small screens" {
+  var rng = random.new(1), displaced = 0, displaced_handles = 0
+  for _ in 0..200 {
+    settings = Settings { margin: rng.below(4), handle: 1 + rng.below(3), slop: 1, corner_pull: 1 }
+    var session = Session(small_screen(edit rng), settings)
+    for _ in 0..80 {
+      session.play(small_step(edit rng))
+      for placement in session.layout.placements() {
+        if placement.status is not :held { session.check_well_placed(placement) }
+        if placement.status is :displaced(_) {
+          displaced += 1
+          if placement.is_tucked { displaced_handles += 1 }
+        }
+      }
+    }
+  }
+
+  // The checks would show little if these were rare.
+  expect displaced > 1000 and displaced_handles > 100
+}
+
+test "no numbers that a caller can pass lose an item or cause a panic" (
+  settings: Settings,
+  size: Dimensions,
+  steps: List<Step>,
+) {
+  far = 1 << 28
+  for bounds in [Rect(-far, -far, 2 * far, 2 * far), Rect(far - 1, -far, 1, 1)] {
+    var session = Session(bounds, settings)
+    session.play(:add(:a, Item { size, min_zoom: 1e-300, max_zoom: F64.infinity() }))
+    session.play(:add(:b, Item { size, snap: :edges }))
+    for step in steps { session.play(step) }
+  }
+}
