@@ -25,6 +25,10 @@ data Spot { frame: Rect, covered: List<Cover>, detour: Int }
 // The spot that covers least of the highest rank is best, and so on down the ranks. Then it's the
 // nearest to home, the highest and the leftmost.
 fn Spot.is_better_than(self, other: Spot) -> Bool {
+  claim if top_rank(@covered) != top_rank(other.covered) {
+    result == (top_rank(@covered) < top_rank(other.covered))
+  }
+
   if @covered != other.covered { return @covered < other.covered }
   (@detour, @frame.y, @frame.x) < (other.detour, other.frame.y, other.frame.x)
 }
@@ -33,8 +37,18 @@ fn Spot.is_better_than(self, other: Spot) -> Bool {
 pub fn best_frame(home: Rect, zones: [Zone], obstacles: [Obstacle]) -> Rect {
   require zones.size > 0, every zone in zones { fits(home, zone) }
 
+  claim any zone in zones { is_spot_in(zone, home, result) }
+  claim every zone in zones { is_unbeaten_in(zone, result, obstacles) }
+
   var best = spot_at(nearest_in(zones[0], home), home, zones[0], obstacles)
-  for zone in zones { search_zone(edit best, home, zone, obstacles) }
+  for at, zone in zones {
+    invariant best.is_measured(obstacles)
+    invariant any each in zones { is_spot_in(each, home, best.frame) }
+    invariant every done in zones[..at] { is_unbeaten_in(done, best.frame, obstacles) }
+
+    search_zone(edit best, home, zone, obstacles)
+  }
+
   best.frame
 }
 
@@ -51,32 +65,86 @@ fn nearest_in(zone: Zone, home: Rect) -> Rect {
 }
 
 fn search_zone(edit best: Spot, home: Rect, zone: Zone, obstacles: [Obstacle]) {
+  proved require fits(home, zone), best.is_measured(obstacles)
+
+  claim best.improves_on(old best, zone, home, obstacles)
+  claim every rival: Rect {
+    if is_spot_in(zone, home, rival) { is_no_worse(best.frame, rival, obstacles) }
+  }
+
   spans = obstacles.map(obstacle => across(obstacle.rect))
-  for x in stops(across(home), across(zone.rect), spans) {
+  xs = stops(across(home), across(zone.rect), spans)
+  for at, x in xs {
+    invariant best.improves_on(old best, zone, home, obstacles)
+    invariant every rival: Rect {
+      if is_spot_in(zone, home, rival) and xs[..at].has(rival.x) {
+        is_no_worse(best.frame, rival, obstacles)
+      }
+    }
+
     is_too_far = best.covered.is_empty() and (x - home.x).abs() > best.detour
     if not is_too_far { search_column(edit best, x, home, zone, obstacles) }
+  }
+
+  prove every rival: Rect {
+    if is_spot_in(zone, home, rival) { is_no_worse(best.frame, rival, obstacles) }
+  } by {
+    slid = Rect { ..rival, x: slid_back(rival.x, zone.rect.x, spans) }
+    prove xs.has(slid.x) and is_spot_in(zone, home, slid)
+    prove is_no_worse(slid, rival, obstacles)
   }
 }
 
 fn search_column(edit best: Spot, x: Int, home: Rect, zone: Zone, obstacles: [Obstacle]) {
+  proved require fits(home, zone), best.is_measured(obstacles)
+  proved require zone.rect.x <= x <= zone.rect.right() - home.width
+
+  claim best.improves_on(old best, zone, home, obstacles)
+  claim every rival: Rect {
+    if is_spot_in(zone, home, rival) and rival.x == x { is_no_worse(best.frame, rival, obstacles) }
+  }
+
   column = Rect { ..home, x }
   in_column = obstacles.filter(obstacle => column.shared_width(obstacle.rect) > 0)
   spans = in_column.map(obstacle => down(obstacle.rect))
-  for y in stops(down(home), down(zone.rect), spans) {
+  ys = stops(down(home), down(zone.rect), spans)
+  for at, y in ys {
+    invariant best.improves_on(old best, zone, home, obstacles)
+    invariant every rival: Rect {
+      if is_spot_in(zone, home, rival) and rival.x == x and ys[..at].has(rival.y) {
+        is_no_worse(best.frame, rival, obstacles)
+      }
+    }
+
     spot = spot_at(Rect { ..column, y }, home, zone, in_column)
+    prove spot.is_measured(obstacles)
     if spot.is_better_than(best) { best = spot }
+  }
+
+  prove every rival: Rect {
+    if is_spot_in(zone, home, rival) and rival.x == x { is_no_worse(best.frame, rival, obstacles) }
+  } by {
+    slid = Rect { ..rival, y: slid_back(rival.y, zone.rect.y, spans) }
+    prove ys.has(slid.y) and is_spot_in(zone, home, slid)
+    prove is_no_worse(slid, rival, obstacles)
   }
 }
 
 fn spot_at(frame: Rect, home: Rect, zone: Zone, obstacles: [Obstacle]) -> Spot {
+  claim result.frame == frame and result.is_measured(obstacles)
+
   travel = (frame.x - home.x).abs() + (frame.y - home.y).abs()
   lift = zone.rect.gap(zone.edge, frame)
   Spot { frame, covered: covered_by(frame, obstacles), detour: travel + lift_penalty * lift }
 }
 
 fn covered_by(frame: Rect, obstacles: [Obstacle]) -> List<Cover> {
+  claim top_rank(result) == worst_rank(frame, obstacles)
+
   var covered = List<Cover>()
-  for obstacle in obstacles {
+  for done, obstacle in obstacles {
+    invariant top_rank(covered) == worst_rank(frame, obstacles[..done])
+
     if not frame.overlaps(obstacle.rect) { continue }
     pixels = frame.shared_width(obstacle.rect) * frame.shared_height(obstacle.rect)
     at = covered.find_where(cover => cover.rank <= obstacle.rank) else covered.size
@@ -97,15 +165,94 @@ fn across(rect: Rect) -> Span { Span { start: rect.x, end: rect.right() } }
 fn down(rect: Rect) -> Span { Span { start: rect.y, end: rect.bottom() } }
 
 // The positions on one axis that are worth trying for an item that has to stay within `track`.
-fn stops(home: Span, track: Span, obstacles: [Span]) -> Set<Int> {
+fn stops(home: Span, track: Span, obstacles: [Span]) -> List<Int> {
+  spec limit = track.end - (home.end - home.start)
+  proved require track.start <= limit
+
+  claim every stop in result { track.start <= stop <= limit }
+  claim result.has(track.start)
+  claim every obstacle in obstacles {
+    if track.start <= obstacle.end <= limit { result.has(obstacle.end) }
+  }
+
   length = home.end - home.start
   last = track.end - length
   var found = Set.of([home.start.clamp(track.start, last), track.start, last])
-  for obstacle in obstacles {
+  for at, obstacle in obstacles {
+    invariant found.has(track.start), every stop in found { track.start <= stop <= last }
+    invariant every done in obstacles[..at] {
+      if track.start <= done.end <= last { found.has(done.end) }
+    }
+
     before = obstacle.start - length
     if track.start <= before <= last { found.add(before) }
     if track.start <= obstacle.end <= last { found.add(obstacle.end) }
   }
 
-  found
+  found.keys()
+}
+
+// The rest is only for the claims.
+
+// Below every rank that an obstacle can have.
+spec fn no_rank() -> Int { Int.min_value() - 1 }
+
+// The highest rank that a frame covers.
+pub spec fn worst_rank(frame: Rect, obstacles: [Obstacle]) -> Int {
+  claim result >= no_rank()
+  claim every each in obstacles {
+    if frame.overlaps(each.rect) { each.rank <= result }
+  }
+
+  claim result == no_rank()
+    or any each in obstacles { frame.overlaps(each.rect) and each.rank == result }
+
+  last = obstacles.last() else return no_rank()
+  rest = worst_rank(frame, obstacles[..obstacles.size - 1])
+  if frame.overlaps(last.rect) { max(rest, last.rank) } else { rest }
+}
+
+pub spec fn is_no_worse(frame: Rect, rival: Rect, obstacles: [Obstacle]) -> Bool {
+  worst_rank(frame, obstacles) <= worst_rank(rival, obstacles)
+}
+
+pub spec fn is_spot_in(zone: Zone, home: Rect, frame: Rect) -> Bool {
+  frame.width == home.width and frame.height == home.height and zone.rect.contains(frame)
+}
+
+pub spec fn is_unbeaten_in(zone: Zone, frame: Rect, obstacles: [Obstacle]) -> Bool {
+  every rival: Rect {
+    if is_spot_in(zone, frame, rival) { is_no_worse(frame, rival, obstacles) }
+  }
+}
+
+spec fn top_rank(covered: [Cover]) -> Int {
+  if covered.size == 0 { no_rank() } else { covered[0].rank }
+}
+
+spec fn Spot.is_measured(self, obstacles: [Obstacle]) -> Bool {
+  top_rank(@covered) == worst_rank(@frame, obstacles)
+}
+
+spec fn Spot.improves_on(
+  self,
+  before: Spot,
+  zone: Zone,
+  home: Rect,
+  obstacles: [Obstacle],
+) -> Bool {
+  @is_measured(obstacles)
+    and is_no_worse(@frame, before.frame, obstacles)
+    and (@frame == before.frame or is_spot_in(zone, home, @frame))
+}
+
+// Where an item stops if it slides back toward `start` until it reaches the end of any obstacle.
+spec fn slid_back(position: Int, start: Int, obstacles: [Span]) -> Int {
+  claim start <= result <= max(start, position)
+  claim result == start or any each in obstacles { each.end == result }
+  claim every each in obstacles { each.end <= result or each.end > position }
+
+  last = obstacles.last() else return start
+  rest = slid_back(position, start, obstacles[..obstacles.size - 1])
+  if rest < last.end <= position { last.end } else { rest }
 }
