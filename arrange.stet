@@ -2,6 +2,7 @@
 // has no temporary spot to forget when its way home clears.
 import ./geometry { Rect }
 import ./item { Item }
+import ./rules
 import ./screen { Screen }
 import ./search { Obstacle }
 
@@ -14,7 +15,7 @@ const item_rank = -1
 pub data Area { name: Text, rect: Rect, rank: Rank }
 
 // `held` is the frame that a person is holding the item in.
-pub data Floater { id: Text, item: Item, held: Rect? }
+pub data Floater { id: Text, item: Item, held: Rect? } where item.allows(item.home)
 
 // An area by its name, or another item by its id.
 pub type Obstruction = area(Text) | item(Text)
@@ -36,26 +37,96 @@ pub data Placement {
 data Blocker { source: Obstruction, obstacle: Obstacle }
 
 pub fn arrange(screen: Screen, floaters: [Floater], areas: [Area]) -> List<Placement> {
-  var blockers = areas.map(area => blocker(screen, :area(area.name), area.rect, area.rank))
+  claim result.size == floaters.size
+  claim every index, floater in floaters {
+    rules.is_well_placed(screen, floater, areas, result[index])
+  }
+
+  claim every index, floater in floaters {
+    rules.has_true_reasons(screen, floater.item, areas, result, index)
+  }
+
+  var board = Board {
+    screen,
+    floaters,
+    areas,
+    blockers: areas.map(area => blocker(screen, :area(area.name), area.rect, area.rank)),
+    settled: List.filled(floaters.size, none),
+  }
 
   // Items whose homes are clear go first, so that a displaced item never takes one of those.
-  var settled = List<Placement?>()
-  for floater in floaters {
-    is_blocked = is_blocked_at(screen.home_frame(floater.item), blockers)
-    settled.push(if is_blocked { none } else { settle(screen, floater, edit blockers) })
-  }
-
-  var placements = List<Placement>()
   for index, floater in floaters {
-    placements.push(settled[index] else settle(screen, floater, edit blockers))
+    if not is_blocked_at(screen.home_frame(floater.item), board.blockers) { board.settle(index) }
   }
 
-  placements
+  for index in 0..floaters.size {
+    invariant every done in 0..index { board.settled[done] is not none }
+
+    board.settle(index)
+  }
+
+  board.settled.map(placement => placement else panic("every item has been settled"))
 }
 
-// Places one item, which then blocks those that are placed after it. One that's held blocks
-// nothing, or the others would scatter as it passed.
-fn settle(screen: Screen, floater: Floater, edit blockers: List<Blocker>) -> Placement {
+// An arrangement that's under way. `settled` has an entry for each floater.
+type Board {
+  screen: Screen,
+  floaters: [Floater],
+  areas: [Area],
+  blockers: List<Blocker>,
+  settled: List<Placement?>,
+} where settled.size == floaters.size
+  claim starts_with_areas(@screen, @blockers, @areas)
+  claim every at in @areas.size..@blockers.size {
+    any index in 0..@settled.size { stands_for(@screen, @blockers[at], @settled[index]) }
+  }
+  claim every index, entry in @settled {
+    if entry is some(placement) {
+      rules.is_well_placed(@screen, @floaters[index], @areas, placement)
+    }
+  }
+  claim every index, entry in @settled {
+    if entry is some(placement) and placement.status is :displaced(reasons) {
+      every reason in reasons {
+        is_blocking(@screen, @floaters[index].item, @areas, @settled, index, reason)
+      }
+    }
+  }
+
+// Places an item unless that's been done. It then blocks those that are placed after it. One that's
+// held blocks nothing, or the others would scatter as it passed.
+fn Board.settle(edit self, index: Size) {
+  require index < @settled.size
+
+  claim @settled[index] is not none
+  claim every at, entry in old @settled {
+    if entry is not none { @settled[at] == entry }
+  }
+
+  if @settled[index] is not none { return }
+  placement = place(@screen, @floaters[index], @blockers, proof_only(@areas))
+  if placement.status is not :held {
+    @blockers.push(blocker(@screen, :item(placement.id), placement.frame, item_rank))
+  }
+
+  @settled[index] = placement
+}
+
+fn place(
+  screen: Screen,
+  floater: Floater,
+  blockers: [Blocker],
+  areas: ProofOnly<[Area]>,
+) -> Placement {
+  proved require starts_with_areas(screen, blockers, areas)
+
+  claim rules.is_well_placed(screen, floater, areas, result)
+  claim if result.status is :displaced(reasons) {
+    every reason in reasons {
+      is_source_at(screen.home_frame(floater.item), blockers, reason)
+    }
+  }
+
   home = screen.home_frame(floater.item)
   frame = floater.held else target_frame(screen, floater.item, blockers)
   status: Status = if floater.held is not none {
@@ -66,7 +137,7 @@ fn settle(screen: Screen, floater: Floater, edit blockers: List<Blocker>) -> Pla
     :displaced(obstructions_at(home, blockers))
   }
 
-  placement = Placement {
+  Placement {
     id: floater.id,
     frame,
     visible: frame.clipped(screen.bounds),
@@ -74,15 +145,20 @@ fn settle(screen: Screen, floater: Floater, edit blockers: List<Blocker>) -> Pla
     status,
     covers: obstructions_at(frame, blockers),
   }
-
-  if floater.held is none {
-    blockers.push(blocker(screen, :item(floater.id), frame, item_rank))
-  }
-
-  placement
 }
 
 fn target_frame(screen: Screen, item: Item, blockers: [Blocker]) -> Rect {
+  proved require item.allows(item.home)
+
+  claim screen.is_allowed(item, result)
+  claim if not is_blocked_at(screen.home_frame(item), blockers) {
+    result == screen.home_frame(item)
+  }
+
+  claim every rival: Rect {
+    if screen.is_allowed(item, rival) { is_no_worse(result, rival, blockers) }
+  }
+
   home = screen.home_frame(item)
   if not is_blocked_at(home, blockers) { return home }
   best = search.best_frame(home, screen.zones(item), blockers.map(each => each.obstacle))
@@ -94,6 +170,10 @@ const steps = [(0, 0), (0, -1), (0, 1), (-1, 0), (1, 0), (-1, -1), (1, -1), (-1,
 // Steps back by the margin from whatever the frame touches, if there's room. Padding the obstacles
 // before the search would be simpler, but would miss a free spot that's only just large enough.
 fn spaced_out(screen: Screen, item: Item, frame: Rect, blockers: [Blocker]) -> Rect? {
+  claim if result is some(moved) {
+    screen.is_allowed(item, moved) and not is_blocked_at(moved, blockers)
+  }
+
   margin = screen.margin()
   for (across, down) in steps {
     moved = Rect { ..frame, x: frame.x + across * margin, y: frame.y + down * margin }
@@ -107,6 +187,9 @@ fn spaced_out(screen: Screen, item: Item, frame: Rect, blockers: [Blocker]) -> R
 
 // Only what's on the screen can be covered.
 fn blocker(screen: Screen, take source: Obstruction, rect: Rect, rank: Int) -> Blocker {
+  claim result.source == old source and result.obstacle.rank == rank
+  claim result.obstacle.rect == rect.clipped(screen.bounds)
+
   Blocker { source, obstacle: Obstacle { rect: rect.clipped(screen.bounds), rank } }
 }
 
@@ -115,7 +198,59 @@ fn is_blocked_at(frame: Rect, blockers: [Blocker]) -> Bool {
 }
 
 fn obstructions_at(frame: Rect, blockers: [Blocker]) -> List<Obstruction> {
+  claim (result.size > 0) == is_blocked_at(frame, blockers)
+  claim every source in result { is_source_at(frame, blockers, source) }
+
   var found = blockers.filter(each => frame.overlaps(each.obstacle.rect))
   found.sort_with((a, b) => a.obstacle.rank > b.obstacle.rank)
   found.map(each => each.source)
+}
+
+// The rest is only for the claims.
+
+spec fn starts_with_areas(screen: Screen, blockers: [Blocker], areas: [Area]) -> Bool {
+  blockers.size >= areas.size and every at, each in blockers {
+    if at < areas.size {
+      each.source == :area(areas[at].name)
+        and each.obstacle.rank == areas[at].rank
+        and each.obstacle.rect == areas[at].rect.clipped(screen.bounds)
+    } else {
+      each.obstacle.rank == item_rank
+    }
+  }
+}
+
+spec fn stands_for(screen: Screen, each: Blocker, entry: Placement?) -> Bool {
+  entry is some(placement)
+    and placement.status is not :held
+    and each.source == :item(placement.id)
+    and each.obstacle.rect == placement.frame.clipped(screen.bounds)
+}
+
+spec fn is_source_at(frame: Rect, blockers: [Blocker], source: Obstruction) -> Bool {
+  any each in blockers { each.source == source and frame.overlaps(each.obstacle.rect) }
+}
+
+spec fn is_no_worse(frame: Rect, rival: Rect, blockers: [Blocker]) -> Bool {
+  every each in blockers {
+    if frame.overlaps(each.obstacle.rect) {
+      any other in blockers {
+        rival.overlaps(other.obstacle.rect) and other.obstacle.rank >= each.obstacle.rank
+      }
+    }
+  }
+}
+
+spec fn is_blocking(
+  screen: Screen,
+  item: Item,
+  areas: [Area],
+  settled: [Placement?],
+  index: Int,
+  reason: Obstruction,
+) -> Bool {
+  (any area in areas { rules.is_area_in_way(screen, item, area, reason) })
+    or any at, entry in settled {
+      at != index and entry is some(other) and rules.is_item_in_way(screen, item, other, reason)
+    }
 }

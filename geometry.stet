@@ -71,6 +71,19 @@ internal fn Rect.gap(self, edge: Edge, inner: Rect) -> Int {
   }
 }
 
+// How far `inner` is from each end of one of this rectangle's edges.
+internal fn Rect.gaps_along(self, edge: Edge, inner: Rect) -> (Int, Int) {
+  if edge.is_vertical {
+    (@gap(:top, inner), @gap(:bottom, inner))
+  } else {
+    (@gap(:left, inner), @gap(:right, inner))
+  }
+}
+
+internal fn Rect.has_size(self, size: Dimensions) -> Bool {
+  @width == size.width and @height == size.height
+}
+
 internal fn Rect.center(self) -> Vector { Vector(@x + @width / 2, @y + @height / 2) }
 
 // The rectangle of this size that's inside this one, and starts as near to (x, y) as it can.

@@ -63,7 +63,8 @@ pub fn Screen.fitted_zoom(self, item: Item, zoom: F64) -> F64 {
 }
 
 pub fn Screen.home_frame(self, item: Item) -> Rect {
-  claim item.home is :tucked(_, _) or @room().contains(result)
+  claim result.has_size(@size_of(item))
+  claim if item.allows(item.home) { @is_allowed(item, result) }
 
   size = @size_of(item)
   match item.home {
@@ -75,19 +76,51 @@ pub fn Screen.home_frame(self, item: Item) -> Rect {
   }
 }
 
-// An item's allowed spots are the rectangles of its size that are inside one of its zones.
+// Whether a frame is one of the item's allowed spots.
 pub fn Screen.is_allowed(self, item: Item, frame: Rect) -> Bool {
-  size = @size_of(item)
-  frame.width == size.width
-    and frame.height == size.height
-    and @zones(item).any(zone => zone.rect.contains(frame))
+  frame.has_size(@size_of(item)) and Edge.all.any(edge => @is_allowed_on(item, edge, frame))
 }
 
+fn Screen.is_allowed_on(self, item: Item, edge: Edge, frame: Rect) -> Bool {
+  room = @room()
+  if item.home is not :tucked(_, _) {
+    return item.can_park(edge) and room.contains(frame) and room.gap(edge, frame) <= item.reach
+  }
+
+  size = @size_of(item)
+  shown = size.depth(edge) + @bounds.gap(edge, frame)
+  (before, after) = room.gaps_along(edge, frame)
+  item.can_tuck(edge) and shown == @handle(size, edge) and before >= 0 and after >= 0
+}
+
+// The allowed spots, in the form that the search takes.
 pub fn Screen.zones(self, item: Item) -> List<Zone> {
+  spec size = @size_of(item)
+
+  claim every zone in result {
+    size.width <= zone.rect.width and size.height <= zone.rect.height
+  }
+
+  claim every frame: Rect {
+    if frame.has_size(size) {
+      @is_allowed(item, frame) == any zone in result { zone.rect.contains(frame) }
+    }
+  }
+
   Edge.all.filter_map(edge => @zone(item, edge))
 }
 
 fn Screen.zone(self, item: Item, edge: Edge) -> Zone? {
+  claim if result is some(zone) {
+    @size_of(item).width <= zone.rect.width and @size_of(item).height <= zone.rect.height
+  }
+
+  claim every frame: Rect {
+    if frame.has_size(@size_of(item)) {
+      @is_allowed_on(item, edge, frame) == (result is some(zone) and zone.rect.contains(frame))
+    }
+  }
+
   size = @size_of(item)
   if item.home is :tucked(_, _) {
     if not item.can_tuck(edge) { return none }
@@ -137,8 +170,7 @@ pub fn Screen.parked_frame(self, size: Dimensions, edge: Edge, along: Fraction) 
 
 // How far along an edge a frame that's inside the room is.
 pub fn Screen.fraction_along(self, edge: Edge, frame: Rect) -> Fraction {
-  before = @room().gap(if edge.is_vertical { :top } else { :left }, frame)
-  after = @room().gap(if edge.is_vertical { :bottom } else { :right }, frame)
+  (before, after) = @room().gaps_along(edge, frame)
   if before == after { Fraction(1, 2) } else { Fraction(before, before + after) }
 }
 
