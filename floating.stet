@@ -10,6 +10,7 @@ import ./arrange { Area, Floater }
 import ./geometry
 import ./gesture { Hold }
 import ./item as items
+import ./rules
 import ./screen as screens { Screen }
 
 pub type Coordinate = geometry.Coordinate
@@ -65,6 +66,16 @@ pub type Layout {
   holds: Map<Text, Hold>,
   areas: List<Area>,
 }
+  claim every _, item in @items { item.allows(item.home) }
+  // Only the person's own gesture changes a home.
+  claim every pub method except [release, untuck] {
+    every id, item in @items {
+      if (old @items).get(id) is some(was) { item.home == was.home }
+    }
+  }
+  claim every pub method {
+    if fails { identical(self, old self) }
+  }
 
 pub fn Layout.new(bounds: Rect, settings: Settings = Settings {}) -> Layout fails Problem {
   if not screens.is_usable(bounds) { fail :unusable_screen(bounds) }
@@ -73,6 +84,8 @@ pub fn Layout.new(bounds: Rect, settings: Settings = Settings {}) -> Layout fail
 
 // Call this when the screen rotates or is resized.
 pub fn Layout.set_screen(edit self, bounds: Rect) fails Problem {
+  claim if screens.is_usable(bounds) { succeeds and @screen.bounds == bounds } else { fails }
+
   if not screens.is_usable(bounds) { fail :unusable_screen(bounds) }
   if bounds == @screen.bounds { return }
 
@@ -86,6 +99,12 @@ pub fn Layout.set_screen(edit self, bounds: Rect) fails Problem {
 
 // Adds an area for items to avoid, or replaces the one that has this name.
 pub fn Layout.keep_clear(edit self, name: Str, rect: Rect, rank: Rank = 0) {
+  claim any kept in @areas {
+    kept.name == name and kept.rect == rect and kept.rank == rank
+  }
+
+  claim every kept in old @areas { kept.name == name or @areas.has(kept) }
+
   area = Area { name, rect, rank }
   if @areas.find_where(other => other.name == name) is some(at) {
     @areas[at] = area
@@ -95,7 +114,11 @@ pub fn Layout.keep_clear(edit self, name: Str, rect: Rect, rank: Rank = 0) {
 }
 
 // It's fine if there's no such area, since a system may say twice that its keyboard has gone.
-pub fn Layout.remove_area(edit self, name: Str) { @areas.retain(area => area.name != name) }
+pub fn Layout.remove_area(edit self, name: Str) {
+  claim @areas == (old @areas).filter(area => area.name != name)
+
+  @areas.retain(area => area.name != name)
+}
 
 // When two items want the same place, the one that was added first gets it.
 pub fn Layout.add(edit self, id: Str, item: Item) fails Problem {
@@ -137,6 +160,13 @@ pub fn Layout.pinch(edit self, id: Str, scale: F64) fails Problem {
 // Ends a gesture, and gives the item the home that it was dropped or thrown toward. `velocity` is
 // in pixels a second. It does nothing to an item that isn't held.
 pub fn Layout.release(edit self, id: Str, velocity: Vector = Vector(0, 0)) fails Problem {
+  claim every other: Text {
+    other == id or identical(@item(other), (old self).item(other))
+  }
+
+  claim if not (old @holds).has(id) { identical(@item(id), (old self).item(id)) }
+  claim if (old @items).has(id) { succeeds and not @holds.has(id) }
+
   edit item = @items.get(id) else fail :unknown_item(id)
   if @holds.swap_remove(id) is some(hold) { item = hold.released(@screen, item, velocity) }
 }
@@ -149,6 +179,12 @@ pub fn Layout.cancel(edit self, id: Str) fails Problem {
 
 // Brings a tucked item out. Call it when the person taps the handle.
 pub fn Layout.untuck(edit self, id: Str) fails Problem {
+  claim every other: Text {
+    other == id or identical(@item(other), (old self).item(other))
+  }
+
+  claim if @item(id) is some(untucked) { untucked.home is not :tucked(_, _) }
+
   edit item = @items.get(id) else fail :unknown_item(id)
   if item.home is :tucked(_, _) { item.home = gesture.untucked_home(@screen, item) }
 }
@@ -163,11 +199,30 @@ pub fn Layout.item(self, id: Str) -> Item? { @items.get(id) }
 
 // Returns where each item belongs now, in the order that they were added.
 pub fn Layout.placements(self) -> List<Placement> {
-  floaters = @items.map((id, item) => {
-    Floater { id, item, held: @holds.get(id).map(hold => hold.frame(@screen, item)) }
-  })
+  claim result.size == @items.size
+  claim every index, entry in @items.entry_list() {
+    rules.is_well_placed(@screen, @floater(entry.key, entry.value), @areas, result[index])
+      and rules.has_true_reasons(@screen, entry.value, @areas, result, index)
+      and (result[index].status is :held) == @holds.has(entry.key)
+  }
 
-  arrange.arrange(@screen, floaters, @areas)
+  // Whatever has been done to an item, there's some of it on the screen to take hold of.
+  claim every placement in result { placement.frame.overlaps(@screen.bounds) }
+
+  arrange.arrange(@screen, @items.map((id, item) => @floater(id, item)), @areas)
+}
+
+fn Layout.floater(self, id: Str, item: Item) -> Floater {
+  proved require item.allows(item.home)
+
+  claim result.id == id and identical(result.item, item)
+  claim if result.held is some(frame) {
+    @holds.has(id) and frame.overlaps(@screen.bounds)
+  } else {
+    not @holds.has(id)
+  }
+
+  Floater { id, item, held: @holds.get(id).map(hold => hold.frame(@screen, item)) }
 }
 
 // Returns one of `placements()`, at the cost of working out all of them.

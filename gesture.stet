@@ -12,6 +12,8 @@ pub fn Hold.new(frame: Rect) -> Hold {
 
 // A held item follows the finger, until only a handle of it is left on the screen.
 pub fn Hold.frame(self, screen: Screen, item: Item) -> Rect {
+  claim result.overlaps(screen.bounds)
+
   size = screen.size_of(@pinched(screen, item))
   x = @center.x + @translation.x - @since.x - size.width / 2
   y = @center.y + @translation.y - @since.y - size.height / 2
@@ -47,6 +49,8 @@ fn rescaled(offset: Int, from: Int, to: Int) -> Int {
 
 // Returns the item as it is once it has been let go.
 pub fn Hold.released(self, screen: Screen, item: Item, velocity: Vector) -> Item {
+  claim if item.allows(item.home) { result.allows(result.home) }
+
   pinched = @pinched(screen, item)
   glide = Glide {
     x: velocity.x * screen.settings.glide_ms / 1000,
@@ -79,6 +83,8 @@ fn Glide.toward(self, edge: Edge) -> Int {
 }
 
 fn thrown_home(screen: Screen, item: Item, frame: Rect, glide: Glide) -> Home {
+  claim item.allows(result)
+
   landing = screen.room().nearest_inside(frame.x + glide.x, frame.y + glide.y, screen.size_of(item))
   pushed =
     Edge.all.filter(edge => item.can_tuck(edge) and is_pushed_over(screen, edge, frame, glide))
@@ -107,6 +113,8 @@ fn is_pushed_over(screen: Screen, edge: Edge, frame: Rect, glide: Glide) -> Bool
 // Picks the nearest allowed home. A tie goes to the edges that the item already has its home on, so
 // that one which fills the screen's width keeps its side.
 fn parked_home(screen: Screen, item: Item, landing: Rect) -> Home {
+  claim item.allows(result) and result is not :tucked(_, _)
+
   if item.snap is :corners { return :corner(nearest_corner(screen, item, landing)) }
 
   edges = Edge.all.filter(each => item.can_park(each))
