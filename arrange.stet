@@ -170,6 +170,8 @@ const steps = [(0, 0), (0, -1), (0, 1), (-1, 0), (1, 0), (-1, -1), (1, -1), (-1,
 // Steps back by the margin from whatever the frame touches, if there's room. Padding the obstacles
 // before the search would be simpler, but would miss a free spot that's only just large enough.
 fn spaced_out(screen: Screen, item: Item, frame: Rect, blockers: [Blocker]) -> Rect? {
+  proved require screen.is_allowed(item, frame)
+
   claim if result is some(moved) {
     screen.is_allowed(item, moved) and not is_blocked_at(moved, blockers)
   }

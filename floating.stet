@@ -6,6 +6,8 @@
 
 pub module
 
+must not panic
+
 import ./arrange { Area, Floater }
 import ./geometry
 import ./gesture { Hold }
@@ -66,7 +68,7 @@ pub type Layout {
   holds: Map<Text, Hold>,
   areas: List<Area>,
 }
-  claim every _, item in @items { item.allows(item.home) }
+  claim every _, item in @items { item.is_valid() }
   // Only the person's own gesture changes a home.
   claim every pub method except [release, untuck] {
     every id, item in @items {
@@ -207,13 +209,13 @@ pub fn Layout.placements(self) -> List<Placement> {
   }
 
   // Whatever has been done to an item, there's some of it on the screen to take hold of.
-  claim every placement in result { placement.frame.overlaps(@screen.bounds) }
+  claim every placement in result { rules.covers(@screen, placement.frame, @screen.bounds) }
 
   arrange.arrange(@screen, @items.map((id, item) => @floater(id, item)), @areas)
 }
 
 fn Layout.floater(self, id: Str, item: Item) -> Floater {
-  proved require item.allows(item.home)
+  proved require item.is_valid()
 
   claim result.id == id and identical(result.item, item)
   claim if result.held is some(frame) {

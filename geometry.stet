@@ -80,15 +80,28 @@ internal fn Rect.gaps_along(self, edge: Edge, inner: Rect) -> (Int, Int) {
   }
 }
 
+internal fn Rect.has_room_for(self, size: Dimensions) -> Bool {
+  size.width <= @width and size.height <= @height
+}
+
 internal fn Rect.has_size(self, size: Dimensions) -> Bool {
   @width == size.width and @height == size.height
 }
 
-internal fn Rect.center(self) -> Vector { Vector(@x + @width / 2, @y + @height / 2) }
+// Whether all of it is within `limit` of the origin, across and down.
+internal fn Rect.is_within(self, limit: Int) -> Bool {
+  max(-@x, -@y) <= limit and max(@right(), @bottom()) <= limit
+}
+
+internal fn Rect.center(self) -> Vector {
+  proved require @is_within(max_coordinate)
+
+  Vector(@x + @width / 2, @y + @height / 2)
+}
 
 // The rectangle of this size that's inside this one, and starts as near to (x, y) as it can.
 internal fn Rect.nearest_inside(self, x: Int, y: Int, size: Dimensions) -> Rect {
-  require size.width <= @width and size.height <= @height
+  proved require @is_within(max_coordinate), @has_room_for(size)
 
   Rect(
     x.clamp(@x, @right() - size.width),
@@ -99,6 +112,8 @@ internal fn Rect.nearest_inside(self, x: Int, y: Int, size: Dimensions) -> Rect 
 }
 
 internal fn Rect.grown(self, across: Distance, down: Distance) -> Rect {
+  proved require @is_within(max_coordinate / 2 - max(across, down))
+
   Rect(@x - across, @y - down, @width + 2 * across, @height + 2 * down)
 }
 
@@ -109,6 +124,8 @@ internal fn Rect.clipped(self, bounds: Rect) -> Rect {
 
 // The part that's within `depth` pixels of an edge.
 internal fn Rect.strip(self, edge: Edge, depth: Size) -> Rect {
+  proved require @is_within(max_coordinate)
+
   width = min(depth, @width)
   height = min(depth, @height)
   match edge {

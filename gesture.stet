@@ -1,5 +1,5 @@
 // Follows an item while a person holds it, and picks its home when they let go.
-import ./geometry { Coordinate, Corner, Edge, Rect, Vector }
+import ./geometry { Coordinate, Corner, Edge, Length, Rect, Vector, max_coordinate }
 import ./item { Home, Item }
 import ./screen { Screen }
 
@@ -7,12 +7,17 @@ import ./screen { Screen }
 pub type Hold { center: Vector, since: Vector, pub translation: Vector, pub scale: F64 = 1.0 }
 
 pub fn Hold.new(frame: Rect) -> Hold {
+  proved require frame.is_within(max_coordinate)
+
   Hold { center: frame.center(), since: Vector(0, 0), translation: Vector(0, 0) }
 }
 
 // A held item follows the finger, until only a handle of it is left on the screen.
 pub fn Hold.frame(self, screen: Screen, item: Item) -> Rect {
+  proved require item.is_valid()
+
   claim result.overlaps(screen.bounds)
+  claim result.width <= screen.bounds.width and result.height <= screen.bounds.height
 
   size = screen.size_of(@pinched(screen, item))
   x = @center.x + @translation.x - @since.x - size.width / 2
@@ -24,6 +29,8 @@ pub fn Hold.frame(self, screen: Screen, item: Item) -> Rect {
 // If it makes no difference, an item that was shrunk to fit keeps the zoom that it will grow back
 // to.
 fn Hold.pinched(self, screen: Screen, item: Item) -> Item {
+  proved require item.is_valid()
+
   shown = screen.fitted_zoom(item, item.zoom)
   wanted = screen.fitted_zoom(item, shown * @scale)
   if wanted == shown { return item }
@@ -33,6 +40,8 @@ fn Hold.pinched(self, screen: Screen, item: Item) -> Item {
 // Keeps the item at the same place in proportion to a screen that has changed. Otherwise a screen
 // that shrank would leave it over the edge, as if the person had pushed it there.
 pub fn Hold.carry_over(edit self, from: Screen, to: Screen, item: Item) {
+  proved require item.is_valid()
+
   center = @frame(from, item).center()
   @center = Vector(
     to.bounds.x + rescaled(center.x - from.bounds.x, from.bounds.width, to.bounds.width),
@@ -42,14 +51,18 @@ pub fn Hold.carry_over(edit self, from: Screen, to: Screen, item: Item) {
 }
 
 // Any part of the offset that's off the screen isn't scaled.
-fn rescaled(offset: Int, from: Int, to: Int) -> Int {
+fn rescaled(offset: Coordinate, from: Length, to: Length) -> Int {
+  claim min(offset, 0) <= result <= to + max(offset - from, 0)
+
   inside = offset.clamp(0, from)
   inside * to / from + offset - inside
 }
 
 // Returns the item as it is once it has been let go.
 pub fn Hold.released(self, screen: Screen, item: Item, velocity: Vector) -> Item {
-  claim if item.allows(item.home) { result.allows(result.home) }
+  proved require item.is_valid()
+
+  claim result.is_valid()
 
   pinched = @pinched(screen, item)
   glide = Glide {
@@ -66,12 +79,17 @@ pub fn Hold.released(self, screen: Screen, item: Item, velocity: Vector) -> Item
 
 // Returns the home that a tucked item comes out to.
 pub fn untucked_home(screen: Screen, item: Item) -> Home {
+  proved require item.is_valid()
+
   frame = screen.home_frame(item)
   parked_home(screen, item, screen.room().nearest_inside(frame.x, frame.y, screen.size_of(item)))
 }
 
 // How far a throw would carry an item if the screen had no edges.
-data Glide { x: Int, y: Int }
+data Glide { x: Travel, y: Travel }
+
+// This has room for the fastest velocity over the longest glide.
+type Travel = Int where -(1 << 53) <= it <= 1 << 53
 
 fn Glide.toward(self, edge: Edge) -> Int {
   match edge {
@@ -83,6 +101,8 @@ fn Glide.toward(self, edge: Edge) -> Int {
 }
 
 fn thrown_home(screen: Screen, item: Item, frame: Rect, glide: Glide) -> Home {
+  proved require item.is_valid()
+
   claim item.allows(result)
 
   landing = screen.room().nearest_inside(frame.x + glide.x, frame.y + glide.y, screen.size_of(item))
@@ -113,11 +133,18 @@ fn is_pushed_over(screen: Screen, edge: Edge, frame: Rect, glide: Glide) -> Bool
 // Picks the nearest allowed home. A tie goes to the edges that the item already has its home on, so
 // that one which fills the screen's width keeps its side.
 fn parked_home(screen: Screen, item: Item, landing: Rect) -> Home {
+  proved require item.is_valid(), screen.room().contains(landing)
+
   claim item.allows(result) and result is not :tucked(_, _)
 
   if item.snap is :corners { return :corner(nearest_corner(screen, item, landing)) }
 
   edges = Edge.all.filter(each => item.can_park(each))
+  prove every each: Edge {
+    if item.can_park(each) { edges.has(each) }
+  }
+
+  prove edges.has(:left) or edges.has(:right) or edges.has(:top) or edges.has(:bottom)
   edge = edges.min_by(each => (screen.room().gap(each, landing), not item.home.is_on(each)))
     else panic("an item can park on the edge that its home is on")
   along = screen.fraction_along(edge, landing)
@@ -128,6 +155,8 @@ fn parked_home(screen: Screen, item: Item, landing: Rect) -> Home {
 }
 
 fn nearest_corner(screen: Screen, item: Item, frame: Rect) -> Corner {
+  proved require item.is_valid()
+
   corners = Corner.all.filter(corner => item.allows(:corner(corner)))
   corners.min_by(corner => {
     new_edges = [corner.side, corner.end].count(edge => not item.home.is_on(edge))

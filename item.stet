@@ -71,3 +71,6 @@ pub fn Item.allows(self, home: Home) -> Bool {
     :tucked(edge, _) => @can_tuck(edge)
   }
 }
+
+// What `Layout.add` checks that later calls rely on.
+internal spec fn Item.is_valid(self) -> Bool { @allows(@home) and @min_zoom <= @max_zoom }

@@ -7,8 +7,7 @@ import ./search { Zone }
 pub const max_screen_coordinate = 1 << 28
 
 pub fn is_usable(bounds: Rect) -> Bool {
-  -max_screen_coordinate <= bounds.x < bounds.right() <= max_screen_coordinate
-    and -max_screen_coordinate <= bounds.y < bounds.bottom() <= max_screen_coordinate
+  bounds.width > 0 and bounds.height > 0 and bounds.is_within(max_screen_coordinate)
 }
 
 pub data Settings {
@@ -46,7 +45,7 @@ pub fn Screen.room(self) -> Rect {
 // The size that an item is shown at. One that's too large for the room shrinks, and keeps its
 // shape.
 pub fn Screen.size_of(self, item: Item) -> Dimensions {
-  claim result.width <= @room().width and result.height <= @room().height
+  claim @room().has_room_for(result)
 
   zoom = @fitted_zoom(item, item.zoom)
   Dimensions {
@@ -97,9 +96,7 @@ fn Screen.is_allowed_on(self, item: Item, edge: Edge, frame: Rect) -> Bool {
 pub fn Screen.zones(self, item: Item) -> List<Zone> {
   spec size = @size_of(item)
 
-  claim every zone in result {
-    size.width <= zone.rect.width and size.height <= zone.rect.height
-  }
+  claim every zone in result { zone.rect.has_room_for(size) }
 
   claim every frame: Rect {
     if frame.has_size(size) {
@@ -111,9 +108,7 @@ pub fn Screen.zones(self, item: Item) -> List<Zone> {
 }
 
 fn Screen.zone(self, item: Item, edge: Edge) -> Zone? {
-  claim if result is some(zone) {
-    @size_of(item).width <= zone.rect.width and @size_of(item).height <= zone.rect.height
-  }
+  claim if result is some(zone) { zone.rect.has_room_for(@size_of(item)) }
 
   claim every frame: Rect {
     if frame.has_size(@size_of(item)) {
@@ -138,6 +133,8 @@ fn Screen.handle(self, size: Dimensions, edge: Edge) -> Length {
 
 // Pushes a rectangle that's as deep as an item of this size over an edge, as far as its handle.
 fn Screen.tucked(self, rect: Rect, size: Dimensions, edge: Edge) -> Rect {
+  proved require @room().has_room_for(size)
+
   handle = @handle(size, edge)
   match edge {
     :left => Rect { ..rect, x: @bounds.x + handle - size.width }
@@ -149,12 +146,16 @@ fn Screen.tucked(self, rect: Rect, size: Dimensions, edge: Edge) -> Rect {
 
 // However an item of this size is dragged, it stays inside this, and so leaves a handle showing.
 pub fn Screen.limits(self, size: Dimensions) -> Rect {
+  proved require @room().has_room_for(size)
+
   across = size.width - @handle(size, :left)
   down = size.height - @handle(size, :top)
   @bounds.grown(across, down)
 }
 
 pub fn Screen.parked_frame(self, size: Dimensions, edge: Edge, along: Fraction) -> Rect {
+  proved require @room().has_room_for(size)
+
   room = @room()
   spare_width = room.width - size.width
   spare_height = room.height - size.height
@@ -168,8 +169,10 @@ pub fn Screen.parked_frame(self, size: Dimensions, edge: Edge, along: Fraction) 
   Rect(room.x + across, room.y + down, size.width, size.height)
 }
 
-// How far along an edge a frame that's inside the room is.
+// How far along an edge a frame is.
 pub fn Screen.fraction_along(self, edge: Edge, frame: Rect) -> Fraction {
+  proved require @room().contains(frame)
+
   (before, after) = @room().gaps_along(edge, frame)
   if before == after { Fraction(1, 2) } else { Fraction(before, before + after) }
 }

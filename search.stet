@@ -3,7 +3,7 @@
 // The search is exact without trying every pixel. A best spot can always be slid sideways, and then
 // up or down, at no cost, until it lines up with its home, a side of its zone or the outside of an
 // obstacle. So only those positions are tried.
-import ./geometry { Edge, Rect }
+import ./geometry { Coordinate, Edge, Rect, max_coordinate }
 
 // An item would rather slide along its edge than stand out in the screen. So each pixel between it
 // and the edge counts as this many more pixels of travel.
@@ -12,7 +12,7 @@ const lift_penalty = 2
 pub data Obstacle { rect: Rect, rank: Int }
 
 // A strip along one of the screen's edges. An item may be anywhere inside it.
-pub data Zone { rect: Rect, edge: Edge }
+pub data Zone { rect: Rect, edge: Edge } where rect.is_within(max_coordinate)
 
 // How much is covered of the obstacles that have one rank.
 data Cover { rank: Int, pixels: i128 }
@@ -35,12 +35,13 @@ fn Spot.is_better_than(self, other: Spot) -> Bool {
 
 // Returns the best rectangle that's inside one of the zones and has the size of `home`.
 pub fn best_frame(home: Rect, zones: [Zone], obstacles: [Obstacle]) -> Rect {
-  require zones.size > 0, every zone in zones { fits(home, zone) }
+  proved require zones.size > 0, every zone in zones { fits(home, zone) }
 
   claim any zone in zones { is_spot_in(zone, home, result) }
   claim every zone in zones { is_unbeaten_in(zone, result, obstacles) }
 
-  var best = spot_at(nearest_in(zones[0], home), home, zones[0], obstacles)
+  first = zones[0]
+  var best = spot_at(Rect { ..home, x: first.rect.x, y: first.rect.y }, home, first, obstacles)
   for at, zone in zones {
     invariant best.is_measured(obstacles)
     invariant any each in zones { is_spot_in(each, home, best.frame) }
@@ -50,18 +51,6 @@ pub fn best_frame(home: Rect, zones: [Zone], obstacles: [Obstacle]) -> Rect {
   }
 
   best.frame
-}
-
-fn fits(frame: Rect, zone: Zone) -> Bool {
-  frame.width <= zone.rect.width and frame.height <= zone.rect.height
-}
-
-fn nearest_in(zone: Zone, home: Rect) -> Rect {
-  Rect {
-    ..home,
-    x: home.x.clamp(zone.rect.x, zone.rect.right() - home.width),
-    y: home.y.clamp(zone.rect.y, zone.rect.bottom() - home.height),
-  }
 }
 
 fn search_zone(edit best: Spot, home: Rect, zone: Zone, obstacles: [Obstacle]) {
@@ -144,6 +133,7 @@ fn covered_by(frame: Rect, obstacles: [Obstacle]) -> List<Cover> {
   var covered = List<Cover>()
   for done, obstacle in obstacles {
     invariant top_rank(covered) == worst_rank(frame, obstacles[..done])
+    invariant every cover in covered { cover.pixels <= done * max_coordinate * max_coordinate }
 
     if not frame.overlaps(obstacle.rect) { continue }
     pixels = frame.shared_width(obstacle.rect) * frame.shared_height(obstacle.rect)
@@ -159,7 +149,7 @@ fn covered_by(frame: Rect, obstacles: [Obstacle]) -> List<Cover> {
 }
 
 // A rectangle's extent on one axis. It includes `start`, and not `end`.
-data Span { start: Int, end: Int }
+data Span { start: Coordinate, end: Int } where start <= end <= start + max_coordinate
 
 fn across(rect: Rect) -> Span { Span { start: rect.x, end: rect.right() } }
 fn down(rect: Rect) -> Span { Span { start: rect.y, end: rect.bottom() } }
@@ -214,6 +204,10 @@ pub spec fn worst_rank(frame: Rect, obstacles: [Obstacle]) -> Int {
 
 pub spec fn is_no_worse(frame: Rect, rival: Rect, obstacles: [Obstacle]) -> Bool {
   worst_rank(frame, obstacles) <= worst_rank(rival, obstacles)
+}
+
+pub spec fn fits(frame: Rect, zone: Zone) -> Bool {
+  frame.width <= zone.rect.width and frame.height <= zone.rect.height
 }
 
 pub spec fn is_spot_in(zone: Zone, home: Rect, frame: Rect) -> Bool {
