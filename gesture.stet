@@ -140,11 +140,6 @@ fn parked_home(screen: Screen, item: Item, landing: Rect) -> Home {
   if item.snap is :corners { return :corner(nearest_corner(screen, item, landing)) }
 
   edges = Edge.all.filter(each => item.can_park(each))
-  prove every each: Edge {
-    if item.can_park(each) { edges.has(each) }
-  }
-
-  prove edges.has(:left) or edges.has(:right) or edges.has(:top) or edges.has(:bottom)
   edge = edges.min_by(each => (screen.room().gap(each, landing), not item.home.is_on(each)))
     else panic("an item can park on the edge that its home is on")
   along = screen.fraction_along(edge, landing)

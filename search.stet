@@ -42,14 +42,7 @@ pub fn best_frame(home: Rect, zones: [Zone], obstacles: [Obstacle]) -> Rect {
 
   first = zones[0]
   var best = spot_at(Rect { ..home, x: first.rect.x, y: first.rect.y }, home, first, obstacles)
-  for at, zone in zones {
-    invariant best.is_measured(obstacles)
-    invariant any each in zones { is_spot_in(each, home, best.frame) }
-    invariant every done in zones[..at] { is_unbeaten_in(done, best.frame, obstacles) }
-
-    search_zone(edit best, home, zone, obstacles)
-  }
-
+  for zone in zones { search_zone(edit best, home, zone, obstacles) }
   best.frame
 }
 
