@@ -53,6 +53,10 @@ pub fn Rect.overlaps(self, other: Rect) -> Bool {
   @shared_width(other) > 0 and @shared_height(other) > 0
 }
 
+internal fn Rect.shared_pixels(self, other: Rect) -> Int {
+  @shared_width(other) * @shared_height(other)
+}
+
 internal fn Rect.shared_width(self, other: Rect) -> Distance {
   max(min(@right(), other.right()) - max(@x, other.x), 0)
 }

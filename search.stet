@@ -98,7 +98,9 @@ fn search_column(edit best: Spot, x: Int, home: Rect, zone: Zone, obstacles: [Ob
       }
     }
 
-    spot = spot_at(Rect { ..column, y }, home, zone, in_column)
+    frame = Rect { ..column, y }
+    if plainly_covers_more(frame, best, in_column) { continue }
+    spot = spot_at(frame, home, zone, in_column)
     prove spot.is_measured(obstacles)
     if spot.is_better_than(best) { best = spot }
   }
@@ -110,6 +112,23 @@ fn search_column(edit best: Spot, x: Int, home: Rect, zone: Zone, obstacles: [Ob
     prove ys.has(slid.y) and is_spot_in(zone, home, slid)
     prove is_no_worse(slid, rival, obstacles)
   }
+}
+
+// A quick test that rules out most frames on a crowded screen, by looking only at the highest rank
+// that `best` covers and those above it.
+fn plainly_covers_more(frame: Rect, best: Spot, obstacles: [Obstacle]) -> Bool {
+  claim if result { worst_rank(frame, obstacles) >= top_rank(best.covered) }
+
+  top = best.covered.first() else return obstacles.any(obstacle => frame.overlaps(obstacle.rect))
+  var allowance = top.pixels
+  for obstacle in obstacles {
+    if obstacle.rank < top.rank or not frame.overlaps(obstacle.rect) { continue }
+    pixels = frame.shared_pixels(obstacle.rect)
+    if obstacle.rank > top.rank or pixels > allowance { return true }
+    allowance -= pixels
+  }
+
+  false
 }
 
 fn spot_at(frame: Rect, home: Rect, zone: Zone, obstacles: [Obstacle]) -> Spot {
@@ -129,7 +148,7 @@ fn covered_by(frame: Rect, obstacles: [Obstacle]) -> List<Cover> {
     invariant every cover in covered { cover.pixels <= done * max_coordinate * max_coordinate }
 
     if not frame.overlaps(obstacle.rect) { continue }
-    pixels = frame.shared_width(obstacle.rect) * frame.shared_height(obstacle.rect)
+    pixels = frame.shared_pixels(obstacle.rect)
     at = covered.find_where(cover => cover.rank <= obstacle.rank) else covered.size
     if at < covered.size and covered[at].rank == obstacle.rank {
       covered[at].pixels += pixels

@@ -1,0 +1,29 @@
+// Times `placements()` on a desktop where a taskbar displaces every item, among scattered areas.
+import floating { Dimensions, Item, Layout, Rect }
+import random
+
+fn crowded_desktop(items: Int, areas: Int) -> Layout {
+  var layout = Layout(Rect(0, 0, 1920, 1080)), rng = random.new(1)
+  layout.keep_clear("taskbar", Rect(0, 1032, 1920, 48), rank: 3)
+  for number in 1..areas {
+    rect = Rect(rng.below(1920), rng.below(1080), 20 + rng.below(300), 20 + rng.below(100))
+    layout.keep_clear("area {number}", rect, rng.below(4))
+  }
+
+  for number in 0..items {
+    layout.add("item {number}", Item { size: Dimensions(320, 180) })
+  }
+
+  layout
+}
+
+fn main() {
+  for (items, areas) in [(1, 3), (3, 20), (3, 100), (1, 1000), (100, 20)] {
+    layout = crowded_desktop(items, areas)
+    start = Clock.monotonic()
+    placements = layout.placements()
+    elapsed = Clock.monotonic() - start
+    free = placements.count(placement => placement.covers.is_empty())
+    Console.print("{items} items, {areas} areas: {elapsed}, and {free} found a free spot")
+  }
+}
