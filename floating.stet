@@ -75,6 +75,13 @@ pub type Layout {
       if (old @items).get(id) is some(was) { item.home == was.home }
     }
   }
+  claim every pub method except [remove] {
+    every id, _ in old @items { @items.has(id) }
+  }
+  claim every pub method except [keep_clear, remove_area] { @areas == old @areas }
+  claim every pub method except [drag, pinch] {
+    every id, _ in @holds { (old @holds).has(id) }
+  }
   claim every pub method {
     if fails { identical(self, old self) }
   }
@@ -124,6 +131,9 @@ pub fn Layout.remove_area(edit self, name: Str) {
 
 // When two items want the same place, the one that was added first gets it.
 pub fn Layout.add(edit self, id: Str, item: Item) fails Problem {
+  claim succeeds == (not (old @items).has(id) and item.allows(item.home) and item.has_valid_zoom())
+  claim if succeeds { identical(@item(id), some(item)) }
+
   if @items.has(id) { fail :duplicate_item(id) }
   if not item.allows(item.home) { fail :home_not_allowed(id) }
   if not item.has_valid_zoom() { fail :invalid_zoom(id) }
