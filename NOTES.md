@@ -16,3 +16,24 @@
 4. If it has to cover something, it never covers a higher rank than it must.
 5. I can't lose a window: a tucked one leaves a handle on screen, and a parked one is all on screen.
 6. Whenever my window is moved from its home, the app is told what is really in the way.
+
+Rules 2 to 4 and 6 are about an item that no finger is holding.
+
+## Other rules
+- A displaced item takes the nearest of its best spots, measured across plus down. Each pixel that it
+  would stand in from its edge adds two more, so it prefers to slide. Ties go up, and then left.
+- A temporary spot depends only on how things are now, and not on where the item was before.
+- Of two items that want one place, the one that was added first gets it. But a displaced item never
+  pushes another from a clear home.
+- Other items ignore one that's held, so one that was waiting for its place moves in.
+- An item tucks if it's over the edge when it's let go, and at least half of it would be once it has
+  glided. A throw across the screen or along an edge never tucks it.
+- An item that parks only in corners can still be tucked anywhere along an edge. A tap brings it out
+  to the allowed home that's nearest to its tucked home.
+- A tap, or a pinch without a drag, leaves the home alone, even while the item is displaced.
+- An item that's dropped on a protected area has its home there, and waits nearby until that clears.
+- An item that's too large for the screen shrinks in proportion, until there's room again. The margin
+  is never more than a quarter of the screen's shorter side.
+- If the screen changes during a gesture, the item stays held, at the same place in proportion.
+- Only the part of an area that's on the screen is protected. Touching an area isn't covering it.
+- A screen that's empty, or reaches past ±2^28, is refused, and the previous one stays in use.
