@@ -157,6 +157,7 @@ pub fn Layout.remove(edit self, id: Str) fails Problem {
 pub fn Layout.drag(edit self, id: Str, translation: Vector) fails Problem {
   var hold = @hold_of(id)
   hold.translation = translation
+  hold.is_dragged = true
   @holds[id] = hold
 }
 

@@ -4,7 +4,13 @@ import ./item { Home, Item }
 import ./screen { Screen }
 
 // A gesture that's under way. The item's center was at `center` when the drag had reached `since`.
-pub type Hold { center: Vector, since: Vector, pub translation: Vector, pub scale: F64 = 1.0 }
+pub type Hold {
+  center: Vector,
+  since: Vector,
+  pub translation: Vector,
+  pub is_dragged: Bool = false,
+  pub scale: F64 = 1.0,
+}
 
 pub fn Hold.new(frame: Rect) -> Hold {
   proved require frame.is_within(max_coordinate)
@@ -70,9 +76,10 @@ pub fn Hold.released(self, screen: Screen, item: Item, velocity: Vector) -> Item
     y: velocity.y * screen.settings.glide_ms / 1000,
   }
 
-  // A tap or a pinch on a displaced item mustn't make a home of its temporary spot.
+  // A tap or a pinch on a displaced item mustn't make a home of its temporary spot. Fingers are
+  // still moving when they lift from a pinch, and that isn't a throw.
   moved = max((@translation.x + glide.x).abs(), (@translation.y + glide.y).abs())
-  if moved <= screen.settings.slop { return pinched }
+  if not @is_dragged or moved <= screen.settings.slop { return pinched }
 
   Item { ..pinched, home: thrown_home(screen, pinched, @frame(screen, item), glide) }
 }

@@ -37,6 +37,14 @@ test "a pinch on a displaced item leaves its home alone" {
   expect layout.item("call")?.home == video.home
 }
 
+test "a pinch without a drag isn't a throw, however fast the fingers lift" {
+  var layout = phone_with("call", zoomable)
+  layout.keep_clear("sheet", Rect(0, 200, 400, 600))
+  layout.pinch("call", 1.5)
+  layout.release("call", each(Vector(40, 0), Vector(-3000, -3000)))
+  expect layout.item("call") == Item { ..zoomable, zoom: 1.5 }
+}
+
 test "one gesture can drag and pinch, and canceling undoes both" {
   var layout = phone_with("call", zoomable)
   layout.drag("call", Vector(-200, -600))
