@@ -25,7 +25,8 @@ Rules 2 to 4 and 6 are about an item that no finger is holding.
 - A temporary spot depends only on how things are now, and not on where the item was before.
 - Of two items that want one place, the one that was added first gets it. But a displaced item never
   pushes another from a clear home.
-- Other items ignore one that's held, so one that was waiting for its place moves in.
+- Other items ignore one that's held, so one that was waiting for its place moves in. A held item's
+  `covers` lists all that it's over, apart from other held items.
 - An item tucks if it's over the edge when it's let go, and at least half of it would be once it has
   glided. A throw across the screen or along an edge never tucks it.
 - An item that parks only in corners can still be tucked anywhere along an edge. A tap brings it out

@@ -56,9 +56,15 @@ pub fn arrange(screen: Screen, floaters: [Floater], areas: [Area]) -> List<Place
 
   // Items whose homes are clear go first, so that a displaced item never takes one of those.
   for index, floater in floaters {
+    if floater.held is not none { continue }
     if not is_blocked_at(screen.home_frame(floater.item), board.blockers) { board.settle(index) }
   }
 
+  for index, floater in floaters {
+    if floater.held is none { board.settle(index) }
+  }
+
+  // Held items go last, so that each can list all the items that it's over.
   for index in 0..floaters.size {
     invariant every done in 0..index { board.settled[done] is not none }
 

@@ -34,6 +34,16 @@ test "other items stay still as a held one passes over them" {
   expect layout.placement("chat").frame == button_home
 }
 
+test "a held item lists the items that it's over, whichever was added first" {
+  var layout = phone_with("call", video)
+  layout.add("chat", button)
+  (id, translation, other) =
+    each(("call", Vector(-220, -330), "chat"), ("chat", Vector(220, 330), "call"))
+  layout.drag(id, translation)
+  expect layout.placement(id).covers == [:item(other)]
+  expect layout.placement(other).covers.is_empty()
+}
+
 test "a dropped video goes to the nearest corner that it allows" {
   expect home_after(video, Vector(-100, -300)) == :corner(:bottom_right)
   expect home_after(video, Vector(-120, -400)) == :corner(:top_left)
