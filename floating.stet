@@ -69,6 +69,10 @@ pub type Layout {
   areas: List<Area>,
 }
   claim every _, item in @items { item.is_valid() }
+  claim every id, _ in @holds { @items.has(id) }
+  claim every at in 0..@areas.size {
+    every earlier in 0..at { @areas[earlier].name != @areas[at].name }
+  }
   // Only the person's own gesture changes a home.
   claim every pub method except [release, untuck] {
     every id, item in @items {
@@ -78,15 +82,41 @@ pub type Layout {
   claim every pub method except [remove] {
     every id, _ in old @items { @items.has(id) }
   }
+  // The order of the items decides which of them gives way.
+  claim every pub method except [add, remove] { @items.keys() == (old @items).keys() }
+  claim every pub method except [add, remove, set_size, release, untuck] {
+    identical(@items, old @items)
+  }
   claim every pub method except [keep_clear, remove_area] { @areas == old @areas }
+  claim every pub method except [set_screen] { @screen.bounds == old @screen.bounds }
+  claim every pub method { @screen.settings == old @screen.settings }
   claim every pub method except [drag, pinch] {
     every id, _ in @holds { (old @holds).has(id) }
+  }
+  claim every pub method except [release, cancel, remove] {
+    every id, _ in old @holds { @holds.has(id) }
+  }
+  claim every pub method except [drag, pinch, release, cancel, remove, set_screen] {
+    identical(@holds, old @holds)
+  }
+  claim every pub method except [drag] {
+    every id, _ in @holds {
+      if @is_dragged(id) { (old self).is_dragged(id) }
+    }
   }
   claim every pub method {
     if fails { identical(self, old self) }
   }
 
 pub fn Layout.new(bounds: Rect, settings: Settings = Settings {}) -> Layout fails Problem {
+  claim succeeds == screens.is_usable(bounds)
+  claim if succeeds {
+    result.screen.bounds == bounds
+      and result.screen.settings == settings
+      and result.items.is_empty()
+      and result.areas.is_empty()
+  }
+
   if not screens.is_usable(bounds) { fail :unusable_screen(bounds) }
   Layout { screen: Screen { bounds, settings }, items: Map(), holds: Map(), areas: [] }
 }
@@ -112,6 +142,11 @@ pub fn Layout.keep_clear(edit self, name: Str, rect: Rect, rank: Rank = 0) {
     kept.name == name and kept.rect == rect and kept.rank == rank
   }
 
+  // Nothing is left of the area that it replaces, or an item would never go home.
+  claim every kept in @areas {
+    if kept.name == name { kept.rect == rect and kept.rank == rank } else { (old @areas).has(kept) }
+  }
+
   claim every kept in old @areas { kept.name == name or @areas.has(kept) }
 
   area = Area { name, rect, rank }
@@ -132,7 +167,9 @@ pub fn Layout.remove_area(edit self, name: Str) {
 // When two items want the same place, the one that was added first gets it.
 pub fn Layout.add(edit self, id: Str, item: Item) fails Problem {
   claim succeeds == (not (old @items).has(id) and item.allows(item.home) and item.has_valid_zoom())
-  claim if succeeds { identical(@item(id), some(item)) }
+  claim if succeeds { identical(@item(id), some(item)) and not @holds.has(id) }
+  claim if succeeds { @items.keys() == (old @items).keys() + [id] }
+  claim @leaves_others_alone(old self, id)
 
   if @items.has(id) { fail :duplicate_item(id) }
   if not item.allows(item.home) { fail :home_not_allowed(id) }
@@ -142,11 +179,19 @@ pub fn Layout.add(edit self, id: Str, item: Item) fails Problem {
 
 // Changes an item's size before its zoom, as when the other end of a call turns their camera.
 pub fn Layout.set_size(edit self, id: Str, size: Dimensions) fails Problem {
+  claim succeeds == (old @items).has(id)
+  claim if (old self).item(id) is some(was) { identical(@item(id), some(Item { ..was, size })) }
+  claim @leaves_others_alone(old self, id)
+
   edit item = @items.get(id) else fail :unknown_item(id)
   item.size = size
 }
 
 pub fn Layout.remove(edit self, id: Str) fails Problem {
+  claim succeeds == (old @items).has(id)
+  claim @items.keys() == (old @items).keys().filter(other => other != id)
+  claim @leaves_others_alone(old self, id)
+
   if not @items.has(id) { fail :unknown_item(id) }
   @items.retain((other, _) => other != id)
   _ = @holds.swap_remove(id)
@@ -155,6 +200,13 @@ pub fn Layout.remove(edit self, id: Str) fails Problem {
 // Picks an item up if it isn't held yet, and moves it. `translation` is how far the finger has come
 // since the gesture began.
 pub fn Layout.drag(edit self, id: Str, translation: Vector) fails Problem {
+  claim succeeds == (old @items).has(id)
+  claim if succeeds {
+    @holds.get(id) is some(now) and now.translation == translation
+  }
+
+  claim @leaves_others_alone(old self, id)
+
   var hold = @hold_of(id)
   hold.translation = translation
   hold.is_dragged = true
@@ -164,6 +216,10 @@ pub fn Layout.drag(edit self, id: Str, translation: Vector) fails Problem {
 // Picks an item up if it isn't held yet, and resizes it about its center. `scale` is how much the
 // fingers have spread since the gesture began. One gesture may both drag and pinch.
 pub fn Layout.pinch(edit self, id: Str, scale: F64) fails Problem {
+  claim succeeds == ((old @items).has(id) and scale.is_finite() and scale >= 0.0)
+  claim if succeeds { @holds.get(id) is some(now) and identical(now.scale, scale) }
+  claim @leaves_others_alone(old self, id)
+
   if not scale.is_finite() or scale < 0.0 { fail :invalid_scale(scale) }
   var hold = @hold_of(id)
   hold.scale = scale
@@ -173,12 +229,15 @@ pub fn Layout.pinch(edit self, id: Str, scale: F64) fails Problem {
 // Ends a gesture, and gives the item the home that it was dropped or thrown toward. `velocity` is
 // in pixels a second. It does nothing to an item that isn't held.
 pub fn Layout.release(edit self, id: Str, velocity: Vector = Vector(0, 0)) fails Problem {
-  claim every other: Text {
-    other == id or identical(@item(other), (old self).item(other))
+  claim succeeds == (old @items).has(id)
+  claim not @holds.has(id)
+  claim if not (old @holds).has(id) { identical(@item(id), (old self).item(id)) }
+  claim if not (old self).is_dragged(id) { @item(id)?.home == (old self).item(id)?.home }
+  claim if (old self).item(id) is some(was) {
+    @item(id) is some(now) and identical(now, Item { ..was, home: now.home, zoom: now.zoom })
   }
 
-  claim if not (old @holds).has(id) { identical(@item(id), (old self).item(id)) }
-  claim if (old @items).has(id) { succeeds and not @holds.has(id) }
+  claim @leaves_others_alone(old self, id)
 
   edit item = @items.get(id) else fail :unknown_item(id)
   if @holds.swap_remove(id) is some(hold) { item = hold.released(@screen, item, velocity) }
@@ -186,17 +245,27 @@ pub fn Layout.release(edit self, id: Str, velocity: Vector = Vector(0, 0)) fails
 
 // Ends a gesture as if it had never begun, as when the system takes the touch away.
 pub fn Layout.cancel(edit self, id: Str) fails Problem {
+  claim succeeds == (old @items).has(id)
+  claim not @holds.has(id)
+  claim @leaves_others_alone(old self, id)
+
   if not @items.has(id) { fail :unknown_item(id) }
   _ = @holds.swap_remove(id)
 }
 
 // Brings a tucked item out. Call it when the person taps the handle.
 pub fn Layout.untuck(edit self, id: Str) fails Problem {
-  claim every other: Text {
-    other == id or identical(@item(other), (old self).item(other))
+  claim succeeds == (old @items).has(id)
+  claim if (old self).item(id) is some(was) {
+    @item(id) is some(now)
+      and now.home is not :tucked(_, _)
+      and identical(
+        now,
+        if was.home is :tucked(_, _) { Item { ..was, home: now.home } } else { was },
+      )
   }
 
-  claim if @item(id) is some(untucked) { untucked.home is not :tucked(_, _) }
+  claim @leaves_others_alone(old self, id)
 
   edit item = @items.get(id) else fail :unknown_item(id)
   if item.home is :tucked(_, _) { item.home = gesture.untucked_home(@screen, item) }
@@ -208,7 +277,11 @@ fn Layout.hold_of(self, id: Str) -> Hold fails Problem {
 }
 
 // Returns the item as it is now. Adding that to a later Layout puts it back where it was left.
-pub fn Layout.item(self, id: Str) -> Item? { @items.get(id) }
+pub fn Layout.item(self, id: Str) -> Item? {
+  claim identical(result, @items.get(id))
+
+  @items.get(id)
+}
 
 // Returns where each item belongs now, in the order that they were added.
 pub fn Layout.placements(self) -> List<Placement> {
@@ -240,5 +313,24 @@ fn Layout.floater(self, id: Str, item: Item) -> Floater {
 
 // Returns one of `placements()`, at the cost of working out all of them.
 pub fn Layout.placement(self, id: Str) -> Placement fails Problem {
+  claim succeeds == @items.has(id)
+  claim if succeeds { result.id == id and @placements().has(result) }
+
   @placements().first_where(placement => placement.id == id) else fail :unknown_item(id)
+}
+
+// The rest is only for the claims.
+
+// Whether every item but one is as it was, along with any gesture that's holding it.
+spec fn Layout.leaves_others_alone(self, before: Layout, id: Str) -> Bool {
+  every other: Text {
+    if other != id {
+      identical(@items.get(other), before.items.get(other))
+        and identical(@holds.get(other), before.holds.get(other))
+    }
+  }
+}
+
+spec fn Layout.is_dragged(self, id: Str) -> Bool {
+  @holds.get(id) is some(hold) and hold.is_dragged
 }

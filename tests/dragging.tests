@@ -1,4 +1,4 @@
-import floating { Dimensions, Edges, Fraction, Home, Item, Layout, Rect, Vector }
+import floating { Dimensions, Edges, Fraction, Home, Item, Layout, Rect, Settings, Vector }
 import ./phone { button, button_home, keyboard, landscape, phone_with, portrait, video, video_home }
 
 fn home_after(item: Item, translation: Vector, velocity: Vector = Vector(0, 0)) -> Home? {
@@ -95,6 +95,43 @@ test "a tap on the handle brings an item out" {
   var layout = phone_with("it", Item { ..item, home: :tucked(:right, Fraction(3, 4)) })
   layout.untuck("it")
   expect layout.placement("it").frame == frame
+}
+
+test "an item that isn't tucked keeps its home when it's told to come out" {
+  // This is within a corner's pull, so picking its home again would move it.
+  near_corner = Item { ..button, home: :edge(:left, Fraction(1, 100)) }
+  var layout = phone_with("chat", near_corner)
+  layout.untuck("chat")
+  expect layout.item("chat") == near_corner
+}
+
+test "ending one gesture leaves another item in the other hand" {
+  var layout = phone_with("call", video)
+  layout.add("chat", button)
+  layout.drag("call", Vector(0, -100))
+  layout.drag("chat", Vector(20, 50))
+  match each(0..3) {
+    0 => layout.cancel("call")
+    1 => layout.release("call")
+    else => layout.remove("call")
+  }
+
+  expect layout.placements().filter(each => each.status is :held).map(each => each.frame)
+    == [Rect(30, 420, 60, 60)]
+}
+
+test "the settings for gestures still apply after a rotation" {
+  (settings, translation, velocity, home) = each(
+    (Settings { slop: 50 }, Vector(0, 50), Vector(0, 0), button.home),
+    (Settings { glide_ms: 0 }, Vector(0, 0), Vector(0, -9000), button.home),
+    (Settings { corner_pull: 200 }, Vector(0, -200), Vector(0, 0), Home.corner(:top_left)),
+  )
+  var layout = Layout(landscape, settings)
+  layout.add("chat", button)
+  layout.set_screen(portrait)
+  layout.drag("chat", translation)
+  layout.release("chat", velocity)
+  expect layout.item("chat")?.home == home
 }
 
 test "a tap on a displaced item leaves its home alone" {
