@@ -14,6 +14,7 @@ import ./gesture { Hold }
 import ./item as items
 import ./rules
 import ./screen as screens { Screen }
+import ./spots
 
 pub type Coordinate = geometry.Coordinate
 pub type Corner = geometry.Corner
@@ -109,7 +110,7 @@ pub type Layout {
   }
 
 pub fn Layout.new(bounds: Rect, settings: Settings = Settings {}) -> Layout fails Problem {
-  claim succeeds == screens.is_usable(bounds)
+  claim succeeds == spots.is_usable_screen(bounds)
   claim if succeeds {
     result.screen.bounds == bounds
       and result.screen.settings == settings
@@ -123,7 +124,7 @@ pub fn Layout.new(bounds: Rect, settings: Settings = Settings {}) -> Layout fail
 
 // Call this when the screen rotates or is resized.
 pub fn Layout.set_screen(edit self, bounds: Rect) fails Problem {
-  claim if screens.is_usable(bounds) { succeeds and @screen.bounds == bounds } else { fails }
+  claim if spots.is_usable_screen(bounds) { succeeds and @screen.bounds == bounds } else { fails }
 
   if not screens.is_usable(bounds) { fail :unusable_screen(bounds) }
   if bounds == @screen.bounds { return }
@@ -166,7 +167,7 @@ pub fn Layout.remove_area(edit self, name: Str) {
 
 // When two items want the same place, the one that was added first gets it.
 pub fn Layout.add(edit self, id: Str, item: Item) fails Problem {
-  claim succeeds == (not (old @items).has(id) and item.allows(item.home) and item.has_valid_zoom())
+  claim succeeds == (not (old @items).has(id) and item.is_valid())
   claim if succeeds { identical(@item(id), some(item)) and not @holds.has(id) }
   claim if succeeds { @items.keys() == (old @items).keys() + [id] }
   claim @leaves_others_alone(old self, id)

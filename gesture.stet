@@ -3,13 +3,15 @@ import ./geometry { Coordinate, Corner, Edge, Length, Rect, Vector, max_coordina
 import ./item { Home, Item }
 import ./screen { Screen }
 
+type Scale = F64 where it.is_finite() and it >= 0.0
+
 // A gesture that's under way. The item's center was at `center` when the drag had reached `since`.
 pub type Hold {
   center: Vector,
   since: Vector,
   pub translation: Vector,
   pub is_dragged: Bool = false,
-  pub scale: F64 = 1.0,
+  pub scale: Scale = 1.0,
 }
 
 pub fn Hold.new(frame: Rect) -> Hold {
@@ -36,6 +38,8 @@ pub fn Hold.frame(self, screen: Screen, item: Item) -> Rect {
 // to.
 fn Hold.pinched(self, screen: Screen, item: Item) -> Item {
   proved require item.is_valid()
+
+  claim result.is_valid() and identical(result, Item { ..item, zoom: result.zoom })
 
   shown = screen.fitted_zoom(item, item.zoom)
   wanted = screen.fitted_zoom(item, shown * @scale)

@@ -1,5 +1,6 @@
 // What the caller says about a floating item, and the homes that it can have.
 import ./geometry { Corner, Dimensions, Distance, Edge, Length, max_coordinate }
+import ./spots
 
 // How far along an edge a home is, from its top or left end. A ratio keeps its meaning when the
 // screen rotates, and unlike a float it gives back the very pixel that it was made from.
@@ -65,6 +66,8 @@ internal fn Item.can_park(self, edge: Edge) -> Bool { @use_of(edge) is not :clos
 internal fn Item.can_tuck(self, edge: Edge) -> Bool { @use_of(edge) is :park_or_tuck }
 
 pub fn Item.allows(self, home: Home) -> Bool {
+  claim result == spots.is_allowed_home(self, home)
+
   match home {
     :corner(corner) => @can_park(corner.side) or @can_park(corner.end)
     :edge(edge, _) => @can_park(edge) and @snap is :edges
@@ -72,5 +75,7 @@ pub fn Item.allows(self, home: Home) -> Bool {
   }
 }
 
-// What `Layout.add` checks that later calls rely on.
-internal spec fn Item.is_valid(self) -> Bool { @allows(@home) and @min_zoom <= @max_zoom }
+// What `Layout.add` accepts. Every later call keeps an item that way, so it can be added again.
+internal spec fn Item.is_valid(self) -> Bool {
+  spots.is_allowed_home(self, @home) and 0.0 < @min_zoom <= @zoom <= @max_zoom and @zoom.is_finite()
+}

@@ -4,6 +4,7 @@ import ./arrange { Area, Floater, Obstruction, Placement }
 import ./geometry { Rect }
 import ./item { Item }
 import ./screen { Screen }
+import ./spots { handle_depth, home_of, is_allowed_spot }
 
 pub spec fn is_well_placed(
   screen: Screen,
@@ -13,13 +14,13 @@ pub spec fn is_well_placed(
 ) -> Bool {
   frame = placement.frame
   placement.id == floater.id
-    and placement.visible == frame.clipped(screen.bounds)
+    and is_part_on_screen(screen, frame, placement.visible)
     and if floater.held is some(held) {
       placement.status is :held and frame == held
     } else {
       placement.is_tucked == (floater.item.home is :tucked(_, _))
         and is_home_or_says_why(screen, floater.item, placement)
-        and screen.is_allowed(floater.item, frame)
+        and is_allowed_spot(screen, floater.item, frame)
         and covers_only_what_it_must(screen, floater.item, areas, frame)
         and if placement.is_tucked {
           shows_a_handle(screen, placement)
@@ -32,10 +33,21 @@ pub spec fn is_well_placed(
 // Whether the two share a pixel that's on the screen.
 pub spec fn covers(screen: Screen, frame: Rect, rect: Rect) -> Bool {
   bounds = screen.bounds
-  max(bounds.x, max(frame.x, rect.x)) < min(bounds.right(), min(frame.right(), rect.right()))
-    and max(bounds.y, max(frame.y, rect.y))
-      < min(bounds.bottom(), min(frame.bottom(), rect.bottom()))
+  max(bounds.x, max(frame.x, rect.x)) < min(right(bounds), min(right(frame), right(rect)))
+    and max(bounds.y, max(frame.y, rect.y)) < min(bottom(bounds), min(bottom(frame), bottom(rect)))
 }
+
+spec fn is_part_on_screen(screen: Screen, frame: Rect, part: Rect) -> Bool {
+  bounds = screen.bounds
+  part.x == max(frame.x, bounds.x)
+    and part.y == max(frame.y, bounds.y)
+    and part.width == max(0, min(right(frame), right(bounds)) - part.x)
+    and part.height == max(0, min(bottom(frame), bottom(bounds)) - part.y)
+}
+
+// Rect has methods like these, but they're part of the code that the claims judge.
+spec fn right(rect: Rect) -> Int { rect.x + rect.width }
+spec fn bottom(rect: Rect) -> Int { rect.y + rect.height }
 
 // An item covers an area only if each of its allowed spots would cover one that ranks as high. So
 // if any of them is free, it covers none.
@@ -46,7 +58,7 @@ pub spec fn covers_only_what_it_must(
   frame: Rect,
 ) -> Bool {
   every rival: Rect {
-    if screen.is_allowed(item, rival) {
+    if is_allowed_spot(screen, item, rival) {
       every area in areas {
         if covers(screen, frame, area.rect) {
           any other in areas {
@@ -62,17 +74,12 @@ pub spec fn covers_only_what_it_must(
 pub spec fn shows_a_handle(screen: Screen, placement: Placement) -> Bool {
   frame = placement.frame
   visible = placement.visible
-  (visible.height == frame.height and is_handle_depth(screen, visible.width, frame.width))
-    or (visible.width == frame.width and is_handle_depth(screen, visible.height, frame.height))
-}
-
-// It's as deep as the settings ask if that's under half of the item, and never less than a pixel.
-spec fn is_handle_depth(screen: Screen, shown: Int, whole: Int) -> Bool {
-  shown == max(1, min(screen.settings.handle, (whole - 1) / 2))
+  (visible.height == frame.height and visible.width == handle_depth(screen, frame.width))
+    or (visible.width == frame.width and visible.height == handle_depth(screen, frame.height))
 }
 
 pub spec fn is_home_or_says_why(screen: Screen, item: Item, placement: Placement) -> Bool {
-  if placement.frame == screen.home_frame(item) {
+  if placement.frame == home_of(screen, item) {
     placement.status is :at_home
   } else {
     placement.status is :displaced(reasons) and reasons.size > 0
@@ -101,7 +108,7 @@ pub spec fn has_true_reasons(
 }
 
 pub spec fn is_area_in_way(screen: Screen, item: Item, area: Area, reason: Obstruction) -> Bool {
-  reason == :area(area.name) and covers(screen, screen.home_frame(item), area.rect)
+  reason == :area(area.name) and covers(screen, home_of(screen, item), area.rect)
 }
 
 pub spec fn is_item_in_way(
@@ -112,5 +119,5 @@ pub spec fn is_item_in_way(
 ) -> Bool {
   reason == :item(other.id)
     and other.status is not :held
-    and covers(screen, screen.home_frame(item), other.frame)
+    and covers(screen, home_of(screen, item), other.frame)
 }

@@ -2,6 +2,7 @@
 import ./geometry { Dimensions, Distance, Edge, Length, Rect }
 import ./item { Fraction, Item }
 import ./search { Zone }
+import ./spots
 
 // This leaves room around the screen, within 32 bits, for items that hang off it.
 pub const max_screen_coordinate = 1 << 28
@@ -56,12 +57,15 @@ pub fn Screen.size_of(self, item: Item) -> Dimensions {
 
 // Lowers a zoom until the item fits in the room.
 pub fn Screen.fitted_zoom(self, item: Item, zoom: F64) -> F64 {
+  claim if zoom >= 0.0 { 0.0 <= result <= 1e9 }
+
   across = F64(@room().width) / F64(item.size.width)
   down = F64(@room().height) / F64(item.size.height)
   min(zoom, min(across, down))
 }
 
 pub fn Screen.home_frame(self, item: Item) -> Rect {
+  claim result == spots.home_of(self, item)
   claim result.has_size(@size_of(item))
   claim if item.allows(item.home) { @is_allowed(item, result) }
 
@@ -77,6 +81,8 @@ pub fn Screen.home_frame(self, item: Item) -> Rect {
 
 // Whether a frame is one of the item's allowed spots.
 pub fn Screen.is_allowed(self, item: Item, frame: Rect) -> Bool {
+  claim result == spots.is_allowed_spot(self, item, frame)
+
   frame.has_size(@size_of(item)) and Edge.all.any(edge => @is_allowed_on(item, edge, frame))
 }
 
