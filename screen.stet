@@ -47,17 +47,28 @@ pub fn Screen.room(self) -> Rect {
 // shape.
 pub fn Screen.size_of(self, item: Item) -> Dimensions {
   claim @room().has_room_for(result)
+  claim if item.zoom == 1.0 and spots.has_room_for(self, item.size) { result == item.size }
 
   zoom = @fitted_zoom(item, item.zoom)
   Dimensions {
-    width: (F64(item.size.width) * zoom).round().to_int_clamped(1, @room().width),
-    height: (F64(item.size.height) * zoom).round().to_int_clamped(1, @room().height),
+    width: scaled(item.size.width, zoom, @room().width),
+    height: scaled(item.size.height, zoom, @room().height),
   }
+}
+
+fn scaled(length: Length, zoom: F64, limit: Length) -> Length {
+  claim result <= limit
+  claim if length <= limit and 0.999999999999 <= zoom <= 1.0 { result == length }
+
+  rounded = (F64(length) * zoom).round()
+  prove if 0.999999999999 <= zoom <= 1.0 { F64(length) - 1.0 < rounded < F64(length) + 1.0 }
+  rounded.to_int_clamped(1, limit)
 }
 
 // Lowers a zoom until the item fits in the room.
 pub fn Screen.fitted_zoom(self, item: Item, zoom: F64) -> F64 {
   claim if zoom >= 0.0 { 0.0 <= result <= 1e9 }
+  claim if zoom == 1.0 and spots.has_room_for(self, item.size) { 0.999999999999 <= result <= 1.0 }
 
   across = F64(@room().width) / F64(item.size.width)
   down = F64(@room().height) / F64(item.size.height)

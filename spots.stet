@@ -3,7 +3,7 @@
 // This is written from README.md and NOTES.md, and reads only plain fields, so that a slip in the
 // package's geometry can't be in the claims as well. The one thing that it takes from the code is
 // the size that an item is shown at.
-import ./geometry { Edge, Rect }
+import ./geometry { Dimensions, Edge, Rect }
 import ./item { EdgeUse, Fraction, Home, Item }
 import ./screen { Screen }
 
@@ -83,6 +83,11 @@ pub spec fn is_allowed_spot(screen: Screen, item: Item, frame: Rect) -> Bool {
           or (is_open(item, :top) and top <= furthest)
           or (is_open(item, :bottom) and bottom <= furthest))
     }
+}
+
+pub spec fn has_room_for(screen: Screen, size: Dimensions) -> Bool {
+  size.width + 2 * margin(screen) <= screen.bounds.width
+    and size.height + 2 * margin(screen) <= screen.bounds.height
 }
 
 // It's as deep as the settings ask if that's under half of the item, and never less than a pixel.
