@@ -5,6 +5,7 @@ import ./item { Item }
 import ./rules
 import ./screen { Screen }
 import ./search { Obstacle }
+import ./spots { home_of, is_allowed_spot }
 
 // An area with a higher rank matters more.
 pub type Rank = Int where it >= 0
@@ -45,6 +46,8 @@ pub fn arrange(screen: Screen, floaters: [Floater], areas: [Area]) -> List<Place
   claim every index, floater in floaters {
     rules.has_true_reasons(screen, floater.item, areas, result, index)
   }
+
+  claim every index in 0..result.size { rules.has_true_covers(screen, areas, result, index) }
 
   var board = Board {
     screen,
@@ -94,7 +97,21 @@ type Board {
   claim every index, entry in @settled {
     if entry is some(placement) and placement.status is :displaced(reasons) {
       every reason in reasons {
-        is_blocking(@screen, @floaters[index].item, @areas, @settled, index, reason)
+        is_blocking(
+          @screen,
+          home_of(@screen, @floaters[index].item),
+          @areas,
+          @settled,
+          index,
+          reason,
+        )
+      }
+    }
+  }
+  claim every index, entry in @settled {
+    if entry is some(placement) {
+      every covered in placement.covers {
+        is_blocking(@screen, placement.frame, @areas, @settled, index, covered)
       }
     }
   }
@@ -129,12 +146,22 @@ fn place(
   claim rules.is_well_placed(screen, floater, areas, result)
   claim if result.status is :displaced(reasons) {
     every reason in reasons {
-      is_source_at(screen.home_frame(floater.item), blockers, reason)
+      is_source_at(home_of(screen, floater.item), blockers, reason)
     }
   }
 
+  claim every covered in result.covers { is_source_at(result.frame, blockers, covered) }
+
   home = screen.home_frame(floater.item)
   frame = floater.held else target_frame(screen, floater.item, blockers)
+
+  // The search ranks blockers, and the rule speaks of areas.
+  prove if floater.held is none {
+    rules.covers_only_what_it_must(screen, floater.item, areas, frame)
+  } by {
+    ranks_as_areas_do(screen, floater.item, frame, blockers, areas)
+  }
+
   status: Status = if floater.held is not none {
     :held
   } else if frame == home {
@@ -162,7 +189,7 @@ fn target_frame(screen: Screen, item: Item, blockers: [Blocker]) -> Rect {
   }
 
   claim every rival: Rect {
-    if screen.is_allowed(item, rival) { is_no_worse(result, rival, blockers) }
+    if is_allowed_spot(screen, item, rival) { is_no_worse(result, rival, blockers) }
   }
 
   home = screen.home_frame(item)
@@ -208,6 +235,9 @@ fn is_blocked_at(frame: Rect, blockers: [Blocker]) -> Bool {
 fn obstructions_at(frame: Rect, blockers: [Blocker]) -> List<Obstruction> {
   claim (result.size > 0) == is_blocked_at(frame, blockers)
   claim every source in result { is_source_at(frame, blockers, source) }
+  claim every each in blockers {
+    if frame.overlaps(each.obstacle.rect) { result.has(each.source) }
+  }
 
   var found = blockers.filter(each => frame.overlaps(each.obstacle.rect))
   found.sort_with((a, b) => a.obstacle.rank > b.obstacle.rank)
@@ -251,14 +281,29 @@ spec fn is_no_worse(frame: Rect, rival: Rect, blockers: [Blocker]) -> Bool {
 
 spec fn is_blocking(
   screen: Screen,
-  item: Item,
+  frame: Rect,
   areas: [Area],
   settled: [Placement?],
   index: Int,
   reason: Obstruction,
 ) -> Bool {
-  (any area in areas { rules.is_area_in_way(screen, item, area, reason) })
+  (any area in areas { rules.is_area_in_way(screen, frame, area, reason) })
     or any at, entry in settled {
-      at != index and entry is some(other) and rules.is_item_in_way(screen, item, other, reason)
+      at != index and entry is some(other) and rules.is_item_in_way(screen, frame, other, reason)
     }
+}
+
+proof fn ranks_as_areas_do(
+  screen: Screen,
+  item: Item,
+  frame: Rect,
+  blockers: [Blocker],
+  areas: [Area],
+) {
+  require starts_with_areas(screen, blockers, areas)
+  require every rival: Rect {
+    if is_allowed_spot(screen, item, rival) { is_no_worse(frame, rival, blockers) }
+  }
+
+  claim rules.covers_only_what_it_must(screen, item, areas, frame)
 }

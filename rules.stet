@@ -15,6 +15,7 @@ pub spec fn is_well_placed(
   frame = placement.frame
   placement.id == floater.id
     and is_part_on_screen(screen, frame, placement.visible)
+    and lists_every_area(screen, floater.item, areas, placement)
     and if floater.held is some(held) {
       placement.status is :held and frame == held
     } else {
@@ -97,27 +98,68 @@ pub spec fn has_true_reasons(
 ) -> Bool {
   if placements.get(index) is some(placement) and placement.status is :displaced(reasons) {
     every reason in reasons {
-      (any area in areas { is_area_in_way(screen, item, area, reason) })
-        or any at, other in placements {
-          at != index and is_item_in_way(screen, item, other, reason)
-        }
+      is_in_way(screen, home_of(screen, item), areas, placements, index, reason)
     }
   } else {
     true
   }
 }
 
-pub spec fn is_area_in_way(screen: Screen, item: Item, area: Area, reason: Obstruction) -> Bool {
-  reason == :area(area.name) and covers(screen, home_of(screen, item), area.rect)
+// An item's `covers` names only what it's over.
+pub spec fn has_true_covers(
+  screen: Screen,
+  areas: [Area],
+  placements: [Placement],
+  index: Int,
+) -> Bool {
+  placements.get(index) is some(placement) and every covered in placement.covers {
+    is_in_way(screen, placement.frame, areas, placements, index, covered)
+  }
+}
+
+// No area is left out of the reasons, or out of `covers`.
+pub spec fn lists_every_area(
+  screen: Screen,
+  item: Item,
+  areas: [Area],
+  placement: Placement,
+) -> Bool {
+  lists_areas_at(screen, placement.frame, areas, placement.covers)
+    and if placement.status is :displaced(reasons) {
+      lists_areas_at(screen, home_of(screen, item), areas, reasons)
+    } else {
+      true
+    }
+}
+
+spec fn lists_areas_at(screen: Screen, frame: Rect, areas: [Area], list: [Obstruction]) -> Bool {
+  every area in areas {
+    if covers(screen, frame, area.rect) { list.has(:area(area.name)) }
+  }
+}
+
+// Whether `named` is an area that's over this frame, or any item there but the one at `index`.
+spec fn is_in_way(
+  screen: Screen,
+  frame: Rect,
+  areas: [Area],
+  placements: [Placement],
+  index: Int,
+  named: Obstruction,
+) -> Bool {
+  (any area in areas { is_area_in_way(screen, frame, area, named) })
+    or any at, other in placements { at != index and is_item_in_way(screen, frame, other, named) }
+}
+
+pub spec fn is_area_in_way(screen: Screen, frame: Rect, area: Area, named: Obstruction) -> Bool {
+  named == :area(area.name) and covers(screen, frame, area.rect)
 }
 
 pub spec fn is_item_in_way(
   screen: Screen,
-  item: Item,
+  frame: Rect,
   other: Placement,
-  reason: Obstruction,
+  named: Obstruction,
 ) -> Bool {
-  reason == :item(other.id)
-    and other.status is not :held
-    and covers(screen, home_of(screen, item), other.frame)
+  named == :item(other.id) and other.status is not :held and covers(screen, frame, other.frame)
 }
