@@ -47,6 +47,10 @@ pub fn arrange(screen: Screen, floaters: [Floater], areas: [Area]) -> List<Place
     rules.has_true_reasons(screen, floater.item, areas, result, index)
   }
 
+  claim every index, floater in floaters {
+    rules.gives_way_only_if_it_must(screen, floater.item, areas, result, index)
+  }
+
   claim every index in 0..result.size { rules.has_true_covers(screen, areas, result, index) }
 
   var board = Board {
@@ -59,17 +63,32 @@ pub fn arrange(screen: Screen, floaters: [Floater], areas: [Area]) -> List<Place
 
   // Items whose homes are clear go first, so that a displaced item never takes one of those.
   for index, floater in floaters {
+    invariant every at, entry in board.settled {
+      if entry is some(placement) { at < index and rules.keeps_its_home(placement) }
+    }
+
+    invariant every done in 0..index {
+      has_had_its_turn(screen, floaters[done], areas, board.settled, done)
+    }
+
     if floater.held is not none { continue }
     if not is_blocked_at(screen.home_frame(floater.item), board.blockers) { board.settle(index) }
   }
 
   for index, floater in floaters {
+    invariant every done in 0..floaters.size {
+      has_had_its_turn(screen, floaters[done], areas, board.settled, done)
+    }
+
     if floater.held is none { board.settle(index) }
   }
 
   // Held items go last, so that each can list all the items that it's over.
   for index in 0..floaters.size {
     invariant every done in 0..index { board.settled[done] is not none }
+    invariant every done in 0..floaters.size {
+      has_had_its_turn(screen, floaters[done], areas, board.settled, done)
+    }
 
     board.settle(index)
   }
@@ -123,7 +142,13 @@ fn Board.settle(edit self, index: Size) {
 
   claim @settled[index] is not none
   claim every at, entry in old @settled {
-    if entry is not none { @settled[at] == entry }
+    if at != index or entry is not none { @settled[at] == entry }
+  }
+
+  claim if (old @settled)[index] is none
+      and @floaters[index].held is none
+      and not is_blocked_at(home_of(@screen, @floaters[index].item), old @blockers) {
+    @settled[index] is some(placed) and rules.keeps_its_home(placed)
   }
 
   if @settled[index] is not none { return }
@@ -151,6 +176,9 @@ fn place(
   }
 
   claim every covered in result.covers { is_source_at(result.frame, blockers, covered) }
+  claim if floater.held is none and not is_blocked_at(home_of(screen, floater.item), blockers) {
+    rules.keeps_its_home(result)
+  }
 
   home = screen.home_frame(floater.item)
   frame = floater.held else target_frame(screen, floater.item, blockers)
@@ -290,6 +318,27 @@ spec fn is_blocking(
   (any area in areas { rules.is_area_in_way(screen, frame, area, reason) })
     or any at, entry in settled {
       at != index and entry is some(other) and rules.is_item_in_way(screen, frame, other, reason)
+    }
+}
+
+// What the first pass leaves true of an item: it has its home, or something with a better right to
+// that place is there.
+spec fn has_had_its_turn(
+  screen: Screen,
+  floater: Floater,
+  areas: [Area],
+  settled: [Placement?],
+  index: Int,
+) -> Bool {
+  home = home_of(screen, floater.item)
+  floater.held is not none
+    or (settled.get(index) is some(some(own)) and rules.keeps_its_home(own))
+    or (any area in areas { rules.covers(screen, home, area.rect) })
+    or any at, entry in settled {
+      at < index
+        and entry is some(other)
+        and rules.keeps_its_home(other)
+        and rules.covers(screen, home, other.frame)
     }
 }
 

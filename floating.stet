@@ -290,6 +290,7 @@ pub fn Layout.placements(self) -> List<Placement> {
   claim every index, entry in @items.entry_list() {
     rules.is_well_placed(@screen, @floater(entry.key, entry.value), @areas, result[index])
       and rules.has_true_reasons(@screen, entry.value, @areas, result, index)
+      and rules.gives_way_only_if_it_must(@screen, entry.value, @areas, result, index)
       and rules.has_true_covers(@screen, @areas, result, index)
       and (result[index].status is :held) == @holds.has(entry.key)
   }

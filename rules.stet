@@ -105,6 +105,30 @@ pub spec fn has_true_reasons(
   }
 }
 
+// An item keeps its home, with nothing over it, unless an area is there, or an item that was added
+// earlier is keeping its own home there. So two items can't displace each other, and a displaced
+// item can't take a home that's clear.
+pub spec fn gives_way_only_if_it_must(
+  screen: Screen,
+  item: Item,
+  areas: [Area],
+  placements: [Placement],
+  index: Int,
+) -> Bool {
+  home = home_of(screen, item)
+  placements.get(index) is some(placement)
+    and (placement.status is :held
+      or keeps_its_home(placement)
+      or (any area in areas { covers(screen, home, area.rect) })
+      or any at, other in placements {
+        at < index and keeps_its_home(other) and covers(screen, home, other.frame)
+      })
+}
+
+pub spec fn keeps_its_home(placement: Placement) -> Bool {
+  placement.status is :at_home and placement.covers.size == 0
+}
+
 // An item's `covers` names only what it's over.
 pub spec fn has_true_covers(
   screen: Screen,

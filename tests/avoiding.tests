@@ -91,6 +91,10 @@ test "of two items with one home, the later waits beside the earlier" {
 
 test "a displaced item doesn't push a later one from its home" {
   var layout = bare_phone_with("call", video)
+  for number in 0..each(0, 1, 20) {
+    layout.add("button {number}", Item { ..button, home: :corner(:top_left) })
+  }
+
   layout.add("chat", Item { ..button, home: :edge(:right, Fraction(1, 2)) })
   layout.keep_clear("keyboard", keyboard)
   expect layout.placement("chat").status == :at_home
