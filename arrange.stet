@@ -51,6 +51,14 @@ pub fn arrange(screen: Screen, floaters: [Floater], areas: [Area]) -> List<Place
     rules.gives_way_only_if_it_must(screen, floater.item, areas, result, index)
   }
 
+  claim every index, floater in floaters {
+    rules.covers_nothing_if_it_can(screen, floater.item, areas, result, index)
+  }
+
+  claim every at in 0..result.size {
+    every earlier in 0..at { rules.lists_any_overlap(screen, result[earlier], result[at]) }
+  }
+
   claim every index in 0..result.size { rules.has_true_covers(screen, areas, result, index) }
 
   var board = Board {
@@ -134,6 +142,27 @@ type Board {
       }
     }
   }
+  claim every entry in @settled {
+    if entry is some(placement) and placement.status is not :held {
+      any each in @blockers { stands_for(@screen, each, entry) }
+    }
+  }
+  claim every at in 0..@settled.size {
+    every earlier in 0..at {
+      if @settled[earlier] is some(one) and @settled[at] is some(other) {
+        rules.lists_any_overlap(@screen, one, other)
+      }
+    }
+  }
+  claim every index, entry in @settled {
+    if entry is some(placement) and rules.has_to_cover(placement) {
+      every rival: Rect {
+        if is_allowed_spot(@screen, @floaters[index].item, rival) {
+          is_taken(@screen, rival, @areas, @settled, index)
+        }
+      }
+    }
+  }
 
 // Places an item unless that's been done. It then blocks those that are placed after it. One that's
 // held blocks nothing, or the others would scatter as it passed.
@@ -176,6 +205,16 @@ fn place(
   }
 
   claim every covered in result.covers { is_source_at(result.frame, blockers, covered) }
+  claim every each in blockers {
+    if result.frame.overlaps(each.obstacle.rect) { result.covers.has(each.source) }
+  }
+
+  claim every rival: Rect {
+    if rules.has_to_cover(result) and is_allowed_spot(screen, floater.item, rival) {
+      is_blocked_at(rival, blockers)
+    }
+  }
+
   claim if floater.held is none and not is_blocked_at(home_of(screen, floater.item), blockers) {
     rules.keeps_its_home(result)
   }
@@ -319,6 +358,18 @@ spec fn is_blocking(
     or any at, entry in settled {
       at != index and entry is some(other) and rules.is_item_in_way(screen, frame, other, reason)
     }
+}
+
+spec fn is_taken(
+  screen: Screen,
+  frame: Rect,
+  areas: [Area],
+  settled: [Placement?],
+  index: Int,
+) -> Bool {
+  (any area in areas { rules.covers(screen, frame, area.rect) }) or any at, entry in settled {
+    at != index and entry is some(other) and rules.stands_on(screen, other, frame)
+  }
 }
 
 // What the first pass leaves true of an item: it has its home, or something with a better right to

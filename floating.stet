@@ -291,8 +291,15 @@ pub fn Layout.placements(self) -> List<Placement> {
     rules.is_well_placed(@screen, @floater(entry.key, entry.value), @areas, result[index])
       and rules.has_true_reasons(@screen, entry.value, @areas, result, index)
       and rules.gives_way_only_if_it_must(@screen, entry.value, @areas, result, index)
+      and rules.covers_nothing_if_it_can(@screen, entry.value, @areas, result, index)
       and rules.has_true_covers(@screen, @areas, result, index)
       and (result[index].status is :held) == @holds.has(entry.key)
+  }
+
+  claim every at in 0..result.size {
+    every earlier in 0..at {
+      rules.lists_any_overlap(@screen, result[earlier], result[at])
+    }
   }
 
   // Whatever has been done to an item, there's some of it on the screen to take hold of.

@@ -129,6 +129,41 @@ pub spec fn keeps_its_home(placement: Placement) -> Bool {
   placement.status is :at_home and placement.covers.size == 0
 }
 
+// If two items overlap and neither is held, one of them lists the other.
+pub spec fn lists_any_overlap(screen: Screen, one: Placement, other: Placement) -> Bool {
+  one.status is :held
+    or other.status is :held
+    or not covers(screen, one.frame, other.frame)
+    or one.covers.has(:item(other.id))
+    or other.covers.has(:item(one.id))
+}
+
+// An item lists something as covered only if each of its allowed spots is under an area or another
+// item. So two items overlap only if one of them has nowhere else to go.
+pub spec fn covers_nothing_if_it_can(
+  screen: Screen,
+  item: Item,
+  areas: [Area],
+  placements: [Placement],
+  index: Int,
+) -> Bool {
+  placements.get(index) is some(placement) and every rival: Rect {
+    if has_to_cover(placement) and is_allowed_spot(screen, item, rival) {
+      (any area in areas { covers(screen, rival, area.rect) })
+        or any at, other in placements { at != index and stands_on(screen, other, rival) }
+    }
+  }
+}
+
+pub spec fn has_to_cover(placement: Placement) -> Bool {
+  placement.status is not :held and placement.covers.size > 0
+}
+
+// A held item is in nobody's way.
+pub spec fn stands_on(screen: Screen, placement: Placement, frame: Rect) -> Bool {
+  placement.status is not :held and covers(screen, frame, placement.frame)
+}
+
 // An item's `covers` names only what it's over.
 pub spec fn has_true_covers(
   screen: Screen,
@@ -185,5 +220,5 @@ pub spec fn is_item_in_way(
   other: Placement,
   named: Obstruction,
 ) -> Bool {
-  named == :item(other.id) and other.status is not :held and covers(screen, frame, other.frame)
+  named == :item(other.id) and stands_on(screen, other, frame)
 }
