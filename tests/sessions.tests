@@ -5,8 +5,9 @@ import floating {
   Settings, Vector,
 }
 import random
+import ./model { Model, common_part }
 
-type Name = a | b | c
+type Name = a | b | c | d
 
 type Step =
   | add(Name, Item)
@@ -22,47 +23,70 @@ type Step =
   | untuck(Name)
 
 // A layout, and the test's own record of what it has been told.
-type Session {
-  layout: Layout,
-  bounds: Rect,
-  settings: Settings,
-  areas: Map<Text, (Rect, Rank)> = Map(),
-}
+type Session { layout: Layout, model: Model, held: Set<Text> = Set() }
 
 fn Session.new(bounds: Rect, settings: Settings) -> Session {
-  Session { layout: Layout(bounds, settings), bounds, settings }
+  Session { layout: Layout(bounds, settings), model: Model { bounds, settings } }
 }
 
 fn Session.apply(edit self, step: Step) {
   match step {
-    :add(id, item) => @layout.add(id.name, item)
-    :remove(id) => @layout.remove(id.name)
-    :set_size(id, size) => @layout.set_size(id.name, size)
+    :add(id, item) => {
+      @layout.add(id.name, item)
+      @model.items[id.name] = item
+    }
+    :remove(id) => {
+      @layout.remove(id.name)
+      @model.items.retain((other, _) => other != id.name)
+      _ = @held.swap_remove(id.name)
+    }
+    :set_size(id, size) => {
+      @layout.set_size(id.name, size)
+      @model.items[id.name].size = size
+    }
     :set_screen(bounds) => {
       @layout.set_screen(bounds)
-      @bounds = bounds
+      @model.bounds = bounds
     }
     :keep_clear(area, rect, rank) => {
       @layout.keep_clear(area.name, rect, rank)
-      @areas[area.name] = (rect, rank)
+      @model.areas[area.name] = (rect, rank)
     }
     :remove_area(area) => {
       @layout.remove_area(area.name)
-      _ = @areas.swap_remove(area.name)
+      @model.areas.retain((other, _) => other != area.name)
     }
-    :drag(id, translation) => @layout.drag(id.name, translation)
-    :pinch(id, scale) => @layout.pinch(id.name, scale)
-    :release(id, velocity) => @layout.release(id.name, velocity)
-    :cancel(id) => @layout.cancel(id.name)
-    :untuck(id) => @layout.untuck(id.name)
+    :drag(id, translation) => {
+      @layout.drag(id.name, translation)
+      @held.add(id.name)
+    }
+    :pinch(id, scale) => {
+      @layout.pinch(id.name, scale)
+      @held.add(id.name)
+    }
+    :release(id, velocity) => {
+      @layout.release(id.name, velocity)
+      if @held.swap_remove(id.name) { @model.items[id.name] = @item(id.name) }
+    }
+    :cancel(id) => {
+      @layout.cancel(id.name)
+      _ = @held.swap_remove(id.name)
+    }
+    :untuck(id) => {
+      @layout.untuck(id.name)
+      if @model.items[id.name].home is :tucked(_, _) { @model.items[id.name] = @item(id.name) }
+    }
   }
 }
+
+fn Session.item(self, id: Str) -> Item { @layout.item(id) else panic("{id} has been added") }
 
 // Takes a step, and checks the rules that are cheap on a screen of any size.
 fn Session.play(edit self, step: Step) {
   before = copy @layout
   @apply(step) catch _ { expect @layout.placements() == before.placements() }
   for id in Name.all {
+    expect @layout.item(id.name) == @model.items.get(id.name)
     is_own_gesture = step is :release(target, _) | :untuck(target) and target == id
     if before.item(id.name) is some(was) and @layout.item(id.name) is some(now) {
       expect now.home == was.home or is_own_gesture
@@ -76,60 +100,20 @@ fn Session.play(edit self, step: Step) {
 fn Session.check_in_sight(self, placement: Placement) {
   frame = placement.frame
   visible = placement.visible
-  expect common_part([frame, @bounds]) == visible
+  expect common_part([frame, @model.bounds]) == visible
   if placement.is_tucked {
     expect visible.width == frame.width or visible.height == frame.height
-    expect visible.width <= @settings.handle or visible.height <= @settings.handle
+    expect visible.width <= @model.settings.handle or visible.height <= @model.settings.handle
   } else if placement.status is not :held {
     expect visible == frame
   }
 }
 
-fn common_part(rects: [Rect]) -> Rect? {
-  x = try rects.map(rect => rect.x).max()
-  y = try rects.map(rect => rect.y).max()
-  right = try rects.map(rect => rect.x + rect.width).min()
-  bottom = try rects.map(rect => rect.y + rect.height).min()
-  if x < right and y < bottom { Rect(x, y, right - x, bottom - y) } else { none }
-}
-
-fn Session.allowed_spots(self, item: Item, shape: Rect) -> List<Rect> {
-  margin = min(@settings.margin, min(@bounds.width, @bounds.height) / 4)
-  var spots = List<Rect>()
-  for left in -shape.width..@bounds.width {
-    for top in -shape.height..@bounds.height {
-      right = @bounds.width - shape.width - left
-      bottom = @bounds.height - shape.height - top
-      sides = [
-        (item.edges.left, left, min(top, bottom), shape.width),
-        (item.edges.right, right, min(top, bottom), shape.width),
-        (item.edges.top, top, min(left, right), shape.height),
-        (item.edges.bottom, bottom, min(left, right), shape.height),
-      ]
-
-      is_allowed = sides.any(((usage, gap, end_gap, depth)) => {
-        if item.home is :tucked(_, _) {
-          handle = max(1, min(@settings.handle, (depth - 1) / 2))
-          return usage is :park_or_tuck and gap == handle - depth and end_gap >= margin
-        }
-
-        usage is not :closed and gap - margin <= item.reach and sides.all(side => side.1 >= margin)
-      })
-
-      if is_allowed {
-        spots.push(Rect { ..shape, x: @bounds.x + left, y: @bounds.y + top })
-      }
-    }
-  }
-
-  spots
-}
-
 // The highest rank that a frame covers, or -1 if it's free.
 fn Session.worst_rank(self, frame: Rect) -> Int {
   var worst = -1
-  for _, (rect, rank) in @areas {
-    if common_part([frame, rect, @bounds]) is not none { worst = max(worst, rank) }
+  for _, (rect, rank) in @model.areas {
+    if common_part([frame, rect, @model.bounds]) is not none { worst = max(worst, rank) }
   }
 
   worst
@@ -137,18 +121,19 @@ fn Session.worst_rank(self, frame: Rect) -> Int {
 
 fn Session.rect_of(self, obstruction: Obstruction) -> Rect {
   match obstruction {
-    :area(name) => @areas[name].0
+    :area(name) => @model.areas[name].0
     :item(id) => @layout.placement(id).frame
   }
 }
 
 fn Session.check_well_placed(self, placement: Placement) {
-  item = @layout.item(placement.id) else panic("only items are placed")
-  spots = @allowed_spots(item, placement.frame)
+  item = @item(placement.id)
+  spots = @model.allowed_spots(item).map(spot => spot.frame)
   expect spots.has(placement.frame)
   expect spots.map(spot => @worst_rank(spot)).min() == @worst_rank(placement.frame)
+  @check_avoids_items(placement, spots)
 
-  var alone = Layout(@bounds, @settings)
+  var alone = Layout(@model.bounds, @model.settings)
   alone.add(placement.id, item)
   home = alone.placement(placement.id).frame
   :displaced(reasons) = placement.status else {
@@ -158,13 +143,33 @@ fn Session.check_well_placed(self, placement: Placement) {
 
   expect placement.frame != home and reasons.size > 0 and not reasons.has(:item(placement.id))
   for reason in reasons {
-    expect common_part([home, @rect_of(reason), @bounds]) is not none
+    expect common_part([home, @rect_of(reason), @model.bounds]) is not none
   }
 
-  for name, (rect, _) in @areas {
-    expect reasons.has(:area(name)) == (common_part([home, rect, @bounds]) is not none)
+  for name, (rect, _) in @model.areas {
+    expect reasons.has(:area(name)) == (common_part([home, rect, @model.bounds]) is not none)
     expect placement.covers.has(:area(name)) == (common_part([placement.visible, rect]) is not none)
   }
+}
+
+// An item doesn't lie over another that it lists, or over an area, while it has a free spot. Of two
+// that overlap, one lists the other.
+fn Session.check_avoids_items(self, placement: Placement, spots: [Rect]) {
+  others = @layout.placements().filter(each => each.id != placement.id and each.status is not :held)
+  for other in others {
+    if common_part([placement.visible, other.visible]) is not none {
+      expect placement.covers.has(:item(other.id)) != other.covers.has(:item(placement.id))
+    }
+  }
+
+  expect placement.covers.is_empty() or spots.all(spot => {
+    @worst_rank(spot) >= 0 or others.any(other => common_part([spot, other.visible]) is not none)
+  })
+}
+
+fn Session.check_against_model(self) {
+  held = Map.of(@held.keys(), id => (id, @layout.placement(id).frame))
+  expect @layout.placements() == @model.placements(held)
 }
 
 fn small_screen(edit rng: random.Rng) -> Rect {
@@ -185,7 +190,7 @@ fn small_item(edit rng: random.Rng) -> Item {
 }
 
 fn small_step(edit rng: random.Rng) -> Step {
-  name = Name.all[rng.below(3)]
+  name = Name.all[rng.below(Name.all.size)]
   vector = Vector(rng.below(41) - 20, rng.below(41) - 20)
   match rng.below(20) {
     0..=2 => :add(name, small_item(edit rng))
@@ -206,13 +211,15 @@ fn small_step(edit rng: random.Rng) -> Step {
 }
 
 test "the rules hold at every step of sessions on small screens" {
-  var rng = random.new(1), displaced = 0, displaced_handles = 0
+  var rng = random.new(1), displaced = 0, displaced_handles = 0, overlaps = 0
   for _ in 0..200 {
     settings = Settings { margin: rng.below(4), handle: 1 + rng.below(3), slop: 1, corner_pull: 1 }
     var session = Session(small_screen(edit rng), settings)
     for _ in 0..80 {
       session.play(small_step(edit rng))
+      session.check_against_model()
       for placement in session.layout.placements() {
+        if placement.covers.any(covered => covered is :item(_)) { overlaps += 1 }
         if placement.status is not :held { session.check_well_placed(placement) }
         if placement.status is :displaced(_) {
           displaced += 1
@@ -223,7 +230,7 @@ test "the rules hold at every step of sessions on small screens" {
   }
 
   // The checks would show little if these were rare.
-  expect displaced > 1000 and displaced_handles > 100
+  expect displaced > 1000 and displaced_handles > 100 and overlaps > 100
 }
 
 test "no numbers that a caller can pass lose an item or cause a panic" (

@@ -1,0 +1,193 @@
+// A slow, plain version of the layout, written from README.md and NOTES.md. It tries every pixel,
+// and shares no geometry with the package.
+import floating { Dimensions, Edge, EdgeUse, Item, Obstruction, Placement, Rank, Rect, Settings }
+
+// What a layout has been told. Ranks go up to 2.
+pub data Model {
+  bounds: Rect,
+  settings: Settings,
+  items: Map<Text, Item> = Map(),
+  areas: Map<Text, (Rect, Rank)> = Map(),
+}
+
+// Something to keep clear of. An item's rank is -1.
+data Thing { name: Obstruction, rect: Rect, rank: Int }
+
+// An allowed spot, and how far in from its edge it stands.
+pub data Spot { frame: Rect, lift: Int }
+
+pub fn common_part(rects: [Rect]) -> Rect? {
+  var x = rects[0].x, y = rects[0].y, right = Int.max_value(), bottom = Int.max_value()
+  for rect in rects {
+    x = max(x, rect.x)
+    y = max(y, rect.y)
+    right = min(right, rect.x + rect.width)
+    bottom = min(bottom, rect.y + rect.height)
+  }
+
+  if x < right and y < bottom { Rect(x, y, right - x, bottom - y) } else { none }
+}
+
+pub fn usage(item: Item, edge: Edge) -> EdgeUse {
+  [item.edges.left, item.edges.right, item.edges.top, item.edges.bottom][Int(edge)]
+}
+
+pub fn depth(frame: Rect, edge: Edge) -> Int {
+  if edge is :left | :right { frame.width } else { frame.height }
+}
+
+pub fn Model.margin(self) -> Int {
+  min(@settings.margin, min(@bounds.width, @bounds.height) / 4)
+}
+
+pub fn Model.handle(self, whole: Int) -> Int { max(1, min(@settings.handle, (whole - 1) / 2)) }
+
+// How far a frame is from one of the screen's edges.
+pub fn Model.gap(self, frame: Rect, edge: Edge) -> Int {
+  left = frame.x - @bounds.x
+  top = frame.y - @bounds.y
+  [left, @bounds.width - frame.width - left, top, @bounds.height - frame.height - top][Int(edge)]
+}
+
+pub fn Model.largest_zoom(self, item: Item) -> F64 {
+  min(
+    F64(@bounds.width - 2 * @margin()) / F64(item.size.width),
+    F64(@bounds.height - 2 * @margin()) / F64(item.size.height),
+  )
+}
+
+pub fn Model.size(self, item: Item) -> Dimensions {
+  zoom = min(item.zoom, @largest_zoom(item))
+  Dimensions(
+    max(1, (F64(item.size.width) * zoom).round().to_int_clamped()),
+    max(1, (F64(item.size.height) * zoom).round().to_int_clamped()),
+  )
+}
+
+pub fn Model.home(self, item: Item) -> Rect {
+  Dimensions { width, height } = @size(item)
+  spare_x = @bounds.width - 2 * @margin() - width
+  spare_y = @bounds.height - 2 * @margin() - height
+  out_x = @margin() + width - @handle(width)
+  out_y = @margin() + height - @handle(height)
+  (x, y) = match item.home {
+    :corner(:top_left) => (0, 0)
+    :corner(:top_right) => (spare_x, 0)
+    :corner(:bottom_left) => (0, spare_y)
+    :corner(:bottom_right) => (spare_x, spare_y)
+    :edge(edge, along) | :tucked(edge, along) => {
+      out = if item.home is :tucked(_, _) { 1 } else { 0 }
+      match edge {
+        :left => (-out * out_x, spare_y * along.part / along.whole)
+        :right => (spare_x + out * out_x, spare_y * along.part / along.whole)
+        :top => (spare_x * along.part / along.whole, -out * out_y)
+        :bottom => (spare_x * along.part / along.whole, spare_y + out * out_y)
+      }
+    }
+  }
+
+  Rect(@bounds.x + @margin() + x, @bounds.y + @margin() + y, width, height)
+}
+
+// A spot that two edges allow is listed for each of them.
+pub fn Model.allowed_spots(self, item: Item) -> List<Spot> {
+  Dimensions { width, height } = @size(item)
+  margin = @margin()
+  var spots = List<Spot>()
+  for left in -width..@bounds.width {
+    for top in -height..@bounds.height {
+      right = @bounds.width - width - left
+      bottom = @bounds.height - height - top
+      sides = [
+        (item.edges.left, left, min(top, bottom), width),
+        (item.edges.right, right, min(top, bottom), width),
+        (item.edges.top, top, min(left, right), height),
+        (item.edges.bottom, bottom, min(left, right), height),
+      ]
+
+      frame = Rect(@bounds.x + left, @bounds.y + top, width, height)
+      for (use, gap, end_gap, whole) in sides {
+        if use is :closed or end_gap < margin { continue }
+        if item.home is :tucked(_, _) {
+          if use is :park_or_tuck and gap == @handle(whole) - whole {
+            spots.push(Spot { frame, lift: 0 })
+          }
+        } else if gap - margin <= item.reach and sides.all(side => side.1 >= margin) {
+          spots.push(Spot { frame, lift: gap - margin })
+        }
+      }
+    }
+  }
+
+  spots
+}
+
+// Where the items belong, given the frames of those that are held.
+pub fn Model.placements(self, held: Map<Text, Rect>) -> List<Placement> {
+  var things = @areas.map((name, area) => Thing { name: :area(name), rect: area.0, rank: area.1 })
+  var placed = Map<Text, Placement>()
+  for needs_clear_home in [true, false] {
+    for id, item in @items {
+      if held.has(id) or placed.has(id) { continue }
+      home = @home(item)
+      reasons = @things_at(home, things)
+      if needs_clear_home and not reasons.is_empty() { continue }
+      frame = if reasons.is_empty() { home } else { @temporary_spot(item, things) }
+      placed[id] = Placement {
+        ..@held_at(id, frame, things),
+        is_tucked: item.home is :tucked(_, _),
+        status: if frame == home { :at_home } else { :displaced(reasons) },
+      }
+
+      things.push(Thing { name: :item(id), rect: frame, rank: -1 })
+    }
+  }
+
+  @items.map((id, _) => placed.get(id) else @held_at(id, held[id], things))
+}
+
+fn Model.held_at(self, id: Str, frame: Rect, things: [Thing]) -> Placement {
+  visible = common_part([frame, @bounds]) else panic("every item is in sight")
+  Placement {
+    id,
+    frame,
+    visible,
+    is_tucked: false,
+    status: :held,
+    covers: @things_at(frame, things),
+  }
+}
+
+fn Model.things_at(self, frame: Rect, things: [Thing]) -> List<Obstruction> {
+  found = things.filter(thing => common_part([frame, thing.rect, @bounds]) is not none)
+  found.sorted_by(thing => -thing.rank).map(thing => thing.name)
+}
+
+fn Model.temporary_spot(self, item: Item, things: [Thing]) -> Rect {
+  home = @home(item)
+  spots = @allowed_spots(item)
+  best = spots.min_by(spot => {
+    var pixels = [0; 4]
+    for thing in things {
+      if common_part([spot.frame, thing.rect, @bounds]) is some(part) {
+        pixels[thing.rank + 1] += part.width * part.height
+      }
+    }
+
+    detour = (spot.frame.x - home.x).abs() + (spot.frame.y - home.y).abs() + 2 * spot.lift
+    (pixels[3], pixels[2], pixels[1], pixels[0], detour, spot.frame.y, spot.frame.x)
+  })?.frame else panic("a home is an allowed spot")
+
+  // It steps back by a margin if that leaves one all round it: up or down, sideways, or else both.
+  margin = @margin()
+  for (x, y) in [(0, 0), (0, -1), (0, 1), (-1, 0), (1, 0), (-1, -1), (1, -1), (-1, 1), (1, 1)] {
+    frame = Rect { ..best, x: best.x + x * margin, y: best.y + y * margin }
+    padded =
+      Rect(frame.x - margin, frame.y - margin, frame.width + 2 * margin, frame.height + 2 * margin)
+    if spots.any(spot => spot.frame == frame) and @things_at(padded, things).is_empty() {
+      return frame
+    }
+  }
+
+  best
+}
