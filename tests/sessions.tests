@@ -5,6 +5,7 @@ import floating {
   Settings, Vector,
 }
 import random
+import ./hands { Grip }
 import ./model { Model, common_part }
 
 type Name = a | b | c | d
@@ -23,7 +24,7 @@ type Step =
   | untuck(Name)
 
 // A layout, and the test's own record of what it has been told.
-type Session { layout: Layout, model: Model, held: Set<Text> = Set() }
+type Session { layout: Layout, model: Model, grips: Map<Text, Grip> = Map() }
 
 fn Session.new(bounds: Rect, settings: Settings) -> Session {
   Session { layout: Layout(bounds, settings), model: Model { bounds, settings } }
@@ -31,52 +32,55 @@ fn Session.new(bounds: Rect, settings: Settings) -> Session {
 
 fn Session.apply(edit self, step: Step) {
   match step {
-    :add(id, item) => {
-      @layout.add(id.name, item)
-      @model.items[id.name] = item
-    }
+    :add(id, item) => @layout.add(id.name, item)
+    :remove(id) => @layout.remove(id.name)
+    :set_size(id, size) => @layout.set_size(id.name, size)
+    :set_screen(bounds) => @layout.set_screen(bounds)
+    :keep_clear(area, rect, rank) => @layout.keep_clear(area.name, rect, rank)
+    :remove_area(area) => @layout.remove_area(area.name)
+    :drag(id, translation) => @layout.drag(id.name, translation)
+    :pinch(id, scale) => @layout.pinch(id.name, scale)
+    :release(id, velocity) => @layout.release(id.name, velocity)
+    :cancel(id) => @layout.cancel(id.name)
+    :untuck(id) => @layout.untuck(id.name)
+  }
+}
+
+// Tells the model of a step that the layout has accepted.
+fn Session.follow(edit self, step: Step, before: Layout) {
+  match step {
+    :add(id, item) => @model.items[id.name] = item
     :remove(id) => {
-      @layout.remove(id.name)
       @model.items.retain((other, _) => other != id.name)
-      _ = @held.swap_remove(id.name)
+      _ = @grips.swap_remove(id.name)
     }
-    :set_size(id, size) => {
-      @layout.set_size(id.name, size)
-      @model.items[id.name].size = size
-    }
+    :set_size(id, size) => @model.items[id.name].size = size
     :set_screen(bounds) => {
-      @layout.set_screen(bounds)
+      for id in @grips.keys() {
+        @grips[id] = hands.carried_over(@model, @model.items[id], @grips[id], bounds)
+      }
+
       @model.bounds = bounds
     }
-    :keep_clear(area, rect, rank) => {
-      @layout.keep_clear(area.name, rect, rank)
-      @model.areas[area.name] = (rect, rank)
+    :keep_clear(area, rect, rank) => @model.areas[area.name] = (rect, rank)
+    :remove_area(area) => @model.areas.retain((other, _) => other != area.name)
+    :drag(id, translation) => @grips[id.name] = Grip { ..@grip(id.name, before), translation }
+    :pinch(id, scale) => @grips[id.name] = Grip { ..@grip(id.name, before), scale }
+    :release(id, velocity) => if @grips.swap_remove(id.name) is some(grip) {
+      @model.items[id.name] = hands.released(@model, @model.items[id.name], grip, velocity)
     }
-    :remove_area(area) => {
-      @layout.remove_area(area.name)
-      @model.areas.retain((other, _) => other != area.name)
-    }
-    :drag(id, translation) => {
-      @layout.drag(id.name, translation)
-      @held.add(id.name)
-    }
-    :pinch(id, scale) => {
-      @layout.pinch(id.name, scale)
-      @held.add(id.name)
-    }
-    :release(id, velocity) => {
-      @layout.release(id.name, velocity)
-      if @held.swap_remove(id.name) { @model.items[id.name] = @item(id.name) }
-    }
-    :cancel(id) => {
-      @layout.cancel(id.name)
-      _ = @held.swap_remove(id.name)
-    }
-    :untuck(id) => {
-      @layout.untuck(id.name)
-      if @model.items[id.name].home is :tucked(_, _) { @model.items[id.name] = @item(id.name) }
-    }
+    :cancel(id) => _ = @grips.swap_remove(id.name)
+    :untuck(id) => @model.items[id.name] = hands.untucked(@model, @model.items[id.name])
   }
+}
+
+// A gesture starts from where the item was shown.
+fn Session.grip(self, id: Str, before: Layout) -> Grip {
+  @grips.get(id) else hands.grip_on(before.placement(id).frame)
+}
+
+fn Session.held_frames(self) -> Map<Text, Rect> {
+  Map.of(@grips.keys(), id => (id, hands.held_frame(@model, @model.items[id], @grips[id])))
 }
 
 fn Session.item(self, id: Str) -> Item { @layout.item(id) else panic("{id} has been added") }
@@ -84,7 +88,14 @@ fn Session.item(self, id: Str) -> Item { @layout.item(id) else panic("{id} has b
 // Takes a step, and checks the rules that are cheap on a screen of any size.
 fn Session.play(edit self, step: Step) {
   before = copy @layout
-  @apply(step) catch _ { expect @layout.placements() == before.placements() }
+  var is_refused = false
+  @apply(step) catch _ {
+    expect @layout.placements() == before.placements()
+    is_refused = true
+  }
+
+  if not is_refused { @follow(step, before) }
+  for id, frame in @held_frames() { expect @layout.placement(id).frame == frame }
   for id in Name.all {
     expect @layout.item(id.name) == @model.items.get(id.name)
     is_own_gesture = step is :release(target, _) | :untuck(target) and target == id
@@ -167,11 +178,6 @@ fn Session.check_avoids_items(self, placement: Placement, spots: [Rect]) {
   })
 }
 
-fn Session.check_against_model(self) {
-  held = Map.of(@held.keys(), id => (id, @layout.placement(id).frame))
-  expect @layout.placements() == @model.placements(held)
-}
-
 fn small_screen(edit rng: random.Rng) -> Rect {
   Rect(rng.below(5) - 2, rng.below(5) - 2, 1 + rng.below(24), 1 + rng.below(24))
 }
@@ -191,7 +197,8 @@ fn small_item(edit rng: random.Rng) -> Item {
 
 fn small_step(edit rng: random.Rng) -> Step {
   name = Name.all[rng.below(Name.all.size)]
-  vector = Vector(rng.below(41) - 20, rng.below(41) - 20)
+  far = [2, 8, 20][rng.below(3)]
+  vector = Vector(rng.below(2 * far + 1) - far, rng.below(2 * far + 1) - far)
   match rng.below(20) {
     0..=2 => :add(name, small_item(edit rng))
     3 => :remove(name)
@@ -212,12 +219,19 @@ fn small_step(edit rng: random.Rng) -> Step {
 
 test "the rules hold at every step of sessions on small screens" {
   var rng = random.new(1), displaced = 0, displaced_handles = 0, overlaps = 0
-  for _ in 0..200 {
-    settings = Settings { margin: rng.below(4), handle: 1 + rng.below(3), slop: 1, corner_pull: 1 }
+  for _ in 0..600 {
+    settings = Settings {
+      margin: rng.below(4),
+      handle: 1 + rng.below(3),
+      glide_ms: 250 * rng.below(5),
+      slop: rng.below(3),
+      corner_pull: rng.below(4),
+    }
+
     var session = Session(small_screen(edit rng), settings)
     for _ in 0..80 {
       session.play(small_step(edit rng))
-      session.check_against_model()
+      expect session.layout.placements() == session.model.placements(session.held_frames())
       for placement in session.layout.placements() {
         if placement.covers.any(covered => covered is :item(_)) { overlaps += 1 }
         if placement.status is not :held { session.check_well_placed(placement) }

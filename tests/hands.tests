@@ -1,0 +1,137 @@
+// The part of the plain model that follows a gesture, and picks the home that it leads to.
+import floating { Corner, Dimensions, Edge, Fraction, Home, Item, Rect, Vector }
+import ./model { Model, depth, usage }
+
+// A gesture that's under way. With no translation, the item's center would be at `start`.
+pub data Grip { start: (Int, Int), translation: Vector? = none, scale: F64 = 1.0 }
+
+pub fn grip_on(frame: Rect) -> Grip {
+  Grip { start: (frame.x + frame.width / 2, frame.y + frame.height / 2) }
+}
+
+fn Grip.moved(self) -> Vector { @translation else Vector(0, 0) }
+
+fn pinched(model: Model, item: Item, grip: Grip) -> Item {
+  shown = min(item.zoom, model.largest_zoom(item))
+  zoom = min(shown * grip.scale, model.largest_zoom(item))
+  if zoom == shown {
+    item
+  } else {
+    Item { ..item, zoom: zoom.clamp(item.min_zoom, item.max_zoom) }
+  }
+}
+
+pub fn held_frame(model: Model, item: Item, grip: Grip) -> Rect {
+  Dimensions { width, height } = model.size(pinched(model, item, grip))
+  bounds = model.bounds
+  left = grip.start.0 + grip.moved().x - width / 2 - bounds.x
+  top = grip.start.1 + grip.moved().y - height / 2 - bounds.y
+  Rect(
+    bounds.x + left.clamp(model.handle(width) - width, bounds.width - model.handle(width)),
+    bounds.y + top.clamp(model.handle(height) - height, bounds.height - model.handle(height)),
+    width,
+    height,
+  )
+}
+
+// The same grip, at the same place in proportion on another screen.
+pub fn carried_over(model: Model, item: Item, grip: Grip, to: Rect) -> Grip {
+  from = model.bounds
+  if from == to { return grip }
+  (x, y) = grip_on(held_frame(model, item, grip)).start
+  Grip {
+    ..grip,
+    start: (
+      to.x + in_proportion(x - from.x, from.width, to.width) - grip.moved().x,
+      to.y + in_proportion(y - from.y, from.height, to.height) - grip.moved().y,
+    ),
+  }
+}
+
+fn in_proportion(offset: Int, from: Int, to: Int) -> Int {
+  if offset < 0 { offset } else if offset > from { to + offset - from } else { offset * to / from }
+}
+
+pub fn released(model: Model, held: Item, grip: Grip, velocity: Vector) -> Item {
+  item = pinched(model, held, grip)
+  translation = grip.translation else return item
+  across = velocity.x * model.settings.glide_ms / 1000
+  down = velocity.y * model.settings.glide_ms / 1000
+  slop = model.settings.slop
+  if (translation.x + across).abs() <= slop and (translation.y + down).abs() <= slop { return item }
+
+  frame = held_frame(model, held, grip)
+  landing = landed(model, frame, across, down)
+  outward = [-across, across, -down, down]
+  pushed = Edge.all.filter(edge => {
+    is_drift = 0 < outward[Int(edge)] < (if edge is :left | :right { down } else { across }).abs()
+    hidden = (if is_drift { 0 } else { outward[Int(edge)] }) - model.gap(frame, edge)
+    usage(item, edge) is :park_or_tuck
+      and model.gap(frame, edge) < 0
+      and 2 * hidden >= depth(frame, edge)
+  })
+
+  furthest = pushed.min_by(edge => model.gap(frame, edge) - outward[Int(edge)])
+  if furthest is some(edge) {
+    return Item { ..item, home: :tucked(edge, along(model, landing, edge)) }
+  }
+
+  Item { ..item, home: nearest_home(model, item, landing) }
+}
+
+pub fn untucked(model: Model, item: Item) -> Item {
+  if item.home is not :tucked(_, _) { return item }
+  Item { ..item, home: nearest_home(model, item, landed(model, model.home(item), 0, 0)) }
+}
+
+// Where a frame stops after a glide, if it has to end up inside the margin.
+fn landed(model: Model, frame: Rect, across: Int, down: Int) -> Rect {
+  spare = Edge.all.map(edge => model.gap(frame, edge) - model.margin())
+  Rect {
+    ..frame,
+    x: frame.x + across.clamp(-spare[0], spare[1]),
+    y: frame.y + down.clamp(-spare[2], spare[3]),
+  }
+}
+
+fn along(model: Model, frame: Rect, edge: Edge) -> Fraction {
+  ends: [Edge; 2] = if edge is :left | :right { [:top, :bottom] } else { [:left, :right] }
+  before = model.gap(frame, ends[0]) - model.margin()
+  after = model.gap(frame, ends[1]) - model.margin()
+  if before == after { Fraction(1, 2) } else { Fraction(before, before + after) }
+}
+
+fn edges_of(home: Home) -> List<Edge> {
+  match home {
+    :corner(:top_left) => [:top, :left]
+    :corner(:top_right) => [:top, :right]
+    :corner(:bottom_left) => [:bottom, :left]
+    :corner(:bottom_right) => [:bottom, :right]
+    :edge(edge, _) | :tucked(edge, _) => [edge]
+  }
+}
+
+fn distance(model: Model, item: Item, home: Home, frame: Rect) -> Int {
+  there = model.home(Item { ..item, home })
+  (there.x - frame.x).abs() + (there.y - frame.y).abs()
+}
+
+// Of those that are nearest to a frame, this is the one that keeps most of the item's edges.
+fn nearest(model: Model, item: Item, homes: [Home], frame: Rect) -> Home {
+  allowed = homes.filter(home => edges_of(home).any(edge => usage(item, edge) is not :closed))
+  allowed.min_by(home => {
+    new_edges = edges_of(home).count(edge => not edges_of(item.home).has(edge))
+    (distance(model, item, home, frame), new_edges)
+  }) else panic("an item has an open edge")
+}
+
+fn nearest_home(model: Model, item: Item, frame: Rect) -> Home {
+  corners = Corner.all.map(corner => Home.corner(corner))
+  if item.snap is :corners { return nearest(model, item, corners, frame) }
+
+  home =
+    nearest(model, item, Edge.all.map(edge => Home.edge(edge, along(model, frame, edge))), frame)
+  parked = model.home(Item { ..item, home })
+  corner = nearest(model, item, corners, parked)
+  if distance(model, item, corner, parked) <= model.settings.corner_pull { corner } else { home }
+}
