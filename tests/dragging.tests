@@ -173,3 +173,14 @@ test "an item that's removed takes its gesture with it" {
   layout.add("call", video)
   expect layout.placement("call").status == :at_home
 }
+
+test "the largest numbers that a window system has are accepted" {
+  least = -0x8000_0000
+  most = 0x7fff_ffff
+  var layout = Layout(portrait, Settings { glide_ms: most })
+  layout.add("call", Item { size: Dimensions(most, most) })
+  layout.keep_clear("far away", Rect(least, most, most, most))
+  layout.drag("call", Vector(most, least))
+  layout.release("call", Vector(most, least))
+  expect layout.placement("call").visible == Rect(376, 16, 24, 368)
+}

@@ -93,3 +93,7 @@ test "an item that's added to a new layout is where it was left" {
   restored.add("call", layout.item("call") else panic("it was added above"))
   expect restored.placements() == layout.placements()
 }
+
+test "an item whose zoom could reach zero is refused" {
+  expect phone_with("call", Item { ..zoomable, min_zoom: 0.0 }) fails :invalid_zoom("call")
+}
