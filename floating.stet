@@ -203,7 +203,7 @@ pub fn Layout.remove(edit self, id: Str) fails Problem {
 pub fn Layout.drag(edit self, id: Str, translation: Vector) fails Problem {
   claim succeeds == (old @items).has(id)
   claim if succeeds {
-    @holds.get(id) is some(now) and now.translation == translation
+    @holds.get(id) is some(now) and now.translation == translation and now.is_dragged
   }
 
   claim @leaves_others_alone(old self, id)
@@ -234,6 +234,17 @@ pub fn Layout.release(edit self, id: Str, velocity: Vector = Vector(0, 0)) fails
   claim not @holds.has(id)
   claim if not (old @holds).has(id) { identical(@item(id), (old self).item(id)) }
   claim if not (old self).is_dragged(id) { @item(id)?.home == (old self).item(id)?.home }
+
+  // A tap leaves the home alone, and no throw hides an item that was still wholly in view.
+  claim if (old @holds).get(id) is some(hold)
+      and (old @items).get(id) is some(was)
+      and @items.get(id) is some(now)
+      and now.home != was.home {
+    not rules.is_tap(@screen, hold.translation, velocity)
+      and (now.home is not :tucked(_, _)
+        or rules.is_over_an_edge(@screen, hold.frame(@screen, was)))
+  }
+
   claim if (old self).item(id) is some(was) {
     @item(id) is some(now) and identical(now, Item { ..was, home: now.home, zoom: now.zoom })
   }
@@ -313,7 +324,9 @@ fn Layout.floater(self, id: Str, item: Item) -> Floater {
 
   claim result.id == id and identical(result.item, item)
   claim if result.held is some(frame) {
-    @holds.has(id) and frame.overlaps(@screen.bounds)
+    @holds.get(id) is some(hold)
+      and frame == hold.frame(@screen, item)
+      and frame.overlaps(@screen.bounds)
   } else {
     not @holds.has(id)
   }

@@ -1,7 +1,6 @@
-// The rules about placements in NOTES.md, in the terms that the claims use. Nothing here is
-// compiled.
+// The rules in NOTES.md, in the terms that the claims use. Nothing here is compiled.
 import ./arrange { Area, Floater, Obstruction, Placement }
-import ./geometry { Rect }
+import ./geometry { Rect, Vector }
 import ./item { Item }
 import ./screen { Screen }
 import ./spots { handle_depth, home_of, is_allowed_spot }
@@ -221,4 +220,17 @@ pub spec fn is_item_in_way(
   named: Obstruction,
 ) -> Bool {
   named == :item(other.id) and stands_on(screen, other, frame)
+}
+
+// A touch that ends within the slop of where it began, and is still when it lifts.
+pub spec fn is_tap(screen: Screen, translation: Vector, velocity: Vector) -> Bool {
+  slop = screen.settings.slop
+  -slop <= translation.x <= slop
+    and -slop <= translation.y <= slop
+    and velocity.x == 0
+    and velocity.y == 0
+}
+
+pub spec fn is_over_an_edge(screen: Screen, frame: Rect) -> Bool {
+  not is_part_on_screen(screen, frame, frame)
 }
