@@ -25,13 +25,16 @@ Rules 2 to 4 and 6 are about an item that no finger is holding.
 - A temporary spot depends only on how things are now, and not on where the item was before.
 - Of two items that want one place, the one that was added first gets it. But a displaced item never
   pushes another from a clear home.
+- The reasons are the areas over an item's home, from the highest rank down, and then the items that
+  took that place first. One that only moves there after the item has left isn't a reason.
 - Other items ignore one that's held, so one that was waiting for its place moves in. A held item's
   `covers` lists all that it's over, apart from other held items.
 - An item tucks if it's over the edge when it's let go, and at least half of it would be once it has
   glided. A throw across the screen or along an edge never tucks it.
 - An item that parks only in corners can still be tucked anywhere along an edge. A tap brings it out
   to the allowed home that's nearest to its tucked home.
-- A tap, or a pinch without a drag, leaves the home alone, even while the item is displaced.
+- A tap, or a pinch without a drag, leaves the home alone, even while the item is displaced. A
+  velocity makes a throw only if the gesture has had a `drag`, however short.
 - An item that's dropped on a protected area has its home there, and waits nearby until that clears.
 - An item that's too large for the screen shrinks in proportion, until there's room again. The margin
   is never more than a quarter of the screen's shorter side.

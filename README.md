@@ -73,24 +73,56 @@ throw glides (`glide_ms`, 250), how far a tap may move (`slop`, 8) and a corner'
 (`corner_pull`, 24).
 
 ## What's proved
-These hold after any sequence of calls. floating.stet and rules.stet have the claims.
-- Only `release` after a drag or a pinch, and `untuck`, change a home, and only that of their own item.
-- An item that isn't held is at its home, unless an area or another item is over that. If it's
-  anywhere else, it has at least one reason, and each reason names something that is over its home.
-- An item that isn't held is in one of its allowed spots, and covers no area if any of those is
-  free. If it covers an area, then every allowed spot would cover one that ranks at least as high.
+These hold after any sequence of calls. The claims are in floating.stet. Their terms are defined in
+rules.stet and spots.stet, which say where a home and the allowed spots are without using the
+package's geometry.
+
+**Calls**
+- Only `release` after a drag, and `untuck` of a tucked item, change a home. A pinch without a drag
+  doesn't, and nor does a tap that lifts with no velocity. A throw tucks an item only if it was
+  already over an edge.
+- A call about one item leaves every other item, and its gesture, alone. An item is held from `drag`
+  or `pinch` until its own `release`, `cancel` or `remove`, and `cancel` changes nothing else.
+- `keep_clear` leaves nothing of the area that it replaces, and `remove_area` removes just the one.
+  No call changes the settings, or reorders the items.
+- `placement(id)` is that item's entry in `placements()`. What `item(id)` returns is always valid for
+  `add`.
+- A call fails only for an unknown or repeated id, an unusable screen, a home that the item doesn't
+  allow, or a bad zoom or scale, and then it changes nothing. No call panics. A number that's outside
+  its type's range, such as a negative width, is the caller's mistake, and is stopped in the caller's
+  code.
+
+**An item that isn't held**
+- It's at its home with nothing over it, unless an area is there, or an item that was added earlier
+  is at its own clear home there.
+- It's in one of its allowed spots, and covers no area if any of those is free of areas. If it covers
+  an area, then every allowed spot would cover one that ranks at least as high.
+- If two overlap, one of them lists the other in `covers`, and each allowed spot of that one has an
+  area or another item over it.
+- If it's away from home, it has at least one reason. Each reason names something that is over its
+  home, and every area that's there is named.
 - A parked item is wholly on the screen. A tucked one shows a handle along all of one side. That's
   as deep as the setting, or just under half the item if that's less, and always at least a pixel.
-  Even a held item is partly on the screen.
-- A call that fails changes nothing, and no call panics. A number that's outside its type's range,
-  such as a negative width, is the caller's mistake, and is stopped in the caller's code.
+
+**Any item**
+- Some of it is on the screen, and `visible` is that part. `covers` names only what it's over, and
+  every area that it's over.
+- If it isn't held, has a zoom of 1 and fits inside the margin, it's shown at its own size.
 
 ## What's only tested
-- Which home a drop, a throw or a tap picks, and just where on the screen a home is.
-- The sizes that come from pinching, and from shrinking to fit.
+Random sessions on small screens compare every placement and every home with a plain model, which
+tries each pixel (tests/sessions.tests). They, and the examples in tests/, are all that check:
+- Which home a drop, a throw or a tap on a handle picks, and that a drag changes the home at all.
+- Where a held item is, as it follows the finger or the screen changes.
+- The sizes that come from zooming, pinching and shrinking to fit. The proofs take those from the
+  code, so they hold for an item at whatever size it's shown.
 - That the temporary spot covers the fewest pixels and is otherwise the nearest, and the margin
-  that's left around it. The search is compared with one that tries every pixel.
-- That items avoid each other, and that the reasons and `covers` are complete and in order.
+  that's left around it. Also which of two displaced items has first choice.
+- The order of the reasons and of `covers`, that no item is missing from the reasons, and that none
+  is missing from a held item's `covers`.
+- Which `Problem` a call fails with, and the defaults.
+
+No rule relies on a check at run time.
 
 ## Speed
 bench/main.stet times `placements()`. Three displaced items among 20 areas took about 0.15 ms. It's
