@@ -90,6 +90,11 @@ test "a tucked item can be slid along its edge, pulled out or flicked out" {
   expect home_after(tucked, Vector(3, 0), Vector(200, 0)) == button.home
 }
 
+test "an item that's pulled into full view stays out, wherever a throw would have landed it" {
+  tucked = Item { ..video, home: :tucked(:right, Fraction(1, 1)) }
+  expect home_after(tucked, Vector(-200, 0), Vector(each(760, 800, 840), 0)) == video.home
+}
+
 test "a tap on the handle brings an item out" {
   (item, frame) = each((video, video_home), (button, Rect(330, 550, 60, 60)))
   var layout = phone_with("it", Item { ..item, home: :tucked(:right, Fraction(3, 4)) })
