@@ -235,14 +235,21 @@ pub fn Layout.release(edit self, id: Str, velocity: Vector = Vector(0, 0)) fails
   claim if not (old @holds).has(id) { identical(@item(id), (old self).item(id)) }
   claim if not (old self).is_dragged(id) { @item(id)?.home == (old self).item(id)?.home }
 
-  // A tap leaves the home alone, and no throw hides an item that was still wholly in view.
+  // A tap leaves the home alone.
+  claim if (old @holds).get(id) is some(hold)
+      and rules.is_tap(@screen, hold.translation, velocity) {
+    @item(id)?.home == (old self).item(id)?.home
+  }
+
+  // An item is hidden only behind an edge that it was over when it was let go, unless it was tucked
+  // already and has hardly been moved.
   claim if (old @holds).get(id) is some(hold)
       and (old @items).get(id) is some(was)
       and @items.get(id) is some(now)
-      and now.home != was.home {
-    not rules.is_tap(@screen, hold.translation, velocity)
-      and (now.home is not :tucked(_, _)
-        or rules.is_over_an_edge(@screen, hold.frame(@screen, was)))
+      and now.home is :tucked(edge, _) {
+    rules.is_over(@screen, edge, hold.frame(@screen, was))
+      or (now.home == was.home
+        and (not hold.is_dragged or rules.is_within_slop(@screen, hold.translation)))
   }
 
   claim if (old self).item(id) is some(was) {

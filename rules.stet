@@ -1,6 +1,6 @@
 // The rules in NOTES.md, in the terms that the claims use. Nothing here is compiled.
 import ./arrange { Area, Floater, Obstruction, Placement }
-import ./geometry { Rect, Vector }
+import ./geometry { Edge, Rect, Vector }
 import ./item { Item }
 import ./screen { Screen }
 import ./spots { handle_depth, home_of, is_allowed_spot }
@@ -224,13 +224,20 @@ pub spec fn is_item_in_way(
 
 // A touch that ends within the slop of where it began, and is still when it lifts.
 pub spec fn is_tap(screen: Screen, translation: Vector, velocity: Vector) -> Bool {
-  slop = screen.settings.slop
-  -slop <= translation.x <= slop
-    and -slop <= translation.y <= slop
-    and velocity.x == 0
-    and velocity.y == 0
+  is_within_slop(screen, translation) and velocity.x == 0 and velocity.y == 0
 }
 
-pub spec fn is_over_an_edge(screen: Screen, frame: Rect) -> Bool {
-  not is_part_on_screen(screen, frame, frame)
+pub spec fn is_within_slop(screen: Screen, translation: Vector) -> Bool {
+  slop = screen.settings.slop
+  -slop <= translation.x <= slop and -slop <= translation.y <= slop
+}
+
+// Whether some of a frame is past one of the screen's edges.
+pub spec fn is_over(screen: Screen, edge: Edge, frame: Rect) -> Bool {
+  match edge {
+    :left => frame.x < screen.bounds.x
+    :right => right(frame) > right(screen.bounds)
+    :top => frame.y < screen.bounds.y
+    :bottom => bottom(frame) > bottom(screen.bounds)
+  }
 }
