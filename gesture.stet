@@ -82,10 +82,16 @@ pub fn Hold.released(self, screen: Screen, item: Item, velocity: Vector) -> Item
 
   // A tap or a pinch on a displaced item mustn't make a home of its temporary spot. Fingers are
   // still moving when they lift from a pinch, and that isn't a throw.
-  moved = max((@translation.x + glide.x).abs(), (@translation.y + glide.y).abs())
-  if not @is_dragged or moved <= screen.settings.slop { return pinched }
+  is_at_start = is_within_slop(screen, @translation.x, @translation.y)
+    and is_within_slop(screen, @translation.x + glide.x, @translation.y + glide.y)
+  if not @is_dragged or is_at_start { return pinched }
 
   Item { ..pinched, home: thrown_home(screen, pinched, @frame(screen, item), glide) }
+}
+
+fn is_within_slop(screen: Screen, across: Int, down: Int) -> Bool {
+  slop = screen.settings.slop
+  -slop <= across <= slop and -slop <= down <= slop
 }
 
 // Returns the home that a tucked item comes out to.

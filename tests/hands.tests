@@ -57,8 +57,8 @@ pub fn released(model: Model, held: Item, grip: Grip, velocity: Vector) -> Item 
   translation = grip.translation else return item
   across = velocity.x * model.settings.glide_ms / 1000
   down = velocity.y * model.settings.glide_ms / 1000
-  slop = model.settings.slop
-  if (translation.x + across).abs() <= slop and (translation.y + down).abs() <= slop { return item }
+  offsets = [translation.x, translation.y, translation.x + across, translation.y + down]
+  if offsets.all(offset => offset.abs() <= model.settings.slop) { return item }
 
   frame = held_frame(model, held, grip)
   landing = landed(model, frame, across, down)
