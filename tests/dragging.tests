@@ -142,8 +142,8 @@ test "the settings for gestures still apply after a rotation" {
 test "a tap on a displaced item leaves its home alone" {
   var layout = phone_with("chat", button)
   layout.keep_clear("sheet", Rect(0, 200, 400, 600))
-  layout.drag("chat", Vector(8, -8))
-  layout.release("chat")
+  layout.drag("chat", each(Vector(1, 0), Vector(8, -8)))
+  layout.release("chat", each(Vector(0, 0), Vector(40, 0), Vector(0, -3000)))
   expect layout.item("chat") == button
 }
 

@@ -45,6 +45,14 @@ test "a pinch without a drag isn't a throw, however fast the fingers lift" {
   expect layout.item("call") == Item { ..zoomable, zoom: 1.5 }
 }
 
+test "a pinch whose center wobbles doesn't hide the item that it has grown over the edge" {
+  var layout = phone_with("call", zoomable)
+  layout.pinch("call", 2.0)
+  layout.drag("call", Vector(2, 0))
+  layout.release("call", Vector(400, 0))
+  expect layout.item("call") == Item { ..zoomable, zoom: 2.0 }
+}
+
 test "one gesture can drag and pinch, and canceling undoes both" {
   var layout = phone_with("call", zoomable)
   layout.drag("call", Vector(-200, -600))
