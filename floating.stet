@@ -203,7 +203,13 @@ pub fn Layout.remove(edit self, id: Str) fails Problem {
 pub fn Layout.drag(edit self, id: Str, translation: Vector) fails Problem {
   claim succeeds == (old @items).has(id)
   claim if succeeds {
-    @holds.get(id) is some(now) and now.translation == translation and now.is_dragged
+    @holds.get(id) is some(now) and now.translation == translation
+  }
+
+  // A touch is a tap until it first leaves the slop, and a drag from then on. Only a drag lets
+  // `release` change a home.
+  claim if succeeds {
+    @is_dragged(id) == ((old self).is_dragged(id) or not rules.is_within_slop(@screen, translation))
   }
 
   claim @leaves_others_alone(old self, id)
