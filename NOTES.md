@@ -8,6 +8,9 @@
   moves clear when it's let go.
 - **What do ranks decide?** Here every area is protected, and ranks only decide what gets covered
   when no spot is free.
+- **Is a very short flick a tap or a throw?** Here a touch that never leaves the slop is a tap,
+  however fast it lifts, since a lost flick does less harm than a lost home. The alternative is a
+  speed above which it's a throw.
 
 ## Rules that must always hold
 1. Only my own gesture changes my window's home.
@@ -33,8 +36,8 @@ Rules 2 to 4 and 6 are about an item that no finger is holding.
   glided. A throw across the screen or along an edge never tucks it.
 - An item that parks only in corners can still be tucked anywhere along an edge. A tap brings it out
   to the allowed home that's nearest to its tucked home.
-- A tap, or a pinch without a drag, leaves the home alone, even while the item is displaced. A
-  velocity makes a throw only if the gesture has had a `drag`, however short.
+- A tap, or a pinch in place, leaves the home alone, even while the item is displaced. So does a
+  drag that's let go within the slop of where it began, unless it's thrown on from there.
 - An item that's dropped on a protected area has its home there, and waits nearby until that clears.
 - An item that's too large for the screen shrinks in proportion, until there's room again. The margin
   is never more than a quarter of the screen's shorter side.

@@ -78,9 +78,10 @@ rules.stet and spots.stet, which say where a home and the allowed spots are with
 package's geometry.
 
 **Calls**
-- Only `release` after a drag, and `untuck` of a tucked item, change a home. A pinch without a drag
-  doesn't, and nor does a tap that lifts with no velocity. A throw tucks an item only if it was
-  already over an edge.
+- Only `release` after a drag that has left the slop, and `untuck` of a tucked item, change a home.
+  So a tap or a pinch in place doesn't, however fast the fingers lift.
+- An item that's dragged and let go outside the slop ends up tucked only at an edge that it was
+  already over.
 - A call about one item leaves every other item, and its gesture, alone. An item is held from `drag`
   or `pinch` until its own `release`, `cancel` or `remove`, and `cancel` changes nothing else.
 - `keep_clear` leaves nothing of the area that it replaces, and `remove_area` removes just the one.

@@ -215,8 +215,7 @@ pub fn Layout.drag(edit self, id: Str, translation: Vector) fails Problem {
   claim @leaves_others_alone(old self, id)
 
   var hold = @hold_of(id)
-  hold.translation = translation
-  hold.is_dragged = true
+  hold.drag(@screen, translation)
   @holds[id] = hold
 }
 
@@ -234,16 +233,17 @@ pub fn Layout.pinch(edit self, id: Str, scale: F64) fails Problem {
 }
 
 // Ends a gesture, and gives the item the home that it was dropped or thrown toward. `velocity` is
-// in pixels a second. It does nothing to an item that isn't held.
+// in pixels a second, and counts only if the finger has been further than `slop` from where it
+// began. It does nothing to an item that isn't held.
 pub fn Layout.release(edit self, id: Str, velocity: Vector = Vector(0, 0)) fails Problem {
   claim succeeds == (old @items).has(id)
   claim not @holds.has(id)
   claim if not (old @holds).has(id) { identical(@item(id), (old self).item(id)) }
   claim if not (old self).is_dragged(id) { @item(id)?.home == (old self).item(id)?.home }
 
-  // A tap leaves the home alone.
+  // A drag that's taken back leaves the home alone too.
   claim if (old @holds).get(id) is some(hold)
-      and rules.is_tap(@screen, hold.translation, velocity) {
+      and rules.is_put_back(@screen, hold.translation, velocity) {
     @item(id)?.home == (old self).item(id)?.home
   }
 

@@ -10,6 +10,7 @@ pub type Hold {
   center: Vector,
   since: Vector,
   pub translation: Vector,
+  // Whether the finger has ever been outside the slop. Until then, the touch is a tap.
   pub is_dragged: Bool = false,
   pub scale: Scale = 1.0,
 }
@@ -18,6 +19,11 @@ pub fn Hold.new(frame: Rect) -> Hold {
   proved require frame.is_within(max_coordinate)
 
   Hold { center: frame.center(), since: Vector(0, 0), translation: Vector(0, 0) }
+}
+
+pub fn Hold.drag(edit self, screen: Screen, translation: Vector) {
+  @translation = translation
+  if not is_within_slop(screen, translation.x, translation.y) { @is_dragged = true }
 }
 
 // A held item follows the finger, until only a handle of it is left on the screen.
@@ -80,11 +86,11 @@ pub fn Hold.released(self, screen: Screen, item: Item, velocity: Vector) -> Item
     y: velocity.y * screen.settings.glide_ms / 1000,
   }
 
-  // A tap or a pinch on a displaced item mustn't make a home of its temporary spot. Fingers are
-  // still moving when they lift from a pinch, and that isn't a throw.
-  is_at_start = is_within_slop(screen, @translation.x, @translation.y)
+  // A tap, a pinch or a drag that's taken back mustn't make a home of a temporary spot. Fingers are
+  // still moving when they lift from a tap or a pinch, and that isn't a throw.
+  is_put_back = is_within_slop(screen, @translation.x, @translation.y)
     and is_within_slop(screen, @translation.x + glide.x, @translation.y + glide.y)
-  if not @is_dragged or is_at_start { return pinched }
+  if not @is_dragged or is_put_back { return pinched }
 
   Item { ..pinched, home: thrown_home(screen, pinched, @frame(screen, item), glide) }
 }

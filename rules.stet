@@ -223,7 +223,7 @@ pub spec fn is_item_in_way(
 }
 
 // A touch that ends within the slop of where it began, and is still when it lifts.
-pub spec fn is_tap(screen: Screen, translation: Vector, velocity: Vector) -> Bool {
+pub spec fn is_put_back(screen: Screen, translation: Vector, velocity: Vector) -> Bool {
   is_within_slop(screen, translation) and velocity.x == 0 and velocity.y == 0
 }
 

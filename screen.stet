@@ -19,7 +19,7 @@ pub data Settings {
   handle: Length = 24,
   // A throw carries an item as far as its speed would take it in this many milliseconds.
   glide_ms: Distance = 250,
-  // A gesture that moves an item no further than this, across or down, leaves its home alone.
+  // A touch that moves no further than this, across or down, is a tap, however fast it lifts.
   slop: Distance = 8,
   // An item that lands on an edge within this distance of a corner takes the corner as its home.
   corner_pull: Distance = 24,

@@ -87,7 +87,16 @@ test "a tucked item can be slid along its edge, pulled out or flicked out" {
   tucked = Item { ..button, home: :tucked(:left, Fraction(1, 2)) }
   expect home_after(tucked, Vector(3, 100)) == :tucked(:left, Fraction(460, 720))
   expect home_after(tucked, Vector(20, 0)) == button.home
-  expect home_after(tucked, Vector(3, 0), Vector(200, 0)) == button.home
+  expect home_after(tucked, Vector(3, 100), Vector(200, 0)) == :edge(:left, Fraction(460, 720))
+}
+
+test "a drag that comes back to its start is a throw only if it's still moving" {
+  (velocity, home) = each((Vector(0, 0), button.home), (Vector(0, -9000), Home.corner(:top_left)))
+  var layout = phone_with("chat", button)
+  layout.drag("chat", Vector(0, 9))
+  layout.drag("chat", Vector(0, 0))
+  layout.release("chat", velocity)
+  expect layout.item("chat")?.home == home
 }
 
 test "an item that's pulled into full view stays out, wherever a throw would have landed it" {
@@ -128,7 +137,12 @@ test "ending one gesture leaves another item in the other hand" {
 test "the settings for gestures still apply after a rotation" {
   (settings, translation, velocity, home) = each(
     (Settings { slop: 50 }, Vector(0, 50), Vector(0, 0), button.home),
-    (Settings { glide_ms: 0 }, Vector(0, 0), Vector(0, -9000), button.home),
+    (
+      Settings { glide_ms: 0 },
+      Vector(0, 9),
+      Vector(0, -9000),
+      Home.edge(:left, Fraction(363, 708)),
+    ),
     (Settings { corner_pull: 200 }, Vector(0, -200), Vector(0, 0), Home.corner(:top_left)),
   )
   var layout = Layout(landscape, settings)

@@ -3,13 +3,14 @@ import floating { Corner, Dimensions, Edge, Fraction, Home, Item, Rect, Vector }
 import ./model { Model, depth, usage }
 
 // A gesture that's under way. With no translation, the item's center would be at `start`.
-pub data Grip { start: (Int, Int), translation: Vector? = none, scale: F64 = 1.0 }
+// `path` has each translation so far.
+pub data Grip { start: (Int, Int), path: List<Vector> = [], scale: F64 = 1.0 }
 
 pub fn grip_on(frame: Rect) -> Grip {
   Grip { start: (frame.x + frame.width / 2, frame.y + frame.height / 2) }
 }
 
-fn Grip.moved(self) -> Vector { @translation else Vector(0, 0) }
+fn Grip.moved(self) -> Vector { @path.last() else Vector(0, 0) }
 
 fn pinched(model: Model, item: Item, grip: Grip) -> Item {
   shown = min(item.zoom, model.largest_zoom(item))
@@ -54,11 +55,14 @@ fn in_proportion(offset: Int, from: Int, to: Int) -> Int {
 
 pub fn released(model: Model, held: Item, grip: Grip, velocity: Vector) -> Item {
   item = pinched(model, held, grip)
-  translation = grip.translation else return item
+  slop = model.settings.slop
+  if grip.path.all(point => point.x.abs() <= slop and point.y.abs() <= slop) { return item }
+
+  translation = grip.moved()
   across = velocity.x * model.settings.glide_ms / 1000
   down = velocity.y * model.settings.glide_ms / 1000
   offsets = [translation.x, translation.y, translation.x + across, translation.y + down]
-  if offsets.all(offset => offset.abs() <= model.settings.slop) { return item }
+  if offsets.all(offset => offset.abs() <= slop) { return item }
 
   frame = held_frame(model, held, grip)
   landing = landed(model, frame, across, down)

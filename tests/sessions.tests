@@ -64,7 +64,10 @@ fn Session.follow(edit self, step: Step, before: Layout) {
     }
     :keep_clear(area, rect, rank) => @model.areas[area.name] = (rect, rank)
     :remove_area(area) => @model.areas.retain((other, _) => other != area.name)
-    :drag(id, translation) => @grips[id.name] = Grip { ..@grip(id.name, before), translation }
+    :drag(id, translation) => {
+      grip = @grip(id.name, before)
+      @grips[id.name] = Grip { ..grip, path: grip.path + [translation] }
+    }
     :pinch(id, scale) => @grips[id.name] = Grip { ..@grip(id.name, before), scale }
     :release(id, velocity) => if @grips.swap_remove(id.name) is some(grip) {
       @model.items[id.name] = hands.released(@model, @model.items[id.name], grip, velocity)
