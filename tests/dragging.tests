@@ -181,6 +181,22 @@ test "a rotation during a drag doesn't push the item over the edge" {
   expect layout.item("call") == video
 }
 
+test "a rotation or a new shape doesn't leave a held item where a flick would hide it" {
+  var layout = Layout(landscape)
+  layout.add("call", Item { size: Dimensions(320, 180) })
+  layout.drag("call", Vector(0, -20))
+  if each(true, false) {
+    layout.set_screen(portrait)
+  } else {
+    layout.set_size("call", Dimensions(480, 180))
+  }
+
+  call = layout.placement("call")
+  expect call.visible == call.frame
+  layout.release("call", Vector(800, 0))
+  expect layout.item("call")?.home == :corner(:bottom_right)
+}
+
 test "an item that's removed takes its gesture with it" {
   var layout = phone_with("call", video)
   layout.drag("call", Vector(-200, 0))
