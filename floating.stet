@@ -105,6 +105,14 @@ pub type Layout {
       if @is_dragged(id) { (old self).is_dragged(id) }
     }
   }
+  // Only fingers take a held item over an edge, which is where it can be tucked.
+  claim every pub method except [drag, pinch] {
+    every id, _ in @holds {
+      every edge: Edge {
+        if @is_held_over(id, edge) { (old self).is_held_over(id, edge) }
+      }
+    }
+  }
   claim every pub method {
     if fails { identical(self, old self) }
   }
@@ -369,4 +377,10 @@ spec fn Layout.leaves_others_alone(self, before: Layout, id: Str) -> Bool {
 
 spec fn Layout.is_dragged(self, id: Str) -> Bool {
   @holds.get(id) is some(hold) and hold.is_dragged
+}
+
+spec fn Layout.is_held_over(self, id: Str, edge: Edge) -> Bool {
+  @holds.get(id) is some(hold)
+    and @items.get(id) is some(item)
+    and rules.is_over(@screen, edge, hold.frame(@screen, item))
 }
