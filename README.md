@@ -81,7 +81,7 @@ package's geometry.
 - Only `release` after a drag that has left the slop, and `untuck` of a tucked item, change a home.
   So a tap or a pinch in place doesn't, however fast the fingers lift.
 - An item that's dragged and let go outside the slop ends up tucked only at an edge that it was
-  already over.
+  already over. Only `drag` and `pinch` take a held item over an edge.
 - A call about one item leaves every other item, and its gesture, alone. An item is held from `drag`
   or `pinch` until its own `release`, `cancel` or `remove`, and `cancel` changes nothing else.
 - `keep_clear` leaves nothing of the area that it replaces, and `remove_area` removes just the one.
@@ -114,7 +114,7 @@ package's geometry.
 Random sessions on small screens compare every placement and every home with a plain model, which
 tries each pixel (tests/sessions.tests). They, and the examples in tests/, are all that check:
 - Which home a drop, a throw or a tap on a handle picks, and that a drag changes the home at all.
-- Where a held item is, as it follows the finger or the screen changes.
+- Just where a held item is, as it follows the finger, or its size or the screen changes.
 - The sizes that come from zooming, pinching and shrinking to fit. The proofs take those from the
   code, so they hold for an item at whatever size it's shown.
 - That the temporary spot covers the fewest pixels and is otherwise the nearest, and the margin

@@ -91,14 +91,16 @@ pub type Layout {
   claim every pub method except [keep_clear, remove_area] { @areas == old @areas }
   claim every pub method except [set_screen] { @screen.bounds == old @screen.bounds }
   claim every pub method { @screen.settings == old @screen.settings }
-  claim every pub method except [drag, pinch] {
-    every id, _ in @holds { (old @holds).has(id) }
-  }
   claim every pub method except [release, cancel, remove] {
     every id, _ in old @holds { @holds.has(id) }
   }
-  claim every pub method except [drag, pinch, release, cancel, remove, set_screen] {
+  claim every pub method except [drag, pinch, release, cancel, remove, set_screen, set_size] {
     identical(@holds, old @holds)
+  }
+  claim every pub method except [drag, pinch] {
+    every id, hold in @holds {
+      (old @holds).get(id) is some(was) and hold.has_fingers_of(was)
+    }
   }
   claim every pub method except [drag] {
     every id, _ in @holds {
@@ -139,7 +141,21 @@ pub fn Layout.set_screen(edit self, bounds: Rect) fails Problem {
 
   screen = Screen { ..@screen, bounds }
   for id, item in @items {
-    if edit @holds.get(id) is some(hold) { hold.carry_over(@screen, screen, item) }
+    invariant every other, hold in @holds {
+      (old @holds).get(other) is some(was)
+        and hold.has_fingers_of(was)
+        and if _rest.has(other) {
+          identical(hold, was)
+        } else {
+          @items.get(other) is some(done) and every edge: Edge {
+            if rules.is_over(screen, edge, hold.frame(screen, done)) {
+              rules.is_over(@screen, edge, was.frame(@screen, done))
+            }
+          }
+        }
+    }
+
+    if edit @holds.get(id) is some(hold) { hold.carry_over(@screen, item, screen, item) }
   }
 
   @screen = screen
@@ -193,7 +209,11 @@ pub fn Layout.set_size(edit self, id: Str, size: Dimensions) fails Problem {
   claim @leaves_others_alone(old self, id)
 
   edit item = @items.get(id) else fail :unknown_item(id)
-  item.size = size
+  if size == item.size { return }
+
+  resized = Item { ..item, size }
+  if edit @holds.get(id) is some(hold) { hold.carry_over(@screen, item, @screen, resized) }
+  item = resized
 }
 
 pub fn Layout.remove(edit self, id: Str) fails Problem {

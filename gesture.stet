@@ -1,6 +1,7 @@
 // Follows an item while a person holds it, and picks its home when they let go.
-import ./geometry { Coordinate, Corner, Edge, Length, Rect, Vector, max_coordinate }
+import ./geometry { Coordinate, Corner, Dimensions, Edge, Length, Rect, Vector, max_coordinate }
 import ./item { Home, Item }
+import ./rules
 import ./screen { Screen }
 
 type Scale = F64 where it.is_finite() and it >= 0.0
@@ -53,17 +54,46 @@ fn Hold.pinched(self, screen: Screen, item: Item) -> Item {
   Item { ..item, zoom: wanted.clamp(item.min_zoom, item.max_zoom) }
 }
 
-// Keeps the item at the same place in proportion to a screen that has changed. Otherwise a screen
-// that shrank would leave it over the edge, as if the person had pushed it there.
-pub fn Hold.carry_over(edit self, from: Screen, to: Screen, item: Item) {
-  proved require item.is_valid()
+// Keeps the item at the same place in proportion when the screen or its own size has changed, but
+// with no more of it over an edge than the person had pushed there.
+pub fn Hold.carry_over(edit self, from: Screen, was: Item, to: Screen, item: Item) {
+  proved require was.is_valid(), item.is_valid()
 
-  center = @frame(from, item).center()
-  @center = Vector(
-    to.bounds.x + rescaled(center.x - from.bounds.x, from.bounds.width, to.bounds.width),
-    to.bounds.y + rescaled(center.y - from.bounds.y, from.bounds.height, to.bounds.height),
+  claim @has_fingers_of(old self)
+  claim every edge: Edge {
+    if rules.is_over(to, edge, @frame(to, item)) {
+      rules.is_over(from, edge, (old self).frame(from, was))
+    }
+  }
+
+  shown = @frame(from, was)
+  size = to.size_of(@pinched(to, item))
+  center = shown.center()
+  bounds = to.bounds
+  x = bounds.x + rescaled(center.x - from.bounds.x, from.bounds.width, bounds.width)
+  y = bounds.y + rescaled(center.y - from.bounds.y, from.bounds.height, bounds.height)
+  left = (x - size.width / 2).clamp(
+    bounds.x - overhang_at_size(from, :left, shown, size),
+    bounds.right() - size.width + overhang_at_size(from, :right, shown, size),
   )
+  top = (y - size.height / 2).clamp(
+    bounds.y - overhang_at_size(from, :top, shown, size),
+    bounds.bottom() - size.height + overhang_at_size(from, :bottom, shown, size),
+  )
+
+  @center = Vector(left + size.width / 2, top + size.height / 2)
   @since = @translation
+}
+
+// How far an item of this size hangs over an edge, if the same share of it does as of `frame`. It's
+// rounded up, so that an item which was half hidden still is.
+fn overhang_at_size(screen: Screen, edge: Edge, frame: Rect, size: Dimensions) -> Int {
+  proved require frame.overlaps(screen.bounds)
+
+  claim result >= 0 and (result == 0 or rules.is_over(screen, edge, frame))
+
+  overhang = max(-screen.bounds.gap(edge, frame), 0)
+  (overhang * size.depth(edge)).ceil_div(Dimensions(frame.width, frame.height).depth(edge))
 }
 
 // Any part of the offset that's off the screen isn't scaled.
@@ -184,4 +214,11 @@ fn nearest_corner(screen: Screen, item: Item, frame: Rect) -> Corner {
 
 fn distance_to(screen: Screen, corner: Corner, frame: Rect) -> Int {
   screen.room().gap(corner.side, frame) + screen.room().gap(corner.end, frame)
+}
+
+// Whether two holds agree on all that the caller has said about the fingers.
+pub spec fn Hold.has_fingers_of(self, other: Hold) -> Bool {
+  @translation == other.translation
+    and @is_dragged == other.is_dragged
+    and identical(@scale, other.scale)
 }

@@ -197,6 +197,15 @@ test "a rotation or a new shape doesn't leave a held item where a flick would hi
   expect layout.item("call")?.home == :corner(:bottom_right)
 }
 
+test "a tucked item that's being slid stays tucked through a rotation or a new shape" {
+  var layout = phone_with("call", Item { ..video, home: :tucked(:right, Fraction(1, 2)) })
+  layout.drag("call", Vector(0, -20))
+  layout.set_screen(each(portrait, landscape))
+  layout.set_size("call", each(video.size, Dimensions(90, 160), Dimensions(360, 90)))
+  layout.release("call")
+  expect layout.item("call")?.home is some(:tucked(:right, _))
+}
+
 test "an item that's removed takes its gesture with it" {
   var layout = phone_with("call", video)
   layout.drag("call", Vector(-200, 0))

@@ -35,17 +35,25 @@ pub fn held_frame(model: Model, item: Item, grip: Grip) -> Rect {
   )
 }
 
-// The same grip, at the same place in proportion on another screen.
-pub fn carried_over(model: Model, item: Item, grip: Grip, to: Rect) -> Grip {
-  from = model.bounds
-  if from == to { return grip }
-  (x, y) = grip_on(held_frame(model, item, grip)).start
+// The same grip, at the same place in proportion, once the screen or the item's size has changed.
+// It's moved in from an edge where a larger share of the item would be hidden than before.
+pub fn carried_over(before: Model, after: Model, id: Str, grip: Grip) -> Grip {
+  (from, to) = (before.bounds, after.bounds)
+  if from == to and before.items[id] == after.items[id] { return grip }
+  was = held_frame(before, before.items[id], grip)
+  Dimensions { width, height } = after.size(pinched(after, after.items[id], grip))
+  (from_x, from_y) = grip_on(was).start
+  x = to.x + in_proportion(from_x - from.x, from.width, to.width)
+  y = to.y + in_proportion(from_y - from.y, from.height, to.height)
+  now = Rect(x - width / 2, y - height / 2, width, height)
+  excess = Edge.all.map(edge => {
+    allowed = (max(-before.gap(was, edge), 0) * depth(now, edge)).ceil_div(depth(was, edge))
+    max(-after.gap(now, edge) - allowed, 0)
+  })
+
   Grip {
     ..grip,
-    start: (
-      to.x + in_proportion(x - from.x, from.width, to.width) - grip.moved().x,
-      to.y + in_proportion(y - from.y, from.height, to.height) - grip.moved().y,
-    ),
+    start: (x + excess[0] - excess[1] - grip.moved().x, y + excess[2] - excess[3] - grip.moved().y),
   }
 }
 

@@ -54,13 +54,15 @@ fn Session.follow(edit self, step: Step, before: Layout) {
       @model.items.retain((other, _) => other != id.name)
       _ = @grips.swap_remove(id.name)
     }
-    :set_size(id, size) => @model.items[id.name].size = size
+    :set_size(id, size) => {
+      was = copy @model
+      @model.items[id.name].size = size
+      @carry_grips_over(was)
+    }
     :set_screen(bounds) => {
-      for id in @grips.keys() {
-        @grips[id] = hands.carried_over(@model, @model.items[id], @grips[id], bounds)
-      }
-
+      was = copy @model
       @model.bounds = bounds
+      @carry_grips_over(was)
     }
     :keep_clear(area, rect, rank) => @model.areas[area.name] = (rect, rank)
     :remove_area(area) => @model.areas.retain((other, _) => other != area.name)
@@ -75,6 +77,10 @@ fn Session.follow(edit self, step: Step, before: Layout) {
     :cancel(id) => _ = @grips.swap_remove(id.name)
     :untuck(id) => @model.items[id.name] = hands.untucked(@model, @model.items[id.name])
   }
+}
+
+fn Session.carry_grips_over(edit self, was: Model) {
+  for id in @grips.keys() { @grips[id] = hands.carried_over(was, @model, id, @grips[id]) }
 }
 
 // A gesture starts from where the item was shown.
