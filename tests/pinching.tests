@@ -72,6 +72,15 @@ test "a drag on a small screen doesn't lose the zoom that was chosen on a large 
   expect layout.placement("call").frame == Rect(150, 10, 640, 360)
 }
 
+test "a pinch that shows no change doesn't lose the zoom that was chosen on a large screen" {
+  (min_zoom, scale) = each((3.0, 0.5), (0.5, 0.9999))
+  var layout = phone_with("call", Item { ..zoomable, zoom: 4.0, min_zoom })
+  before = layout.placement("call").frame
+  expect pinch_and_release(edit layout, scale) == before
+  layout.set_screen(landscape)
+  expect layout.placement("call").frame.width == 640
+}
+
 test "a tucked item keeps its handle as it's pinched smaller" {
   var layout = phone_with("call", Item { ..zoomable, home: :tucked(:left, Fraction(1, 2)) })
   layout.pinch("call", 0.5)
