@@ -286,8 +286,11 @@ pub fn Layout.release(edit self, id: Str, velocity: Vector = Vector(0, 0)) fails
         and (not hold.is_dragged or rules.is_within_slop(@screen, hold.translation)))
   }
 
+  // Nothing else changes but the zoom, and that only if the person can see it.
   claim if (old self).item(id) is some(was) {
-    @item(id) is some(now) and identical(now, Item { ..was, home: now.home, zoom: now.zoom })
+    @item(id) is some(now)
+      and identical(now, Item { ..was, home: now.home, zoom: now.zoom })
+      and (now.zoom == was.zoom or @screen.size_of(now) != @screen.size_of(was))
   }
 
   claim @leaves_others_alone(old self, id)
