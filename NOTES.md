@@ -39,8 +39,9 @@ Rules 2 to 4 and 6 are about an item that no finger is holding.
 - A tap, or a pinch in place, leaves the home alone, even while the item is displaced. So does a
   drag that's let go within the slop of where it began, unless it's thrown on from there.
 - An item that's dropped on a protected area has its home there, and waits nearby until that clears.
-- An item that's too large for the screen shrinks in proportion, until there's room again. The margin
-  is never more than a quarter of the screen's shorter side.
+- An item that's too large for the screen shrinks in proportion, until there's room again. A pinch
+  that changes its size meanwhile sets a new zoom, starting from the size that's shown.
+- The margin is never more than a quarter of the screen's shorter side.
 - If the screen or the item's size changes during a gesture, the item stays held, at the same place
   in proportion. But it's moved in from an edge if more of it would be hidden there than before.
 - Only the part of an area that's on the screen is protected. Touching an area isn't covering it.

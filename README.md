@@ -82,6 +82,7 @@ package's geometry.
   So a tap or a pinch in place doesn't, however fast the fingers lift.
 - An item that's dragged and let go outside the slop ends up tucked only at an edge that it was
   already over. Only `drag` and `pinch` take a held item over an edge.
+- A gesture changes an item's zoom only if that changes the size that it's shown at.
 - A call about one item leaves every other item, and its gesture, alone. An item is held from `drag`
   or `pinch` until its own `release`, `cancel` or `remove`, and `cancel` changes nothing else.
 - `keep_clear` leaves nothing of the area that it replaces, and `remove_area` removes just the one.

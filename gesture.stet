@@ -41,8 +41,8 @@ pub fn Hold.frame(self, screen: Screen, item: Item) -> Rect {
 }
 
 // A pinch starts from the size that's shown and stops at what fits, so it has no slack to take up.
-// If it makes no difference, an item that was shrunk to fit keeps the zoom that it will grow back
-// to.
+// If it makes no difference to that size, an item that was shrunk to fit keeps the zoom that it
+// will grow back to.
 fn Hold.pinched(self, screen: Screen, item: Item) -> Item {
   proved require item.is_valid()
 
@@ -50,8 +50,8 @@ fn Hold.pinched(self, screen: Screen, item: Item) -> Item {
 
   shown = screen.fitted_zoom(item, item.zoom)
   wanted = screen.fitted_zoom(item, shown * @scale)
-  if wanted == shown { return item }
-  Item { ..item, zoom: wanted.clamp(item.min_zoom, item.max_zoom) }
+  zoomed = Item { ..item, zoom: wanted.clamp(item.min_zoom, item.max_zoom) }
+  if screen.size_of(zoomed) == screen.size_of(item) { item } else { zoomed }
 }
 
 // Keeps the item at the same place in proportion when the screen or its own size has changed, but

@@ -15,11 +15,8 @@ fn Grip.moved(self) -> Vector { @path.last() else Vector(0, 0) }
 fn pinched(model: Model, item: Item, grip: Grip) -> Item {
   shown = min(item.zoom, model.largest_zoom(item))
   zoom = min(shown * grip.scale, model.largest_zoom(item))
-  if zoom == shown {
-    item
-  } else {
-    Item { ..item, zoom: zoom.clamp(item.min_zoom, item.max_zoom) }
-  }
+  zoomed = Item { ..item, zoom: zoom.clamp(item.min_zoom, item.max_zoom) }
+  if model.size(zoomed) == model.size(item) { item } else { zoomed }
 }
 
 pub fn held_frame(model: Model, item: Item, grip: Grip) -> Rect {
