@@ -11,6 +11,12 @@
 - **Is a very short flick a tap or a throw?** Here a touch that never leaves the slop is a tap,
   however fast it lifts, since a lost flick does less harm than a lost home. The alternative is a
   speed above which it's a throw.
+- **How easily should a tucked item come out?** Here it does once less than half of it is hidden, so
+  a 40-pixel button that's slid along its edge comes out if the finger strays 2 pixels inward. The
+  alternative is to need a pull of more than the slop.
+- **Does growing over an edge count as being pushed there?** Here it does, once the gesture is a
+  drag. So a video that's pinched larger in a corner, dragged and flicked outward can tuck. The
+  alternative is to judge it at the size that it had when it was picked up.
 
 ## Rules that must always hold
 1. Only my own gesture changes my window's home.
@@ -33,7 +39,8 @@ Rules 2 to 4 and 6 are about an item that no finger is holding.
 - Other items ignore one that's held, so one that was waiting for its place moves in. A held item's
   `covers` lists all that it's over, apart from other held items.
 - An item tucks if it's over the edge when it's let go, and at least half of it would be once it has
-  glided. A throw across the screen or along an edge never tucks it.
+  glided. A throw never tucks it at an edge that it hadn't reached, and the outward drift of a throw
+  along an edge doesn't count.
 - An item that parks only in corners can still be tucked anywhere along an edge. A tap brings it out
   to the allowed home that's nearest to its tucked home.
 - A tap, or a pinch in place, leaves the home alone, even while the item is displaced. So does a
@@ -45,4 +52,5 @@ Rules 2 to 4 and 6 are about an item that no finger is holding.
 - If the screen or the item's size changes during a gesture, the item stays held, at the same place
   in proportion. But it's moved in from an edge if more of it would be hidden there than before.
 - Only the part of an area that's on the screen is protected. Touching an area isn't covering it.
+  A pixel that's in two areas counts twice toward how much is covered.
 - A screen that's empty, or reaches past ±2^28, is refused, and the previous one stays in use.

@@ -83,8 +83,9 @@ package's geometry.
 - An item that's dragged and let go outside the slop ends up tucked only at an edge that it was
   already over. Only `drag` and `pinch` take a held item over an edge.
 - A gesture changes an item's zoom only if that changes the size that it's shown at.
-- A call about one item leaves every other item, and its gesture, alone. An item is held from `drag`
-  or `pinch` until its own `release`, `cancel` or `remove`, and `cancel` changes nothing else.
+- A call about one item leaves every other's home, size, zoom and gesture alone, though their
+  placements may move. An item is held from `drag` or `pinch` until its own `release`, `cancel` or
+  `remove`, and `cancel` changes nothing else.
 - `keep_clear` leaves nothing of the area that it replaces, and `remove_area` removes just the one.
   No call changes the settings, or reorders the items.
 - `placement(id)` is that item's entry in `placements()`. What `item(id)` returns is always valid for
@@ -95,8 +96,8 @@ package's geometry.
   code.
 
 **An item that isn't held**
-- It's at its home with nothing over it, unless an area is there, or an item that was added earlier
-  is at its own clear home there.
+- It's at its home, and lists nothing in `covers`, unless an area is there, or an item that was
+  added earlier is at its own clear home there. An item with no free spot may still overlap it.
 - It's in one of its allowed spots, and covers no area if any of those is free of areas. If it covers
   an area, then every allowed spot would cover one that ranks at least as high.
 - If two overlap, one of them lists the other in `covers`, and each allowed spot of that one has an
@@ -129,3 +130,6 @@ No rule relies on a check at run time.
 ## Speed
 bench/main.stet times `placements()`. Three displaced items among 20 areas took about 0.15 ms. It's
 slower when no spot is free: 4 ms for three items among 100 areas, and 0.2 s for one among 1,000.
+Items that want the same place cost more than areas do, since each needs a search: 25 took 3 ms, and
+200 took a second. `placement(id)`, and the first `drag` or `pinch` of a gesture, cost as much as
+`placements()`.
