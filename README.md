@@ -130,6 +130,5 @@ No rule relies on a check at run time.
 ## Speed
 bench/main.stet times `placements()`. Three displaced items among 20 areas took about 0.15 ms. It's
 slower when no spot is free: 4 ms for three items among 100 areas, and 0.2 s for one among 1,000.
-Items that want the same place cost more than areas do, since each needs a search: 25 took 3 ms, and
-200 took a second. `placement(id)`, and the first `drag` or `pinch` of a gesture, cost as much as
-`placements()`.
+It also grows quickly with the number of displaced items: 8 ms for 25, and 0.3 s for 200.
+`placement(id)`, and the first `drag` or `pinch` of a gesture, cost as much as `placements()`.

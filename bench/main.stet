@@ -18,7 +18,7 @@ fn crowded_desktop(items: Int, areas: Int) -> Layout {
 }
 
 fn main() {
-  for (items, areas) in [(1, 3), (3, 20), (3, 100), (1, 1000), (100, 20)] {
+  for (items, areas) in [(1, 3), (3, 20), (3, 100), (1, 1000), (25, 20), (100, 20), (200, 20)] {
     layout = crowded_desktop(items, areas)
     start = Clock.monotonic()
     placements = layout.placements()
