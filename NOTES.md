@@ -1,22 +1,7 @@
 # Notes
 
 ## Open questions
-- **What are an item's "allowed spots"?** The spec doesn't say. Here they are all the places along
-  the edges that the caller allows, and as far in from those edges as the item's `reach`. By default
-  the reach has no limit, since leaving the edge does less harm than covering something.
-- **Does an item avoid areas while a finger holds it?** Here it doesn't. It follows the finger, and
-  moves clear when it's let go.
-- **What do ranks decide?** Here every area is protected, and ranks only decide what gets covered
-  when no spot is free.
-- **Is a very short flick a tap or a throw?** Here a touch that never leaves the slop is a tap,
-  however fast it lifts, since a lost flick does less harm than a lost home. The alternative is a
-  speed above which it's a throw.
-- **How easily should a tucked item come out?** Here it does once less than half of it is hidden, so
-  a 40-pixel button that's slid along its edge comes out if the finger strays 2 pixels inward. The
-  alternative is to need a pull of more than the slop.
-- **Does growing over an edge count as being pushed there?** Here it does, once the gesture is a
-  drag. So a video that's pinched larger in a corner, dragged and flicked outward can tuck. The
-  alternative is to judge it at the size that it had when it was picked up.
+None.
 
 ## Rules that must always hold
 1. Only my own gesture changes my window's home.
@@ -25,10 +10,18 @@
 4. If it has to cover something, it never covers a higher rank than it must.
 5. I can't lose a window: a tucked one leaves a handle on screen, and a parked one is all on screen.
 6. Whenever my window is moved from its home, the app is told what is really in the way.
+7. A tucked window that I slide along its edge, straying no more than the slop and never bringing it
+   wholly into view, stays tucked when I lift my finger at rest.
+8. My window never tucks at an edge that only my pinch took it over.
 
 Rules 2 to 4 and 6 are about an item that no finger is holding.
 
 ## Other rules
+- An item's allowed spots are all the places along the edges that the caller allows, and as far in
+  from those edges as its `reach`. By default the reach has no limit.
+- A held item follows the finger, even over areas, and moves clear when it's let go.
+- Every area is protected. Ranks only decide what gets covered when no spot is free.
+- A touch that never leaves the slop is a tap, however fast it lifts.
 - A displaced item takes the nearest of its best spots, measured across plus down. Each pixel that it
   would stand in from its edge adds two more, so it prefers to slide. Ties go up, and then left.
 - A temporary spot depends only on how things are now, and not on where the item was before.
@@ -40,7 +33,16 @@ Rules 2 to 4 and 6 are about an item that no finger is holding.
   `covers` lists all that it's over, apart from other held items.
 - An item tucks if it's over the edge when it's let go, and at least half of it would be once it has
   glided. A throw never tucks it at an edge that it hadn't reached, and the outward drift of a throw
-  along an edge doesn't count.
+  along an edge doesn't count. An item that's wholly on the screen when it's let go never tucks.
+- An item whose home is tucked needs a real pull to come out from the edge that it was shown behind
+  when it was picked up, which may not be its home's edge. It also stays there if, once it has glided,
+  no more of it would show than its handle plus the slop. A glide that goes on past full view counts
+  in full, so even a tiny item can be flicked out. At that edge, an inward glide that's less than half
+  as long as the glide along the edge is drift, and counts as none.
+- An item tucks only at an edge that it would also be over without this gesture's pinch, with its
+  center in the same place. Otherwise it parks. It keeps its new zoom either way. How much is hidden,
+  and the handle, are judged at the size that's shown, so a slide that also resizes an item isn't
+  one that rule 7 covers.
 - An item that parks only in corners can still be tucked anywhere along an edge. A tap brings it out
   to the allowed home that's nearest to its tucked home.
 - A tap, or a pinch in place, leaves the home alone, even while the item is displaced. So does a
@@ -51,6 +53,9 @@ Rules 2 to 4 and 6 are about an item that no finger is holding.
 - The margin is never more than a quarter of the screen's shorter side.
 - If the screen or the item's size changes during a gesture, the item stays held, at the same place
   in proportion. But it's moved in from an edge if more of it would be hidden there than before.
+  Rules 7 and 8 hold through such a change. A slide stays tucked however much the change has brought
+  into view, unless that's all of it. And at an edge that the item wasn't over without its pinch, it
+  can't tuck until the finger is further toward that edge than it was at the change.
 - Only the part of an area that's on the screen is protected. Touching an area isn't covering it.
   A pixel that's in two areas counts twice toward how much is covered.
 - A screen that's empty, or reaches past ±2^28, is refused, and the previous one stays in use.
