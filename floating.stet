@@ -329,7 +329,7 @@ pub fn Layout.untuck(edit self, id: Str) fails Problem {
 
 // A gesture starts from where the item is shown, which may not be its home.
 fn Layout.hold_of(self, id: Str) -> Hold fails Problem {
-  @holds.get(id) else Hold(@placement(id).frame)
+  @holds.get(id) else Hold(@screen, @placement(id).frame)
 }
 
 // Returns the item as it is now. Adding that to a later Layout puts it back where it was left.

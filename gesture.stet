@@ -14,12 +14,16 @@ pub type Hold {
   // Whether the finger has ever been outside the slop. Until then, the touch is a tap.
   pub is_dragged: Bool = false,
   pub scale: Scale = 1.0,
+  // The edge that the item was tucked behind when it was picked up. If it was displaced, that may
+  // not be its home's.
+  behind: Edge?,
 }
 
-pub fn Hold.new(frame: Rect) -> Hold {
+pub fn Hold.new(screen: Screen, frame: Rect) -> Hold {
   proved require frame.is_within(max_coordinate)
 
-  Hold { center: frame.center(), since: Vector(0, 0), translation: Vector(0, 0) }
+  behind = Edge.all.first_where(edge => screen.bounds.gap(edge, frame) < 0)
+  Hold { center: frame.center(), since: Vector(0, 0), translation: Vector(0, 0), behind }
 }
 
 pub fn Hold.drag(edit self, screen: Screen, translation: Vector) {
@@ -122,7 +126,8 @@ pub fn Hold.released(self, screen: Screen, item: Item, velocity: Vector) -> Item
     and is_within_slop(screen, @translation.x + glide.x, @translation.y + glide.y)
   if not @is_dragged or is_put_back { return pinched }
 
-  Item { ..pinched, home: thrown_home(screen, pinched, @frame(screen, item), glide) }
+  tucking = Edge.all.filter(edge => @would_tuck(screen, item, edge, glide))
+  Item { ..pinched, home: thrown_home(screen, pinched, @frame(screen, item), glide, tucking) }
 }
 
 fn is_within_slop(screen: Screen, across: Int, down: Int) -> Bool {
@@ -153,15 +158,14 @@ fn Glide.toward(self, edge: Edge) -> Int {
   }
 }
 
-fn thrown_home(screen: Screen, item: Item, frame: Rect, glide: Glide) -> Home {
-  proved require item.is_valid()
+// `tucking` lists the edges that would tuck the item. It goes to the one that it's furthest over.
+fn thrown_home(screen: Screen, item: Item, frame: Rect, glide: Glide, tucking: [Edge]) -> Home {
+  proved require item.is_valid(), tucking.all(edge => item.can_tuck(edge))
 
   claim item.allows(result)
 
   landing = screen.room().nearest_inside(frame.x + glide.x, frame.y + glide.y, screen.size_of(item))
-  pushed =
-    Edge.all.filter(edge => item.can_tuck(edge) and is_pushed_over(screen, edge, frame, glide))
-  if pushed.min_by(edge => screen.bounds.gap(edge, frame) - glide.toward(edge)) is some(edge) {
+  if tucking.min_by(edge => screen.bounds.gap(edge, frame) - glide.toward(edge)) is some(edge) {
     return :tucked(edge, screen.fraction_along(edge, landing))
   }
 
@@ -170,17 +174,24 @@ fn thrown_home(screen: Screen, item: Item, frame: Rect, glide: Glide) -> Home {
 
 // An item has to be over the edge already when it's let go, so that a hard throw across the screen
 // doesn't hide it. Nor does a throw that runs mostly along the edge, and drifts outward.
-fn is_pushed_over(screen: Screen, edge: Edge, frame: Rect, glide: Glide) -> Bool {
-  overhang = -screen.bounds.gap(edge, frame)
-  (depth, sideways) = if edge.is_vertical {
-    (frame.width, glide.y)
-  } else {
-    (frame.height, glide.x)
-  }
+fn Hold.would_tuck(self, screen: Screen, item: Item, edge: Edge, glide: Glide) -> Bool {
+  proved require item.is_valid()
 
+  frame = @frame(screen, item)
+  overhang = -screen.bounds.gap(edge, frame)
+  if not item.can_tuck(edge) or overhang <= 0 { return false }
+
+  size = Dimensions(frame.width, frame.height)
+  was_tucked_here = item.home is :tucked(_, _) and @behind == edge
+  sideways = (if edge.is_vertical { glide.y } else { glide.x }).abs()
   outward = glide.toward(edge)
-  push = if 0 < outward < sideways.abs() { 0 } else { outward }
-  overhang > 0 and 2 * (overhang + push) >= depth
+  is_drift = 0 < outward < sideways or (was_tucked_here and 0 < -2 * outward < sideways)
+  push = if is_drift { 0 } else { outward }
+  hidden = overhang + push
+  if 2 * hidden >= size.depth(edge) { return true }
+
+  // No finger runs straight, so it takes a real pull to bring a tucked item out.
+  was_tucked_here and size.depth(edge) - hidden <= screen.handle(size, edge) + screen.settings.slop
 }
 
 // Picks the nearest allowed home. A tie goes to the edges that the item already has its home on, so

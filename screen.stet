@@ -144,7 +144,7 @@ fn Screen.zone(self, item: Item, edge: Edge) -> Zone? {
 }
 
 // A small item gets a thinner handle than the settings ask for, so that most of it is still hidden.
-fn Screen.handle(self, size: Dimensions, edge: Edge) -> Length {
+pub fn Screen.handle(self, size: Dimensions, edge: Edge) -> Length {
   ((size.depth(edge) - 1) / 2).clamp(1, @settings.handle)
 }
 

@@ -3,12 +3,14 @@ import floating { Corner, Dimensions, Edge, Fraction, Home, Item, Rect, Vector }
 import ./model { Model, depth, usage }
 
 // A gesture that's under way. With no translation, the item's center would be at `start`.
-// `path` has each translation so far.
-pub data Grip { start: (Int, Int), path: List<Vector> = [], scale: F64 = 1.0 }
+// `path` has each translation so far, and `behind` the edges that hid it when it was picked up.
+pub data Grip { start: (Int, Int), behind: List<Edge>, path: List<Vector> = [], scale: F64 = 1.0 }
 
-pub fn grip_on(frame: Rect) -> Grip {
-  Grip { start: (frame.x + frame.width / 2, frame.y + frame.height / 2) }
+pub fn grip_on(model: Model, frame: Rect) -> Grip {
+  Grip { start: middle(frame), behind: Edge.all.filter(edge => model.gap(frame, edge) < 0) }
 }
+
+fn middle(frame: Rect) -> (Int, Int) { (frame.x + frame.width / 2, frame.y + frame.height / 2) }
 
 fn Grip.moved(self) -> Vector { @path.last() else Vector(0, 0) }
 
@@ -39,7 +41,7 @@ pub fn carried_over(before: Model, after: Model, id: Str, grip: Grip) -> Grip {
   if from == to and before.items[id] == after.items[id] { return grip }
   was = held_frame(before, before.items[id], grip)
   Dimensions { width, height } = after.size(pinched(after, after.items[id], grip))
-  (from_x, from_y) = grip_on(was).start
+  (from_x, from_y) = middle(was)
   x = to.x + in_proportion(from_x - from.x, from.width, to.width)
   y = to.y + in_proportion(from_y - from.y, from.height, to.height)
   now = Rect(x - width / 2, y - height / 2, width, height)
@@ -73,11 +75,20 @@ pub fn released(model: Model, held: Item, grip: Grip, velocity: Vector) -> Item 
   landing = landed(model, frame, across, down)
   outward = [-across, across, -down, down]
   pushed = Edge.all.filter(edge => {
-    is_drift = 0 < outward[Int(edge)] < (if edge is :left | :right { down } else { across }).abs()
-    hidden = (if is_drift { 0 } else { outward[Int(edge)] }) - model.gap(frame, edge)
+    needs_pull = held.home is :tucked(_, _) and grip.behind.has(edge)
+    glide = outward[Int(edge)]
+    lengthwise = (if edge is :left | :right { down } else { across }).abs()
+    is_drift = if glide > 0 {
+      glide < lengthwise
+    } else {
+      needs_pull and 2 * glide.abs() < lengthwise
+    }
+
+    hidden = (if is_drift { 0 } else { glide }) - model.gap(frame, edge)
+    showing = depth(frame, edge) - hidden
     usage(item, edge) is :park_or_tuck
       and model.gap(frame, edge) < 0
-      and 2 * hidden >= depth(frame, edge)
+      and (hidden >= showing or (needs_pull and showing <= model.handle(depth(frame, edge)) + slop))
   })
 
   furthest = pushed.min_by(edge => model.gap(frame, edge) - outward[Int(edge)])

@@ -1,0 +1,104 @@
+// An item tucks, and comes out, only when the person means it. These use the default settings.
+import floating { Dimensions, Edge, Edges, Fraction, Item, Layout, Rect, Vector }
+import ./phone { portrait }
+
+const halfway = Fraction(1, 2)
+const button = Item { size: Dimensions(40, 40), home: :tucked(:right, halfway), snap: :edges }
+const video = Item { size: Dimensions(160, 90), min_zoom: 0.5, max_zoom: 2.0 }
+const everywhere = Edges { top: :park_or_tuck, bottom: :park_or_tuck }
+
+fn showing(item: Item, bounds: Rect = portrait) -> Layout {
+  var layout = Layout(bounds)
+  layout.add("it", item)
+  layout
+}
+
+// Drags the item and lets it go. Returns whether it's then tucked, and its top left corner.
+fn after(take layout: Layout, drag: Vector, velocity: Vector = Vector(0, 0)) -> (Bool, Int, Int) {
+  layout.drag("it", drag)
+  layout.release("it", velocity)
+  placed = layout.placement("it")
+  (placed.is_tucked, placed.frame.x, placed.frame.y)
+}
+
+test "a tucked button comes out only if it's pulled further than the slop" {
+  expect after(showing(button), Vector(-8, 100)) == (true, 381, 480)
+  expect after(showing(button), Vector(-9, 100)) == (false, 344, 480)
+}
+
+test "a pull and a glide add up" {
+  expect after(showing(button), Vector(-4, 100), Vector(-16, 0)) == (true, 381, 480)
+  expect after(showing(button), Vector(-4, 100), Vector(-20, 0)) == (false, 344, 480)
+}
+
+test "a tucked button that's flicked along its edge may drift inward" {
+  expect after(showing(button), Vector(0, 100), Vector(-200, 600)) == (true, 381, 630)
+  expect after(showing(button), Vector(0, 100), Vector(-300, 600)) == (false, 344, 630)
+}
+
+test "a tucked video stays through a flick along its edge, and while half of it is hidden" {
+  var layout = showing(video)
+  layout.drag("it", Vector(120, -300))
+  layout.release("it")
+  expect layout.placement("it").frame == Rect(376, 394, 160, 90)
+  expect after(layout, Vector(0, -100), Vector(-300, -1500)) == (true, 376, 16)
+  expect after(layout, Vector(-56, 0)) == (true, 376, 394)
+  expect after(layout, Vector(-56, 0), Vector(-300, -1500)) == (true, 376, 19)
+  expect after(layout, Vector(-57, 0)) == (false, 224, 694)
+}
+
+test "it still takes half of a parked button to tuck it, and its inward drift counts" {
+  layout = showing(Item { ..button, home: :edge(:right, halfway) })
+  expect after(layout, Vector(29, 0)) == (false, 344, 380)
+  expect after(layout, Vector(36, 0)) == (true, 381, 380)
+  expect after(layout, Vector(36, 0), Vector(-4, 600)) == (false, 344, 530)
+}
+
+test "a displaced button needs a pull at the edge that it's shown behind, and not at its home's" {
+  var layout = showing(button)
+  layout.keep_clear("drawer", Rect(360, 0, 40, 800))
+  expect layout.placement("it").frame == Rect(-21, 380, 40, 40)
+
+  var carried = copy layout
+  carried.drag("it", Vector(396, 100))
+  carried.release("it")
+  expect carried.item("it")?.home == :edge(:right, Fraction(464, 728))
+
+  layout.drag("it", Vector(6, 100))
+  if each(false, true) { layout.remove_area("drawer") }
+  layout.release("it")
+  placed = layout.placement("it")
+  expect placed.is_tucked and placed.status == :at_home and placed.frame == Rect(-21, 480, 40, 40)
+}
+
+test "a tiny button comes out once it's wholly in view, or if it's flicked out" {
+  layout = showing(Item { ..button, size: Dimensions(10, 10) })
+  expect after(layout, Vector(-5, 100)) == (true, 396, 495)
+  expect after(layout, Vector(-6, 100)) == (false, 374, 495)
+  expect after(layout, Vector(0, 100), Vector(-200, 0)) == (false, 374, 495)
+}
+
+test "the pull is the same at every edge" {
+  (edge, stray, pull) = each(
+    (Edge.left, Vector(8, 100), Vector(9, 100)),
+    (Edge.right, Vector(-8, -100), Vector(-9, -100)),
+    (Edge.top, Vector(100, 8), Vector(100, 9)),
+    (Edge.bottom, Vector(-100, -8), Vector(-100, -9)),
+  )
+  size = each(Dimensions(40, 30), Dimensions(30, 40))
+  layout = showing(Item { ..button, size, edges: everywhere, home: :tucked(edge, halfway) })
+  expect after(layout, stray).0 and not after(layout, pull).0
+}
+
+test "a button that's slid into a corner tucks at the edge that it's further over" {
+  layout = showing(Item { ..button, edges: everywhere })
+  expect after(layout, Vector(-8, -399)) == (true, 381, 16)
+  expect after(layout, Vector(-8, -400)) == (true, 344, -21)
+}
+
+test "a button that's told to come out while it's held needs no pull" {
+  var layout = showing(button)
+  layout.drag("it", Vector(0, 20))
+  layout.untuck("it")
+  expect after(layout, Vector(-8, 100)) == (false, 344, 480)
+}
