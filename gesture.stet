@@ -38,10 +38,20 @@ pub fn Hold.frame(self, screen: Screen, item: Item) -> Rect {
   claim result.overlaps(screen.bounds)
   claim result.width <= screen.bounds.width and result.height <= screen.bounds.height
 
-  size = screen.size_of(@pinched(screen, item))
+  @frame_at_size(screen, screen.size_of(@pinched(screen, item)))
+}
+
+fn Hold.frame_at_size(self, screen: Screen, size: Dimensions) -> Rect {
+  proved require screen.room().has_room_for(size)
+
   x = @center.x + @translation.x - @since.x - size.width / 2
   y = @center.y + @translation.y - @since.y - size.height / 2
   screen.limits(size).nearest_inside(x, y, size)
+}
+
+// Whether the item would be over an edge without this gesture's pinch. Growing isn't pushing.
+fn Hold.is_pushed_over(self, screen: Screen, item: Item, edge: Edge) -> Bool {
+  screen.bounds.gap(edge, @frame_at_size(screen, screen.size_of(item))) < 0
 }
 
 // A pinch starts from the size that's shown and stops at what fits, so it has no slack to take up.
@@ -179,7 +189,9 @@ fn Hold.would_tuck(self, screen: Screen, item: Item, edge: Edge, glide: Glide) -
 
   frame = @frame(screen, item)
   overhang = -screen.bounds.gap(edge, frame)
-  if not item.can_tuck(edge) or overhang <= 0 { return false }
+  if not item.can_tuck(edge) or overhang <= 0 or not @is_pushed_over(screen, item, edge) {
+    return false
+  }
 
   size = Dimensions(frame.width, frame.height)
   was_tucked_here = item.home is :tucked(_, _) and @behind == edge

@@ -88,6 +88,7 @@ pub fn released(model: Model, held: Item, grip: Grip, velocity: Vector) -> Item 
     showing = depth(frame, edge) - hidden
     usage(item, edge) is :park_or_tuck
       and model.gap(frame, edge) < 0
+      and model.gap(held_frame(model, held, Grip { ..grip, scale: 1.0 }), edge) < 0
       and (hidden >= showing or (needs_pull and showing <= model.handle(depth(frame, edge)) + slop))
   })
 

@@ -102,3 +102,48 @@ test "a button that's told to come out while it's held needs no pull" {
   layout.untuck("it")
   expect after(layout, Vector(-8, 100)) == (false, 344, 480)
 }
+
+test "a video that's pinched over the edge tucks only if it has been pushed there too" {
+  (drag, velocity, frame) = each(
+    (Vector(-10, -10), Vector(430, 0), Rect(64, 604, 320, 180)),
+    (Vector(16, 0), Vector(400, 0), Rect(64, 604, 320, 180)),
+    (Vector(17, 0), Vector(400, 0), Rect(376, 604, 320, 180)),
+  )
+  var layout = showing(video)
+  layout.pinch("it", 2.0)
+  layout.drag("it", drag)
+  layout.release("it", velocity)
+  expect layout.placement("it").frame == frame and layout.item("it")?.zoom == 2.0
+}
+
+test "how much of a pinched video is hidden is judged at the size that's shown" {
+  var layout = showing(video)
+  layout.pinch("it", 2.0)
+  expect after(layout, Vector(17, 0), Vector(316, 0)) == (true, 376, 604)
+  expect after(layout, Vector(17, 0), Vector(312, 0)) == (false, 64, 604)
+}
+
+test "a video that's pinched smaller has to be over the edge at that size too" {
+  var layout = showing(video)
+  layout.pinch("it", 0.5)
+  expect after(layout, Vector(56, 0), Vector(400, 0)) == (false, 304, 739)
+  expect after(layout, Vector(57, 0), Vector(400, 0)) == (true, 376, 717)
+}
+
+test "a video that's grown over one edge and pushed over another tucks at that other" {
+  var layout = showing(Item { ..video, edges: everywhere })
+  layout.pinch("it", 2.0)
+  expect after(layout, Vector(0, 61), Vector(2000, 0)) == (true, 64, 776)
+}
+
+test "a tucked button that's pinched has the handle of its new size, and doesn't tuck by growing" {
+  var layout = showing(Item { ..button, max_zoom: 2.0 })
+  layout.pinch("it", 1.25)
+  expect after(layout, Vector(-8, 100)) == (true, 376, 475)
+  expect after(layout, Vector(-9, 100)) == (false, 334, 475)
+
+  var tiny = showing(Item { ..button, size: Dimensions(10, 10), max_zoom: 2.0 })
+  tiny.pinch("it", 2.0)
+  expect after(tiny, Vector(-5, 100)) == (true, 391, 490)
+  expect after(tiny, Vector(-6, 100)) == (false, 364, 490)
+}
