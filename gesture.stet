@@ -17,6 +17,8 @@ pub type Hold {
   // The edge that the item was tucked behind when it was picked up. If it was displaced, that may
   // not be its home's.
   behind: Edge?,
+  // Whether the finger has ever been more than the slop toward or away from that edge.
+  has_strayed: Bool = false,
 }
 
 pub fn Hold.new(screen: Screen, frame: Rect) -> Hold {
@@ -29,6 +31,10 @@ pub fn Hold.new(screen: Screen, frame: Rect) -> Hold {
 pub fn Hold.drag(edit self, screen: Screen, translation: Vector) {
   @translation = translation
   if not is_within_slop(screen, translation.x, translation.y) { @is_dragged = true }
+  if @behind is some(edge)
+      and toward(edge, translation.x, translation.y).abs() > screen.settings.slop {
+    @has_strayed = true
+  }
 }
 
 // A held item follows the finger, until only a handle of it is left on the screen.
@@ -159,12 +165,14 @@ data Glide { x: Travel, y: Travel }
 // This has room for the fastest velocity over the longest glide.
 type Travel = Int where -(1 << 53) <= it <= 1 << 53
 
-fn Glide.toward(self, edge: Edge) -> Int {
+fn Glide.toward(self, edge: Edge) -> Int { toward(edge, @x, @y) }
+
+fn toward(edge: Edge, across: Travel, down: Travel) -> Int {
   match edge {
-    :left => -@x
-    :right => @x
-    :top => -@y
-    :bottom => @y
+    :left => -across
+    :right => across
+    :top => -down
+    :bottom => down
   }
 }
 
@@ -202,8 +210,11 @@ fn Hold.would_tuck(self, screen: Screen, item: Item, edge: Edge, glide: Glide) -
   hidden = overhang + push
   if 2 * hidden >= size.depth(edge) { return true }
 
-  // No finger runs straight, so it takes a real pull to bring a tucked item out.
-  was_tucked_here and size.depth(edge) - hidden <= screen.handle(size, edge) + screen.settings.slop
+  // No finger runs straight, so it takes a real pull to bring a tucked item out. A rotation or a
+  // new shape can show more of an item that has only been slid, and that isn't a pull.
+  is_near = size.depth(edge) - hidden <= screen.handle(size, edge) + screen.settings.slop
+  is_only_slid = not @has_strayed and push >= 0 and size == screen.size_of(item)
+  was_tucked_here and (is_near or is_only_slid)
 }
 
 // Picks the nearest allowed home. A tie goes to the edges that the item already has its home on, so

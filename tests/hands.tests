@@ -86,10 +86,16 @@ pub fn released(model: Model, held: Item, grip: Grip, velocity: Vector) -> Item 
 
     hidden = (if is_drift { 0 } else { glide }) - model.gap(frame, edge)
     showing = depth(frame, edge) - hidden
+    is_slide = (is_drift or glide >= 0)
+      and model.size(item) == model.size(held)
+      and grip.path.all(
+        point => (if edge is :left | :right { point.x } else { point.y }).abs() <= slop
+      )
+    stays = needs_pull and (is_slide or showing <= model.handle(depth(frame, edge)) + slop)
     usage(item, edge) is :park_or_tuck
       and model.gap(frame, edge) < 0
       and model.gap(held_frame(model, held, Grip { ..grip, scale: 1.0 }), edge) < 0
-      and (hidden >= showing or (needs_pull and showing <= model.handle(depth(frame, edge)) + slop))
+      and (hidden >= showing or stays)
   })
 
   furthest = pushed.min_by(edge => model.gap(frame, edge) - outward[Int(edge)])

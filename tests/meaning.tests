@@ -1,6 +1,6 @@
 // An item tucks, and comes out, only when the person means it. These use the default settings.
 import floating { Dimensions, Edge, Edges, Fraction, Item, Layout, Rect, Vector }
-import ./phone { portrait }
+import ./phone { landscape, portrait }
 
 const halfway = Fraction(1, 2)
 const button = Item { size: Dimensions(40, 40), home: :tucked(:right, halfway), snap: :edges }
@@ -146,4 +146,34 @@ test "a tucked button that's pinched has the handle of its new size, and doesn't
   tiny.pinch("it", 2.0)
   expect after(tiny, Vector(-5, 100)) == (true, 391, 490)
   expect after(tiny, Vector(-6, 100)) == (false, 364, 490)
+}
+
+test "a slide stays tucked though a rotation or a new shape shows more of the button" {
+  var layout = showing(button)
+  layout.drag("it", Vector(-8, 100))
+  if each(true, false) {
+    layout.set_screen(landscape)
+  } else {
+    layout.set_size("it", Dimensions(80, 40))
+  }
+
+  expect layout.placement("it").visible.width > 24 + 8
+  expect after(layout, Vector(-8, 100)).0
+  expect not after(layout, Vector(-9, 100)).0
+  expect not after(layout, Vector(-8, 100), Vector(-200, 0)).0
+}
+
+test "a drag that has strayed isn't a slide, even if it ends in line with its start" {
+  var layout = showing(button)
+  layout.drag("it", Vector(15, 100))
+  layout.set_screen(landscape)
+  expect not after(layout, Vector(0, 100)).0
+}
+
+test "a button that a rotation brings wholly into view isn't hidden again" {
+  var layout = showing(Item { ..button, size: Dimensions(20, 20) })
+  layout.drag("it", Vector(-8, 100))
+  layout.set_screen(landscape)
+  expect layout.placement("it").visible.width == 20
+  expect not after(layout, Vector(-8, 100)).0
 }
