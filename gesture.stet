@@ -19,6 +19,9 @@ pub type Hold {
   behind: Edge?,
   // Whether the finger has ever been more than the slop toward or away from that edge.
   has_strayed: Bool = false,
+  // The edges that a rotation or a new shape left it over, even without its pinch, though it hadn't
+  // been pushed there. That can only happen while it's pinched.
+  carried_past: List<Edge> = [],
 }
 
 pub fn Hold.new(screen: Screen, frame: Rect) -> Hold {
@@ -55,8 +58,13 @@ fn Hold.frame_at_size(self, screen: Screen, size: Dimensions) -> Rect {
   screen.limits(size).nearest_inside(x, y, size)
 }
 
-// Whether the item would be over an edge without this gesture's pinch. Growing isn't pushing.
+// Whether the item is over an edge that it has been moved over. Growing isn't pushing.
 fn Hold.is_pushed_over(self, screen: Screen, item: Item, edge: Edge) -> Bool {
+  has_moved_out = toward(edge, @translation.x - @since.x, @translation.y - @since.y) > 0
+  @is_over_unpinched(screen, item, edge) and (has_moved_out or not @carried_past.has(edge))
+}
+
+fn Hold.is_over_unpinched(self, screen: Screen, item: Item, edge: Edge) -> Bool {
   screen.bounds.gap(edge, @frame_at_size(screen, screen.size_of(item))) < 0
 }
 
@@ -101,8 +109,10 @@ pub fn Hold.carry_over(edit self, from: Screen, was: Item, to: Screen, item: Ite
     bounds.bottom() - size.height + overhang_at_size(from, :bottom, shown, size),
   )
 
+  unpushed = Edge.all.filter(edge => not @is_pushed_over(from, was, edge))
   @center = Vector(left + size.width / 2, top + size.height / 2)
   @since = @translation
+  @carried_past = unpushed.filter(edge => @is_over_unpinched(to, item, edge))
 }
 
 // How far an item of this size hangs over an edge, if the same share of it does as of `frame`. It's

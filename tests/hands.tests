@@ -4,7 +4,15 @@ import ./model { Model, depth, usage }
 
 // A gesture that's under way. With no translation, the item's center would be at `start`.
 // `path` has each translation so far, and `behind` the edges that hid it when it was picked up.
-pub data Grip { start: (Int, Int), behind: List<Edge>, path: List<Vector> = [], scale: F64 = 1.0 }
+// `lines` has, for each edge that it hadn't been pushed over when the screen or its size last
+// changed, how far the finger had then come toward that edge.
+pub data Grip {
+  start: (Int, Int),
+  behind: List<Edge>,
+  path: List<Vector> = [],
+  scale: F64 = 1.0,
+  lines: List<(Edge, Int)> = [],
+}
 
 pub fn grip_on(model: Model, frame: Rect) -> Grip {
   Grip { start: middle(frame), behind: Edge.all.filter(edge => model.gap(frame, edge) < 0) }
@@ -13,6 +21,16 @@ pub fn grip_on(model: Model, frame: Rect) -> Grip {
 fn middle(frame: Rect) -> (Int, Int) { (frame.x + frame.width / 2, frame.y + frame.height / 2) }
 
 fn Grip.moved(self) -> Vector { @path.last() else Vector(0, 0) }
+
+fn Grip.moved_toward(self, edge: Edge) -> Int {
+  [-@moved().x, Int(@moved().x), -@moved().y, Int(@moved().y)][Int(edge)]
+}
+
+// Whether the item would be over an edge with no pinch, and the finger is what put it there.
+fn is_pushed_over(model: Model, item: Item, grip: Grip, edge: Edge) -> Bool {
+  model.gap(held_frame(model, item, Grip { ..grip, scale: 1.0 }), edge) < 0
+    and grip.lines.all(((at, line)) => at != edge or grip.moved_toward(edge) > line)
+}
 
 fn pinched(model: Model, item: Item, grip: Grip) -> Item {
   shown = min(item.zoom, model.largest_zoom(item))
@@ -50,8 +68,10 @@ pub fn carried_over(before: Model, after: Model, id: Str, grip: Grip) -> Grip {
     max(-after.gap(now, edge) - allowed, 0)
   })
 
+  unpushed = Edge.all.filter(edge => not is_pushed_over(before, before.items[id], grip, edge))
   Grip {
     ..grip,
+    lines: unpushed.map(edge => (edge, grip.moved_toward(edge))),
     start: (x + excess[0] - excess[1] - grip.moved().x, y + excess[2] - excess[3] - grip.moved().y),
   }
 }
@@ -94,7 +114,7 @@ pub fn released(model: Model, held: Item, grip: Grip, velocity: Vector) -> Item 
     stays = needs_pull and (is_slide or showing <= model.handle(depth(frame, edge)) + slop)
     usage(item, edge) is :park_or_tuck
       and model.gap(frame, edge) < 0
-      and model.gap(held_frame(model, held, Grip { ..grip, scale: 1.0 }), edge) < 0
+      and is_pushed_over(model, held, grip, edge)
       and (hidden >= showing or stays)
   })
 

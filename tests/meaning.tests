@@ -177,3 +177,28 @@ test "a button that a rotation brings wholly into view isn't hidden again" {
   expect layout.placement("it").visible.width == 20
   expect not after(layout, Vector(-8, 100)).0
 }
+
+test "a rotation or a new shape doesn't turn a pinch into a push" {
+  var layout = showing(Item { ..video, max_zoom: 4.0 }, landscape)
+  layout.pinch("it", 4.0)
+  layout.drag("it", Vector(0, -20))
+
+  // Each leaves the pinch less room, so the video is then over the edge even at its first zoom.
+  if each(true, false) {
+    layout.set_screen(portrait)
+  } else {
+    layout.set_size("it", Dimensions(320, 90))
+  }
+
+  if each(false, true) { layout.set_screen(Rect(0, 0, 400, 700)) }
+  expect not after(layout, Vector(0, -20), Vector(2000, 0)).0
+  expect after(layout, Vector(10, -20), Vector(2000, 0)).0
+}
+
+test "a video that's pushed over the edge as it's pinched still tucks after a rotation" {
+  var layout = showing(Item { ..video, max_zoom: 4.0 }, landscape)
+  layout.pinch("it", 4.0)
+  layout.drag("it", Vector(20, 0))
+  layout.set_screen(portrait)
+  expect after(layout, Vector(20, 0), Vector(2000, 0)).0
+}
