@@ -115,6 +115,15 @@ pub type Layout {
       }
     }
   }
+  // Only a drag pushes an item over an edge, and `release` tucks it nowhere else. A pinch that
+  // picks an item up has a claim of its own.
+  claim every pub method except [drag] {
+    every id, _ in old @holds {
+      every edge: Edge {
+        if @is_pushed_over(id, edge) { (old self).is_pushed_over(id, edge) }
+      }
+    }
+  }
   claim every pub method {
     if fails { identical(self, old self) }
   }
@@ -147,11 +156,15 @@ pub fn Layout.set_screen(edit self, bounds: Rect) fails Problem {
         and if _rest.has(other) {
           identical(hold, was)
         } else {
-          @items.get(other) is some(done) and every edge: Edge {
-            if rules.is_over(screen, edge, hold.frame(screen, done)) {
-              rules.is_over(@screen, edge, was.frame(@screen, done))
+          @items.get(other) is some(done)
+            and every edge: Edge {
+              if rules.is_over(screen, edge, hold.frame(screen, done)) {
+                rules.is_over(@screen, edge, was.frame(@screen, done))
+              }
             }
-          }
+            and every edge: Edge {
+              if hold.is_pushed_over(screen, done, edge) { was.is_pushed_over(@screen, done, edge) }
+            }
         }
     }
 
@@ -240,6 +253,19 @@ pub fn Layout.drag(edit self, id: Str, translation: Vector) fails Problem {
     @is_dragged(id) == ((old self).is_dragged(id) or not rules.is_within_slop(@screen, translation))
   }
 
+  // It pushes an item only over an edge that the finger moves toward.
+  claim every edge: Edge {
+    if @is_pushed_over(id, edge) {
+      if (old @holds).get(id) is some(was) {
+        (old self).is_pushed_over(id, edge)
+          or rules.outward(edge, translation) > rules.outward(edge, was.translation)
+      } else {
+        rules.is_over(@screen, edge, (old self).placement(id).frame)
+          or rules.outward(edge, translation) > 0
+      }
+    }
+  }
+
   claim @leaves_others_alone(old self, id)
 
   var hold = @hold_of(id)
@@ -252,6 +278,12 @@ pub fn Layout.drag(edit self, id: Str, translation: Vector) fails Problem {
 pub fn Layout.pinch(edit self, id: Str, scale: F64) fails Problem {
   claim succeeds == ((old @items).has(id) and scale.is_finite() and scale >= 0.0)
   claim if succeeds { @holds.get(id) is some(now) and identical(now.scale, scale) }
+  claim every edge: Edge {
+    if @is_pushed_over(id, edge) and not (old @holds).has(id) {
+      rules.is_over(@screen, edge, (old self).placement(id).frame)
+    }
+  }
+
   claim @leaves_others_alone(old self, id)
 
   if not scale.is_finite() or scale < 0.0 { fail :invalid_scale(scale) }
@@ -275,13 +307,15 @@ pub fn Layout.release(edit self, id: Str, velocity: Vector = Vector(0, 0)) fails
     @item(id)?.home == (old self).item(id)?.home
   }
 
-  // An item is hidden only behind an edge that it was over when it was let go, unless it was tucked
-  // already and has hardly been moved.
+  // An item is hidden only behind an edge that it was over when it was let go, and not just because
+  // of a pinch, unless it was tucked already and has hardly been moved.
   claim if (old @holds).get(id) is some(hold)
       and (old @items).get(id) is some(was)
       and @items.get(id) is some(now)
       and now.home is :tucked(edge, _) {
-    rules.is_over(@screen, edge, hold.frame(@screen, was))
+    (rules.is_over(@screen, edge, hold.frame(@screen, was))
+        and rules.is_over_at_size(@screen, edge, hold.frame(@screen, was), @screen.size_of(was))
+        and (old self).is_pushed_over(id, edge))
       or (now.home == was.home
         and (not hold.is_dragged or rules.is_within_slop(@screen, hold.translation)))
   }
@@ -329,6 +363,18 @@ pub fn Layout.untuck(edit self, id: Str) fails Problem {
 
 // A gesture starts from where the item is shown, which may not be its home.
 fn Layout.hold_of(self, id: Str) -> Hold fails Problem {
+  claim if succeeds and not @holds.has(id) {
+    @items.get(id) is some(item) and @placement(id).frame.has_size(@screen.size_of(item))
+  }
+
+  claim if succeeds and not @holds.has(id) {
+    @items.get(id) is some(item) and every edge: Edge {
+      if result.is_pushed_over(@screen, item, edge) {
+        rules.is_over(@screen, edge, @placement(id).frame)
+      }
+    }
+  }
+
   @holds.get(id) else Hold(@screen, @placement(id).frame)
 }
 
@@ -400,6 +446,12 @@ spec fn Layout.leaves_others_alone(self, before: Layout, id: Str) -> Bool {
 
 spec fn Layout.is_dragged(self, id: Str) -> Bool {
   @holds.get(id) is some(hold) and hold.is_dragged
+}
+
+spec fn Layout.is_pushed_over(self, id: Str, edge: Edge) -> Bool {
+  @holds.get(id) is some(hold)
+    and @items.get(id) is some(item)
+    and hold.is_pushed_over(@screen, item, edge)
 }
 
 spec fn Layout.is_held_over(self, id: Str, edge: Edge) -> Bool {

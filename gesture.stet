@@ -59,7 +59,7 @@ fn Hold.frame_at_size(self, screen: Screen, size: Dimensions) -> Rect {
 }
 
 // Whether the item is over an edge that it has been moved over. Growing isn't pushing.
-fn Hold.is_pushed_over(self, screen: Screen, item: Item, edge: Edge) -> Bool {
+pub fn Hold.is_pushed_over(self, screen: Screen, item: Item, edge: Edge) -> Bool {
   has_moved_out = toward(edge, @translation.x - @since.x, @translation.y - @since.y) > 0
   @is_over_unpinched(screen, item, edge) and (has_moved_out or not @carried_past.has(edge))
 }
@@ -92,6 +92,10 @@ pub fn Hold.carry_over(edit self, from: Screen, was: Item, to: Screen, item: Ite
     if rules.is_over(to, edge, @frame(to, item)) {
       rules.is_over(from, edge, (old self).frame(from, was))
     }
+  }
+
+  claim every edge: Edge {
+    if @is_pushed_over(to, item, edge) { (old self).is_pushed_over(from, was, edge) }
   }
 
   shown = @frame(from, was)
@@ -139,6 +143,11 @@ pub fn Hold.released(self, screen: Screen, item: Item, velocity: Vector) -> Item
   proved require item.is_valid()
 
   claim result.is_valid()
+  claim if result.home is :tucked(edge, _) {
+    (rules.is_over(screen, edge, @frame(screen, item)) and @is_pushed_over(screen, item, edge))
+      or (result.home == item.home
+        and (not @is_dragged or rules.is_within_slop(screen, @translation)))
+  }
 
   pinched = @pinched(screen, item)
   glide = Glide {
@@ -153,6 +162,7 @@ pub fn Hold.released(self, screen: Screen, item: Item, velocity: Vector) -> Item
   if not @is_dragged or is_put_back { return pinched }
 
   tucking = Edge.all.filter(edge => @would_tuck(screen, item, edge, glide))
+  prove every edge in tucking { @would_tuck(screen, item, edge, glide) }
   Item { ..pinched, home: thrown_home(screen, pinched, @frame(screen, item), glide, tucking) }
 }
 
@@ -191,6 +201,7 @@ fn thrown_home(screen: Screen, item: Item, frame: Rect, glide: Glide, tucking: [
   proved require item.is_valid(), tucking.all(edge => item.can_tuck(edge))
 
   claim item.allows(result)
+  claim if result is :tucked(edge, _) { tucking.has(edge) } else { tucking.is_empty() }
 
   landing = screen.room().nearest_inside(frame.x + glide.x, frame.y + glide.y, screen.size_of(item))
   if tucking.min_by(edge => screen.bounds.gap(edge, frame) - glide.toward(edge)) is some(edge) {
@@ -204,6 +215,12 @@ fn thrown_home(screen: Screen, item: Item, frame: Rect, glide: Glide, tucking: [
 // doesn't hide it. Nor does a throw that runs mostly along the edge, and drifts outward.
 fn Hold.would_tuck(self, screen: Screen, item: Item, edge: Edge, glide: Glide) -> Bool {
   proved require item.is_valid()
+
+  claim if result {
+    item.can_tuck(edge)
+      and rules.is_over(screen, edge, @frame(screen, item))
+      and @is_pushed_over(screen, item, edge)
+  }
 
   frame = @frame(screen, item)
   overhang = -screen.bounds.gap(edge, frame)

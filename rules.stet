@@ -1,6 +1,6 @@
 // The rules in NOTES.md, in the terms that the claims use. Nothing here is compiled.
 import ./arrange { Area, Floater, Obstruction, Placement }
-import ./geometry { Edge, Rect, Vector }
+import ./geometry { Dimensions, Edge, Rect, Vector }
 import ./item { Item }
 import ./screen { Screen }
 import ./spots { handle_depth, home_of, is_allowed_spot }
@@ -239,5 +239,27 @@ pub spec fn is_over(screen: Screen, edge: Edge, frame: Rect) -> Bool {
     :right => right(frame) > right(screen.bounds)
     :top => frame.y < screen.bounds.y
     :bottom => bottom(frame) > bottom(screen.bounds)
+  }
+}
+
+// Whether a frame would be past an edge if it had this size, with its center in the same place.
+pub spec fn is_over_at_size(screen: Screen, edge: Edge, frame: Rect, size: Dimensions) -> Bool {
+  x = frame.x + frame.width / 2 - size.width / 2
+  y = frame.y + frame.height / 2 - size.height / 2
+  match edge {
+    :left => x < screen.bounds.x
+    :right => x + size.width > right(screen.bounds)
+    :top => y < screen.bounds.y
+    :bottom => y + size.height > bottom(screen.bounds)
+  }
+}
+
+// The part of a translation or a velocity that's toward an edge.
+pub spec fn outward(edge: Edge, vector: Vector) -> Int {
+  match edge {
+    :left => -vector.x
+    :right => vector.x
+    :top => -vector.y
+    :bottom => vector.y
   }
 }
