@@ -124,6 +124,14 @@ pub type Layout {
       }
     }
   }
+  // A slide that `drag` has begun goes on until `release`, which leaves the item tucked.
+  claim every pub method except [drag, pinch, release, cancel, remove, untuck] {
+    every id, _ in old @holds {
+      every edge: Edge {
+        if (old self).is_sliding(id, edge) { @is_sliding(id, edge) }
+      }
+    }
+  }
   claim every pub method {
     if fails { identical(self, old self) }
   }
@@ -153,6 +161,9 @@ pub fn Layout.set_screen(edit self, bounds: Rect) fails Problem {
     invariant every other, hold in @holds {
       (old @holds).get(other) is some(was)
         and hold.has_fingers_of(was)
+        and (every edge: Edge {
+          if was.is_sliding(edge) { hold.is_sliding(edge) }
+        })
         and if _rest.has(other) {
           identical(hold, was)
         } else {
@@ -253,6 +264,17 @@ pub fn Layout.drag(edit self, id: Str, translation: Vector) fails Problem {
     @is_dragged(id) == ((old self).is_dragged(id) or not rules.is_within_slop(@screen, translation))
   }
 
+  // A tucked item is being slid for as long as the finger strays no more than the slop.
+  claim every edge: Edge {
+    if succeeds
+        and rules.is_in_line(@screen, edge, translation)
+        and ((old self).is_sliding(id, edge)
+          or (not (old @holds).has(id)
+            and rules.is_over(@screen, edge, (old self).placement(id).frame))) {
+      @is_sliding(id, edge)
+    }
+  }
+
   // It pushes an item only over an edge that the finger moves toward.
   claim every edge: Edge {
     if @is_pushed_over(id, edge) {
@@ -320,6 +342,15 @@ pub fn Layout.release(edit self, id: Str, velocity: Vector = Vector(0, 0)) fails
         and (not hold.is_dragged or rules.is_within_slop(@screen, hold.translation)))
   }
 
+  // A tucked item that has only been slid stays tucked, unless it's thrown or is wholly in view.
+  claim every edge: Edge {
+    if (old self).is_sliding(id, edge)
+        and (old self).is_held_over(id, edge)
+        and velocity == Vector(0, 0) {
+      @item(id)?.home is some(:tucked(_, _))
+    }
+  }
+
   // Nothing else changes but the zoom, and that only if the person can see it.
   claim if (old self).item(id) is some(was) {
     @item(id) is some(now)
@@ -364,18 +395,13 @@ pub fn Layout.untuck(edit self, id: Str) fails Problem {
 // A gesture starts from where the item is shown, which may not be its home.
 fn Layout.hold_of(self, id: Str) -> Hold fails Problem {
   claim if succeeds and not @holds.has(id) {
-    @items.get(id) is some(item) and @placement(id).frame.has_size(@screen.size_of(item))
+    @items.get(id) is some(item) and result.starts_from(@screen, item, @placement(id).frame)
   }
 
-  claim if succeeds and not @holds.has(id) {
-    @items.get(id) is some(item) and every edge: Edge {
-      if result.is_pushed_over(@screen, item, edge) {
-        rules.is_over(@screen, edge, @placement(id).frame)
-      }
-    }
-  }
-
-  @holds.get(id) else Hold(@screen, @placement(id).frame)
+  if @holds.get(id) is some(hold) { return hold }
+  frame = @placement(id).frame
+  proof gesture.picks_up_as_shown(@screen, @items[id], frame)
+  Hold(@screen, frame)
 }
 
 // Returns the item as it is now. Adding that to a later Layout puts it back where it was left.
@@ -428,6 +454,9 @@ fn Layout.floater(self, id: Str, item: Item) -> Floater {
 pub fn Layout.placement(self, id: Str) -> Placement fails Problem {
   claim succeeds == @items.has(id)
   claim if succeeds { result.id == id and @placements().has(result) }
+  claim if succeeds and not @holds.has(id) {
+    @items.get(id) is some(item) and spots.is_allowed_spot(@screen, item, result.frame)
+  }
 
   @placements().first_where(placement => placement.id == id) else fail :unknown_item(id)
 }
@@ -446,6 +475,14 @@ spec fn Layout.leaves_others_alone(self, before: Layout, id: Str) -> Bool {
 
 spec fn Layout.is_dragged(self, id: Str) -> Bool {
   @holds.get(id) is some(hold) and hold.is_dragged
+}
+
+spec fn Layout.is_sliding(self, id: Str, edge: Edge) -> Bool {
+  @holds.get(id) is some(hold)
+    and hold.is_sliding(edge)
+    and @items.get(id) is some(item)
+    and item.home is :tucked(_, _)
+    and item.can_tuck(edge)
 }
 
 spec fn Layout.is_pushed_over(self, id: Str, edge: Edge) -> Bool {

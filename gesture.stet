@@ -3,6 +3,7 @@ import ./geometry { Coordinate, Corner, Dimensions, Edge, Length, Rect, Vector, 
 import ./item { Home, Item }
 import ./rules
 import ./screen { Screen }
+import ./spots
 
 type Scale = F64 where it.is_finite() and it >= 0.0
 
@@ -16,9 +17,9 @@ pub type Hold {
   pub scale: Scale = 1.0,
   // The edge that the item was tucked behind when it was picked up. If it was displaced, that may
   // not be its home's.
-  behind: Edge?,
+  pub readonly behind: Edge?,
   // Whether the finger has ever been more than the slop toward or away from that edge.
-  has_strayed: Bool = false,
+  pub readonly has_strayed: Bool = false,
   // The edges that a rotation or a new shape left it over, even without its pinch, though it hadn't
   // been pushed there. That can only happen while it's pinched.
   carried_past: List<Edge> = [],
@@ -26,6 +27,12 @@ pub type Hold {
 
 pub fn Hold.new(screen: Screen, frame: Rect) -> Hold {
   proved require frame.is_within(max_coordinate)
+
+  claim if result.behind is some(edge) {
+    rules.is_over(screen, edge, frame)
+  } else {
+    every edge: Edge { not rules.is_over(screen, edge, frame) }
+  }
 
   behind = Edge.all.first_where(edge => screen.bounds.gap(edge, frame) < 0)
   Hold { center: frame.center(), since: Vector(0, 0), translation: Vector(0, 0), behind }
@@ -79,7 +86,7 @@ fn Hold.pinched(self, screen: Screen, item: Item) -> Item {
   shown = screen.fitted_zoom(item, item.zoom)
   wanted = screen.fitted_zoom(item, shown * @scale)
   zoomed = Item { ..item, zoom: wanted.clamp(item.min_zoom, item.max_zoom) }
-  if screen.size_of(zoomed) == screen.size_of(item) { item } else { zoomed }
+  if @scale == 1.0 or screen.size_of(zoomed) == screen.size_of(item) { item } else { zoomed }
 }
 
 // Keeps the item at the same place in proportion when the screen or its own size has changed, but
@@ -88,6 +95,10 @@ pub fn Hold.carry_over(edit self, from: Screen, was: Item, to: Screen, item: Ite
   proved require was.is_valid(), item.is_valid()
 
   claim @has_fingers_of(old self)
+  claim every edge: Edge {
+    if (old self).is_sliding(edge) { @is_sliding(edge) }
+  }
+
   claim every edge: Edge {
     if rules.is_over(to, edge, @frame(to, item)) {
       rules.is_over(from, edge, (old self).frame(from, was))
@@ -147,6 +158,16 @@ pub fn Hold.released(self, screen: Screen, item: Item, velocity: Vector) -> Item
     (rules.is_over(screen, edge, @frame(screen, item)) and @is_pushed_over(screen, item, edge))
       or (result.home == item.home
         and (not @is_dragged or rules.is_within_slop(screen, @translation)))
+  }
+
+  claim every edge: Edge {
+    if @is_sliding(edge)
+        and item.home is :tucked(_, _)
+        and item.can_tuck(edge)
+        and rules.is_over(screen, edge, @frame(screen, item))
+        and velocity == Vector(0, 0) {
+      result.home is :tucked(_, _)
+    }
   }
 
   pinched = @pinched(screen, item)
@@ -222,6 +243,15 @@ fn Hold.would_tuck(self, screen: Screen, item: Item, edge: Edge, glide: Glide) -
       and @is_pushed_over(screen, item, edge)
   }
 
+  claim if @is_sliding(edge)
+      and item.home is :tucked(_, _)
+      and item.can_tuck(edge)
+      and rules.is_over(screen, edge, @frame(screen, item))
+      and glide.x == 0
+      and glide.y == 0 {
+    result
+  }
+
   frame = @frame(screen, item)
   overhang = -screen.bounds.gap(edge, frame)
   if not item.can_tuck(edge) or overhang <= 0 or not @is_pushed_over(screen, item, edge) {
@@ -277,9 +307,36 @@ fn distance_to(screen: Screen, corner: Corner, frame: Rect) -> Int {
   screen.room().gap(corner.side, frame) + screen.room().gap(corner.end, frame)
 }
 
-// Whether two holds agree on all that the caller has said about the fingers.
+// Whether the item was picked up from behind this edge, and has only been slid along it since.
+pub spec fn Hold.is_sliding(self, edge: Edge) -> Bool {
+  @behind == edge and not @has_strayed and @scale == 1.0 and @carried_past.is_empty()
+}
+
+// Whether two holds agree on where they began, and on all that the caller has said about the
+// fingers.
 pub spec fn Hold.has_fingers_of(self, other: Hold) -> Bool {
   @translation == other.translation
+    and @behind == other.behind
     and @is_dragged == other.is_dragged
+    and @has_strayed == other.has_strayed
     and identical(@scale, other.scale)
+}
+
+// Whether this is a new hold on an item that's shown in `frame`. Only a tucked one is over an edge.
+pub spec fn Hold.starts_from(self, screen: Screen, item: Item, frame: Rect) -> Bool {
+  every edge: Edge {
+    if rules.is_over(screen, edge, frame) {
+      @is_sliding(edge) and item.home is :tucked(_, _) and item.can_tuck(edge)
+    } else {
+      not @is_pushed_over(screen, item, edge)
+    }
+  }
+    and @translation == Vector(0, 0)
+    and not @is_dragged
+}
+
+pub proof fn picks_up_as_shown(screen: Screen, item: Item, frame: Rect) {
+  require spots.is_allowed_spot(screen, item, frame)
+
+  claim frame.is_within(max_coordinate) and Hold(screen, frame).starts_from(screen, item, frame)
 }

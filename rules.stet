@@ -263,3 +263,8 @@ pub spec fn outward(edge: Edge, vector: Vector) -> Int {
     :bottom => vector.y
   }
 }
+
+// Whether a translation strays no more than the slop from a line along an edge.
+pub spec fn is_in_line(screen: Screen, edge: Edge, translation: Vector) -> Bool {
+  -screen.settings.slop <= outward(edge, translation) <= screen.settings.slop
+}
