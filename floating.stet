@@ -264,6 +264,18 @@ pub fn Layout.drag(edit self, id: Str, translation: Vector) fails Problem {
     @is_dragged(id) == ((old self).is_dragged(id) or not rules.is_within_slop(@screen, translation))
   }
 
+  // A gesture keeps the edge that the item was shown behind when it was picked up.
+  claim if succeeds {
+    @holds.get(id) is some(now)
+      and if (old @holds).get(id) is some(was) {
+        now.behind == was.behind
+      } else {
+        every edge: Edge {
+          (now.behind == edge) == rules.is_over(@screen, edge, (old self).placement(id).frame)
+        }
+      }
+  }
+
   // A tucked item is being slid for as long as the finger strays no more than the slop.
   claim every edge: Edge {
     if succeeds
@@ -300,6 +312,17 @@ pub fn Layout.drag(edit self, id: Str, translation: Vector) fails Problem {
 pub fn Layout.pinch(edit self, id: Str, scale: F64) fails Problem {
   claim succeeds == ((old @items).has(id) and scale.is_finite() and scale >= 0.0)
   claim if succeeds { @holds.get(id) is some(now) and identical(now.scale, scale) }
+  claim if succeeds {
+    @holds.get(id) is some(now)
+      and if (old @holds).get(id) is some(was) {
+        now.behind == was.behind
+      } else {
+        every edge: Edge {
+          (now.behind == edge) == rules.is_over(@screen, edge, (old self).placement(id).frame)
+        }
+      }
+  }
+
   claim every edge: Edge {
     if @is_pushed_over(id, edge) and not (old @holds).has(id) {
       rules.is_over(@screen, edge, (old self).placement(id).frame)
@@ -340,6 +363,14 @@ pub fn Layout.release(edit self, id: Str, velocity: Vector = Vector(0, 0)) fails
         and (old self).is_pushed_over(id, edge))
       or (now.home == was.home
         and (not hold.is_dragged or rules.is_within_slop(@screen, hold.translation)))
+  }
+
+  claim if (old @holds).get(id) is some(hold)
+      and (old @items).get(id) is some(was)
+      and @items.get(id) is some(now)
+      and hold.is_dragged
+      and not rules.is_within_slop(@screen, hold.translation) {
+    hold.tucks_as_it_should(@screen, was, velocity, now.home)
   }
 
   // A tucked item that has only been slid stays tucked, unless it's thrown or is wholly in view.

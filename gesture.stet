@@ -170,6 +170,10 @@ pub fn Hold.released(self, screen: Screen, item: Item, velocity: Vector) -> Item
     }
   }
 
+  claim if @is_dragged and not rules.is_within_slop(screen, @translation) {
+    @tucks_as_it_should(screen, item, velocity, result.home)
+  }
+
   pinched = @pinched(screen, item)
   glide = Glide {
     x: velocity.x * screen.settings.glide_ms / 1000,
@@ -322,13 +326,37 @@ pub spec fn Hold.has_fingers_of(self, other: Hold) -> Bool {
     and identical(@scale, other.scale)
 }
 
+// A throw tucks an item if enough of it is hidden at an edge that it has been pushed over. It
+// doesn't otherwise, except at the edge that it has been slid along.
+pub spec fn Hold.tucks_as_it_should(
+  self,
+  screen: Screen,
+  item: Item,
+  velocity: Vector,
+  home: Home,
+) -> Bool {
+  frame = @frame(screen, item)
+  is_tucked = item.home is :tucked(_, _)
+  if home is :tucked(edge, _) {
+    rules.is_hidden_enough(screen, edge, frame, velocity, is_tucked and @behind == edge)
+      or (is_tucked and @behind == edge and not @has_strayed)
+  } else {
+    every edge: Edge {
+      not (item.can_tuck(edge)
+        and rules.is_over(screen, edge, frame)
+        and @is_pushed_over(screen, item, edge)
+        and rules.is_hidden_enough(screen, edge, frame, velocity, is_tucked and @behind == edge))
+    }
+  }
+}
+
 // Whether this is a new hold on an item that's shown in `frame`. Only a tucked one is over an edge.
 pub spec fn Hold.starts_from(self, screen: Screen, item: Item, frame: Rect) -> Bool {
   every edge: Edge {
     if rules.is_over(screen, edge, frame) {
       @is_sliding(edge) and item.home is :tucked(_, _) and item.can_tuck(edge)
     } else {
-      not @is_pushed_over(screen, item, edge)
+      @behind != edge and not @is_pushed_over(screen, item, edge)
     }
   }
     and @translation == Vector(0, 0)

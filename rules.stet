@@ -268,3 +268,30 @@ pub spec fn outward(edge: Edge, vector: Vector) -> Int {
 pub spec fn is_in_line(screen: Screen, edge: Edge, translation: Vector) -> Bool {
   -screen.settings.slop <= outward(edge, translation) <= screen.settings.slop
 }
+
+// Whether enough of a frame is hidden behind an edge, once it has glided, for it to tuck there.
+// It takes less at the edge that a tucked item was picked up from.
+pub spec fn is_hidden_enough(
+  screen: Screen,
+  edge: Edge,
+  frame: Rect,
+  velocity: Vector,
+  was_tucked_here: Bool,
+) -> Bool {
+  bounds = screen.bounds
+  (depth, inside, lengthwise) = match edge {
+    :left => (frame.width, right(frame) - bounds.x, velocity.y)
+    :right => (frame.width, right(bounds) - frame.x, velocity.y)
+    :top => (frame.height, bottom(frame) - bounds.y, velocity.x)
+    :bottom => (frame.height, bottom(bounds) - frame.y, velocity.x)
+  }
+
+  out = glide(screen, outward(edge, velocity))
+  along = max(glide(screen, lengthwise), -glide(screen, lengthwise))
+  is_drift = if out > 0 { out < along } else { was_tucked_here and -2 * out < along }
+  showing = if is_drift { inside } else { inside - out }
+  2 * showing <= depth
+    or (was_tucked_here and showing <= handle_depth(screen, depth) + screen.settings.slop)
+}
+
+spec fn glide(screen: Screen, speed: Int) -> Int { speed * screen.settings.glide_ms / 1000 }
