@@ -1,8 +1,8 @@
 // Plays random sessions through the public calls, and checks the rules in NOTES.md after each step.
 // The checks try every pixel, and share no geometry with the package.
 import floating {
-  Corner, Dimensions, Edge, EdgeUse, Edges, Item, Layout, Obstruction, Placement, Rank, Rect,
-  Settings, Vector,
+  Corner, Dimensions, Edge, EdgeUse, Edges, Fraction, Home, Item, Layout, Obstruction, Placement,
+  Rank, Rect, Settings, Vector,
 }
 import random
 import ./hands { Grip }
@@ -268,4 +268,70 @@ test "no numbers that a caller can pass lose an item or cause a panic" (
     session.play(:add(:b, Item { size, snap: :edges }))
     for step in steps { session.play(step) }
   }
+}
+
+// One item on a small screen, where it may tuck at any edge and may be displaced.
+fn lone_item(edit rng: random.Rng, home: Home) -> Session {
+  settings = Settings { margin: rng.below(4), handle: 1 + rng.below(3), slop: rng.below(3) }
+  var session = Session(small_screen(edit rng), settings)
+  edges = Edges { top: :park_or_tuck, bottom: :park_or_tuck }
+  session.play(:add(:a, Item { ..small_item(edit rng), edges, home }))
+  session.play(:keep_clear(:a, small_screen(edit rng), 0))
+  session
+}
+
+fn Session.maybe_reshape(edit self, edit rng: random.Rng) {
+  match rng.below(4) {
+    0 => @play(:set_screen(small_screen(edit rng)))
+    1 => @play(:set_size(:a, small_item(edit rng).size))
+    else => {}
+  }
+}
+
+fn Session.is_over(self, edge: Edge) -> Bool { @model.gap(@layout.placement("a").frame, edge) < 0 }
+
+test "a slide that strays no more than the slop stays tucked, whatever else changes" {
+  var rng = random.new(2), slides = 0
+  for _ in 0..3000 {
+    var session = lone_item(edit rng, :tucked(Edge.all[rng.below(4)], Fraction(rng.below(5), 4)))
+    edge = Edge.all.first_where(each => session.is_over(each)) else continue
+    slop = session.model.settings.slop
+    for _ in 0..4 {
+      (stray, along) = (rng.below(2 * slop + 1) - slop, rng.below(41) - 20)
+      session.play(
+        :drag(:a, if edge.is_vertical { Vector(stray, along) } else { Vector(along, stray) })
+      )
+      session.maybe_reshape(edit rng)
+    }
+
+    if not session.is_over(edge) { continue }
+    session.play(:release(:a, Vector(0, 0)))
+    expect session.layout.placement("a").is_tucked
+    slides += 1
+  }
+
+  expect slides > 1000
+}
+
+test "a parked item never tucks at an edge that the finger didn't move toward" {
+  var rng = random.new(3), grown_over = 0
+  for _ in 0..6000 {
+    away = Corner.all[rng.below(4)]
+    var session = lone_item(edit rng, :corner(away))
+    across = if away.side is :left { 1 } else { -1 }
+    down = if away.end is :top { 1 } else { -1 }
+    var moved = Vector(0, 0)
+    for _ in 0..3 {
+      moved = Vector(moved.x + across * rng.below(2), moved.y + down * rng.below(2))
+      session.play(:drag(:a, moved))
+      session.play(:pinch(:a, 3.0 * rng.float()))
+      session.maybe_reshape(edit rng)
+    }
+
+    if session.is_over(away.side) or session.is_over(away.end) { grown_over += 1 }
+    session.play(:release(:a, Vector(-across * rng.below(100), -down * rng.below(100))))
+    if session.item("a").home is :tucked(edge, _) { expect edge != away.side and edge != away.end }
+  }
+
+  expect grown_over > 300
 }
