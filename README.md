@@ -72,16 +72,32 @@ A `Placement` has the item's `frame`, the `visible` part of that, `is_tucked`, w
 throw glides (`glide_ms`, 250), how far a tap may move (`slop`, 8) and a corner's pull
 (`corner_pull`, 24).
 
+An item **tucks** if it's over an edge when it's let go, and at least half of it would be hidden once
+it has glided. Growing isn't pushing, so it has to be over that edge without the gesture's pinch too.
+A tucked item needs a real pull to **come out**. At the edge that it was shown behind, it also stays
+if no more than its handle plus the `slop` would show, and a flick along that edge may drift inward.
+NOTES.md has the exact rules.
+
 ## What's proved
 These hold after any sequence of calls. The claims are in floating.stet. Their terms are defined in
 rules.stet and spots.stet, which say where a home and the allowed spots are without using the
-package's geometry.
+package's geometry, and at the end of gesture.stet.
 
 **Calls**
 - Only `release` after a drag that has left the slop, and `untuck` of a tucked item, change a home.
   So a tap or a pinch in place doesn't, however fast the fingers lift.
 - An item that's dragged and let go outside the slop ends up tucked only at an edge that it was
-  already over. Only `drag` and `pinch` take a held item over an edge.
+  already over, and would be over at its unpinched size with its center in the same place. Only
+  `drag` and `pinch` take a held item over an edge.
+- A pinch alone never leads to a tuck. `release` gives an item a new tucked home only at an edge that
+  it was picked up from behind, or that a `drag` moved it toward.
+- A tucked item that's slid along the edge that it's shown behind, never straying more than the slop,
+  stays tucked if it's let go at rest while it's still over that edge. That holds through
+  `set_screen` and `set_size`, but doesn't cover a gesture with a `pinch` or an `untuck` in it. In a
+  corner, it may end up tucked at the other edge.
+- An item that's dragged and let go outside the slop tucks only if half of it would be hidden once it
+  has glided, leaving out drift. The one exception is a tucked item, at the edge that it was picked
+  up from behind.
 - A gesture changes an item's zoom only if that changes the size that it's shown at.
 - A call about one item leaves every other's home, size, zoom and gesture alone, though their
   placements may move. An item is held from `drag` or `pinch` until its own `release`, `cancel` or
@@ -116,6 +132,9 @@ package's geometry.
 Random sessions on small screens compare every placement and every home with a plain model, which
 tries each pixel (tests/sessions.tests). They, and the examples in tests/, are all that check:
 - Which home a drop, a throw or a tap on a handle picks, and that a drag changes the home at all.
+- That a pull past the slop brings a tucked item out, and that a drag over an edge counts as a push.
+  It's proved that an item which counts as pushed does tuck if enough of it is hidden, which for a
+  tucked one is all but its handle plus the slop.
 - Just where a held item is, as it follows the finger, or its size or the screen changes.
 - The sizes that come from zooming, pinching and shrinking to fit. The proofs take those from the
   code, so they hold for an item at whatever size it's shown.
