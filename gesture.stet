@@ -21,7 +21,7 @@ pub type Hold {
   // Whether the finger has ever been more than the slop toward or away from that edge.
   pub readonly has_strayed: Bool = false,
   // The edges that a rotation or a new shape left it over, even without its pinch, though it hadn't
-  // been pushed there. That can only happen while it's pinched.
+  // been pushed there. That can only happen after a pinch.
   carried_past: List<Edge> = [],
 }
 
