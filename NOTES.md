@@ -1,7 +1,12 @@
 # Notes
 
 ## Open questions
-None.
+- Should a pinch be able to make an item hide? For now it can: one that's pinched too large for any
+  free spot hides when it's let go, since only a tap or a drag brings an item out. Rule 8 is taken to
+  be about the home that a gesture gives, and that stays parked.
+- Should a hidden item stay tucked if it's slid and put back, and room has come meanwhile? For now it
+  comes back into view, since a drag that's put back changes nothing. Rule 7 is taken to cover a
+  hidden item once the slide ends outside the slop.
 
 ## Rules that must always hold
 1. Only my own gesture changes my window's home.
@@ -13,8 +18,13 @@ None.
 7. A tucked window that I slide along its edge, straying no more than the slop and never bringing it
    wholly into view, stays tucked when I lift my finger at rest.
 8. My window never tucks at an edge that only my pinch took it over.
+9. My window is at its usual size whenever a spot is free for that, and never hides itself while any
+   of its sizes has a free spot in view.
+10. Making room never changes my window's home or zoom.
+11. A tap on the handle of a window that has hidden itself always brings all of it into view.
 
-Rules 2 to 4 and 6 are about an item that no finger is holding.
+Rules 2 to 4, 6 and 9 are about an item that no finger is holding. In rules 3 and 4, its allowed
+spots include the smaller and hidden ones that it may use.
 
 ## Other rules
 - An item's allowed spots are all the places along the edges that the caller allows, and as far in
@@ -59,3 +69,28 @@ Rules 2 to 4 and 6 are about an item that no finger is holding.
 - Only the part of an area that's on the screen is protected. Touching an area isn't covering it.
   A pixel that's in two areas counts twice toward how much is covered.
 - A screen that's empty, or reaches past ±2^28, is refused, and the previous one stays in use.
+
+### Making room
+- An item shrinks or hides only if it may, its home isn't tucked, and none of its usual spots is
+  free. A spot is free if it covers no area, and no item that was placed earlier. No item makes room
+  for one that's placed after it.
+- It shrinks to the largest size that has a free spot, or to its smallest if none has. Its sizes are
+  those at `min_zoom`, and at each zoom from there up to the one it's usually shown at that makes its
+  longer side a whole number of pixels. Its spot is measured from where its home would be at that
+  size. If its smallest size is its usual one, it doesn't count as shrunk.
+- If it still covers something, it hides, but only if its handle would cover less, rank by rank. It
+  hides at its usual size, in the spot that a displaced tucked item would take, measured from its
+  parked home.
+- A shrunken or hidden item is displaced, and its reasons are what's over its home at its usual size.
+  A hidden one counts as tucked. A held one is reported as neither shrunk nor hidden.
+- A tap brings a hidden item out, and leaves its home alone. That includes a tap that's reported while
+  the touch still holds the item, which comes into view when it's let go.
+- For a drag, a hidden item is like one whose home is tucked. If the drag leaves it tucked, that
+  becomes its home. A drag that's put back or canceled doesn't bring it out.
+- An item that a tap or a drag has brought out, from hiding or from a tucked home, doesn't hide until
+  some call has left it not held and covering nothing. Picking up another item can be such a call.
+  That state isn't part of `item(id)`.
+- A shrunken item keeps the zoom that it was picked up at while it's held, even through a rotation or
+  a new shape. A pinch starts from that zoom, and a drop is judged at the size that's shown.
+- Only a pinch that changes the size that's shown sets a new zoom, and spreading the fingers never
+  lowers an item's zoom.
