@@ -1,7 +1,7 @@
 // Decides where every item goes, and why. The answer depends only on how things are now, so an item
 // has no temporary spot to forget when its way home clears.
 import ./geometry { Rect }
-import ./item { Item }
+import ./item { Form, Item }
 import ./rules
 import ./screen { Screen }
 import ./search { Obstacle }
@@ -16,7 +16,8 @@ const item_rank = -1
 pub data Area { name: Text, rect: Rect, rank: Rank }
 
 // `held` is the frame that a person is holding the item in.
-pub data Floater { id: Text, item: Item, held: Rect? } where item.allows(item.home)
+pub data Floater { id: Text, item: Item, held: Rect? }
+  where item.allows(item.home) and item.has_valid_zoom()
 
 // An area by its name, or another item by its id.
 pub type Obstruction = area(Text) | item(Text)
@@ -33,7 +34,12 @@ pub data Placement {
   status: Status,
   // What the item couldn't avoid. When two items overlap, the one that gave way lists the other.
   covers: List<Obstruction>,
+  // Whether it has made room because no spot was free. It's `usual` for a held item.
+  form: Form = :usual,
 }
+
+// Where an item goes, and what it does to fit there.
+data Target { frame: Rect, form: Form = :usual }
 
 data Blocker { source: Obstruction, obstacle: Obstacle }
 
@@ -220,7 +226,11 @@ fn place(
   }
 
   home = screen.home_frame(floater.item)
-  frame = floater.held else target_frame(screen, floater.item, blockers)
+  Target { frame, form } = if floater.held is some(held) {
+    Target { frame: held }
+  } else {
+    target_in_view(screen, floater.item, blockers)
+  }
 
   // The search ranks blockers, and the rule speaks of areas.
   prove if floater.held is none {
@@ -244,7 +254,48 @@ fn place(
     is_tucked: floater.held is none and floater.item.home is :tucked(_, _),
     status,
     covers: obstructions_at(frame, blockers),
+    form,
   }
+}
+
+fn target_in_view(screen: Screen, item: Item, blockers: [Blocker]) -> Target {
+  proved require item.is_valid()
+
+  usual = Target { frame: target_frame(screen, item, blockers) }
+  if not item.may_shrink or item.home is :tucked(_, _) { return usual }
+  if not is_blocked_at(usual.frame, blockers) { return usual }
+
+  form = Form.shrunk(largest_free_zoom(screen, item, blockers))
+  if screen.size_of(item.sized_for(form)) == screen.size_of(item) { return usual }
+  Target { frame: target_frame(screen, item.sized_for(form), blockers), form }
+}
+
+// The zoom of the largest size that has a free spot, or `min_zoom` if none has. A free spot has one
+// for each smaller size inside it, so this can bisect the lengths of the item's longer side.
+fn largest_free_zoom(screen: Screen, item: Item, blockers: [Blocker]) -> F64 {
+  proved require item.is_valid()
+
+  var zoom = item.min_zoom
+  if not has_free_spot(screen, Item { ..item, zoom }, blockers) { return zoom }
+
+  var fitting = 0, too_long = screen.size_of(item).longer_side() + 1
+  while too_long - fitting > 1 {
+    length = (fitting + too_long) / 2
+    if has_free_spot(screen, Item { ..item, zoom: item.zoom_for(length) }, blockers) {
+      fitting = length
+      zoom = item.zoom_for(length)
+    } else {
+      too_long = length
+    }
+  }
+
+  zoom
+}
+
+fn has_free_spot(screen: Screen, item: Item, blockers: [Blocker]) -> Bool {
+  proved require item.allows(item.home)
+
+  not is_blocked_at(target_frame(screen, item, blockers), blockers)
 }
 
 fn target_frame(screen: Screen, item: Item, blockers: [Blocker]) -> Rect {

@@ -27,6 +27,7 @@ pub type Vector = geometry.Vector
 
 pub type EdgeUse = items.EdgeUse
 pub type Edges = items.Edges
+pub type Form = items.Form
 pub type Fraction = items.Fraction
 pub type Home = items.Home
 pub type Item = items.Item

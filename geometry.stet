@@ -34,6 +34,8 @@ internal fn Dimensions.depth(self, edge: Edge) -> Length {
   if edge.is_vertical { @width } else { @height }
 }
 
+internal fn Dimensions.longer_side(self) -> Length { max(@width, @height) }
+
 pub fn Rect.new(x: Coordinate, y: Coordinate, width: Distance, height: Distance) -> Rect {
   Rect { x, y, width, height }
 }

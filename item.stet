@@ -47,6 +47,23 @@ pub data Item {
   zoom: F64 = 1.0,
   min_zoom: F64 = 1.0,
   max_zoom: F64 = 1.0,
+  // When no spot is free, it may be shown as small as `min_zoom` for the time being.
+  may_shrink: Bool = false,
+}
+
+// What an item has done for the time being to make room. `shrunk` has the zoom that it's shown at.
+pub type Form = usual | shrunk(F64)
+
+// The item at the zoom that it's shown at in a form.
+internal fn Item.sized_for(self, form: Form) -> Item {
+  if form is :shrunk(zoom) { Item { ..self, zoom } } else { self }
+}
+
+// The zoom that gives the item's longer side this length, or the nearest that it may shrink to.
+internal fn Item.zoom_for(self, length: Int) -> F64 {
+  proved require @is_valid()
+
+  (F64(length) / F64(@size.longer_side())).clamp(@min_zoom, @zoom)
 }
 
 internal fn Item.has_valid_zoom(self) -> Bool {

@@ -1,6 +1,8 @@
 // A slow, plain version of the layout, written from README.md and NOTES.md. It tries every pixel,
 // and shares no geometry with the package.
-import floating { Dimensions, Edge, EdgeUse, Item, Obstruction, Placement, Rank, Rect, Settings }
+import floating {
+  Dimensions, Edge, EdgeUse, Form, Item, Obstruction, Placement, Rank, Rect, Settings,
+}
 
 // What a layout has been told. Ranks go up to 2.
 pub data Model {
@@ -132,11 +134,12 @@ pub fn Model.placements(self, held: Map<Text, Rect>) -> List<Placement> {
       home = @home(item)
       reasons = @things_at(home, things)
       if needs_clear_home and not reasons.is_empty() { continue }
-      frame = if reasons.is_empty() { home } else { @temporary_spot(item, things) }
+      (frame, form) = @spot_in_view(item, things)
       placed[id] = Placement {
         ..@held_at(id, frame, things),
         is_tucked: item.home is :tucked(_, _),
         status: if frame == home { :at_home } else { :displaced(reasons) },
+        form,
       }
 
       things.push(Thing { name: :item(id), rect: frame, rank: -1 })
@@ -161,6 +164,36 @@ fn Model.held_at(self, id: Str, frame: Rect, things: [Thing]) -> Placement {
 fn Model.things_at(self, frame: Rect, things: [Thing]) -> List<Obstruction> {
   found = things.filter(thing => common_part([frame, thing.rect, @bounds]) is not none)
   found.sorted_by(thing => -thing.rank).map(thing => thing.name)
+}
+
+// The zooms of the smaller sizes that an item may take, from the largest down.
+pub fn Model.smaller_zooms(self, item: Item) -> List<F64> {
+  var zooms = List<F64>()
+  if not item.may_shrink or item.home is :tucked(_, _) { return zooms }
+  usual = min(item.zoom, @largest_zoom(item))
+  for pixels in reverse 1..=max(@bounds.width, @bounds.height) {
+    zoom = F64(pixels) / F64(max(item.size.width, item.size.height))
+    if item.min_zoom < zoom < usual { zooms.push(zoom) }
+  }
+
+  zooms.push(item.min_zoom)
+  zooms.filter(zoom => @size(Item { ..item, zoom }) != @size(item))
+}
+
+fn Model.spot_in_view(self, item: Item, things: [Thing]) -> (Rect, Form) {
+  var frame = @spot(item, things), form = Form.usual
+  for zoom in @smaller_zooms(item) {
+    if @things_at(frame, things).is_empty() { break }
+    frame = @spot(Item { ..item, zoom }, things)
+    form = :shrunk(zoom)
+  }
+
+  (frame, form)
+}
+
+fn Model.spot(self, item: Item, things: [Thing]) -> Rect {
+  home = @home(item)
+  if @things_at(home, things).is_empty() { home } else { @temporary_spot(item, things) }
 }
 
 fn Model.temporary_spot(self, item: Item, things: [Thing]) -> Rect {

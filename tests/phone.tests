@@ -17,6 +17,27 @@ pub const button = Item {
 
 pub const button_home = Rect(10, 370, 60, 60)
 
+// A video that's given neither way to make room.
+pub const rigid = Item { ..video, min_zoom: 0.5, max_zoom: 2.0 }
+
+// The strip between the toolbar and the field is thinner than the video.
+pub fn typing_sideways(item: Item) -> Layout {
+  var layout = Layout(landscape)
+  layout.keep_clear("toolbar", Rect(0, 0, 800, 56), rank: 1)
+  move_field(edit layout, 130)
+  open_keyboard(edit layout)
+  layout.add("call", item)
+  layout
+}
+
+pub fn move_field(edit layout: Layout, top: Int) {
+  layout.keep_clear("field", Rect(0, top, 800, 180 - top), rank: 3)
+}
+
+pub fn open_keyboard(edit layout: Layout) {
+  layout.keep_clear("keyboard", Rect(0, 180, 800, 220), rank: 2)
+}
+
 pub fn phone_with(id: Str, item: Item) -> Layout {
   var layout = Layout(portrait, Settings { margin: 10 })
   layout.add(id, item)

@@ -146,9 +146,14 @@ fn Session.rect_of(self, obstruction: Obstruction) -> Rect {
   }
 }
 
+fn Session.frames_of(self, item: Item) -> List<Rect> {
+  @model.allowed_spots(item).map(spot => spot.frame)
+}
+
 fn Session.check_well_placed(self, placement: Placement) {
   item = @item(placement.id)
-  spots = @model.allowed_spots(item).map(spot => spot.frame)
+  spots = @frames_of(item)
+    + @model.smaller_zooms(item).flat_map(zoom => @frames_of(Item { ..item, zoom }))
   expect spots.has(placement.frame)
   expect spots.map(spot => @worst_rank(spot)).min() == @worst_rank(placement.frame)
   @check_avoids_items(placement, spots)
@@ -191,6 +196,16 @@ fn small_screen(edit rng: random.Rng) -> Rect {
   Rect(rng.below(5) - 2, rng.below(5) - 2, 1 + rng.below(24), 1 + rng.below(24))
 }
 
+fn small_settings(edit rng: random.Rng) -> Settings {
+  Settings {
+    margin: rng.below(4),
+    handle: 1 + rng.below(3),
+    glide_ms: 250 * rng.below(5),
+    slop: rng.below(3),
+    corner_pull: rng.below(4),
+  }
+}
+
 fn small_item(edit rng: random.Rng) -> Item {
   usages = List.filled_by(4, _ => EdgeUse.all[rng.below(3)])
   Item {
@@ -229,14 +244,7 @@ fn small_step(edit rng: random.Rng) -> Step {
 test "the rules hold at every step of sessions on small screens" {
   var rng = random.new(1), displaced = 0, displaced_handles = 0, overlaps = 0
   for _ in 0..600 {
-    settings = Settings {
-      margin: rng.below(4),
-      handle: 1 + rng.below(3),
-      glide_ms: 250 * rng.below(5),
-      slop: rng.below(3),
-      corner_pull: rng.below(4),
-    }
-
+    settings = small_settings(edit rng)
     var session = Session(small_screen(edit rng), settings)
     for _ in 0..80 {
       session.play(small_step(edit rng))
@@ -254,6 +262,44 @@ test "the rules hold at every step of sessions on small screens" {
 
   // The checks would show little if these were rare.
   expect displaced > 1000 and displaced_handles > 100 and overlaps > 100
+}
+
+// A step on a crowded screen, where most items may make room.
+fn crowded_step(edit rng: random.Rng) -> Step {
+  match small_step(edit rng) {
+    :add(name, item) => :add(name, Item {
+      ..item,
+      zoom: [1.0, 1.3, 2.0][rng.below(3)],
+      min_zoom: [0.3, 0.5, 1.0][rng.below(3)],
+      may_shrink: rng.below(3) > 0,
+    })
+    :set_screen(_) => :set_screen(crowded_screen(edit rng))
+    step => step
+  }
+}
+
+fn crowded_screen(edit rng: random.Rng) -> Rect {
+  Rect(rng.below(5) - 2, rng.below(5) - 2, 1 + rng.below(16), 1 + rng.below(16))
+}
+
+test "the rules hold at every step of sessions where items make room" {
+  set_time_limit(120s)
+  var rng = random.new(4), shrunk_clear = 0, shrunk_covering = 0
+  for _ in 0..250 {
+    var session = Session(crowded_screen(edit rng), small_settings(edit rng))
+    for _ in 0..80 {
+      session.play(crowded_step(edit rng))
+      expect session.layout.placements() == session.model.placements(session.held_frames())
+      for placement in session.layout.placements() {
+        if placement.status is not :held { session.check_well_placed(placement) }
+        if placement.form is :shrunk(_) {
+          if placement.covers.is_empty() { shrunk_clear += 1 } else { shrunk_covering += 1 }
+        }
+      }
+    }
+  }
+
+  expect shrunk_clear > 500 and shrunk_covering > 500
 }
 
 test "no numbers that a caller can pass lose an item or cause a panic" (

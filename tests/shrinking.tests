@@ -1,0 +1,76 @@
+// An item that may shrink, on a phone that's held sideways.
+import floating { Dimensions, Fraction, Item, Layout, Rect }
+import ./phone { landscape, move_field, rigid, typing_sideways }
+
+const flexible = Item { ..rigid, may_shrink: true }
+
+test "an item that may not make room covers the toolbar" {
+  call = typing_sideways(rigid).placement("call")
+  expect call.frame == Rect(624, 40, 160, 90) and call.covers == [:area("toolbar")]
+  expect call.form == :usual
+}
+
+test "an item shrinks into the strip that's left, and grows when the keyboard goes" {
+  var layout = typing_sideways(flexible)
+  call = layout.placement("call")
+  expect call.frame == Rect(652, 56, 132, 74) and call.form == :shrunk(0.825)
+  expect call.covers.is_empty() and call.status == :displaced([:area("keyboard")])
+  expect layout.item("call") == flexible
+
+  layout.remove_area("keyboard")
+  grown = layout.placement("call")
+  expect grown.frame == Rect(624, 294, 160, 90) and grown.status == :at_home
+  expect grown.form == :usual
+}
+
+test "an item shrinks only when it has to, and by no more" {
+  var layout = typing_sideways(flexible)
+  move_field(edit layout, 146)
+  expect layout.placement("call").frame == Rect(624, 56, 160, 90)
+  expect layout.placement("call").form == :usual
+  move_field(edit layout, 145)
+  expect layout.placement("call").frame == Rect(625, 56, 159, 89)
+}
+
+test "an item is at its smallest if no size has a free spot" {
+  var layout = typing_sideways(flexible)
+  move_field(edit layout, 90)
+  call = layout.placement("call")
+  expect call.frame == Rect(704, 45, 80, 45) and call.covers == [:area("toolbar")]
+  expect call.form == :shrunk(0.5) and not call.is_tucked
+}
+
+test "an upright video's sizes go by its height" {
+  layout = typing_sideways(Item { ..flexible, size: Dimensions(60, 120) })
+  expect layout.placement("call").frame == Rect(747, 56, 37, 74)
+}
+
+test "the smallest size needn't be a whole number of pixels long" {
+  // This is 132.8 by 74.7, and a zoom for a width of 132 would be too low.
+  layout = typing_sideways(Item { ..flexible, min_zoom: 0.83 })
+  expect layout.placement("call").frame == Rect(651, 55, 133, 75)
+}
+
+test "a size may differ from the usual one in its shorter side alone" {
+  // This is 132.48 by 74.52.
+  layout = typing_sideways(Item { ..flexible, zoom: 0.828 })
+  expect layout.placement("call").frame == Rect(652, 56, 132, 74)
+}
+
+test "an item that shrinks into its own corner is still displaced" {
+  var layout = Layout(landscape)
+  layout.keep_clear("panel", Rect(0, 0, 684, 400))
+  layout.add("call", flexible)
+  call = layout.placement("call")
+  expect call.frame == Rect(684, 328, 100, 56) and call.status == :displaced([:area("panel")])
+}
+
+test "an item with no smaller size, or with a tucked home, doesn't shrink" {
+  item = each(
+    Item { ..flexible, min_zoom: 1.0 },
+    Item { ..flexible, zoom: 9.0, min_zoom: 8.0, max_zoom: 9.0 },
+    Item { ..flexible, home: :tucked(:right, Fraction(1, 1)) },
+  )
+  expect typing_sideways(item).placements()
+    == typing_sideways(Item { ..item, may_shrink: false }).placements()
+}
