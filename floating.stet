@@ -431,9 +431,9 @@ fn Layout.hold_of(self, id: Str) -> Hold fails Problem {
   }
 
   if @holds.get(id) is some(hold) { return hold }
-  frame = @placement(id).frame
-  proof gesture.picks_up_as_shown(@screen, @items[id], frame)
-  Hold(@screen, frame)
+  shown = @placement(id)
+  proof gesture.picks_up_as_shown(@screen, @items[id], shown.frame)
+  Hold(@screen, shown.frame, shown.form)
 }
 
 // Returns the item as it is now. Adding that to a later Layout puts it back where it was left.

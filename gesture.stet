@@ -1,6 +1,6 @@
 // Follows an item while a person holds it, and picks its home when they let go.
 import ./geometry { Coordinate, Corner, Dimensions, Edge, Length, Rect, Vector, max_coordinate }
-import ./item { Home, Item }
+import ./item { Form, Home, Item }
 import ./rules
 import ./screen { Screen }
 import ./spots
@@ -18,6 +18,8 @@ pub type Hold {
   // The edge that the item was tucked behind when it was picked up. If it was displaced, that may
   // not be its home's.
   pub readonly behind: Edge?,
+  // What the item had done to make room when it was picked up.
+  pub readonly form: Form,
   // Whether the finger has ever been more than the slop toward or away from that edge.
   pub readonly has_strayed: Bool = false,
   // The edges that a rotation or a new shape left it over, even without its pinch, though it hadn't
@@ -25,7 +27,7 @@ pub type Hold {
   carried_past: List<Edge> = [],
 }
 
-pub fn Hold.new(screen: Screen, frame: Rect) -> Hold {
+pub fn Hold.new(screen: Screen, frame: Rect, form: Form) -> Hold {
   proved require frame.is_within(max_coordinate)
 
   claim if result.behind is some(edge) {
@@ -35,7 +37,7 @@ pub fn Hold.new(screen: Screen, frame: Rect) -> Hold {
   }
 
   behind = Edge.all.first_where(edge => screen.bounds.gap(edge, frame) < 0)
-  Hold { center: frame.center(), since: Vector(0, 0), translation: Vector(0, 0), behind }
+  Hold { center: frame.center(), since: Vector(0, 0), translation: Vector(0, 0), behind, form }
 }
 
 pub fn Hold.drag(edit self, screen: Screen, translation: Vector) {
@@ -72,21 +74,40 @@ pub fn Hold.is_pushed_over(self, screen: Screen, item: Item, edge: Edge) -> Bool
 }
 
 fn Hold.is_over_unpinched(self, screen: Screen, item: Item, edge: Edge) -> Bool {
-  screen.bounds.gap(edge, @frame_at_size(screen, screen.size_of(item))) < 0
+  screen.bounds.gap(edge, @frame_at_size(screen, @unpinched_size(screen, item))) < 0
 }
 
-// A pinch starts from the size that's shown and stops at what fits, so it has no slack to take up.
-// If it makes no difference to that size, an item that was shrunk to fit keeps the zoom that it
-// will grow back to.
+// A shrunken item stays at the zoom that it was picked up at.
+pub fn Hold.unpinched_size(self, screen: Screen, item: Item) -> Dimensions {
+  screen.size_of(item.sized_for(@form))
+}
+
+// The item at the zoom that it's held at. A pinch starts from the size that's shown and stops at
+// what fits, so it has no slack to take up.
 fn Hold.pinched(self, screen: Screen, item: Item) -> Item {
   proved require item.is_valid()
 
   claim result.is_valid() and identical(result, Item { ..item, zoom: result.zoom })
 
-  shown = screen.fitted_zoom(item, item.zoom)
+  unpinched = item.sized_for(@form)
+  shown = screen.fitted_zoom(item, unpinched.zoom)
   wanted = screen.fitted_zoom(item, shown * @scale)
   zoomed = Item { ..item, zoom: wanted.clamp(item.min_zoom, item.max_zoom) }
-  if @scale == 1.0 or screen.size_of(zoomed) == screen.size_of(item) { item } else { zoomed }
+  if @scale == 1.0 or screen.size_of(zoomed) == screen.size_of(unpinched) {
+    unpinched
+  } else {
+    zoomed
+  }
+}
+
+// The zoom that the item is left with. One that was shown smaller than its zoom keeps the zoom that
+// it will grow back to, unless it's pinched visibly smaller or spread past that.
+fn Hold.final_zoom(self, screen: Screen, item: Item) -> F64 {
+  proved require item.is_valid()
+
+  pinched = @pinched(screen, item)
+  if screen.size_of(pinched) == @unpinched_size(screen, item) { return item.zoom }
+  if @scale > 1.0 { max(pinched.zoom, item.zoom) } else { pinched.zoom }
 }
 
 // Keeps the item at the same place in proportion when the screen or its own size has changed, but
@@ -174,7 +195,7 @@ pub fn Hold.released(self, screen: Screen, item: Item, velocity: Vector) -> Item
     @tucks_as_it_should(screen, item, velocity, result.home)
   }
 
-  pinched = @pinched(screen, item)
+  zoom = @final_zoom(screen, item)
   glide = Glide {
     x: velocity.x * screen.settings.glide_ms / 1000,
     y: velocity.y * screen.settings.glide_ms / 1000,
@@ -184,11 +205,12 @@ pub fn Hold.released(self, screen: Screen, item: Item, velocity: Vector) -> Item
   // still moving when they lift from a tap or a pinch, and that isn't a throw.
   is_put_back = is_within_slop(screen, @translation.x, @translation.y)
     and is_within_slop(screen, @translation.x + glide.x, @translation.y + glide.y)
-  if not @is_dragged or is_put_back { return pinched }
+  if not @is_dragged or is_put_back { return Item { ..item, zoom } }
 
   tucking = Edge.all.filter(edge => @would_tuck(screen, item, edge, glide))
   prove every edge in tucking { @would_tuck(screen, item, edge, glide) }
-  Item { ..pinched, home: thrown_home(screen, pinched, @frame(screen, item), glide, tucking) }
+  home = thrown_home(screen, @pinched(screen, item), @frame(screen, item), glide, tucking)
+  Item { ..item, home, zoom }
 }
 
 fn is_within_slop(screen: Screen, across: Int, down: Int) -> Bool {
@@ -274,7 +296,7 @@ fn Hold.would_tuck(self, screen: Screen, item: Item, edge: Edge, glide: Glide) -
   // No finger runs straight, so it takes a real pull to bring a tucked item out. A rotation or a
   // new shape can show more of an item that has only been slid, and that isn't a pull.
   is_near = size.depth(edge) - hidden <= screen.handle(size, edge) + screen.settings.slop
-  is_only_slid = not @has_strayed and push >= 0 and size == screen.size_of(item)
+  is_only_slid = not @has_strayed and push >= 0 and size == @unpinched_size(screen, item)
   was_tucked_here and (is_near or is_only_slid)
 }
 
@@ -366,5 +388,6 @@ pub spec fn Hold.starts_from(self, screen: Screen, item: Item, frame: Rect) -> B
 pub proof fn picks_up_as_shown(screen: Screen, item: Item, frame: Rect) {
   require spots.is_allowed_spot(screen, item, frame)
 
-  claim frame.is_within(max_coordinate) and Hold(screen, frame).starts_from(screen, item, frame)
+  claim frame.is_within(max_coordinate)
+    and Hold(screen, frame, :usual).starts_from(screen, item, frame)
 }

@@ -1,21 +1,27 @@
 // The part of the plain model that follows a gesture, and picks the home that it leads to.
-import floating { Corner, Dimensions, Edge, Fraction, Home, Item, Rect, Vector }
+import floating { Corner, Dimensions, Edge, Fraction, Home, Item, Placement, Rect, Vector }
 import ./model { Model, depth, usage }
 
 // A gesture that's under way. With no translation, the item's center would be at `start`.
 // `path` has each translation so far, and `behind` the edges that hid it when it was picked up.
 // `lines` has, for each edge that it hadn't been pushed over when the screen or its size last
-// changed, how far the finger had then come toward that edge.
+// changed, how far the finger had then come toward that edge. `small_zoom` is the zoom that it had
+// shrunk to when it was picked up.
 pub data Grip {
   start: (Int, Int),
   behind: List<Edge>,
+  small_zoom: F64?,
   path: List<Vector> = [],
   scale: F64 = 1.0,
   lines: List<(Edge, Int)> = [],
 }
 
-pub fn grip_on(model: Model, frame: Rect) -> Grip {
-  Grip { start: middle(frame), behind: Edge.all.filter(edge => model.gap(frame, edge) < 0) }
+pub fn grip_on(model: Model, shown: Placement) -> Grip {
+  Grip {
+    start: middle(shown.frame),
+    behind: Edge.all.filter(edge => model.gap(shown.frame, edge) < 0),
+    small_zoom: if shown.form is :shrunk(zoom) { zoom } else { none },
+  }
 }
 
 fn middle(frame: Rect) -> (Int, Int) { (frame.x + frame.width / 2, frame.y + frame.height / 2) }
@@ -32,7 +38,12 @@ fn is_pushed_over(model: Model, item: Item, grip: Grip, edge: Edge) -> Bool {
     and grip.lines.all(((at, line)) => at != edge or grip.moved_toward(edge) > line)
 }
 
-fn pinched(model: Model, item: Item, grip: Grip) -> Item {
+fn picked_up(item: Item, grip: Grip) -> Item {
+  Item { ..item, zoom: grip.small_zoom else item.zoom }
+}
+
+fn pinched(model: Model, held: Item, grip: Grip) -> Item {
+  item = picked_up(held, grip)
   shown = min(item.zoom, model.largest_zoom(item))
   zoom = min(shown * grip.scale, model.largest_zoom(item))
   zoomed = Item { ..item, zoom: zoom.clamp(item.min_zoom, item.max_zoom) }
@@ -81,6 +92,14 @@ fn in_proportion(offset: Int, from: Int, to: Int) -> Int {
 }
 
 pub fn released(model: Model, held: Item, grip: Grip, velocity: Vector) -> Item {
+  item = dropped(model, held, grip, velocity)
+  is_resized = model.size(item) != model.size(picked_up(held, grip))
+  is_lowered_by_spreading = grip.scale > 1.0 and item.zoom < held.zoom
+  if is_resized and not is_lowered_by_spreading { item } else { Item { ..item, zoom: held.zoom } }
+}
+
+// The item with its new home, at the zoom that it was shown at.
+fn dropped(model: Model, held: Item, grip: Grip, velocity: Vector) -> Item {
   item = pinched(model, held, grip)
   slop = model.settings.slop
   if grip.path.all(point => point.x.abs() <= slop and point.y.abs() <= slop) { return item }
@@ -107,7 +126,7 @@ pub fn released(model: Model, held: Item, grip: Grip, velocity: Vector) -> Item 
     hidden = (if is_drift { 0 } else { glide }) - model.gap(frame, edge)
     showing = depth(frame, edge) - hidden
     is_slide = (is_drift or glide >= 0)
-      and model.size(item) == model.size(held)
+      and model.size(item) == model.size(picked_up(held, grip))
       and grip.path.all(
         point => (if edge is :left | :right { point.x } else { point.y }).abs() <= slop
       )

@@ -85,7 +85,7 @@ fn Session.carry_grips_over(edit self, was: Model) {
 
 // A gesture starts from where the item was shown.
 fn Session.grip(self, id: Str, before: Layout) -> Grip {
-  @grips.get(id) else hands.grip_on(@model, before.placement(id).frame)
+  @grips.get(id) else hands.grip_on(@model, before.placement(id))
 }
 
 fn Session.held_frames(self) -> Map<Text, Rect> {

@@ -1,5 +1,5 @@
 // An item that may shrink, on a phone that's held sideways.
-import floating { Dimensions, Fraction, Item, Layout, Rect }
+import floating { Dimensions, Fraction, Item, Layout, Rect, Vector }
 import ./phone { landscape, move_field, rigid, typing_sideways }
 
 const flexible = Item { ..rigid, may_shrink: true }
@@ -73,4 +73,69 @@ test "an item with no smaller size, or with a tucked home, doesn't shrink" {
   )
   expect typing_sideways(item).placements()
     == typing_sideways(Item { ..item, may_shrink: false }).placements()
+}
+
+fn Layout.zoom(self) -> F64 { @item("call")?.zoom else panic("the call has been added") }
+
+test "a shrunken item is dragged at the size that it was picked up at, and keeps its zoom" {
+  var layout = typing_sideways(flexible)
+  layout.drag("call", Vector(-500, 0))
+  expect layout.placement("call").frame == Rect(152, 56, 132, 74)
+  layout.release("call")
+  expect layout.placement("call").frame == Rect(16, 56, 132, 74)
+  expect layout.item("call") == Item { ..flexible, home: :corner(:top_left) }
+}
+
+test "a shrunken item doesn't grow under the finger, even if it changes shape" {
+  var layout = typing_sideways(flexible)
+  layout.drag("call", Vector(-500, 0))
+  layout.remove_area("keyboard")
+  expect layout.placement("call").frame == Rect(152, 56, 132, 74)
+  layout.set_size("call", Dimensions(90, 160))
+  expect layout.placement("call").frame == Rect(181, 27, 74, 132)
+  layout.cancel("call")
+  expect layout.placement("call").frame == Rect(694, 224, 90, 160)
+}
+
+test "a shrunken item tucks once half of what's shown is over the edge" {
+  (push, tucks) = each((81, false), (82, true))
+  var layout = typing_sideways(flexible)
+  layout.drag("call", Vector(push, 0))
+  layout.release("call")
+  expect layout.placement("call").is_tucked == tucks and layout.zoom() == 1.0
+}
+
+test "spreading a shrunken item a little doesn't lower its zoom" {
+  var layout = typing_sideways(flexible)
+  layout.pinch("call", 1.1)
+  held = layout.placement("call").frame
+  expect held.width == 145 and held.height == 82
+  layout.release("call")
+  expect layout.item("call") == flexible
+}
+
+test "spreading a shrunken item past its usual size sets the zoom that it will grow to" {
+  var layout = typing_sideways(flexible)
+  layout.pinch("call", 1.6)
+  layout.release("call")
+  expect (layout.zoom() - 1.32).abs() < 1e-9
+  expect layout.placement("call").frame == Rect(652, 56, 132, 74)
+}
+
+test "pinching a shrunken item smaller starts from the size that's shown" {
+  var layout = typing_sideways(flexible)
+  layout.pinch("call", 0.8)
+  layout.release("call")
+  expect (layout.zoom() - 0.66).abs() < 1e-9
+  expect layout.placement("call").frame == Rect(678, 71, 106, 59)
+  expect layout.placement("call").form == :usual
+}
+
+test "a pinch that shows no change leaves a shrunken item's zoom alone" {
+  (field_top, scale) = each((130, 0.9999), (130, 1.0), (90, 0.5))
+  var layout = typing_sideways(flexible)
+  move_field(edit layout, field_top)
+  layout.pinch("call", scale)
+  layout.release("call")
+  expect layout.item("call") == flexible
 }
