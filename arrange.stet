@@ -229,7 +229,7 @@ fn place(
   Target { frame, form } = if floater.held is some(held) {
     Target { frame: held }
   } else {
-    target_in_view(screen, floater.item, blockers)
+    target(screen, floater, blockers)
   }
 
   // The search ranks blockers, and the rule speaks of areas.
@@ -251,23 +251,45 @@ fn place(
     id: floater.id,
     frame,
     visible: frame.clipped(screen.bounds),
-    is_tucked: floater.held is none and floater.item.home is :tucked(_, _),
+    is_tucked: floater.held is none and (floater.item.home is :tucked(_, _) or form is :hidden),
     status,
     covers: obstructions_at(frame, blockers),
     form,
   }
 }
 
-fn target_in_view(screen: Screen, item: Item, blockers: [Blocker]) -> Target {
+// An item that has no free spot first shrinks, and then hides, as far as it may.
+fn target(screen: Screen, floater: Floater, blockers: [Blocker]) -> Target {
+  item = floater.item
+  var best = Target { frame: target_frame(screen, item, blockers) }
+  if item.home is :tucked(_, _) { return best }
+
+  if item.may_shrink and is_blocked_at(best.frame, blockers) {
+    best = shrunken_target(screen, item, blockers) else best
+  }
+
+  if item.may_hide
+      and is_blocked_at(best.frame, blockers)
+      and hidden_frame(screen, item, blockers) is some(frame)
+      and search.covers_less(frame, best.frame, obstacles_of(blockers)) {
+    best = Target { frame, form: :hidden }
+  }
+
+  best
+}
+
+// This is none if the item has no smaller size.
+fn shrunken_target(screen: Screen, item: Item, blockers: [Blocker]) -> Target? {
   proved require item.is_valid()
 
-  usual = Target { frame: target_frame(screen, item, blockers) }
-  if not item.may_shrink or item.home is :tucked(_, _) { return usual }
-  if not is_blocked_at(usual.frame, blockers) { return usual }
-
   form = Form.shrunk(largest_free_zoom(screen, item, blockers))
-  if screen.size_of(item.sized_for(form)) == screen.size_of(item) { return usual }
+  if screen.size_of(item.sized_for(form)) == screen.size_of(item) { return none }
   Target { frame: target_frame(screen, item.sized_for(form), blockers), form }
+}
+
+// This is none if the item can't tuck at any edge.
+fn hidden_frame(screen: Screen, item: Item, blockers: [Blocker]) -> Rect? {
+  temporary_frame(screen, try item.as_if_tucked(), screen.home_frame(item), blockers)
 }
 
 // The zoom of the largest size that has a free spot, or `min_zoom` if none has. A free spot has one
@@ -312,7 +334,14 @@ fn target_frame(screen: Screen, item: Item, blockers: [Blocker]) -> Rect {
 
   home = screen.home_frame(item)
   if not is_blocked_at(home, blockers) { return home }
-  best = search.best_frame(home, screen.zones(item), blockers.map(each => each.obstacle))
+  temporary_frame(screen, item, home, blockers)
+}
+
+// The best of the item's allowed spots, measured from `home`.
+fn temporary_frame(screen: Screen, item: Item, home: Rect, blockers: [Blocker]) -> Rect {
+  proved require item.allows(item.home), home.has_size(screen.size_of(item))
+
+  best = search.best_frame(home, screen.zones(item), obstacles_of(blockers))
   spaced_out(screen, item, best, blockers) else best
 }
 
@@ -345,6 +374,8 @@ fn blocker(screen: Screen, take source: Obstruction, rect: Rect, rank: Int) -> B
 
   Blocker { source, obstacle: Obstacle { rect: rect.clipped(screen.bounds), rank } }
 }
+
+fn obstacles_of(blockers: [Blocker]) -> List<Obstacle> { blockers.map(each => each.obstacle) }
 
 fn is_blocked_at(frame: Rect, blockers: [Blocker]) -> Bool {
   blockers.any(each => frame.overlaps(each.obstacle.rect))

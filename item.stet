@@ -49,14 +49,24 @@ pub data Item {
   max_zoom: F64 = 1.0,
   // When no spot is free, it may be shown as small as `min_zoom` for the time being.
   may_shrink: Bool = false,
+  // When it would still cover something, it may tuck itself away for the time being.
+  may_hide: Bool = false,
 }
 
 // What an item has done for the time being to make room. `shrunk` has the zoom that it's shown at.
-pub type Form = usual | shrunk(F64)
+// A hidden item is tucked at its usual size, though its home isn't.
+pub type Form = usual | shrunk(F64) | hidden
 
 // The item at the zoom that it's shown at in a form.
 internal fn Item.sized_for(self, form: Form) -> Item {
   if form is :shrunk(zoom) { Item { ..self, zoom } } else { self }
+}
+
+// The item as if its home were tucked, or none if it can't tuck. Every tucked home gives it the
+// same allowed spots.
+internal fn Item.as_if_tucked(self) -> Item? {
+  edge = try Edge.all.first_where(each => @can_tuck(each))
+  Item { ..self, home: :tucked(edge, Fraction(0, 1)) }
 }
 
 // The zoom that gives the item's longer side this length, or the nearest that it may shrink to.

@@ -33,6 +33,11 @@ fn Spot.is_better_than(self, other: Spot) -> Bool {
   (@detour, @frame.y, @frame.x) < (other.detour, other.frame.y, other.frame.x)
 }
 
+// Whether a frame covers less than its rival does, starting with the highest rank.
+pub fn covers_less(frame: Rect, rival: Rect, obstacles: [Obstacle]) -> Bool {
+  covered_by(frame, obstacles) < covered_by(rival, obstacles)
+}
+
 // Returns the best rectangle that's inside one of the zones and has the size of `home`.
 pub fn best_frame(home: Rect, zones: [Zone], obstacles: [Obstacle]) -> Rect {
   proved require zones.size > 0, every zone in zones { fits(home, zone) }

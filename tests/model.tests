@@ -1,7 +1,7 @@
 // A slow, plain version of the layout, written from README.md and NOTES.md. It tries every pixel,
 // and shares no geometry with the package.
 import floating {
-  Dimensions, Edge, EdgeUse, Form, Item, Obstruction, Placement, Rank, Rect, Settings,
+  Dimensions, Edge, EdgeUse, Form, Fraction, Item, Obstruction, Placement, Rank, Rect, Settings,
 }
 
 // What a layout has been told. Ranks go up to 2.
@@ -134,10 +134,18 @@ pub fn Model.placements(self, held: Map<Text, Rect>) -> List<Placement> {
       home = @home(item)
       reasons = @things_at(home, things)
       if needs_clear_home and not reasons.is_empty() { continue }
-      (frame, form) = @spot_in_view(item, things)
+      in_view = @spot_in_view(item, things)
+      hiding_place = if reasons.is_empty() { none } else { @hiding_place(id, things) }
+      (frame, form) = if hiding_place is some(spot)
+          and @pixels_at(spot, things) < @pixels_at(in_view.0, things) {
+        (spot, Form.hidden)
+      } else {
+        in_view
+      }
+
       placed[id] = Placement {
         ..@held_at(id, frame, things),
-        is_tucked: item.home is :tucked(_, _),
+        is_tucked: item.home is :tucked(_, _) or form is :hidden,
         status: if frame == home { :at_home } else { :displaced(reasons) },
         form,
       }
@@ -193,22 +201,41 @@ fn Model.spot_in_view(self, item: Item, things: [Thing]) -> (Rect, Form) {
 
 fn Model.spot(self, item: Item, things: [Thing]) -> Rect {
   home = @home(item)
-  if @things_at(home, things).is_empty() { home } else { @temporary_spot(item, things) }
+  if @things_at(home, things).is_empty() {
+    home
+  } else {
+    @temporary_spot(home, @allowed_spots(item), things)
+  }
 }
 
-fn Model.temporary_spot(self, item: Item, things: [Thing]) -> Rect {
-  home = @home(item)
-  spots = @allowed_spots(item)
-  best = spots.min_by(spot => {
-    var pixels = [0; 4]
-    for thing in things {
-      if common_part([spot.frame, thing.rect, @bounds]) is some(part) {
-        pixels[thing.rank + 1] += part.width * part.height
-      }
-    }
+// The tucked spots that an item may hide in.
+pub fn Model.hidden_spots(self, id: Str) -> List<Spot> {
+  item = @items[id]
+  if not item.may_hide or item.home is :tucked(_, _) { return [] }
+  @allowed_spots(Item { ..item, home: :tucked(:left, Fraction(1, 2)) })
+}
 
+fn Model.hiding_place(self, id: Str, things: [Thing]) -> Rect? {
+  spots = @hidden_spots(id)
+  if spots.is_empty() { none } else { @temporary_spot(@home(@items[id]), spots, things) }
+}
+
+// How much a frame covers of each rank, from the highest down.
+fn Model.pixels_at(self, frame: Rect, things: [Thing]) -> (Int, Int, Int, Int) {
+  var pixels = [0; 4]
+  for thing in things {
+    if common_part([frame, thing.rect, @bounds]) is some(part) {
+      pixels[thing.rank + 1] += part.width * part.height
+    }
+  }
+
+  (pixels[3], pixels[2], pixels[1], pixels[0])
+}
+
+fn Model.temporary_spot(self, home: Rect, spots: [Spot], things: [Thing]) -> Rect {
+  best = spots.min_by(spot => {
     detour = (spot.frame.x - home.x).abs() + (spot.frame.y - home.y).abs() + 2 * spot.lift
-    (pixels[3], pixels[2], pixels[1], pixels[0], detour, spot.frame.y, spot.frame.x)
+    (@pixels_at(spot.frame, things), detour, spot.frame.y, spot.frame.x)
   })?.frame else panic("a home is an allowed spot")
 
   // It steps back by a margin if that leaves one all round it: up or down, sideways, or else both.

@@ -154,6 +154,7 @@ fn Session.check_well_placed(self, placement: Placement) {
   item = @item(placement.id)
   spots = @frames_of(item)
     + @model.smaller_zooms(item).flat_map(zoom => @frames_of(Item { ..item, zoom }))
+    + @model.hidden_spots(placement.id).map(spot => spot.frame)
   expect spots.has(placement.frame)
   expect spots.map(spot => @worst_rank(spot)).min() == @worst_rank(placement.frame)
   @check_avoids_items(placement, spots)
@@ -272,6 +273,7 @@ fn crowded_step(edit rng: random.Rng) -> Step {
       zoom: [1.0, 1.3, 2.0][rng.below(3)],
       min_zoom: [0.3, 0.5, 1.0][rng.below(3)],
       may_shrink: rng.below(3) > 0,
+      may_hide: rng.below(3) > 0,
     })
     :set_screen(_) => :set_screen(crowded_screen(edit rng))
     step => step
@@ -284,14 +286,15 @@ fn crowded_screen(edit rng: random.Rng) -> Rect {
 
 test "the rules hold at every step of sessions where items make room" {
   set_time_limit(120s)
-  var rng = random.new(4), shrunk_clear = 0, shrunk_covering = 0
-  for _ in 0..250 {
+  var rng = random.new(4), shrunk_clear = 0, shrunk_covering = 0, hidden = 0
+  for _ in 0..400 {
     var session = Session(crowded_screen(edit rng), small_settings(edit rng))
     for _ in 0..80 {
       session.play(crowded_step(edit rng))
       expect session.layout.placements() == session.model.placements(session.held_frames())
       for placement in session.layout.placements() {
         if placement.status is not :held { session.check_well_placed(placement) }
+        if placement.form is :hidden { hidden += 1 }
         if placement.form is :shrunk(_) {
           if placement.covers.is_empty() { shrunk_clear += 1 } else { shrunk_covering += 1 }
         }
@@ -299,7 +302,7 @@ test "the rules hold at every step of sessions where items make room" {
     }
   }
 
-  expect shrunk_clear > 500 and shrunk_covering > 500
+  expect shrunk_clear > 500 and shrunk_covering > 500 and hidden > 500
 }
 
 test "no numbers that a caller can pass lose an item or cause a panic" (

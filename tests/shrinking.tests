@@ -1,8 +1,8 @@
-// An item that may shrink, on a phone that's held sideways.
+// An item that may shrink and hide, on a phone that's held sideways.
 import floating { Dimensions, Fraction, Item, Layout, Rect, Vector }
 import ./phone { landscape, move_field, rigid, typing_sideways }
 
-const flexible = Item { ..rigid, may_shrink: true }
+const flexible = Item { ..rigid, may_shrink: true, may_hide: true }
 
 test "an item that may not make room covers the toolbar" {
   call = typing_sideways(rigid).placement("call")
@@ -32,7 +32,7 @@ test "an item shrinks only when it has to, and by no more" {
   expect layout.placement("call").frame == Rect(625, 56, 159, 89)
 }
 
-test "an item is at its smallest if no size has a free spot" {
+test "with no free spot, an item is at its smallest, and doesn't hide over a higher rank" {
   var layout = typing_sideways(flexible)
   move_field(edit layout, 90)
   call = layout.placement("call")
