@@ -15,8 +15,9 @@ const item_rank = -1
 
 pub data Area { name: Text, rect: Rect, rank: Rank }
 
-// `held` is the frame that a person is holding the item in.
-pub data Floater { id: Text, item: Item, held: Rect? }
+// `held` is the frame that a person is holding the item in. One that they've brought out doesn't
+// hide.
+pub data Floater { id: Text, item: Item, held: Rect?, is_brought_out: Bool }
   where item.allows(item.home) and item.has_valid_zoom()
 
 // An area by its name, or another item by its id.
@@ -269,6 +270,7 @@ fn target(screen: Screen, floater: Floater, blockers: [Blocker]) -> Target {
   }
 
   if item.may_hide
+      and not floater.is_brought_out
       and is_blocked_at(best.frame, blockers)
       and hidden_frame(screen, item, blockers) is some(frame)
       and search.covers_less(frame, best.frame, obstacles_of(blockers)) {

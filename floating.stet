@@ -69,6 +69,8 @@ pub type Layout {
   items: Map<Text, Item>,
   holds: Map<Text, Hold>,
   areas: List<Area>,
+  // The items that may hide, but that the person has brought out.
+  brought_out: Set<Text> = Set(),
 }
   claim every _, item in @items { item.is_valid() }
   claim every id, _ in @holds { @items.has(id) }
@@ -157,6 +159,7 @@ pub fn Layout.set_screen(edit self, bounds: Rect) fails Problem {
   if not screens.is_usable(bounds) { fail :unusable_screen(bounds) }
   if bounds == @screen.bounds { return }
 
+  @let_clear_items_hide_again()
   screen = Screen { ..@screen, bounds }
   for id, item in @items {
     invariant every other, hold in @holds {
@@ -199,6 +202,7 @@ pub fn Layout.keep_clear(edit self, name: Str, rect: Rect, rank: Rank = 0) {
 
   claim every kept in old @areas { kept.name == name or @areas.has(kept) }
 
+  @let_clear_items_hide_again()
   area = Area { name, rect, rank }
   if @areas.find_where(other => other.name == name) is some(at) {
     @areas[at] = area
@@ -211,6 +215,7 @@ pub fn Layout.keep_clear(edit self, name: Str, rect: Rect, rank: Rank = 0) {
 pub fn Layout.remove_area(edit self, name: Str) {
   claim @areas == (old @areas).filter(area => area.name != name)
 
+  @let_clear_items_hide_again()
   @areas.retain(area => area.name != name)
 }
 
@@ -224,6 +229,7 @@ pub fn Layout.add(edit self, id: Str, item: Item) fails Problem {
   if @items.has(id) { fail :duplicate_item(id) }
   if not item.allows(item.home) { fail :home_not_allowed(id) }
   if not item.has_valid_zoom() { fail :invalid_zoom(id) }
+  @let_clear_items_hide_again()
   @items[id] = item
 }
 
@@ -233,12 +239,13 @@ pub fn Layout.set_size(edit self, id: Str, size: Dimensions) fails Problem {
   claim if (old self).item(id) is some(was) { identical(@item(id), some(Item { ..was, size })) }
   claim @leaves_others_alone(old self, id)
 
-  edit item = @items.get(id) else fail :unknown_item(id)
+  item = @item(id) else fail :unknown_item(id)
   if size == item.size { return }
 
+  @let_clear_items_hide_again()
   resized = Item { ..item, size }
   if edit @holds.get(id) is some(hold) { hold.carry_over(@screen, item, @screen, resized) }
-  item = resized
+  @items[id] = resized
 }
 
 pub fn Layout.remove(edit self, id: Str) fails Problem {
@@ -247,8 +254,10 @@ pub fn Layout.remove(edit self, id: Str) fails Problem {
   claim @leaves_others_alone(old self, id)
 
   if not @items.has(id) { fail :unknown_item(id) }
+  @let_clear_items_hide_again()
   @items.retain((other, _) => other != id)
   _ = @holds.swap_remove(id)
+  _ = @brought_out.swap_remove(id)
 }
 
 // Picks an item up if it isn't held yet, and moves it. `translation` is how far the finger has come
@@ -304,6 +313,7 @@ pub fn Layout.drag(edit self, id: Str, translation: Vector) fails Problem {
   claim @leaves_others_alone(old self, id)
 
   var hold = @hold_of(id)
+  if not @holds.has(id) { @let_clear_items_hide_again() }
   hold.drag(@screen, translation)
   @holds[id] = hold
 }
@@ -334,6 +344,7 @@ pub fn Layout.pinch(edit self, id: Str, scale: F64) fails Problem {
 
   if not scale.is_finite() or scale < 0.0 { fail :invalid_scale(scale) }
   var hold = @hold_of(id)
+  if not @holds.has(id) { @let_clear_items_hide_again() }
   hold.scale = scale
   @holds[id] = hold
 }
@@ -392,8 +403,15 @@ pub fn Layout.release(edit self, id: Str, velocity: Vector = Vector(0, 0)) fails
 
   claim @leaves_others_alone(old self, id)
 
-  edit item = @items.get(id) else fail :unknown_item(id)
-  if @holds.swap_remove(id) is some(hold) { item = hold.released(@screen, item, velocity) }
+  item = @item(id) else fail :unknown_item(id)
+  @let_clear_items_hide_again()
+  hold = @holds.swap_remove(id) else return
+  released = hold.released(@screen, item, velocity)
+  is_pulled_out = hold.is_tucked(item)
+    and hold.picks_a_home(@screen, velocity)
+    and released.home is not :tucked(_, _)
+  if is_pulled_out and item.may_hide { @brought_out.add(id) }
+  @items[id] = released
 }
 
 // Ends a gesture as if it had never begun, as when the system takes the touch away.
@@ -403,10 +421,12 @@ pub fn Layout.cancel(edit self, id: Str) fails Problem {
   claim @leaves_others_alone(old self, id)
 
   if not @items.has(id) { fail :unknown_item(id) }
+  @let_clear_items_hide_again()
   _ = @holds.swap_remove(id)
 }
 
-// Brings a tucked item out. Call it when the person taps the handle.
+// Brings a tucked item out. Call it when the person taps the handle. One that had hidden itself
+// keeps its home.
 pub fn Layout.untuck(edit self, id: Str) fails Problem {
   claim succeeds == (old @items).has(id)
   claim if (old self).item(id) is some(was) {
@@ -420,8 +440,33 @@ pub fn Layout.untuck(edit self, id: Str) fails Problem {
 
   claim @leaves_others_alone(old self, id)
 
-  edit item = @items.get(id) else fail :unknown_item(id)
-  if item.home is :tucked(_, _) { item.home = gesture.untucked_home(@screen, item) }
+  item = @item(id) else fail :unknown_item(id)
+  has_tucked_home = item.home is :tucked(_, _)
+  if not has_tucked_home and not (item.may_hide and @form_of(id) is :hidden) { return }
+
+  @let_clear_items_hide_again()
+  if has_tucked_home {
+    @items[id] = Item { ..item, home: gesture.untucked_home(@screen, item) }
+  }
+
+  if edit @holds.get(id) is some(hold) { hold.bring_out() }
+  if item.may_hide { @brought_out.add(id) }
+}
+
+// The form that an item is shown in, or was when it was picked up.
+fn Layout.form_of(self, id: Str) -> Form fails Problem {
+  if @holds.get(id) is some(hold) { hold.form } else { @placement(id).form }
+}
+
+// An item stays out until a call leaves it not held and covering nothing. It has no need to hide
+// just then, so that's noted by the next call, before it changes anything that could move an item.
+fn Layout.let_clear_items_hide_again(edit self) {
+  if @brought_out.all(id => @holds.has(id)) { return }
+  for placement in @placements() {
+    if placement.status is not :held and placement.covers.is_empty() {
+      _ = @brought_out.swap_remove(placement.id)
+    }
+  }
 }
 
 // A gesture starts from where the item is shown, which may not be its home.
@@ -479,7 +524,8 @@ fn Layout.floater(self, id: Str, item: Item) -> Floater {
     not @holds.has(id)
   }
 
-  Floater { id, item, held: @holds.get(id).map(hold => hold.frame(@screen, item)) }
+  held = @holds.get(id).map(hold => hold.frame(@screen, item))
+  Floater { id, item, held, is_brought_out: @brought_out.has(id) }
 }
 
 // Returns one of `placements()`, at the cost of working out all of them.

@@ -49,6 +49,14 @@ pub fn Hold.drag(edit self, screen: Screen, translation: Vector) {
   }
 }
 
+// A tap can be reported while the touch still holds the item.
+pub fn Hold.bring_out(edit self) {
+  if @form is :hidden { @form = :usual }
+}
+
+// For a drag, a hidden item is like one whose home is tucked.
+pub fn Hold.is_tucked(self, item: Item) -> Bool { item.home is :tucked(_, _) or @form is :hidden }
+
 // A held item follows the finger, until only a handle of it is left on the screen.
 pub fn Hold.frame(self, screen: Screen, item: Item) -> Rect {
   proved require item.is_valid()
@@ -196,21 +204,22 @@ pub fn Hold.released(self, screen: Screen, item: Item, velocity: Vector) -> Item
   }
 
   zoom = @final_zoom(screen, item)
-  glide = Glide {
-    x: velocity.x * screen.settings.glide_ms / 1000,
-    y: velocity.y * screen.settings.glide_ms / 1000,
-  }
+  if not @picks_a_home(screen, velocity) { return Item { ..item, zoom } }
 
-  // A tap, a pinch or a drag that's taken back mustn't make a home of a temporary spot. Fingers are
-  // still moving when they lift from a tap or a pinch, and that isn't a throw.
-  is_put_back = is_within_slop(screen, @translation.x, @translation.y)
-    and is_within_slop(screen, @translation.x + glide.x, @translation.y + glide.y)
-  if not @is_dragged or is_put_back { return Item { ..item, zoom } }
-
+  glide = Glide(screen, velocity)
   tucking = Edge.all.filter(edge => @would_tuck(screen, item, edge, glide))
   prove every edge in tucking { @would_tuck(screen, item, edge, glide) }
   home = thrown_home(screen, @pinched(screen, item), @frame(screen, item), glide, tucking)
   Item { ..item, home, zoom }
+}
+
+// A tap, a pinch or a drag that's taken back mustn't make a home of a temporary spot. Fingers are
+// still moving when they lift from a tap or a pinch, and that isn't a throw.
+pub fn Hold.picks_a_home(self, screen: Screen, velocity: Vector) -> Bool {
+  glide = Glide(screen, velocity)
+  is_put_back = is_within_slop(screen, @translation.x, @translation.y)
+    and is_within_slop(screen, @translation.x + glide.x, @translation.y + glide.y)
+  @is_dragged and not is_put_back
 }
 
 fn is_within_slop(screen: Screen, across: Int, down: Int) -> Bool {
@@ -231,6 +240,13 @@ data Glide { x: Travel, y: Travel }
 
 // This has room for the fastest velocity over the longest glide.
 type Travel = Int where -(1 << 53) <= it <= 1 << 53
+
+fn Glide.new(screen: Screen, velocity: Vector) -> Glide {
+  Glide {
+    x: velocity.x * screen.settings.glide_ms / 1000,
+    y: velocity.y * screen.settings.glide_ms / 1000,
+  }
+}
 
 fn Glide.toward(self, edge: Edge) -> Int { toward(edge, @x, @y) }
 
@@ -285,7 +301,7 @@ fn Hold.would_tuck(self, screen: Screen, item: Item, edge: Edge, glide: Glide) -
   }
 
   size = Dimensions(frame.width, frame.height)
-  was_tucked_here = item.home is :tucked(_, _) and @behind == edge
+  was_tucked_here = @is_tucked(item) and @behind == edge
   sideways = (if edge.is_vertical { glide.y } else { glide.x }).abs()
   outward = glide.toward(edge)
   is_drift = 0 < outward < sideways or (was_tucked_here and 0 < -2 * outward < sideways)

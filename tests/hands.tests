@@ -6,11 +6,12 @@ import ./model { Model, depth, usage }
 // `path` has each translation so far, and `behind` the edges that hid it when it was picked up.
 // `lines` has, for each edge that it hadn't been pushed over when the screen or its size last
 // changed, how far the finger had then come toward that edge. `small_zoom` is the zoom that it had
-// shrunk to when it was picked up.
+// shrunk to when it was picked up, and `is_hidden` is whether it had hidden and hasn't been tapped.
 pub data Grip {
   start: (Int, Int),
   behind: List<Edge>,
   small_zoom: F64?,
+  is_hidden: Bool,
   path: List<Vector> = [],
   scale: F64 = 1.0,
   lines: List<(Edge, Int)> = [],
@@ -21,6 +22,7 @@ pub fn grip_on(model: Model, shown: Placement) -> Grip {
     start: middle(shown.frame),
     behind: Edge.all.filter(edge => model.gap(shown.frame, edge) < 0),
     small_zoom: if shown.form is :shrunk(zoom) { zoom } else { none },
+    is_hidden: shown.form is :hidden,
   }
 }
 
@@ -92,29 +94,36 @@ fn in_proportion(offset: Int, from: Int, to: Int) -> Int {
 }
 
 pub fn released(model: Model, held: Item, grip: Grip, velocity: Vector) -> Item {
-  item = dropped(model, held, grip, velocity)
+  shown = pinched(model, held, grip)
+  item = Item { ..shown, home: new_home(model, held, grip, velocity) else held.home }
   is_resized = model.size(item) != model.size(picked_up(held, grip))
   is_lowered_by_spreading = grip.scale > 1.0 and item.zoom < held.zoom
   if is_resized and not is_lowered_by_spreading { item } else { Item { ..item, zoom: held.zoom } }
 }
 
-// The item with its new home, at the zoom that it was shown at.
-fn dropped(model: Model, held: Item, grip: Grip, velocity: Vector) -> Item {
+// Whether letting go brings a tucked or hidden item out.
+pub fn is_pulled_out(model: Model, held: Item, grip: Grip, velocity: Vector) -> Bool {
+  (held.home is :tucked(_, _) or grip.is_hidden)
+    and new_home(model, held, grip, velocity) is some(:corner(_) | :edge(_, _))
+}
+
+// This is none for a tap, or for a drag that's put back.
+fn new_home(model: Model, held: Item, grip: Grip, velocity: Vector) -> Home? {
   item = pinched(model, held, grip)
   slop = model.settings.slop
-  if grip.path.all(point => point.x.abs() <= slop and point.y.abs() <= slop) { return item }
+  if grip.path.all(point => point.x.abs() <= slop and point.y.abs() <= slop) { return none }
 
   translation = grip.moved()
   across = velocity.x * model.settings.glide_ms / 1000
   down = velocity.y * model.settings.glide_ms / 1000
   offsets = [translation.x, translation.y, translation.x + across, translation.y + down]
-  if offsets.all(offset => offset.abs() <= slop) { return item }
+  if offsets.all(offset => offset.abs() <= slop) { return none }
 
   frame = held_frame(model, held, grip)
   landing = landed(model, frame, across, down)
   outward = [-across, across, -down, down]
   pushed = Edge.all.filter(edge => {
-    needs_pull = held.home is :tucked(_, _) and grip.behind.has(edge)
+    needs_pull = (held.home is :tucked(_, _) or grip.is_hidden) and grip.behind.has(edge)
     glide = outward[Int(edge)]
     lengthwise = (if edge is :left | :right { down } else { across }).abs()
     is_drift = if glide > 0 {
@@ -138,11 +147,8 @@ fn dropped(model: Model, held: Item, grip: Grip, velocity: Vector) -> Item {
   })
 
   furthest = pushed.min_by(edge => model.gap(frame, edge) - outward[Int(edge)])
-  if furthest is some(edge) {
-    return Item { ..item, home: :tucked(edge, along(model, landing, edge)) }
-  }
-
-  Item { ..item, home: nearest_home(model, item, landing) }
+  if furthest is some(edge) { return :tucked(edge, along(model, landing, edge)) }
+  nearest_home(model, item, landing)
 }
 
 pub fn untucked(model: Model, item: Item) -> Item {

@@ -1,6 +1,6 @@
 // An item that may hide, on a phone that's held sideways.
-import floating { Dimensions, Edges, Item, Layout, Rect }
-import ./phone { landscape, rigid, typing_sideways }
+import floating { Dimensions, Edges, Fraction, Item, Layout, Rect, Vector }
+import ./phone { landscape, move_field, open_keyboard, rigid, typing_sideways }
 
 const shy = Item { ..rigid, may_hide: true }
 
@@ -51,4 +51,115 @@ test "an item doesn't make room for one that's placed after it" {
   layout.add("film", rigid)
   expect layout.placement("call").status == :at_home
   expect layout.placement("film").covers == [:item("call")]
+}
+
+test "a tap brings a hidden item out, until it has once covered nothing" {
+  var layout = typing_sideways(shy)
+  layout.untuck("call")
+  call = layout.placement("call")
+  expect call.visible == Rect(624, 40, 160, 90) and call.form == :usual and not call.is_tucked
+  expect layout.item("call") == shy
+
+  move_field(edit layout, 120)
+  expect layout.placement("call").visible == Rect(624, 30, 160, 90)
+  layout.remove_area("keyboard")
+  open_keyboard(edit layout)
+  expect layout.placement("call").frame == Rect(776, 30, 160, 90)
+  expect layout.placement("call").form == :hidden
+}
+
+test "a tap counts even if it's reported before the touch ends" {
+  var layout = typing_sideways(shy)
+  layout.drag("call", Vector(1, 2))
+  layout.untuck("call")
+  if each(true, false) { layout.release("call") } else { layout.cancel("call") }
+  expect layout.placement("call").visible == Rect(624, 40, 160, 90)
+  expect layout.item("call") == shy
+}
+
+test "a tap on an item that's in view doesn't stop it from hiding" {
+  var layout = typing_sideways(Item { ..shy, may_shrink: true })
+  move_field(edit layout, 90)
+  layout.untuck("call")
+  layout.keep_clear("field", Rect(0, 56, 776, 124), rank: 3)
+  expect layout.placement("call").form == :hidden
+}
+
+test "a hidden item that a drag leaves tucked has its home there" {
+  var layout = typing_sideways(shy)
+  layout.drag("call", Vector(-56, 100))
+  layout.release("call")
+  layout.remove_area("keyboard")
+  layout.remove_area("field")
+  call = layout.placement("call")
+  expect call.frame == Rect(776, 140, 160, 90) and call.status == :at_home
+  expect call.is_tucked and call.form == :usual
+}
+
+test "a hidden item that's pulled out parks, and stays in view" {
+  var layout = typing_sideways(shy)
+  layout.drag("call", Vector(-57, 0))
+  layout.release("call")
+  expect layout.item("call")?.home == :corner(:top_right)
+  expect layout.placement("call").visible == Rect(624, 40, 160, 90)
+}
+
+test "a hidden item that's pulled out to the home that it had stays in view too" {
+  var layout = typing_sideways(shy)
+  layout.drag("call", Vector(-150, 250))
+  layout.release("call")
+  expect layout.item("call") == shy and not layout.placement("call").is_tucked
+}
+
+test "a small hidden item needs a real pull to come out" {
+  (pull, stays) = each((8, true), (9, false))
+  var layout = typing_sideways(Item { ..shy, size: Dimensions(50, 90) })
+  layout.drag("call", Vector(-pull, 100))
+  layout.release("call")
+  expect layout.placement("call").is_tucked == stays
+}
+
+test "a drag that's put back or canceled leaves an item hidden" {
+  var layout = typing_sideways(shy)
+  before = layout.placements()
+  layout.drag("call", Vector(-300, 0))
+  if each(true, false) { layout.cancel("call") } else { layout.drag("call", Vector(-3, 0)) }
+  layout.release("call")
+  expect layout.placements() == before and layout.item("call") == shy
+}
+
+test "an item that's brought out from a tucked home doesn't hide, though it may shrink" {
+  (may_shrink, width) = each((false, 160), (true, 80))
+  var layout = typing_sideways(Item { ..shy, may_shrink, home: :tucked(:right, Fraction(0, 1)) })
+  layout.keep_clear("field", Rect(0, 56, 776, 124), rank: 3)
+  if each(true, false) { layout.untuck("call") } else { layout.drag("call", Vector(-100, 0)) }
+  layout.release("call")
+  expect layout.placement("call").visible.width == width
+}
+
+test "an item stays out if the way clears only while it's held" {
+  var layout = typing_sideways(shy)
+  layout.untuck("call")
+  layout.drag("call", Vector(0, 200))
+  layout.remove_area("keyboard")
+  expect layout.placement("call").covers.is_empty()
+  open_keyboard(edit layout)
+  layout.release("call")
+  expect not layout.placement("call").is_tucked
+}
+
+test "the options are saved with an item, and having been brought out isn't" {
+  var layout = typing_sideways(shy)
+  layout.untuck("call")
+  saved = layout.item("call") else panic("it was added above")
+  layout.remove("call")
+  layout.add("call", saved)
+  expect layout.placement("call").form == :hidden
+}
+
+test "an item that's pinched too large for any free spot hides, and keeps its home" {
+  var layout = typing_sideways(Item { ..shy, zoom: 0.5 })
+  layout.pinch("call", 2.0)
+  layout.release("call")
+  expect layout.placement("call").form == :hidden and layout.item("call") == shy
 }

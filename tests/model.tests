@@ -10,6 +10,7 @@ pub data Model {
   settings: Settings,
   items: Map<Text, Item> = Map(),
   areas: Map<Text, (Rect, Rank)> = Map(),
+  brought_out: Set<Text> = Set(),
 }
 
 // Something to keep clear of. An item's rank is -1.
@@ -211,7 +212,7 @@ fn Model.spot(self, item: Item, things: [Thing]) -> Rect {
 // The tucked spots that an item may hide in.
 pub fn Model.hidden_spots(self, id: Str) -> List<Spot> {
   item = @items[id]
-  if not item.may_hide or item.home is :tucked(_, _) { return [] }
+  if not item.may_hide or @brought_out.has(id) or item.home is :tucked(_, _) { return [] }
   @allowed_spots(Item { ..item, home: :tucked(:left, Fraction(1, 2)) })
 }
 

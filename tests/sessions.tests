@@ -1,8 +1,8 @@
 // Plays random sessions through the public calls, and checks the rules in NOTES.md after each step.
 // The checks try every pixel, and share no geometry with the package.
 import floating {
-  Corner, Dimensions, Edge, EdgeUse, Edges, Fraction, Home, Item, Layout, Obstruction, Placement,
-  Rank, Rect, Settings, Vector,
+  Corner, Dimensions, Distance, Edge, EdgeUse, Edges, Fraction, Home, Item, Layout, Obstruction,
+  Placement, Rank, Rect, Settings, Vector,
 }
 import random
 import ./hands { Grip }
@@ -53,6 +53,7 @@ fn Session.follow(edit self, step: Step, before: Layout) {
     :remove(id) => {
       @model.items.retain((other, _) => other != id.name)
       _ = @grips.swap_remove(id.name)
+      _ = @model.brought_out.swap_remove(id.name)
     }
     :set_size(id, size) => {
       was = copy @model
@@ -72,10 +73,28 @@ fn Session.follow(edit self, step: Step, before: Layout) {
     }
     :pinch(id, scale) => @grips[id.name] = Grip { ..@grip(id.name, before), scale }
     :release(id, velocity) => if @grips.swap_remove(id.name) is some(grip) {
+      if hands.is_pulled_out(@model, @model.items[id.name], grip, velocity) {
+        @model.brought_out.add(id.name)
+      }
+
       @model.items[id.name] = hands.released(@model, @model.items[id.name], grip, velocity)
     }
     :cancel(id) => _ = @grips.swap_remove(id.name)
-    :untuck(id) => @model.items[id.name] = hands.untucked(@model, @model.items[id.name])
+    :untuck(id) => {
+      if @grip(id.name, before).is_hidden or @model.items[id.name].home is :tucked(_, _) {
+        @model.brought_out.add(id.name)
+      }
+
+      if edit @grips.get(id.name) is some(grip) { grip.is_hidden = false }
+      @model.items[id.name] = hands.untucked(@model, @model.items[id.name])
+    }
+  }
+
+  // The model can't place items on a huge screen, so this asks the layout what they cover.
+  for placement in @layout.placements() {
+    if placement.status is not :held and placement.covers.is_empty() {
+      _ = @model.brought_out.swap_remove(placement.id)
+    }
   }
 }
 
@@ -275,6 +294,7 @@ fn crowded_step(edit rng: random.Rng) -> Step {
       may_shrink: rng.below(3) > 0,
       may_hide: rng.below(3) > 0,
     })
+    :remove(name) if rng.below(2) == 0 => :untuck(name)
     :set_screen(_) => :set_screen(crowded_screen(edit rng))
     step => step
   }
@@ -286,7 +306,7 @@ fn crowded_screen(edit rng: random.Rng) -> Rect {
 
 test "the rules hold at every step of sessions where items make room" {
   set_time_limit(120s)
-  var rng = random.new(4), shrunk_clear = 0, shrunk_covering = 0, hidden = 0
+  var rng = random.new(4), shrunk_clear = 0, shrunk_covering = 0, hidden = 0, kept_out = 0
   for _ in 0..400 {
     var session = Session(crowded_screen(edit rng), small_settings(edit rng))
     for _ in 0..80 {
@@ -295,6 +315,7 @@ test "the rules hold at every step of sessions where items make room" {
       for placement in session.layout.placements() {
         if placement.status is not :held { session.check_well_placed(placement) }
         if placement.form is :hidden { hidden += 1 }
+        if session.model.brought_out.has(placement.id) { kept_out += 1 }
         if placement.form is :shrunk(_) {
           if placement.covers.is_empty() { shrunk_clear += 1 } else { shrunk_covering += 1 }
         }
@@ -302,7 +323,7 @@ test "the rules hold at every step of sessions where items make room" {
     }
   }
 
-  expect shrunk_clear > 500 and shrunk_covering > 500 and hidden > 500
+  expect shrunk_clear > 500 and shrunk_covering > 500 and hidden > 500 and kept_out > 300
 }
 
 test "no numbers that a caller can pass lose an item or cause a panic" (
@@ -317,6 +338,22 @@ test "no numbers that a caller can pass lose an item or cause a panic" (
     session.play(:add(:b, Item { size, snap: :edges }))
     for step in steps { session.play(step) }
   }
+}
+
+test "nor do they when the screen is crowded and the items make room" (
+  settings: Settings,
+  size: Dimensions,
+  gap: Distance,
+  steps: List<Step>,
+) {
+  far = 1 << 28
+  var session = Session(Rect(-far, -far, 2 * far, 2 * far), settings)
+  session.play(:keep_clear(:a, Rect(-far, -far, 2 * far, 2 * far - gap % far), 1))
+  item = Item { size, min_zoom: 1e-300, max_zoom: F64.infinity(), may_shrink: true, may_hide: true }
+  session.play(:add(:a, item))
+  session.play(:add(:b, Item { ..item, zoom: 1e300 }))
+  session.play(:add(:c, Item { size, may_hide: true }))
+  for step in steps { session.play(step) }
 }
 
 // One item on a small screen, where it may tuck at any edge and may be displaced.
