@@ -299,13 +299,15 @@ fn hidden_frame(screen: Screen, item: Item, blockers: [Blocker]) -> Rect? {
 fn largest_free_zoom(screen: Screen, item: Item, blockers: [Blocker]) -> F64 {
   proved require item.is_valid()
 
+  var obstacles = obstacles_of(blockers)
+  obstacles.sort_with((a, b) => a.rect.y < b.rect.y)
   var zoom = item.min_zoom
-  if not has_free_spot(screen, Item { ..item, zoom }, blockers) { return zoom }
+  if not has_free_spot(screen, Item { ..item, zoom }, obstacles) { return zoom }
 
   var fitting = 0, too_long = screen.size_of(item).longer_side() + 1
   while too_long - fitting > 1 {
     length = (fitting + too_long) / 2
-    if has_free_spot(screen, Item { ..item, zoom: item.zoom_for(length) }, blockers) {
+    if has_free_spot(screen, Item { ..item, zoom: item.zoom_for(length) }, obstacles) {
       fitting = length
       zoom = item.zoom_for(length)
     } else {
@@ -316,10 +318,8 @@ fn largest_free_zoom(screen: Screen, item: Item, blockers: [Blocker]) -> F64 {
   zoom
 }
 
-fn has_free_spot(screen: Screen, item: Item, blockers: [Blocker]) -> Bool {
-  proved require item.allows(item.home)
-
-  not is_blocked_at(target_frame(screen, item, blockers), blockers)
+fn has_free_spot(screen: Screen, item: Item, obstacles: [Obstacle]) -> Bool {
+  search.free_frame(screen.home_frame(item), screen.zones(item), obstacles) is not none
 }
 
 fn target_frame(screen: Screen, item: Item, blockers: [Blocker]) -> Rect {

@@ -119,6 +119,37 @@ fn search_column(edit best: Spot, x: Int, home: Rect, zone: Zone, obstacles: [Ob
   }
 }
 
+// Returns any free rectangle that's inside one of the zones and has the size of `home`. That's much
+// quicker than finding the best one. The obstacles have to be in order of their tops.
+pub fn free_frame(home: Rect, zones: [Zone], obstacles: [Obstacle]) -> Rect? {
+  proved require every zone in zones { fits(home, zone) }
+
+  spans = obstacles.map(obstacle => across(obstacle.rect))
+  for zone in zones {
+    for x in stops(across(home), across(zone.rect), spans) {
+      if first_gap(Rect { ..home, x, y: zone.rect.y }, zone, obstacles) is some(frame) {
+        return frame
+      }
+    }
+  }
+
+  none
+}
+
+// Drops a frame past each obstacle that it meets, until it's free or has left the zone.
+fn first_gap(start: Rect, zone: Zone, obstacles: [Obstacle]) -> Rect? {
+  proved require zone.rect.contains(start)
+
+  var frame = start
+  for obstacle in obstacles {
+    if not frame.overlaps(obstacle.rect) { continue }
+    if obstacle.rect.bottom() + frame.height > zone.rect.bottom() { return none }
+    frame.y = obstacle.rect.bottom()
+  }
+
+  frame
+}
+
 // A quick test that rules out most frames on a crowded screen, by looking only at the highest rank
 // that `best` covers and those above it.
 fn plainly_covers_more(frame: Rect, best: Spot, obstacles: [Obstacle]) -> Bool {

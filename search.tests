@@ -83,6 +83,8 @@ test "the search agrees with trying every position" {
 
     found = best_frame(home, zones, obstacles)
     expect found == best_by_trying_all(home, zones, obstacles)
+    free = free_frame(home, zones, obstacles.sorted_by(obstacle => obstacle.rect.y))
+    expect (free is none) == (pixels_by_rank(found, obstacles).sum() > 0)
     if pixels_by_rank(found, obstacles).sum() > 0 {
       crowded += 1
     } else if pixels_by_rank(home, obstacles).sum() > 0 {

@@ -139,3 +139,10 @@ test "a pinch that shows no change leaves a shrunken item's zoom alone" {
   layout.release("call")
   expect layout.item("call") == flexible
 }
+
+test "a video that's millions of pixels wide shrinks to the pixel" {
+  var layout = Layout(Rect(0, 0, 200_000_000, 100_000_000))
+  layout.keep_clear("panel", Rect(0, 0, 76_543_211, 100_000_000))
+  layout.add("call", Item { ..flexible, size: Dimensions(160_000_000, 90_000_000) })
+  expect layout.placement("call").frame.width == 200_000_000 - 76_543_211 - 16
+}
