@@ -1,11 +1,11 @@
 // Decides where every item goes, and why. The answer depends only on how things are now, so an item
 // has no temporary spot to forget when its way home clears.
-import ./geometry { Rect }
-import ./item { Form, Item }
+import ./geometry { Dimensions, Rect }
+import ./item { Form, Item, Zoom }
 import ./rules
-import ./screen { Screen }
+import ./screen as screens { Screen }
 import ./search { Obstacle }
-import ./spots { home_of, is_allowed_spot }
+import ./spots { home_of, is_allowed_spot, is_hidden_spot, is_spot_at_zoom }
 
 // An area with a higher rank matters more.
 pub type Rank = Int where it >= 0
@@ -59,7 +59,7 @@ pub fn arrange(screen: Screen, floaters: [Floater], areas: [Area]) -> List<Place
   }
 
   claim every index, floater in floaters {
-    rules.covers_nothing_if_it_can(screen, floater.item, areas, result, index)
+    rules.takes_a_free_spot_if_it_can(screen, floater, areas, result, index)
   }
 
   claim every at in 0..result.size {
@@ -162,9 +162,9 @@ type Board {
     }
   }
   claim every index, entry in @settled {
-    if entry is some(placement) and rules.has_to_cover(placement) {
+    if entry is some(placement) {
       every rival: Rect {
-        if is_allowed_spot(@screen, @floaters[index].item, rival) {
+        if rules.passes_over(@screen, @floaters[index], placement, rival) {
           is_taken(@screen, rival, @areas, @settled, index)
         }
       }
@@ -217,9 +217,7 @@ fn place(
   }
 
   claim every rival: Rect {
-    if rules.has_to_cover(result) and is_allowed_spot(screen, floater.item, rival) {
-      is_blocked_at(rival, blockers)
-    }
+    if rules.passes_over(screen, floater, result, rival) { is_blocked_at(rival, blockers) }
   }
 
   claim if floater.held is none and not is_blocked_at(home_of(screen, floater.item), blockers) {
@@ -235,14 +233,14 @@ fn place(
 
   // The search ranks blockers, and the rule speaks of areas.
   prove if floater.held is none {
-    rules.covers_only_what_it_must(screen, floater.item, areas, frame)
+    rules.covers_only_what_it_must(screen, floater, areas, frame)
   } by {
-    ranks_as_areas_do(screen, floater.item, frame, blockers, areas)
+    ranks_as_areas_do(screen, floater, frame, blockers, areas)
   }
 
   status: Status = if floater.held is not none {
     :held
-  } else if frame == home {
+  } else if frame == home and form is :usual {
     :at_home
   } else {
     :displaced(obstructions_at(home, blockers))
@@ -261,12 +259,29 @@ fn place(
 
 // An item that has no free spot first shrinks, and then hides, as far as it may.
 fn target(screen: Screen, floater: Floater, blockers: [Blocker]) -> Target {
+  claim rules.may_use(screen, floater, result.form, result.frame)
+  claim if not is_blocked_at(screen.home_frame(floater.item), blockers) {
+    result.frame == screen.home_frame(floater.item) and result.form is :usual
+  }
+
+  claim every rival: Rect {
+    if rules.is_usable_spot(screen, floater, rival) { is_no_worse(result.frame, rival, blockers) }
+  }
+
+  claim every form: Form {
+    every rival: Rect {
+      if rules.may_use(screen, floater, form, rival) and rules.is_preferred(form, result.form) {
+        is_blocked_at(rival, blockers)
+      }
+    }
+  }
+
   item = floater.item
   var best = Target { frame: target_frame(screen, item, blockers) }
   if item.home is :tucked(_, _) { return best }
 
   if item.may_shrink and is_blocked_at(best.frame, blockers) {
-    best = shrunken_target(screen, item, blockers) else best
+    best = shrunken_target(screen, item, blockers)
   }
 
   if item.may_hide
@@ -280,24 +295,40 @@ fn target(screen: Screen, floater: Floater, blockers: [Blocker]) -> Target {
   best
 }
 
-// This is none if the item has no smaller size.
-fn shrunken_target(screen: Screen, item: Item, blockers: [Blocker]) -> Target? {
-  proved require item.is_valid()
+// An item that has no smaller size stays in its usual form.
+fn shrunken_target(screen: Screen, item: Item, blockers: [Blocker]) -> Target {
+  proved require item.is_valid(), item.may_shrink, item.home is not :tucked(_, _)
 
-  form = Form.shrunk(largest_free_zoom(screen, item, blockers))
-  if screen.size_of(item.sized_for(form)) == screen.size_of(item) { return none }
-  Target { frame: target_frame(screen, item.sized_for(form), blockers), form }
+  claim result.form is not :hidden
+    and spots.is_spot_in_form(screen, item, result.form, result.frame)
+  claim is_best_at_any_zoom(screen, item, result.frame, blockers)
+
+  zoom = largest_free_zoom(screen, item, blockers)
+  frame = target_frame(screen, Item { ..item, zoom }, blockers)
+  proof if zoom == item.min_zoom { smallest_is_best(screen, item, frame, blockers) }
+  Target { frame, form: if frame.has_size(screen.size_of(item)) { :usual } else { :shrunk(zoom) } }
 }
 
 // This is none if the item can't tuck at any edge.
 fn hidden_frame(screen: Screen, item: Item, blockers: [Blocker]) -> Rect? {
+  claim if result is some(frame) { is_hidden_spot(screen, item, frame) }
+  claim every rival: Rect {
+    if is_hidden_spot(screen, item, rival) {
+      result is some(frame) and is_no_worse(frame, rival, blockers)
+    }
+  }
+
   temporary_frame(screen, try item.as_if_tucked(), screen.home_frame(item), blockers)
 }
 
 // The zoom of the largest size that has a free spot, or `min_zoom` if none has. A free spot has one
 // for each smaller size inside it, so this can bisect the lengths of the item's longer side.
-fn largest_free_zoom(screen: Screen, item: Item, blockers: [Blocker]) -> F64 {
+fn largest_free_zoom(screen: Screen, item: Item, blockers: [Blocker]) -> Zoom {
   proved require item.is_valid()
+
+  claim item.min_zoom <= result <= item.zoom
+  claim result == item.min_zoom
+    or has_unblocked_spot(screen, Item { ..item, zoom: result }, blockers)
 
   var obstacles = obstacles_of(blockers)
   obstacles.sort_with((a, b) => a.rect.y < b.rect.y)
@@ -306,6 +337,10 @@ fn largest_free_zoom(screen: Screen, item: Item, blockers: [Blocker]) -> F64 {
 
   var fitting = 0, too_long = screen.size_of(item).longer_side() + 1
   while too_long - fitting > 1 {
+    invariant item.min_zoom <= zoom <= item.zoom
+    invariant zoom == item.min_zoom or has_unblocked_spot(screen, Item { ..item, zoom }, blockers)
+    decreases too_long - fitting
+
     length = (fitting + too_long) / 2
     if has_free_spot(screen, Item { ..item, zoom: item.zoom_for(length) }, obstacles) {
       fitting = length
@@ -319,6 +354,14 @@ fn largest_free_zoom(screen: Screen, item: Item, blockers: [Blocker]) -> F64 {
 }
 
 fn has_free_spot(screen: Screen, item: Item, obstacles: [Obstacle]) -> Bool {
+  proved require search.is_top_down(obstacles)
+
+  claim if result {
+    any frame: Rect {
+      is_allowed_spot(screen, item, frame) and search.is_free(frame, obstacles)
+    }
+  }
+
   search.free_frame(screen.home_frame(item), screen.zones(item), obstacles) is not none
 }
 
@@ -342,6 +385,11 @@ fn target_frame(screen: Screen, item: Item, blockers: [Blocker]) -> Rect {
 // The best of the item's allowed spots, measured from `home`.
 fn temporary_frame(screen: Screen, item: Item, home: Rect, blockers: [Blocker]) -> Rect {
   proved require item.allows(item.home), home.has_size(screen.size_of(item))
+
+  claim screen.is_allowed(item, result)
+  claim every rival: Rect {
+    if is_allowed_spot(screen, item, rival) { is_no_worse(result, rival, blockers) }
+  }
 
   best = search.best_frame(home, screen.zones(item), obstacles_of(blockers))
   spaced_out(screen, item, best, blockers) else best
@@ -430,6 +478,20 @@ spec fn is_no_worse(frame: Rect, rival: Rect, blockers: [Blocker]) -> Bool {
   }
 }
 
+spec fn has_unblocked_spot(screen: Screen, item: Item, blockers: [Blocker]) -> Bool {
+  any frame: Rect {
+    is_allowed_spot(screen, item, frame) and not is_blocked_at(frame, blockers)
+  }
+}
+
+spec fn is_best_at_any_zoom(screen: Screen, item: Item, frame: Rect, blockers: [Blocker]) -> Bool {
+  every zoom: F64 {
+    every rival: Rect {
+      if is_spot_at_zoom(screen, item, zoom, rival) { is_no_worse(frame, rival, blockers) }
+    }
+  }
+}
+
 spec fn is_blocking(
   screen: Screen,
   frame: Rect,
@@ -479,15 +541,39 @@ spec fn has_had_its_turn(
 
 proof fn ranks_as_areas_do(
   screen: Screen,
-  item: Item,
+  floater: Floater,
   frame: Rect,
   blockers: [Blocker],
   areas: [Area],
 ) {
   require starts_with_areas(screen, blockers, areas)
   require every rival: Rect {
-    if is_allowed_spot(screen, item, rival) { is_no_worse(frame, rival, blockers) }
+    if rules.is_usable_spot(screen, floater, rival) { is_no_worse(frame, rival, blockers) }
   }
 
-  claim rules.covers_only_what_it_must(screen, item, areas, frame)
+  claim rules.covers_only_what_it_must(screen, floater, areas, frame)
+}
+
+// Each larger spot has one of the smallest size inside it, which covers no more.
+proof fn smallest_is_best(screen: Screen, item: Item, frame: Rect, blockers: [Blocker]) {
+  spec smallest = Item { ..item, zoom: item.min_zoom }
+
+  require item.is_valid(), item.home is not :tucked(_, _)
+  require every rival: Rect {
+    if is_allowed_spot(screen, smallest, rival) { is_no_worse(frame, rival, blockers) }
+  }
+
+  claim is_best_at_any_zoom(screen, item, frame, blockers)
+
+  prove every zoom: F64 {
+    every rival: Rect {
+      if is_spot_at_zoom(screen, item, zoom, rival) { is_no_worse(frame, rival, blockers) }
+    }
+  } by {
+    screens.shrinks_with_zoom(screen, item, item.min_zoom, zoom)
+    Dimensions { width, height } = screen.size_of(smallest)
+    first = Rect { ..rival, width, height }
+    last = Rect { ..first, x: rival.right() - width, y: rival.bottom() - height }
+    prove is_allowed_spot(screen, smallest, first) or is_allowed_spot(screen, smallest, last)
+  }
 }

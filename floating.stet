@@ -32,6 +32,7 @@ pub type Fraction = items.Fraction
 pub type Home = items.Home
 pub type Item = items.Item
 pub type Snap = items.Snap
+pub type Zoom = items.Zoom
 pub type Settings = screens.Settings
 
 pub type Obstruction = arrange.Obstruction
@@ -97,8 +98,28 @@ pub type Layout {
   claim every pub method except [release, cancel, remove] {
     every id, _ in old @holds { @holds.has(id) }
   }
-  claim every pub method except [drag, pinch, release, cancel, remove, set_screen, set_size] {
-    identical(@holds, old @holds)
+  claim every pub method except [
+    drag,
+    pinch,
+    release,
+    cancel,
+    remove,
+    set_screen,
+    set_size,
+    untuck,
+  ] { identical(@holds, old @holds) }
+  // A held item keeps the form that it was picked up in, unless a tap brings it out.
+  claim every pub method except [untuck] {
+    every id, hold in @holds {
+      if (old @holds).get(id) is some(was) { hold.form == was.form }
+    }
+  }
+  // Only the person brings an item out, and it stays out until it has covered nothing.
+  claim every pub method except [release, untuck] {
+    every id in @brought_out { (old @brought_out).has(id) }
+  }
+  claim every pub method except [remove] {
+    every id in old @brought_out { @brought_out.has(id) or (old self).is_clear(id) }
   }
   claim every pub method except [drag, pinch] {
     every id, hold in @holds {
@@ -165,6 +186,7 @@ pub fn Layout.set_screen(edit self, bounds: Rect) fails Problem {
     invariant every other, hold in @holds {
       (old @holds).get(other) is some(was)
         and hold.has_fingers_of(was)
+        and hold.form == was.form
         and (every edge: Edge {
           if was.is_sliding(edge) { hold.is_sliding(edge) }
         })
@@ -286,6 +308,16 @@ pub fn Layout.drag(edit self, id: Str, translation: Vector) fails Problem {
       }
   }
 
+  // It's picked up in the form that it's shown in, and a drag isn't a pinch.
+  claim if succeeds {
+    @holds.get(id) is some(now)
+      and if (old @holds).get(id) is some(was) {
+        identical(now.scale, was.scale)
+      } else {
+        now.scale == 1.0 and now.form == (old self).placement(id).form
+      }
+  }
+
   // A tucked item is being slid for as long as the finger strays no more than the slop.
   claim every edge: Edge {
     if succeeds
@@ -334,6 +366,10 @@ pub fn Layout.pinch(edit self, id: Str, scale: F64) fails Problem {
       }
   }
 
+  claim if succeeds and not (old @holds).has(id) {
+    @holds.get(id) is some(now) and now.form == (old self).placement(id).form
+  }
+
   claim every edge: Edge {
     if @is_pushed_over(id, edge) and not (old @holds).has(id) {
       rules.is_over(@screen, edge, (old self).placement(id).frame)
@@ -371,7 +407,12 @@ pub fn Layout.release(edit self, id: Str, velocity: Vector = Vector(0, 0)) fails
       and @items.get(id) is some(now)
       and now.home is :tucked(edge, _) {
     (rules.is_over(@screen, edge, hold.frame(@screen, was))
-        and rules.is_over_at_size(@screen, edge, hold.frame(@screen, was), @screen.size_of(was))
+        and rules.is_over_at_size(
+          @screen,
+          edge,
+          hold.frame(@screen, was),
+          hold.unpinched_size(@screen, was),
+        )
         and (old self).is_pushed_over(id, edge))
       or (now.home == was.home
         and (not hold.is_dragged or rules.is_within_slop(@screen, hold.translation)))
@@ -385,20 +426,46 @@ pub fn Layout.release(edit self, id: Str, velocity: Vector = Vector(0, 0)) fails
     hold.tucks_as_it_should(@screen, was, velocity, now.home)
   }
 
-  // A tucked item that has only been slid stays tucked, unless it's thrown or is wholly in view.
+  // A tucked item that has only been slid stays tucked, unless it's thrown or is wholly in view. A
+  // hidden one that's put back is left as it was.
   claim every edge: Edge {
     if (old self).is_sliding(id, edge)
         and (old self).is_held_over(id, edge)
         and velocity == Vector(0, 0) {
       @item(id)?.home is some(:tucked(_, _))
+        or ((old @holds).get(id) is some(hold)
+          and hold.form is :hidden
+          and (not hold.is_dragged or rules.is_within_slop(@screen, hold.translation))
+          and @item(id)?.home == (old self).item(id)?.home
+          and (not @brought_out.has(id) or (old @brought_out).has(id)))
     }
+  }
+
+  // An item that's pulled out doesn't hide again at once.
+  claim if (old @holds).get(id) is some(hold)
+      and (old @items).get(id) is some(was)
+      and hold.counts_as_tucked(was)
+      and hold.is_dragged
+      and not rules.is_within_slop(@screen, hold.translation) {
+    @placement(id).form is not :hidden
   }
 
   // Nothing else changes but the zoom, and that only if the person can see it.
   claim if (old self).item(id) is some(was) {
     @item(id) is some(now)
       and identical(now, Item { ..was, home: now.home, zoom: now.zoom })
-      and (now.zoom == was.zoom or @screen.size_of(now) != @screen.size_of(was))
+      and (now.zoom == was.zoom
+        or @screen.size_of(now) != @screen.size_of(was)
+        or (old @holds).get(id)?.form is some(:shrunk(_)))
+  }
+
+  // It takes a pinch that changes the size that's shown, and spreading never lowers the zoom.
+  claim if (old @holds).get(id) is some(hold)
+      and (old @items).get(id) is some(was)
+      and @items.get(id) is some(now)
+      and now.zoom != was.zoom {
+    not hold.frame(@screen, was).has_size(hold.unpinched_size(@screen, was))
+      and (hold.scale < 1.0 or (hold.scale > 1.0 and now.zoom > was.zoom))
   }
 
   claim @leaves_others_alone(old self, id)
@@ -438,11 +505,23 @@ pub fn Layout.untuck(edit self, id: Str) fails Problem {
       )
   }
 
+  // A tap on a handle always brings all of the item into view, as soon as no finger is holding it.
+  claim if succeeds and not @holds.has(id) and (old self).placement(id).is_tucked {
+    not @placement(id).is_tucked and @placement(id).visible == @placement(id).frame
+  }
+
+  claim if (old @holds).get(id) is some(was) {
+    @holds.get(id) is some(now)
+      and now.is_same_but_for_form(was)
+      and now.form == if was.form is :hidden { :usual } else { was.form }
+      and (was.form is not :hidden or not @items[id].may_hide or @brought_out.has(id))
+  }
+
   claim @leaves_others_alone(old self, id)
 
   item = @item(id) else fail :unknown_item(id)
   has_tucked_home = item.home is :tucked(_, _)
-  if not has_tucked_home and not (item.may_hide and @form_of(id) is :hidden) { return }
+  if not has_tucked_home and not @is_hiding(id) { return }
 
   @let_clear_items_hide_again()
   if has_tucked_home {
@@ -453,14 +532,19 @@ pub fn Layout.untuck(edit self, id: Str) fails Problem {
   if item.may_hide { @brought_out.add(id) }
 }
 
-// The form that an item is shown in, or was when it was picked up.
-fn Layout.form_of(self, id: Str) -> Form fails Problem {
-  if @holds.get(id) is some(hold) { hold.form } else { @placement(id).form }
+// Whether an item has hidden itself, or had when it was picked up.
+fn Layout.is_hiding(self, id: Str) -> Bool fails Problem {
+  if @holds.get(id) is some(hold) { return hold.form is :hidden }
+  @item(id) is some(item) and item.may_hide and @placement(id).form is :hidden
 }
 
 // An item stays out until a call leaves it not held and covering nothing. It has no need to hide
 // just then, so that's noted by the next call, before it changes anything that could move an item.
 fn Layout.let_clear_items_hide_again(edit self) {
+  claim identical(self, Layout { ..old self, brought_out: @brought_out })
+  claim every id in @brought_out { (old @brought_out).has(id) }
+  claim every id in old @brought_out { @brought_out.has(id) or (old self).is_clear(id) }
+
   if @brought_out.all(id => @holds.has(id)) { return }
   for placement in @placements() {
     if placement.status is not :held and placement.covers.is_empty() {
@@ -475,9 +559,15 @@ fn Layout.hold_of(self, id: Str) -> Hold fails Problem {
     @items.get(id) is some(item) and result.starts_from(@screen, item, @placement(id).frame)
   }
 
+  claim if succeeds and not @holds.has(id) {
+    result.form == @placement(id).form
+      and result.scale == 1.0
+      and @placement(id).frame.has_size(result.unpinched_size(@screen, @items[id]))
+  }
+
   if @holds.get(id) is some(hold) { return hold }
   shown = @placement(id)
-  proof gesture.picks_up_as_shown(@screen, @items[id], shown.frame)
+  proof gesture.picks_up_as_shown(@screen, @items[id], shown.frame, shown.form)
   Hold(@screen, shown.frame, shown.form)
 }
 
@@ -495,7 +585,13 @@ pub fn Layout.placements(self) -> List<Placement> {
     rules.is_well_placed(@screen, @floater(entry.key, entry.value), @areas, result[index])
       and rules.has_true_reasons(@screen, entry.value, @areas, result, index)
       and rules.gives_way_only_if_it_must(@screen, entry.value, @areas, result, index)
-      and rules.covers_nothing_if_it_can(@screen, entry.value, @areas, result, index)
+      and rules.takes_a_free_spot_if_it_can(
+        @screen,
+        @floater(entry.key, entry.value),
+        @areas,
+        result,
+        index,
+      )
       and rules.has_true_covers(@screen, @areas, result, index)
       and (result[index].status is :held) == @holds.has(entry.key)
   }
@@ -509,13 +605,23 @@ pub fn Layout.placements(self) -> List<Placement> {
   // Whatever has been done to an item, there's some of it on the screen to take hold of.
   claim every placement in result { rules.covers(@screen, placement.frame, @screen.bounds) }
 
-  arrange.arrange(@screen, @items.map((id, item) => @floater(id, item)), @areas)
+  floaters = @items.map((id, item) => @floater(id, item))
+  placements = arrange.arrange(@screen, floaters, @areas)
+  prove every index, placement in placements {
+    rules.covers(@screen, placement.frame, @screen.bounds)
+  } by {
+    prove rules.is_well_placed(@screen, floaters[index], @areas, placement)
+    cases floaters[index].held is none
+  }
+
+  placements
 }
 
 fn Layout.floater(self, id: Str, item: Item) -> Floater {
   proved require item.is_valid()
 
   claim result.id == id and identical(result.item, item)
+  claim result.is_brought_out == @brought_out.has(id)
   claim if result.held is some(frame) {
     @holds.get(id) is some(hold)
       and frame == hold.frame(@screen, item)
@@ -532,8 +638,9 @@ fn Layout.floater(self, id: Str, item: Item) -> Floater {
 pub fn Layout.placement(self, id: Str) -> Placement fails Problem {
   claim succeeds == @items.has(id)
   claim if succeeds { result.id == id and @placements().has(result) }
-  claim if succeeds and not @holds.has(id) {
-    @items.get(id) is some(item) and spots.is_allowed_spot(@screen, item, result.frame)
+  claim if succeeds {
+    @items.get(id) is some(item)
+      and rules.is_well_placed(@screen, @floater(id, item), @areas, result)
   }
 
   @placements().first_where(placement => placement.id == id) else fail :unknown_item(id)
@@ -551,6 +658,12 @@ spec fn Layout.leaves_others_alone(self, before: Layout, id: Str) -> Bool {
   }
 }
 
+spec fn Layout.is_clear(self, id: Str) -> Bool {
+  any placement in @placements() {
+    placement.id == id and placement.status is not :held and placement.covers.size == 0
+  }
+}
+
 spec fn Layout.is_dragged(self, id: Str) -> Bool {
   @holds.get(id) is some(hold) and hold.is_dragged
 }
@@ -559,7 +672,7 @@ spec fn Layout.is_sliding(self, id: Str, edge: Edge) -> Bool {
   @holds.get(id) is some(hold)
     and hold.is_sliding(edge)
     and @items.get(id) is some(item)
-    and item.home is :tucked(_, _)
+    and hold.counts_as_tucked(item)
     and item.can_tuck(edge)
 }
 

@@ -95,7 +95,9 @@ pub fn Hold.unpinched_size(self, screen: Screen, item: Item) -> Dimensions {
 fn Hold.pinched(self, screen: Screen, item: Item) -> Item {
   proved require item.is_valid()
 
-  claim result.is_valid() and identical(result, Item { ..item, zoom: result.zoom })
+  claim identical(result, Item { ..item, zoom: result.zoom })
+  claim result.is_valid() or identical(result, item.sized_for(@form))
+  claim if @scale == 1.0 { identical(result, item.sized_for(@form)) }
 
   unpinched = item.sized_for(@form)
   shown = screen.fitted_zoom(item, unpinched.zoom)
@@ -113,6 +115,8 @@ fn Hold.pinched(self, screen: Screen, item: Item) -> Item {
 fn Hold.final_zoom(self, screen: Screen, item: Item) -> F64 {
   proved require item.is_valid()
 
+  claim item.min_zoom <= result <= item.max_zoom and result.is_finite()
+
   pinched = @pinched(screen, item)
   if screen.size_of(pinched) == @unpinched_size(screen, item) { return item.zoom }
   if @scale > 1.0 { max(pinched.zoom, item.zoom) } else { pinched.zoom }
@@ -123,7 +127,7 @@ fn Hold.final_zoom(self, screen: Screen, item: Item) -> F64 {
 pub fn Hold.carry_over(edit self, from: Screen, was: Item, to: Screen, item: Item) {
   proved require was.is_valid(), item.is_valid()
 
-  claim @has_fingers_of(old self)
+  claim @has_fingers_of(old self) and @form == old @form
   claim every edge: Edge {
     if (old self).is_sliding(edge) { @is_sliding(edge) }
   }
@@ -191,11 +195,12 @@ pub fn Hold.released(self, screen: Screen, item: Item, velocity: Vector) -> Item
 
   claim every edge: Edge {
     if @is_sliding(edge)
-        and item.home is :tucked(_, _)
+        and @counts_as_tucked(item)
         and item.can_tuck(edge)
         and rules.is_over(screen, edge, @frame(screen, item))
         and velocity == Vector(0, 0) {
       result.home is :tucked(_, _)
+        or (@form is :hidden and not @picks_a_home(screen, velocity) and result.home == item.home)
     }
   }
 
@@ -261,7 +266,7 @@ fn toward(edge: Edge, across: Travel, down: Travel) -> Int {
 
 // `tucking` lists the edges that would tuck the item. It goes to the one that it's furthest over.
 fn thrown_home(screen: Screen, item: Item, frame: Rect, glide: Glide, tucking: [Edge]) -> Home {
-  proved require item.is_valid(), tucking.all(edge => item.can_tuck(edge))
+  proved require item.allows(item.home), tucking.all(edge => item.can_tuck(edge))
 
   claim item.allows(result)
   claim if result is :tucked(edge, _) { tucking.has(edge) } else { tucking.is_empty() }
@@ -286,7 +291,7 @@ fn Hold.would_tuck(self, screen: Screen, item: Item, edge: Edge, glide: Glide) -
   }
 
   claim if @is_sliding(edge)
-      and item.home is :tucked(_, _)
+      and @counts_as_tucked(item)
       and item.can_tuck(edge)
       and rules.is_over(screen, edge, @frame(screen, item))
       and glide.x == 0
@@ -319,7 +324,7 @@ fn Hold.would_tuck(self, screen: Screen, item: Item, edge: Edge, glide: Glide) -
 // Picks the nearest allowed home. A tie goes to the edges that the item already has its home on, so
 // that one which fills the screen's width keeps its side.
 fn parked_home(screen: Screen, item: Item, landing: Rect) -> Home {
-  proved require item.is_valid(), screen.room().contains(landing)
+  proved require item.allows(item.home), screen.room().contains(landing)
 
   claim item.allows(result) and result is not :tucked(_, _)
 
@@ -336,7 +341,7 @@ fn parked_home(screen: Screen, item: Item, landing: Rect) -> Home {
 }
 
 fn nearest_corner(screen: Screen, item: Item, frame: Rect) -> Corner {
-  proved require item.is_valid()
+  proved require item.allows(item.home)
 
   corners = Corner.all.filter(corner => item.allows(:corner(corner)))
   corners.min_by(corner => {
@@ -347,6 +352,10 @@ fn nearest_corner(screen: Screen, item: Item, frame: Rect) -> Corner {
 
 fn distance_to(screen: Screen, corner: Corner, frame: Rect) -> Int {
   screen.room().gap(corner.side, frame) + screen.room().gap(corner.end, frame)
+}
+
+pub spec fn Hold.counts_as_tucked(self, item: Item) -> Bool {
+  item.home is :tucked(_, _) or @form is :hidden
 }
 
 // Whether the item was picked up from behind this edge, and has only been slid along it since.
@@ -364,6 +373,10 @@ pub spec fn Hold.has_fingers_of(self, other: Hold) -> Bool {
     and identical(@scale, other.scale)
 }
 
+pub spec fn Hold.is_same_but_for_form(self, other: Hold) -> Bool {
+  identical(self, Hold { ..other, form: @form })
+}
+
 // A throw tucks an item if enough of it is hidden at an edge that it has been pushed over. It
 // doesn't otherwise, except at the edge that it has been slid along.
 pub spec fn Hold.tucks_as_it_should(
@@ -374,7 +387,7 @@ pub spec fn Hold.tucks_as_it_should(
   home: Home,
 ) -> Bool {
   frame = @frame(screen, item)
-  is_tucked = item.home is :tucked(_, _)
+  is_tucked = @counts_as_tucked(item)
   if home is :tucked(edge, _) {
     rules.is_hidden_enough(screen, edge, frame, velocity, is_tucked and @behind == edge)
       or (is_tucked and @behind == edge and not @has_strayed)
@@ -392,7 +405,7 @@ pub spec fn Hold.tucks_as_it_should(
 pub spec fn Hold.starts_from(self, screen: Screen, item: Item, frame: Rect) -> Bool {
   every edge: Edge {
     if rules.is_over(screen, edge, frame) {
-      @is_sliding(edge) and item.home is :tucked(_, _) and item.can_tuck(edge)
+      @is_sliding(edge) and @counts_as_tucked(item) and item.can_tuck(edge)
     } else {
       @behind != edge and not @is_pushed_over(screen, item, edge)
     }
@@ -401,9 +414,9 @@ pub spec fn Hold.starts_from(self, screen: Screen, item: Item, frame: Rect) -> B
     and not @is_dragged
 }
 
-pub proof fn picks_up_as_shown(screen: Screen, item: Item, frame: Rect) {
-  require spots.is_allowed_spot(screen, item, frame)
+pub proof fn picks_up_as_shown(screen: Screen, item: Item, frame: Rect, form: Form) {
+  require spots.is_spot_in_form(screen, item, form, frame)
 
   claim frame.is_within(max_coordinate)
-    and Hold(screen, frame, :usual).starts_from(screen, item, frame)
+    and Hold(screen, frame, form).starts_from(screen, item, frame)
 }

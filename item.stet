@@ -55,7 +55,9 @@ pub data Item {
 
 // What an item has done for the time being to make room. `shrunk` has the zoom that it's shown at.
 // A hidden item is tucked at its usual size, though its home isn't.
-pub type Form = usual | shrunk(F64) | hidden
+pub type Form = usual | shrunk(Zoom) | hidden
+
+pub type Zoom = F64 where it.is_finite() and it > 0.0
 
 // The item at the zoom that it's shown at in a form.
 internal fn Item.sized_for(self, form: Form) -> Item {
@@ -70,8 +72,10 @@ internal fn Item.as_if_tucked(self) -> Item? {
 }
 
 // The zoom that gives the item's longer side this length, or the nearest that it may shrink to.
-internal fn Item.zoom_for(self, length: Int) -> F64 {
+internal fn Item.zoom_for(self, length: Size) -> Zoom {
   proved require @is_valid()
+
+  claim @min_zoom <= result <= @zoom
 
   (F64(length) / F64(@size.longer_side())).clamp(@min_zoom, @zoom)
 }

@@ -1,9 +1,9 @@
 // The rules in NOTES.md, in the terms that the claims use. Nothing here is compiled.
 import ./arrange { Area, Floater, Obstruction, Placement }
 import ./geometry { Dimensions, Edge, Rect, Vector }
-import ./item { Item }
+import ./item { Form, Item }
 import ./screen { Screen }
-import ./spots { handle_depth, home_of, is_allowed_spot }
+import ./spots { handle_depth, home_of, is_spot_in_form }
 
 pub spec fn is_well_placed(
   screen: Screen,
@@ -16,18 +16,31 @@ pub spec fn is_well_placed(
     and is_part_on_screen(screen, frame, placement.visible)
     and lists_every_area(screen, floater.item, areas, placement)
     and if floater.held is some(held) {
-      placement.status is :held and frame == held
+      placement.status is :held and frame == held and placement.form is :usual
     } else {
-      placement.is_tucked == (floater.item.home is :tucked(_, _))
+      placement.is_tucked == (floater.item.home is :tucked(_, _) or placement.form is :hidden)
         and is_home_or_says_why(screen, floater.item, placement)
-        and is_allowed_spot(screen, floater.item, frame)
-        and covers_only_what_it_must(screen, floater.item, areas, frame)
+        and may_use(screen, floater, placement.form, frame)
+        and covers_only_what_it_must(screen, floater, areas, frame)
         and if placement.is_tucked {
           shows_a_handle(screen, placement)
         } else {
           placement.visible == frame
         }
     }
+}
+
+// One that the person has brought out may not hide.
+pub spec fn may_use(screen: Screen, floater: Floater, form: Form, frame: Rect) -> Bool {
+  is_spot_in_form(screen, floater.item, form, frame)
+    and not (form is :hidden and floater.is_brought_out)
+}
+
+// An item's allowed spots include the smaller and hidden ones that it may use.
+pub spec fn is_usable_spot(screen: Screen, floater: Floater, frame: Rect) -> Bool {
+  opaque
+
+  any form: Form { may_use(screen, floater, form, frame) }
 }
 
 // Whether the two share a pixel that's on the screen.
@@ -53,12 +66,12 @@ spec fn bottom(rect: Rect) -> Int { rect.y + rect.height }
 // if any of them is free, it covers none.
 pub spec fn covers_only_what_it_must(
   screen: Screen,
-  item: Item,
+  floater: Floater,
   areas: [Area],
   frame: Rect,
 ) -> Bool {
   every rival: Rect {
-    if is_allowed_spot(screen, item, rival) {
+    if is_usable_spot(screen, floater, rival) {
       every area in areas {
         if covers(screen, frame, area.rect) {
           any other in areas {
@@ -79,7 +92,7 @@ pub spec fn shows_a_handle(screen: Screen, placement: Placement) -> Bool {
 }
 
 pub spec fn is_home_or_says_why(screen: Screen, item: Item, placement: Placement) -> Bool {
-  if placement.frame == home_of(screen, item) {
+  if placement.frame == home_of(screen, item) and placement.form is :usual {
     placement.status is :at_home
   } else {
     placement.status is :displaced(reasons) and reasons.size > 0
@@ -137,24 +150,43 @@ pub spec fn lists_any_overlap(screen: Screen, one: Placement, other: Placement) 
     or other.covers.has(:item(one.id))
 }
 
-// An item lists something as covered only if each of its allowed spots is under an area or another
-// item. So two items overlap only if one of them has nowhere else to go.
-pub spec fn covers_nothing_if_it_can(
+// An item passes over a spot only if it's under an area or another item. So two items overlap only
+// if one of them has nowhere else to go, and an item makes room only if it has to.
+pub spec fn takes_a_free_spot_if_it_can(
   screen: Screen,
-  item: Item,
+  floater: Floater,
   areas: [Area],
   placements: [Placement],
   index: Int,
 ) -> Bool {
   placements.get(index) is some(placement) and every rival: Rect {
-    if has_to_cover(placement) and is_allowed_spot(screen, item, rival) {
+    if passes_over(screen, floater, placement, rival) {
       (any area in areas { covers(screen, rival, area.rect) })
         or any at, other in placements { at != index and stands_on(screen, other, rival) }
     }
   }
 }
 
-pub spec fn has_to_cover(placement: Placement) -> Bool {
+// The spots that an item would rather have if they were free: any, if it covers something, those at
+// its usual size if it has shrunk, and all that are in view if it has hidden.
+pub spec fn passes_over(
+  screen: Screen,
+  floater: Floater,
+  placement: Placement,
+  rival: Rect,
+) -> Bool {
+  opaque
+
+  (has_to_cover(placement) and is_usable_spot(screen, floater, rival)) or any form: Form {
+    may_use(screen, floater, form, rival) and is_preferred(form, placement.form)
+  }
+}
+
+pub spec fn is_preferred(form: Form, other: Form) -> Bool {
+  (form is :usual and other is not :usual) or (form is :shrunk(_) and other is :hidden)
+}
+
+spec fn has_to_cover(placement: Placement) -> Bool {
   placement.status is not :held and placement.covers.size > 0
 }
 

@@ -194,6 +194,30 @@ pub fn Screen.fraction_along(self, edge: Edge, frame: Rect) -> Fraction {
   if before == after { Fraction(1, 2) } else { Fraction(before, before + after) }
 }
 
+// A lower zoom never makes an item larger.
+pub proof fn shrinks_with_zoom(screen: Screen, item: Item, low: F64, high: F64) {
+  require 0.0 < low <= high
+
+  spec small = screen.size_of(Item { ..item, zoom: low })
+  spec large = screen.size_of(Item { ..item, zoom: high })
+  claim small.width <= large.width and small.height <= large.height
+
+  lower = screen.fitted_zoom(item, low)
+  higher = screen.fitted_zoom(item, high)
+  prove 0.0 <= lower <= higher <= 1e9
+  scales_in_order(item.size.width, lower, higher, screen.room().width)
+  scales_in_order(item.size.height, lower, higher, screen.room().height)
+}
+
+proof fn scales_in_order(length: Length, low: F64, high: F64, limit: Length) {
+  require 0.0 <= low <= high <= 1e9
+
+  claim scaled(length, low, limit) <= scaled(length, high, limit)
+
+  prove 0.0 <= F64(length) * low <= F64(length) * high <= 1e20
+  prove 0.0 <= (F64(length) * low).round() <= (F64(length) * high).round() <= 1e21
+}
+
 fn share(distance: Distance, fraction: Fraction) -> Int {
   claim 0 <= result <= distance
 

@@ -35,6 +35,12 @@ fn Spot.is_better_than(self, other: Spot) -> Bool {
 
 // Whether a frame covers less than its rival does, starting with the highest rank.
 pub fn covers_less(frame: Rect, rival: Rect, obstacles: [Obstacle]) -> Bool {
+  claim if result {
+    is_no_worse(frame, rival, obstacles)
+  } else {
+    is_no_worse(rival, frame, obstacles)
+  }
+
   covered_by(frame, obstacles) < covered_by(rival, obstacles)
 }
 
@@ -122,7 +128,11 @@ fn search_column(edit best: Spot, x: Int, home: Rect, zone: Zone, obstacles: [Ob
 // Returns any free rectangle that's inside one of the zones and has the size of `home`. That's much
 // quicker than finding the best one. The obstacles have to be in order of their tops.
 pub fn free_frame(home: Rect, zones: [Zone], obstacles: [Obstacle]) -> Rect? {
-  proved require every zone in zones { fits(home, zone) }
+  proved require is_top_down(obstacles), every zone in zones { fits(home, zone) }
+
+  claim if result is some(frame) {
+    is_free(frame, obstacles) and any zone in zones { is_spot_in(zone, home, frame) }
+  }
 
   spans = obstacles.map(obstacle => across(obstacle.rect))
   for zone in zones {
@@ -138,10 +148,14 @@ pub fn free_frame(home: Rect, zones: [Zone], obstacles: [Obstacle]) -> Rect? {
 
 // Drops a frame past each obstacle that it meets, until it's free or has left the zone.
 fn first_gap(start: Rect, zone: Zone, obstacles: [Obstacle]) -> Rect? {
-  proved require zone.rect.contains(start)
+  proved require is_top_down(obstacles), zone.rect.contains(start)
+
+  claim if result is some(found) { is_free(found, obstacles) and is_spot_in(zone, start, found) }
 
   var frame = start
-  for obstacle in obstacles {
+  for at, obstacle in obstacles {
+    invariant is_free(frame, obstacles[..at]) and is_spot_in(zone, start, frame)
+
     if not frame.overlaps(obstacle.rect) { continue }
     if obstacle.rect.bottom() + frame.height > zone.rect.bottom() { return none }
     frame.y = obstacle.rect.bottom()
@@ -252,6 +266,16 @@ pub spec fn worst_rank(frame: Rect, obstacles: [Obstacle]) -> Int {
 
 pub spec fn is_no_worse(frame: Rect, rival: Rect, obstacles: [Obstacle]) -> Bool {
   worst_rank(frame, obstacles) <= worst_rank(rival, obstacles)
+}
+
+pub spec fn is_free(frame: Rect, obstacles: [Obstacle]) -> Bool {
+  every each in obstacles { not frame.overlaps(each.rect) }
+}
+
+pub spec fn is_top_down(obstacles: [Obstacle]) -> Bool {
+  every at in 0..obstacles.size {
+    every earlier in 0..at { obstacles[earlier].rect.y <= obstacles[at].rect.y }
+  }
 }
 
 pub spec fn fits(frame: Rect, zone: Zone) -> Bool {

@@ -4,7 +4,7 @@
 // package's geometry can't be in the claims as well. The one thing that it takes from the code is
 // the size that an item is shown at.
 import ./geometry { Dimensions, Edge, Rect }
-import ./item { EdgeUse, Fraction, Home, Item }
+import ./item { EdgeUse, Form, Fraction, Home, Item }
 import ./screen { Screen }
 
 pub spec fn is_usable_screen(bounds: Rect) -> Bool {
@@ -83,6 +83,30 @@ pub spec fn is_allowed_spot(screen: Screen, item: Item, frame: Rect) -> Bool {
           or (is_open(item, :top) and top <= furthest)
           or (is_open(item, :bottom) and bottom <= furthest))
     }
+}
+
+// The spots that an item has in each form, if it may take that form. Any zoom in its range counts,
+// which is more than the sizes that it shrinks to.
+pub spec fn is_spot_in_form(screen: Screen, item: Item, form: Form, frame: Rect) -> Bool {
+  is_parked = item.home is not :tucked(_, _)
+  match form {
+    :usual => is_allowed_spot(screen, item, frame)
+    :shrunk(zoom) => item.may_shrink and is_parked and is_spot_at_zoom(screen, item, zoom, frame)
+    :hidden => item.may_hide and is_parked and is_hidden_spot(screen, item, frame)
+  }
+}
+
+pub spec fn is_spot_at_zoom(screen: Screen, item: Item, zoom: F64, frame: Rect) -> Bool {
+  item.min_zoom <= zoom <= item.zoom and is_allowed_spot(screen, Item { ..item, zoom }, frame)
+}
+
+// It makes no difference which tucked home this names.
+pub spec fn is_hidden_spot(screen: Screen, item: Item, frame: Rect) -> Bool {
+  is_allowed_spot(
+    screen,
+    Item { ..item, home: :tucked(:left, Fraction { part: 0, whole: 1 }) },
+    frame,
+  )
 }
 
 pub spec fn has_room_for(screen: Screen, size: Dimensions) -> Bool {
