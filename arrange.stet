@@ -234,8 +234,6 @@ fn place(
   // The search ranks blockers, and the rule speaks of areas.
   prove if floater.held is none {
     rules.covers_only_what_it_must(screen, floater, areas, frame)
-  } by {
-    ranks_as_areas_do(screen, floater, frame, blockers, areas)
   }
 
   status: Status = if floater.held is not none {
@@ -337,7 +335,7 @@ fn largest_free_zoom(screen: Screen, item: Item, blockers: [Blocker]) -> Zoom {
 
   var fitting = 0, too_long = screen.size_of(item).longer_side() + 1
   while too_long - fitting > 1 {
-    invariant item.min_zoom <= zoom <= item.zoom
+    // The zoom only ever rises to one that has a free spot.
     invariant zoom == item.min_zoom or has_unblocked_spot(screen, Item { ..item, zoom }, blockers)
     decreases too_long - fitting
 
@@ -537,21 +535,6 @@ spec fn has_had_its_turn(
         and rules.keeps_its_home(other)
         and rules.covers(screen, home, other.frame)
     }
-}
-
-proof fn ranks_as_areas_do(
-  screen: Screen,
-  floater: Floater,
-  frame: Rect,
-  blockers: [Blocker],
-  areas: [Area],
-) {
-  require starts_with_areas(screen, blockers, areas)
-  require every rival: Rect {
-    if rules.is_usable_spot(screen, floater, rival) { is_no_worse(frame, rival, blockers) }
-  }
-
-  claim rules.covers_only_what_it_must(screen, floater, areas, frame)
 }
 
 // Each larger spot has one of the smallest size inside it, which covers no more.

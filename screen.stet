@@ -204,7 +204,6 @@ pub proof fn shrinks_with_zoom(screen: Screen, item: Item, low: F64, high: F64) 
 
   lower = screen.fitted_zoom(item, low)
   higher = screen.fitted_zoom(item, high)
-  prove 0.0 <= lower <= higher <= 1e9
   scales_in_order(item.size.width, lower, higher, screen.room().width)
   scales_in_order(item.size.height, lower, higher, screen.room().height)
 }
@@ -214,7 +213,6 @@ proof fn scales_in_order(length: Length, low: F64, high: F64, limit: Length) {
 
   claim scaled(length, low, limit) <= scaled(length, high, limit)
 
-  prove 0.0 <= F64(length) * low <= F64(length) * high <= 1e20
   prove 0.0 <= (F64(length) * low).round() <= (F64(length) * high).round() <= 1e21
 }
 

@@ -154,6 +154,7 @@ fn first_gap(start: Rect, zone: Zone, obstacles: [Obstacle]) -> Rect? {
 
   var frame = start
   for at, obstacle in obstacles {
+    // The earlier obstacles start no lower than this one, so a drop can't land on any of them.
     invariant is_free(frame, obstacles[..at]) and is_spot_in(zone, start, frame)
 
     if not frame.overlaps(obstacle.rect) { continue }
