@@ -3,11 +3,17 @@ import floating { Dimensions, Fraction, Item, Layout, Placement, Rect, Vector }
 
 const screen = Rect(0, 0, 400, 800)
 const keyboard = Rect(0, 500, 400, 300)
+const sideways = Rect(0, 0, 800, 400)
 
 // Each character stands for this many pixels.
 const cell = Dimensions(20, 50)
 
 fn main() {
+  call_upright()
+  type_sideways()
+}
+
+fn call_upright() {
   var layout = Layout(screen)
   layout.add("call", Item { size: Dimensions(160, 90), max_zoom: 2.0 })
   layout.add("mute", Item {
@@ -19,7 +25,7 @@ fn main() {
   show(layout, "The call starts.")
 
   layout.keep_clear("keyboard", keyboard)
-  show(layout, "The keyboard opens.", keyboard)
+  show(layout, "The keyboard opens.", [keyboard])
 
   layout.remove_area("keyboard")
   show(layout, "The keyboard closes.")
@@ -37,13 +43,43 @@ fn main() {
   show(layout, "A tap on its handle brings it back.")
 }
 
-fn show(layout: Layout, caption: Str, shaded: Rect? = none) {
+// The toolbar, the text field and the keyboard leave a strip that's thinner than the video.
+fn type_sideways() {
+  var layout = Layout(sideways)
+  layout.add("call", Item {
+    size: Dimensions(160, 90),
+    min_zoom: 0.75,
+    may_shrink: true,
+    may_hide: true,
+  })
+
+  toolbar = Rect(0, 0, 800, 56)
+  field = Rect(0, 130, 800, 50)
+  keys = Rect(0, 180, 800, 220)
+  layout.keep_clear("toolbar", toolbar, rank: 1)
+  layout.keep_clear("field", field, rank: 3)
+  layout.keep_clear("keyboard", keys, rank: 2)
+  show(layout, "Someone types with the phone held sideways.", [toolbar, field, keys], sideways)
+
+  menu = Rect(0, 56, 760, 74)
+  layout.keep_clear("menu", menu, rank: 2)
+  shaded = [toolbar, menu, field, keys]
+  show(layout, "A menu fills most of the strip.", shaded, sideways)
+
+  layout.untuck("call")
+  show(layout, "A tap on its handle brings it out anyway.", shaded, sideways)
+
+  for name in ["menu", "field", "keyboard"] { layout.remove_area(name) }
+  show(layout, "The message is sent.", [toolbar], sideways)
+}
+
+fn show(layout: Layout, caption: Str, shaded: [Rect] = [], bounds: Rect = screen) {
   placements = layout.placements()
   Console.print(caption)
   for placement in placements { Console.print("  {placement.id} {describe(placement)}") }
-  for y in cell.height / 2..screen.height by cell.height {
+  for y in cell.height / 2..bounds.height by cell.height {
     var row = ""
-    for x in cell.width / 2..screen.width by cell.width {
+    for x in cell.width / 2..bounds.width by cell.width {
       row.add(symbol_at(Rect(x, y, 1, 1), placements, shaded))
     }
 
@@ -60,15 +96,21 @@ fn describe(placement: Placement) -> Text {
         :area(name) | :item(name) => name
       })
 
-      "made way for {names.join(" and ")}"
+      action = match placement.form {
+        :usual => "made way"
+        :shrunk(_) => "shrank to {placement.frame.width}x{placement.frame.height}"
+        :hidden => "hid"
+      }
+
+      "{action} for {names.join(" and ")}"
     }
   }
 }
 
-fn symbol_at(pixel: Rect, placements: [Placement], shaded: Rect?) -> Text {
+fn symbol_at(pixel: Rect, placements: [Placement], shaded: [Rect]) -> Text {
   if placements.first_where(each => each.frame.contains(pixel)) is some(placement) {
     return placement.id.first_bytes(1).upper_ascii()
   }
 
-  if shaded is some(rect) and rect.contains(pixel) { "#" } else { " " }
+  if shaded.any(rect => rect.contains(pixel)) { "#" } else { " " }
 }
