@@ -1,6 +1,7 @@
 # floating
 A Stet package that parks small floating videos and buttons along the edges of a screen. It moves
-them clear of keyboards and toolbars, and returns them when the obstruction leaves.
+them clear of keyboards and toolbars, and returns them when the obstruction leaves. If no spot is free,
+an item can shrink or hide for the time being.
 
 You tell a `Layout` about the screen, the items, the areas to keep clear and the person's gestures.
 It gives you a target rectangle for each item, and the reason if that isn't the item's home. It
@@ -59,14 +60,16 @@ Only an `Item`'s `size` is required.
 | `edges` | It parks on all four, and tucks at the sides | Each is `:closed`, `:park` or `:park_or_tuck`, as in `Edges { top: :closed }`. |
 | `reach` | No limit | How far in from its edges it may stand to keep something clear. |
 | `zoom`, `min_zoom`, `max_zoom` | 1.0 | Give it a range to let a pinch resize it. |
+| `may_shrink`, `may_hide` | `false` | How it may make room when no spot is free. See below. |
 
 An item's **allowed spots** are all the places inside the screen's margin that are within `reach` of
 an edge that isn't closed. A tucked item's are all the tucked places along the edges where it may
-tuck. If none is free, it covers as little as it can of the highest rank, then of the next, and so on.
-Other items rank below every area.
+tuck. They also include any smaller and hidden spots that it may use. If none is free, it covers as
+little as it can of the highest rank, then of the next, and so on. Other items rank below every area.
 
 A `Placement` has the item's `frame`, the `visible` part of that, `is_tucked`, what it still
-`covers`, and a `status`, which is `:at_home`, `:held` or `:displaced(reasons)`.
+`covers`, a `status`, which is `:at_home`, `:held` or `:displaced(reasons)`, and a `form`, which is
+`:usual`, `:shrunk(zoom)` or `:hidden`.
 
 `Layout(bounds, Settings { … })` sets the `margin` (16), the depth of a `handle` (24), how long a
 throw glides (`glide_ms`, 250), how far a tap may move (`slop`, 8) and a corner's pull
@@ -78,6 +81,39 @@ A tucked item needs a real pull to **come out**. At the edge that it was shown b
 if no more than its handle plus the `slop` would show, and a flick along that edge may drift inward.
 NOTES.md has the exact rules.
 
+## Making room
+When an item's home isn't tucked and no spot is free at its usual size:
+- With `may_shrink`, it's shown at the largest size that has a free spot, or at `min_zoom` if none
+  has. So give it a `min_zoom` too.
+- With `may_hide`, if it would still cover something and its handle would cover less, it's tucked at
+  its usual size.
+
+Either way it's displaced, and keeps its home and its zoom. It grows and comes back as soon as there's
+room.
+
+```stet
+test "a call makes room" {
+  var layout = Layout(Rect(0, 0, 800, 400))
+  video = Item { size: Dimensions(160, 90), min_zoom: 0.5, may_shrink: true, may_hide: true }
+  layout.add("call", video)
+
+  layout.keep_clear("panel", Rect(0, 0, 684, 400))
+  expect layout.placement("call").frame == Rect(684, 328, 100, 56)
+  expect layout.placement("call").form == :shrunk(0.625)  // This is the zoom that it's shown at.
+
+  layout.keep_clear("panel", Rect(0, 0, 720, 400))
+  expect layout.placement("call").form == :hidden
+
+  layout.remove_area("panel")
+  expect layout.placement("call").form == :usual and layout.item("call") == video
+}
+```
+
+The person has the last word. `untuck` brings a hidden item out and leaves its home alone, and a drag
+treats it like any tucked item. Once it's been brought out, it doesn't hide until some call has left
+it not held and covering nothing. A shrunken item is dragged at the size that it was picked up at,
+and a pinch starts from there.
+
 ## What's proved
 These hold after any sequence of calls. The claims are in floating.stet. Their terms are defined in
 rules.stet and spots.stet, which say where a home and the allowed spots are without using the
@@ -86,19 +122,24 @@ package's geometry, and at the end of gesture.stet.
 **Calls**
 - Only `release` after a drag that has left the slop, and `untuck` of a tucked item, change a home.
   So a tap or a pinch in place doesn't, however fast the fingers lift.
-- An item that's dragged and let go outside the slop ends up tucked only at an edge that it was
+- An item that's dragged and let go outside the slop gets a tucked home only at an edge that it was
   already over, and would be over at its unpinched size with its center in the same place. Only
   `drag` and `pinch` take a held item over an edge.
-- A pinch alone never leads to a tuck. `release` gives an item a new tucked home only at an edge that
-  it was picked up from behind, or that a `drag` moved it toward.
+- A pinch alone never leads to a tucked home. `release` gives an item a new tucked home only at an
+  edge that it was picked up from behind, or that a `drag` moved it toward.
 - A tucked item that's slid along the edge that it's shown behind, never straying more than the slop,
   stays tucked if it's let go at rest while it's still over that edge. That holds through
   `set_screen` and `set_size`, but doesn't cover a gesture with a `pinch` or an `untuck` in it. In a
-  corner, it may end up tucked at the other edge.
-- An item that's dragged and let go outside the slop tucks only if half of it would be hidden once it
-  has glided, leaving out drift. The one exception is a tucked item, at the edge that it was picked
-  up from behind.
-- A gesture changes an item's zoom only if that changes the size that it's shown at.
+  corner, it may end up tucked at the other edge. A hidden item gets a tucked home that way, unless
+  it's let go within the slop of where it began.
+- An item that's dragged and let go outside the slop gets a tucked home only if half of it would be
+  hidden once it has glided, leaving out drift. The one exception is a tucked or hidden item, at the
+  edge that it was picked up from behind.
+- Only `release` changes an item's zoom, and only after a pinch that changed the size that it was
+  held at. Spreading the fingers never lowers it. So making room changes neither a home nor a zoom.
+- After `untuck`, a tucked or hidden item that isn't held is wholly in view. One that's dragged out
+  and let go outside the slop doesn't hide again at once. Neither hides until it has been left not
+  held and covering nothing.
 - A call about one item leaves every other's home, size, zoom and gesture alone, though their
   placements may move. An item is held from `drag` or `pinch` until its own `release`, `cancel` or
   `remove`, and `cancel` changes nothing else.
@@ -118,15 +159,18 @@ package's geometry, and at the end of gesture.stet.
   an area, then every allowed spot would cover one that ranks at least as high.
 - If two overlap, one of them lists the other in `covers`, and each allowed spot of that one has an
   area or another item over it.
-- If it's away from home, it has at least one reason. Each reason names something that is over its
-  home, and every area that's there is named.
+- It shrinks or hides only if it may, its home isn't tucked, and each spot at its usual size has an
+  area or another item over it. It hides only if that's true at every zoom that it may shrink to as
+  well. It never shrinks below `min_zoom`.
+- If it's away from home, shrunk or hidden, it has at least one reason. Each reason names something
+  that is over its home, and every area that's there is named.
 - A parked item is wholly on the screen. A tucked one shows a handle along all of one side. That's
   as deep as the setting, or just under half the item if that's less, and always at least a pixel.
 
 **Any item**
 - Some of it is on the screen, and `visible` is that part. `covers` names only what it's over, and
   every area that it's over.
-- If it isn't held, has a zoom of 1 and fits inside the margin, it's shown at its own size.
+- If it isn't held or shrunk, has a zoom of 1 and fits inside the margin, it's shown at its own size.
 
 ## What's only tested
 Random sessions on small screens compare every placement and every home with a plain model, which
@@ -138,6 +182,10 @@ tries each pixel (tests/sessions.tests). They, and the examples in tests/, are a
 - Just where a held item is, as it follows the finger, or its size or the screen changes.
 - The sizes that come from zooming, pinching and shrinking to fit. The proofs take those from the
   code, so they hold for an item at whatever size it's shown.
+- That a shrunken item has the largest size that's free, and that it doesn't make room for an item
+  that's placed after it.
+- Whether an item hides when its handle would cover the same highest rank, and that one which was
+  brought out may hide again once it has covered nothing.
 - That the temporary spot covers the fewest pixels and is otherwise the nearest, and the margin
   that's left around it. Also which of two displaced items has first choice.
 - The order of the reasons and of `covers`, that no item is missing from the reasons, and that none
@@ -150,4 +198,9 @@ No rule relies on a check at run time.
 bench/main.stet times `placements()`. Three displaced items among 20 areas took about 0.15 ms. It's
 slower when no spot is free: 4 ms for three items among 100 areas, and 0.2 s for one among 1,000.
 It also grows quickly with the number of displaced items: 8 ms for 25, and 0.3 s for 200.
-`placement(id)`, and the first `drag` or `pinch` of a gesture, cost as much as `placements()`.
+Shrinking bisects the sizes, so an item's width hardly matters. Three videos that are 7,000 pixels
+wide took 0.4 ms a frame among 20 areas, and 6 ms among 100.
+
+`placement(id)`, the first `drag` or `pinch` of a gesture, and `untuck` of an item that may hide, cost
+as much as `placements()`. While an item that may hide is staying out because the person brought it
+out, each call that changes the layout costs that much more, apart from the later moves of a gesture.

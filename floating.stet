@@ -1,5 +1,6 @@
 // Parks small floating videos and buttons along the edges of a screen, and moves them clear of
-// keyboards and toolbars for as long as those are in the way.
+// keyboards and toolbars for as long as those are in the way. If no spot is free, an item can
+// shrink or hide for the time being.
 //
 // Tell a Layout what happens, and then ask it for `placements()`. It draws nothing and keeps no
 // time, so animating an item toward its rectangle is up to you.

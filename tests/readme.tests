@@ -24,6 +24,22 @@ test "a call stays handy" {
   expect layout.placement("call").visible == Rect(376, 16, 24, 90)
 }
 
+test "a call makes room" {
+  var layout = Layout(Rect(0, 0, 800, 400))
+  video = Item { size: Dimensions(160, 90), min_zoom: 0.5, may_shrink: true, may_hide: true }
+  layout.add("call", video)
+
+  layout.keep_clear("panel", Rect(0, 0, 684, 400))
+  expect layout.placement("call").frame == Rect(684, 328, 100, 56)
+  expect layout.placement("call").form == :shrunk(0.625)  // This is the zoom that it's shown at.
+
+  layout.keep_clear("panel", Rect(0, 0, 720, 400))
+  expect layout.placement("call").form == :hidden
+
+  layout.remove_area("panel")
+  expect layout.placement("call").form == :usual and layout.item("call") == video
+}
+
 test "the default settings are the ones that are documented" {
   expect Settings {} == Settings { margin: 16, handle: 24, glide_ms: 250, slop: 8, corner_pull: 24 }
 }
