@@ -448,7 +448,7 @@ pub fn Layout.release(edit self, id: Str, velocity: Vector = Vector(0, 0)) fails
       and hold.counts_as_tucked(was)
       and hold.is_dragged
       and not rules.is_within_slop(@screen, hold.translation) {
-    @placement(id).form is not :hidden
+    @items[id].home is :tucked(_, _) or not was.may_hide or @brought_out.has(id)
   }
 
   // Nothing else changes but the zoom, and that only if the person can see it.
@@ -509,6 +509,14 @@ pub fn Layout.untuck(edit self, id: Str) fails Problem {
   // A tap on a handle always brings all of the item into view, as soon as no finger is holding it.
   claim if succeeds and not @holds.has(id) and (old self).placement(id).is_tucked {
     not @placement(id).is_tucked and @placement(id).visible == @placement(id).frame
+  }
+
+  claim if succeeds
+      and (old @items).get(id) is some(was)
+      and was.may_hide
+      and (was.home is :tucked(_, _)
+        or (not (old @holds).has(id) and (old self).placement(id).form is :hidden)) {
+    @brought_out.has(id)
   }
 
   claim if (old @holds).get(id) is some(was) {
