@@ -1,12 +1,12 @@
 # Notes
 
 ## Open questions
-- Should a pinch be able to make an item hide? For now it can: one that's pinched too large for any
-  free spot hides when it's let go, since only a tap or a drag brings an item out. Rule 8 is taken to
-  be about the home that a gesture gives, and that stays parked.
-- Should a hidden item stay tucked if it's slid and put back, and room has come meanwhile? For now it
-  comes back into view, since a drag that's put back changes nothing. Rule 7 is taken to cover a
-  hidden item once the slide ends outside the slop.
+- If something else changes while a touch is resting, should the others go where they'd be with no
+  touch? For now they go by where the touched item really is. Saving the spot that it would move to
+  could keep another item from an empty home, against rules 2 and 6. So if a keyboard comes or goes
+  under a resting finger, others may move again when the finger lifts and the item moves.
+- Should a held item's `covers` list an item that another touch is resting on? For now it does, so
+  that the second touch changes nothing that the first item reports.
 
 ## Rules that must always hold
 1. Only my own gesture changes my window's home.
@@ -22,14 +22,18 @@
    of its sizes has a free spot in view.
 10. Making room never changes my window's home or zoom.
 11. A tap on the handle of a window that has hidden itself always brings all of it into view.
+12. Merely resting my finger on one window never moves another.
+13. A window that's in view never hides itself as I let go of a pinch that raised its zoom.
 
 Rules 2 to 4, 6 and 9 are about an item that no finger is holding. In rules 3 and 4, its allowed
-spots include the smaller and hidden ones that it may use.
+spots include the smaller and hidden ones that it may use. Rule 7 covers a hidden item once the slide
+ends outside the slop.
 
 ## Other rules
 - An item's allowed spots are all the places along the edges that the caller allows, and as far in
   from those edges as its `reach`. By default the reach has no limit.
-- A held item follows the finger, even over areas, and moves clear when it's let go.
+- Once its touch has stopped resting, a held item follows the finger, even over areas. It moves clear
+  when it's let go.
 - Every area is protected. Ranks only decide what gets covered when no spot is free.
 - A touch that never leaves the slop is a tap, however fast it lifts.
 - A displaced item takes the nearest of its best spots, measured across plus down. Each pixel that it
@@ -39,8 +43,8 @@ spots include the smaller and hidden ones that it may use.
   pushes another from a clear home.
 - The reasons are the areas over an item's home, from the highest rank down, and then the items that
   took that place first. One that only moves there after the item has left isn't a reason.
-- Other items ignore one that's held, so one that was waiting for its place moves in. A held item's
-  `covers` lists all that it's over, apart from other held items.
+- Other items ignore a held one once its touch has stopped resting, so one that was waiting for its
+  place moves in. A held item's `covers` lists all that it's over, apart from items that are ignored.
 - An item tucks if it's over the edge when it's let go, and at least half of it would be once it has
   glided. A throw never tucks it at an edge that it hadn't reached, and the outward drift of a throw
   along an edge doesn't count. An item that's wholly on the screen when it's let go never tucks.
@@ -70,6 +74,16 @@ spots include the smaller and hidden ones that it may use.
   A pixel that's in two areas counts twice toward how much is covered.
 - A screen that's empty, or reaches past ±2^28, is refused, and the previous one stays in use.
 
+### A resting touch
+- A touch is resting from when it picks an item up until the finger first leaves the slop, or a pinch
+  first has a scale other than 1, even one that can't resize the item. It never rests again.
+- The item is reported as held, and stays where it was picked up without following the finger. A
+  rotation or a new shape carries it over like any held item.
+- It keeps its place among the others, so their frames, forms, status, reasons and covers don't change.
+- It keeps its turn too, whatever else changes. If it was at its clear home when it was picked up, it's
+  placed with the items that are, and otherwise with the displaced ones. Those that are placed after
+  it avoid it where it's shown.
+
 ### Making room
 - An item shrinks or hides only if it may, its home isn't tucked, and none of its usual spots is
   free. A spot is free if it covers no area, and no item that was placed earlier. No item makes room
@@ -86,10 +100,13 @@ spots include the smaller and hidden ones that it may use.
 - A tap brings a hidden item out, and leaves its home alone. That includes a tap that's reported while
   the touch still holds the item, which comes into view when it's let go.
 - For a drag, a hidden item is like one whose home is tucked. If the drag leaves it tucked, that
-  becomes its home. A drag that's put back or canceled doesn't bring it out.
-- An item that a tap or a drag has brought out, from hiding or from a tucked home, doesn't hide until
-  some call has left it not held and covering nothing. Picking up another item can be such a call.
-  That state isn't part of `item(id)`.
+  becomes its home. A drag that's put back or canceled doesn't bring it out, but it comes into view
+  if room has come meanwhile.
+- An item also counts as brought out if it was neither tucked nor hidden when it was picked up, and
+  its release raises its zoom. It may still shrink.
+- An item that has been brought out, by that or by a tap or a drag from hiding or from a tucked home,
+  doesn't hide until some call has left it not held and covering nothing. A drag or a pinch that ends
+  another item's rest can be such a call. That state isn't part of `item(id)`.
 - A shrunken item keeps the zoom that it was picked up at while it's held, even through a rotation or
   a new shape. A pinch starts from that zoom, and a drop is judged at the size that's shown.
 - Only a pinch that changes the size that's shown sets a new zoom, and spreading the fingers never
