@@ -478,7 +478,8 @@ pub fn Layout.release(edit self, id: Str, velocity: Vector = Vector(0, 0)) fails
   is_pulled_out = hold.is_tucked(item)
     and hold.picks_a_home(@screen, velocity)
     and released.home is not :tucked(_, _)
-  if is_pulled_out and item.may_hide { @brought_out.add(id) }
+  is_spread = not hold.is_tucked(item) and released.zoom > item.zoom
+  if (is_pulled_out or is_spread) and item.may_hide { @brought_out.add(id) }
   @items[id] = released
 }
 

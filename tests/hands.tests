@@ -12,6 +12,7 @@ pub data Grip {
   behind: List<Edge>,
   small_zoom: F64?,
   is_hidden: Bool,
+  was_in_view: Bool,
   path: List<Vector> = [],
   scale: F64 = 1.0,
   lines: List<(Edge, Int)> = [],
@@ -23,6 +24,7 @@ pub fn grip_on(model: Model, shown: Placement) -> Grip {
     behind: Edge.all.filter(edge => model.gap(shown.frame, edge) < 0),
     small_zoom: if shown.form is :shrunk(zoom) { zoom } else { none },
     is_hidden: shown.form is :hidden,
+    was_in_view: not shown.is_tucked,
   }
 }
 
@@ -105,6 +107,11 @@ pub fn released(model: Model, held: Item, grip: Grip, velocity: Vector) -> Item 
 pub fn is_pulled_out(model: Model, held: Item, grip: Grip, velocity: Vector) -> Bool {
   (held.home is :tucked(_, _) or grip.is_hidden)
     and new_home(model, held, grip, velocity) is some(:corner(_) | :edge(_, _))
+}
+
+// Whether letting go raises the zoom of an item that was picked up in view.
+pub fn is_spread(model: Model, held: Item, grip: Grip, velocity: Vector) -> Bool {
+  grip.was_in_view and released(model, held, grip, velocity).zoom > held.zoom
 }
 
 // This is none for a tap, or for a drag that's put back.

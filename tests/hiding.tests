@@ -157,9 +157,73 @@ test "the options are saved with an item, and having been brought out isn't" {
   expect layout.placement("call").form == :hidden
 }
 
-test "an item that's pinched too large for any free spot hides, and keeps its home" {
+test "a hidden item that's slid and put back comes into view if room has come meanwhile" {
+  var layout = typing_sideways(shy)
+  layout.drag("call", Vector(0, 100))
+  layout.remove_area("keyboard")
+  layout.drag("call", Vector(0, 0))
+  layout.release("call")
+  expect layout.placement("call").visible == Rect(624, 294, 160, 90) and layout.item("call") == shy
+}
+
+test "an item that's spread too large for any free spot stays in view, and keeps its home" {
   var layout = typing_sideways(Item { ..shy, zoom: 0.5 })
   layout.pinch("call", 2.0)
   layout.release("call")
-  expect layout.placement("call").form == :hidden and layout.item("call") == shy
+  expect layout.placement("call").visible == Rect(624, 40, 160, 90) and layout.item("call") == shy
+}
+
+// The strip between the toolbar and the keyboard has room for the video until it's spread.
+fn spread_in_strip(item: Item) -> Layout {
+  var layout = typing_sideways(item)
+  layout.remove_area("field")
+  expect layout.placement("call").frame == Rect(624, 74, 160, 90)
+  layout.pinch("call", 1.5)
+  layout.release("call")
+  layout
+}
+
+test "a video that's spread stays in view, until it has once covered nothing" {
+  var layout = spread_in_strip(shy)
+  call = layout.placement("call")
+  expect call.visible == Rect(544, 45, 240, 135) and call.covers == [:area("toolbar")]
+
+  layout.remove_area("keyboard")
+  open_keyboard(edit layout)
+  expect layout.placement("call").frame == Rect(776, 45, 240, 135)
+  expect layout.placement("call").form == :hidden
+}
+
+test "a video that's spread may hide in a new shape, once it has covered nothing" {
+  var layout = spread_in_strip(shy)
+  layout.remove_area("toolbar")
+  call = layout.placement("call")
+  expect call.frame == Rect(544, 29, 240, 135) and call.covers.is_empty()
+
+  layout.set_size("call", Dimensions(160, 120))
+  expect layout.placement("call").frame == Rect(776, 16, 240, 180)
+  expect layout.placement("call").form == :hidden
+}
+
+test "a video that's spread may still shrink" {
+  layout = spread_in_strip(Item { ..shy, may_shrink: true })
+  expect layout.placement("call").visible == Rect(563, 56, 221, 124)
+  expect layout.item("call")?.zoom == 1.5
+}
+
+test "a hidden item that's spread isn't brought out" {
+  var layout = typing_sideways(shy)
+  layout.pinch("call", 1.2)
+  layout.release("call")
+  expect layout.placement("call").form == :hidden and layout.item("call")?.zoom == 1.2
+}
+
+test "a pinch that doesn't raise an item's zoom doesn't keep it from hiding" {
+  (scale, is_canceled) = each((0.9, false), (1.0001, false), (1.5, true))
+  var layout = typing_sideways(shy)
+  layout.remove_area("field")
+  layout.pinch("call", scale)
+  move_field(edit layout, 130)
+  if is_canceled { layout.cancel("call") } else { layout.release("call") }
+  expect layout.placement("call").form == :hidden
 }

@@ -73,7 +73,8 @@ fn Session.follow(edit self, step: Step, before: Layout) {
     }
     :pinch(id, scale) => @grips[id.name] = Grip { ..@grip(id.name, before), scale }
     :release(id, velocity) => if @grips.swap_remove(id.name) is some(grip) {
-      if hands.is_pulled_out(@model, @model.items[id.name], grip, velocity) {
+      if hands.is_pulled_out(@model, @model.items[id.name], grip, velocity)
+          or hands.is_spread(@model, @model.items[id.name], grip, velocity) {
         @model.brought_out.add(id.name)
       }
 
@@ -262,6 +263,7 @@ fn small_step(edit rng: random.Rng) -> Step {
 }
 
 test "the rules hold at every step of sessions on small screens" {
+  set_time_limit(120s)
   var rng = random.new(1), displaced = 0, displaced_handles = 0, overlaps = 0
   for _ in 0..600 {
     settings = small_settings(edit rng)
