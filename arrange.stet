@@ -15,10 +15,17 @@ const item_rank = -1
 
 pub data Area { name: Text, rect: Rect, rank: Rank }
 
-// `held` is the frame that a person is holding the item in. One that they've brought out doesn't
-// hide.
-pub data Floater { id: Text, item: Item, held: Rect?, is_brought_out: Bool }
+// Where a resting touch found its item, which decides the item's turn to be placed.
+pub type Rest = at_clear_home | elsewhere
+
+// `held` is the frame that a person is holding the item in, and `rest` is none unless that touch is
+// resting. An item that they've brought out doesn't hide.
+pub data Floater { id: Text, item: Item, held: Rect?, rest: Rest?, is_brought_out: Bool }
   where item.allows(item.home) and item.has_valid_zoom()
+
+// A held item is in nobody's way once its touch stops resting, or the others would scatter as it
+// passed.
+fn Floater.is_ignored(self) -> Bool { @held is not none and @rest is none }
 
 // An area by its name, or another item by its id.
 pub type Obstruction = area(Text) | item(Text)
@@ -37,6 +44,11 @@ pub data Placement {
   covers: List<Obstruction>,
   // Whether it has made room because no spot was free. It's `usual` for a held item.
   form: Form = :usual,
+}
+
+// The rest that a touch begins with, if it picks an item up from here.
+internal fn Placement.rest(self) -> Rest {
+  if @status is :at_home and @covers.is_empty() { :at_clear_home } else { :elsewhere }
 }
 
 // Where an item goes, and what it does to fit there.
@@ -86,19 +98,9 @@ pub fn arrange(screen: Screen, floaters: [Floater], areas: [Area]) -> List<Place
       has_had_its_turn(screen, floaters[done], areas, board.settled, done)
     }
 
-    if floater.held is not none { continue }
-    if not is_blocked_at(screen.home_frame(floater.item), board.blockers) { board.settle(index) }
+    if goes_first(screen, floater, board.blockers) { board.settle(index) }
   }
 
-  for index, floater in floaters {
-    invariant every done in 0..floaters.size {
-      has_had_its_turn(screen, floaters[done], areas, board.settled, done)
-    }
-
-    if floater.held is none { board.settle(index) }
-  }
-
-  // Held items go last, so that each can list all the items that it's over.
   for index in 0..floaters.size {
     invariant every done in 0..index { board.settled[done] is not none }
     invariant every done in 0..floaters.size {
@@ -108,7 +110,22 @@ pub fn arrange(screen: Screen, floaters: [Floater], areas: [Area]) -> List<Place
     board.settle(index)
   }
 
-  board.settled.map(placement => placement else panic("every item has been settled"))
+  board.settled.map(entry => {
+    with_all_covers(entry else panic("every item has been settled"), board.blockers)
+  })
+}
+
+// An item under a resting touch keeps the turn that it had, so that the others stay as they were.
+fn goes_first(screen: Screen, floater: Floater, blockers: [Blocker]) -> Bool {
+  if floater.held is not none { return floater.rest is some(:at_clear_home) }
+  not is_blocked_at(screen.home_frame(floater.item), blockers)
+}
+
+// A held item also lists the items that it's over which were placed after it.
+fn with_all_covers(placement: Placement, blockers: [Blocker]) -> Placement {
+  if placement.status is not :held { return placement }
+  covers = obstructions_at(placement.frame, blockers).filter(each => each != :item(placement.id))
+  Placement { ..placement, covers }
 }
 
 // An arrangement that's under way. `settled` has an entry for each floater.
@@ -171,8 +188,7 @@ type Board {
     }
   }
 
-// Places an item unless that's been done. It then blocks those that are placed after it. One that's
-// held blocks nothing, or the others would scatter as it passed.
+// Places an item unless that's been done. It then blocks those that are placed after it.
 fn Board.settle(edit self, index: Size) {
   require index < @settled.size
 
@@ -189,7 +205,7 @@ fn Board.settle(edit self, index: Size) {
 
   if @settled[index] is not none { return }
   placement = place(@screen, @floaters[index], @blockers, proof_only(@areas))
-  if placement.status is not :held {
+  if not @floaters[index].is_ignored() {
     @blockers.push(blocker(@screen, :item(placement.id), placement.frame, item_rank))
   }
 

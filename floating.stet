@@ -284,7 +284,7 @@ pub fn Layout.remove(edit self, id: Str) fails Problem {
 }
 
 // Picks an item up if it isn't held yet, and moves it. `translation` is how far the finger has come
-// since the gesture began.
+// since the gesture began. Nothing moves until that leaves the slop, or a pinch changes the scale.
 pub fn Layout.drag(edit self, id: Str, translation: Vector) fails Problem {
   claim succeeds == (old @items).has(id)
   claim if succeeds {
@@ -346,9 +346,8 @@ pub fn Layout.drag(edit self, id: Str, translation: Vector) fails Problem {
   claim @leaves_others_alone(old self, id)
 
   var hold = @hold_of(id)
-  if not @holds.has(id) { @let_clear_items_hide_again() }
   hold.drag(@screen, translation)
-  @holds[id] = hold
+  @set_hold(id, hold)
 }
 
 // Picks an item up if it isn't held yet, and resizes it about its center. `scale` is how much the
@@ -381,9 +380,8 @@ pub fn Layout.pinch(edit self, id: Str, scale: F64) fails Problem {
 
   if not scale.is_finite() or scale < 0.0 { fail :invalid_scale(scale) }
   var hold = @hold_of(id)
-  if not @holds.has(id) { @let_clear_items_hide_again() }
-  hold.scale = scale
-  @holds[id] = hold
+  hold.pinch(scale)
+  @set_hold(id, hold)
 }
 
 // Ends a gesture, and gives the item the home that it was dropped or thrown toward. `velocity` is
@@ -563,6 +561,15 @@ fn Layout.let_clear_items_hide_again(edit self) {
   }
 }
 
+// Only the start of a gesture and the end of its rest can change what an item that's out covers.
+fn Layout.set_hold(edit self, id: Str, take hold: Hold) {
+  proved require @items.has(id)
+
+  is_under_way = @holds.get(id) is some(was) and was.rest == hold.rest
+  if not is_under_way { @let_clear_items_hide_again() }
+  @holds[id] = hold
+}
+
 // A gesture starts from where the item is shown, which may not be its home.
 fn Layout.hold_of(self, id: Str) -> Hold fails Problem {
   claim if succeeds and not @holds.has(id) {
@@ -577,8 +584,8 @@ fn Layout.hold_of(self, id: Str) -> Hold fails Problem {
 
   if @holds.get(id) is some(hold) { return hold }
   shown = @placement(id)
-  proof gesture.picks_up_as_shown(@screen, @items[id], shown.frame, shown.form)
-  Hold(@screen, shown.frame, shown.form)
+  proof gesture.picks_up_as_shown(@screen, @items[id], shown.frame, shown.form, shown.rest())
+  Hold(@screen, shown.frame, shown.form, shown.rest())
 }
 
 // Returns the item as it is now. Adding that to a later Layout puts it back where it was left.
@@ -634,14 +641,14 @@ fn Layout.floater(self, id: Str, item: Item) -> Floater {
   claim result.is_brought_out == @brought_out.has(id)
   claim if result.held is some(frame) {
     @holds.get(id) is some(hold)
-      and frame == hold.frame(@screen, item)
+      and frame == hold.shown_frame(@screen, item)
       and frame.overlaps(@screen.bounds)
   } else {
     not @holds.has(id)
   }
 
-  held = @holds.get(id).map(hold => hold.frame(@screen, item))
-  Floater { id, item, held, is_brought_out: @brought_out.has(id) }
+  held = @holds.get(id).map(hold => hold.shown_frame(@screen, item))
+  Floater { id, item, held, rest: @holds.get(id)?.rest, is_brought_out: @brought_out.has(id) }
 }
 
 // Returns one of `placements()`, at the cost of working out all of them.

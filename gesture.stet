@@ -1,4 +1,5 @@
 // Follows an item while a person holds it, and picks its home when they let go.
+import ./arrange { Rest }
 import ./geometry { Coordinate, Corner, Dimensions, Edge, Length, Rect, Vector, max_coordinate }
 import ./item { Form, Home, Item }
 import ./rules
@@ -15,6 +16,8 @@ pub type Hold {
   // Whether the finger has ever been outside the slop. Until then, the touch is a tap.
   pub is_dragged: Bool = false,
   pub scale: Scale = 1.0,
+  // This is none once the finger has left the slop, or a pinch has had a scale other than 1.
+  pub readonly rest: Rest?,
   // The edge that the item was tucked behind when it was picked up. If it was displaced, that may
   // not be its home's.
   pub readonly behind: Edge?,
@@ -27,7 +30,7 @@ pub type Hold {
   carried_past: List<Edge> = [],
 }
 
-pub fn Hold.new(screen: Screen, frame: Rect, form: Form) -> Hold {
+pub fn Hold.new(screen: Screen, frame: Rect, form: Form, rest: Rest) -> Hold {
   proved require frame.is_within(max_coordinate)
 
   claim if result.behind is some(edge) {
@@ -37,16 +40,32 @@ pub fn Hold.new(screen: Screen, frame: Rect, form: Form) -> Hold {
   }
 
   behind = Edge.all.first_where(edge => screen.bounds.gap(edge, frame) < 0)
-  Hold { center: frame.center(), since: Vector(0, 0), translation: Vector(0, 0), behind, form }
+  Hold {
+    center: frame.center(),
+    since: Vector(0, 0),
+    translation: Vector(0, 0),
+    rest,
+    behind,
+    form,
+  }
 }
 
 pub fn Hold.drag(edit self, screen: Screen, translation: Vector) {
   @translation = translation
-  if not is_within_slop(screen, translation.x, translation.y) { @is_dragged = true }
+  if not is_within_slop(screen, translation.x, translation.y) {
+    @is_dragged = true
+    @rest = none
+  }
+
   if @behind is some(edge)
       and toward(edge, translation.x, translation.y).abs() > screen.settings.slop {
     @has_strayed = true
   }
+}
+
+pub fn Hold.pinch(edit self, scale: Scale) {
+  @scale = scale
+  if scale != 1.0 { @rest = none }
 }
 
 // A tap can be reported while the touch still holds the item.
@@ -56,6 +75,14 @@ pub fn Hold.bring_out(edit self) {
 
 // For a drag, a hidden item is like one whose home is tucked.
 pub fn Hold.is_tucked(self, item: Item) -> Bool { item.home is :tucked(_, _) or @form is :hidden }
+
+// The others go on avoiding an item while the touch rests, so it doesn't follow the finger yet.
+pub fn Hold.shown_frame(self, screen: Screen, item: Item) -> Rect {
+  proved require item.is_valid()
+
+  translation = if @rest is none { @translation } else { @since }
+  Hold { ..self, translation }.frame(screen, item)
+}
 
 // A held item follows the finger, until only a handle of it is left on the screen.
 pub fn Hold.frame(self, screen: Screen, item: Item) -> Rect {
@@ -414,9 +441,9 @@ pub spec fn Hold.starts_from(self, screen: Screen, item: Item, frame: Rect) -> B
     and not @is_dragged
 }
 
-pub proof fn picks_up_as_shown(screen: Screen, item: Item, frame: Rect, form: Form) {
+pub proof fn picks_up_as_shown(screen: Screen, item: Item, frame: Rect, form: Form, rest: Rest) {
   require spots.is_spot_in_form(screen, item, form, frame)
 
   claim frame.is_within(max_coordinate)
-    and Hold(screen, frame, form).starts_from(screen, item, frame)
+    and Hold(screen, frame, form, rest).starts_from(screen, item, frame)
 }

@@ -7,14 +7,19 @@ import ./model { Model, depth, usage }
 // `lines` has, for each edge that it hadn't been pushed over when the screen or its size last
 // changed, how far the finger had then come toward that edge. `small_zoom` is the zoom that it had
 // shrunk to when it was picked up, and `is_hidden` is whether it had hidden and hasn't been tapped.
+// `has_pinched` is whether the scale has ever been other than 1, and `still` is the translation
+// when the screen or the item's size last changed.
 pub data Grip {
   start: (Int, Int),
   behind: List<Edge>,
   small_zoom: F64?,
   is_hidden: Bool,
   was_in_view: Bool,
+  had_clear_home: Bool,
   path: List<Vector> = [],
   scale: F64 = 1.0,
+  has_pinched: Bool = false,
+  still: Vector = Vector(0, 0),
   lines: List<(Edge, Int)> = [],
 }
 
@@ -25,6 +30,7 @@ pub fn grip_on(model: Model, shown: Placement) -> Grip {
     small_zoom: if shown.form is :shrunk(zoom) { zoom } else { none },
     is_hidden: shown.form is :hidden,
     was_in_view: not shown.is_tucked,
+    had_clear_home: shown.status == :at_home and shown.covers == [],
   }
 }
 
@@ -54,7 +60,21 @@ fn pinched(model: Model, held: Item, grip: Grip) -> Item {
   if model.size(zoomed) == model.size(item) { item } else { zoomed }
 }
 
-pub fn held_frame(model: Model, item: Item, grip: Grip) -> Rect {
+pub fn is_resting(model: Model, grip: Grip) -> Bool {
+  not grip.has_pinched
+    and grip.path.all(point => max(point.x.abs(), point.y.abs()) <= model.settings.slop)
+}
+
+// An item doesn't follow a resting finger.
+pub fn shown_frame(model: Model, item: Item, grip: Grip) -> Rect {
+  held_frame(
+    model,
+    item,
+    if is_resting(model, grip) { Grip { ..grip, path: [grip.still] } } else { grip },
+  )
+}
+
+fn held_frame(model: Model, item: Item, grip: Grip) -> Rect {
   Dimensions { width, height } = model.size(pinched(model, item, grip))
   bounds = model.bounds
   left = grip.start.0 + grip.moved().x - width / 2 - bounds.x
@@ -86,6 +106,7 @@ pub fn carried_over(before: Model, after: Model, id: Str, grip: Grip) -> Grip {
   unpushed = Edge.all.filter(edge => not is_pushed_over(before, before.items[id], grip, edge))
   Grip {
     ..grip,
+    still: grip.moved(),
     lines: unpushed.map(edge => (edge, grip.moved_toward(edge))),
     start: (x + excess[0] - excess[1] - grip.moved().x, y + excess[2] - excess[3] - grip.moved().y),
   }

@@ -125,12 +125,17 @@ pub fn Model.allowed_spots(self, item: Item) -> List<Spot> {
   spots
 }
 
-// Where the items belong, given the frames of those that are held.
-pub fn Model.placements(self, held: Map<Text, Rect>) -> List<Placement> {
+// Where the items belong, given the frames of those that are held. `resting` has, for each resting
+// touch, whether its item was at its clear home when it was picked up.
+pub fn Model.placements(self, held: Map<Text, Rect>, resting: Map<Text, Bool>) -> List<Placement> {
   var things = @areas.map((name, area) => Thing { name: :area(name), rect: area.0, rank: area.1 })
   var placed = Map<Text, Placement>()
   for needs_clear_home in [true, false] {
     for id, item in @items {
+      if resting.get(id) == needs_clear_home {
+        things.push(Thing { name: :item(id), rect: held[id], rank: -1 })
+      }
+
       if held.has(id) or placed.has(id) { continue }
       home = @home(item)
       reasons = @things_at(home, things)
@@ -166,7 +171,7 @@ fn Model.held_at(self, id: Str, frame: Rect, things: [Thing]) -> Placement {
     visible,
     is_tucked: false,
     status: :held,
-    covers: @things_at(frame, things),
+    covers: @things_at(frame, things.filter(thing => thing.name != :item(id))),
   }
 }
 

@@ -71,7 +71,10 @@ fn Session.follow(edit self, step: Step, before: Layout) {
       grip = @grip(id.name, before)
       @grips[id.name] = Grip { ..grip, path: grip.path + [translation] }
     }
-    :pinch(id, scale) => @grips[id.name] = Grip { ..@grip(id.name, before), scale }
+    :pinch(id, scale) => {
+      grip = @grip(id.name, before)
+      @grips[id.name] = Grip { ..grip, scale, has_pinched: grip.has_pinched or scale != 1.0 }
+    }
     :release(id, velocity) => if @grips.swap_remove(id.name) is some(grip) {
       if hands.is_pulled_out(@model, @model.items[id.name], grip, velocity)
           or hands.is_spread(@model, @model.items[id.name], grip, velocity) {
@@ -109,7 +112,16 @@ fn Session.grip(self, id: Str, before: Layout) -> Grip {
 }
 
 fn Session.held_frames(self) -> Map<Text, Rect> {
-  Map.of(@grips.keys(), id => (id, hands.held_frame(@model, @model.items[id], @grips[id])))
+  Map.of(@grips.keys(), id => (id, hands.shown_frame(@model, @model.items[id], @grips[id])))
+}
+
+fn Session.is_resting(self, id: Str) -> Bool {
+  @grips.get(id) is some(grip) and hands.is_resting(@model, grip)
+}
+
+fn Session.modeled_placements(self) -> List<Placement> {
+  resting = @grips.keys().filter(id => @is_resting(id))
+  @model.placements(@held_frames(), Map.of(resting, id => (id, @grips[id].had_clear_home)))
 }
 
 fn Session.item(self, id: Str) -> Item { @layout.item(id) else panic("{id} has been added") }
@@ -199,12 +211,16 @@ fn Session.check_well_placed(self, placement: Placement) {
 }
 
 // An item doesn't lie over another that it lists, or over an area, while it has a free spot. Of two
-// that overlap, one lists the other.
+// that overlap, one lists the other. One that a touch is resting on always does.
 fn Session.check_avoids_items(self, placement: Placement, spots: [Rect]) {
-  others = @layout.placements().filter(each => each.id != placement.id and each.status is not :held)
+  others = @layout.placements().filter(each => {
+    each.id != placement.id and (each.status is not :held or @is_resting(each.id))
+  })
+
   for other in others {
     if common_part([placement.visible, other.visible]) is not none {
-      expect placement.covers.has(:item(other.id)) != other.covers.has(:item(placement.id))
+      is_listed = other.covers.has(:item(placement.id))
+      expect is_listed == (other.status is :held or not placement.covers.has(:item(other.id)))
     }
   }
 
@@ -270,7 +286,7 @@ test "the rules hold at every step of sessions on small screens" {
     var session = Session(small_screen(edit rng), settings)
     for _ in 0..80 {
       session.play(small_step(edit rng))
-      expect session.layout.placements() == session.model.placements(session.held_frames())
+      expect session.layout.placements() == session.modeled_placements()
       for placement in session.layout.placements() {
         if placement.covers.any(covered => covered is :item(_)) { overlaps += 1 }
         if placement.status is not :held { session.check_well_placed(placement) }
@@ -313,7 +329,7 @@ test "the rules hold at every step of sessions where items make room" {
     var session = Session(crowded_screen(edit rng), small_settings(edit rng))
     for _ in 0..80 {
       session.play(crowded_step(edit rng))
-      expect session.layout.placements() == session.model.placements(session.held_frames())
+      expect session.layout.placements() == session.modeled_placements()
       for placement in session.layout.placements() {
         if placement.status is not :held { session.check_well_placed(placement) }
         if placement.form is :hidden { hidden += 1 }
