@@ -147,6 +147,15 @@ fn Session.play(edit self, step: Step) {
   }
 
   for placement in @layout.placements() { @check_in_sight(placement) }
+  if step is :drag(id, _) | :pinch(id, _) and @is_resting(id.name) {
+    @check_others_are_still(id.name, before)
+  }
+}
+
+fn Session.check_others_are_still(self, id: Str, before: Layout) {
+  expect @layout.placement(id).frame == before.placement(id).frame
+  expect @layout.placements().filter(each => each.id != id)
+    == before.placements().filter(each => each.id != id)
 }
 
 fn Session.check_in_sight(self, placement: Placement) {
@@ -342,6 +351,89 @@ test "the rules hold at every step of sessions where items make room" {
   }
 
   expect shrunk_clear > 500 and shrunk_covering > 500 and hidden > 500 and kept_out > 300
+}
+
+// A touch that's within the slop, or a pinch that hasn't spread.
+fn resting_step(edit rng: random.Rng, name: Name, slop: Int) -> Step {
+  if rng.below(3) == 0 { return :pinch(name, 1.0) }
+  :drag(name, Vector(rng.below(2 * slop + 1) - slop, rng.below(2 * slop + 1) - slop))
+}
+
+test "the rules hold at every step of sessions where fingers often rest" {
+  set_time_limit(120s)
+  var rng = random.new(5), waiting = 0, several = 0
+  for _ in 0..250 {
+    var session = Session(crowded_screen(edit rng), small_settings(edit rng))
+    for _ in 0..100 {
+      touch = resting_step(edit rng, Name.all[rng.below(4)], session.model.settings.slop)
+      session.play(if rng.below(4) == 0 { touch } else { crowded_step(edit rng) })
+      expect session.layout.placements() == session.modeled_placements()
+      if Name.all.count(name => session.is_resting(name.name)) > 1 { several += 1 }
+      for placement in session.layout.placements() {
+        if placement.status is not :held { session.check_well_placed(placement) }
+        if placement.status is :displaced(reasons)
+            and reasons.any(reason => reason is :item(id) and session.is_resting(id)) {
+          waiting += 1
+        }
+      }
+    }
+  }
+
+  expect waiting > 300 and several > 300
+}
+
+// A crowded screen, as some random steps have left it.
+fn crowded_session(edit rng: random.Rng) -> Session {
+  var session = Session(crowded_screen(edit rng), small_settings(edit rng))
+  for _ in 0..40 { session.play(crowded_step(edit rng)) }
+  session
+}
+
+fn Session.free_names(self) -> List<Name> {
+  Name.all.filter(name => @model.items.has(name.name) and not @grips.has(name.name))
+}
+
+test "fingers that rest and lift, in any order, leave every item where it was" {
+  var rng = random.new(6), taps = 0
+  for _ in 0..1000 {
+    var session = crowded_session(edit rng)
+    before = session.layout.placements()
+    var names = session.free_names()
+    rng.shuffle(edit names)
+    for name in names {
+      session.play(resting_step(edit rng, name, session.model.settings.slop))
+    }
+
+    rng.shuffle(edit names)
+    for name in names {
+      session.play(if rng.below(2) == 0 { :cancel(name) } else { :release(name, Vector(99, 0)) })
+      expect session.layout.placements().map(each => each.frame) == before.map(each => each.frame)
+      taps += 1
+    }
+
+    expect session.layout.placements() == before
+  }
+
+  expect taps > 1000
+}
+
+test "an item that's in view never hides as a pinch that raised its zoom is let go" {
+  var rng = random.new(7), kept_out = 0
+  for _ in 0..2000 {
+    var session = crowded_session(edit rng)
+    for name in session.free_names() {
+      if session.layout.placement(name.name).is_tucked { continue }
+      was = session.item(name.name)
+      session.play(:pinch(name, 1.0 + 2.0 * rng.float()))
+      session.play(:release(name, Vector(0, 0)))
+      if session.item(name.name).zoom <= was.zoom { continue }
+      now = session.layout.placement(name.name)
+      expect not now.is_tucked and now.visible == now.frame
+      if was.may_hide and not now.covers.is_empty() { kept_out += 1 }
+    }
+  }
+
+  expect kept_out > 50
 }
 
 test "no numbers that a caller can pass lose an item or cause a panic" (
