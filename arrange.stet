@@ -63,22 +63,24 @@ pub fn arrange(screen: Screen, floaters: [Floater], areas: [Area]) -> List<Place
   }
 
   claim every index, floater in floaters {
-    rules.has_true_reasons(screen, floater.item, areas, result, index)
+    rules.has_true_reasons(screen, floaters, floater.item, areas, result, index)
   }
 
   claim every index, floater in floaters {
-    rules.gives_way_only_if_it_must(screen, floater.item, areas, result, index)
+    rules.gives_way_only_if_it_must(screen, floaters, floater.item, areas, result, index)
   }
 
   claim every index, floater in floaters {
-    rules.takes_a_free_spot_if_it_can(screen, floater, areas, result, index)
+    rules.takes_a_free_spot_if_it_can(screen, floaters, floater, areas, result, index)
   }
 
   claim every at in 0..result.size {
     every earlier in 0..at { rules.lists_any_overlap(screen, result[earlier], result[at]) }
   }
 
-  claim every index in 0..result.size { rules.has_true_covers(screen, areas, result, index) }
+  claim every index in 0..result.size {
+    rules.has_true_covers(screen, floaters, areas, result, index)
+  }
 
   var board = Board {
     screen,
@@ -91,11 +93,13 @@ pub fn arrange(screen: Screen, floaters: [Floater], areas: [Area]) -> List<Place
   // Items whose homes are clear go first, so that a displaced item never takes one of those.
   for index, floater in floaters {
     invariant every at, entry in board.settled {
-      if entry is some(placement) { at < index and rules.keeps_its_home(placement) }
+      if entry is some(placement) {
+        at < index and rules.has_a_clear_home(floaters, at, placement)
+      }
     }
 
     invariant every done in 0..index {
-      has_had_its_turn(screen, floaters[done], areas, board.settled, done)
+      has_had_its_turn(screen, floaters, floaters[done], areas, board.settled, done)
     }
 
     if goes_first(screen, floater, board.blockers) { board.settle(index) }
@@ -104,7 +108,7 @@ pub fn arrange(screen: Screen, floaters: [Floater], areas: [Area]) -> List<Place
   for index in 0..floaters.size {
     invariant every done in 0..index { board.settled[done] is not none }
     invariant every done in 0..floaters.size {
-      has_had_its_turn(screen, floaters[done], areas, board.settled, done)
+      has_had_its_turn(screen, floaters, floaters[done], areas, board.settled, done)
     }
 
     board.settle(index)
@@ -123,6 +127,20 @@ fn goes_first(screen: Screen, floater: Floater, blockers: [Blocker]) -> Bool {
 
 // A held item also lists the items that it's over which were placed after it.
 fn with_all_covers(placement: Placement, blockers: [Blocker]) -> Placement {
+  claim identical(result, Placement { ..placement, covers: result.covers })
+  claim if placement.status is not :held { identical(result, placement) }
+  claim if placement.status is :held {
+    every covered in result.covers {
+      covered != :item(placement.id) and is_source_at(placement.frame, blockers, covered)
+    }
+  }
+
+  claim every each in blockers {
+    if placement.status is :held and placement.frame.overlaps(each.obstacle.rect) {
+      each.source == :item(placement.id) or result.covers.has(each.source)
+    }
+  }
+
   if placement.status is not :held { return placement }
   covers = obstructions_at(placement.frame, blockers).filter(each => each != :item(placement.id))
   Placement { ..placement, covers }
@@ -138,7 +156,9 @@ type Board {
 } where settled.size == floaters.size
   claim starts_with_areas(@screen, @blockers, @areas)
   claim every at in @areas.size..@blockers.size {
-    any index in 0..@settled.size { stands_for(@screen, @blockers[at], @settled[index]) }
+    any index in 0..@settled.size {
+      stands_for(@screen, @blockers[at], @floaters, index, @settled[index])
+    }
   }
   claim every index, entry in @settled {
     if entry is some(placement) {
@@ -151,6 +171,7 @@ type Board {
         is_blocking(
           @screen,
           home_of(@screen, @floaters[index].item),
+          @floaters,
           @areas,
           @settled,
           index,
@@ -162,13 +183,13 @@ type Board {
   claim every index, entry in @settled {
     if entry is some(placement) {
       every covered in placement.covers {
-        is_blocking(@screen, placement.frame, @areas, @settled, index, covered)
+        is_blocking(@screen, placement.frame, @floaters, @areas, @settled, index, covered)
       }
     }
   }
-  claim every entry in @settled {
+  claim every index, entry in @settled {
     if entry is some(placement) and placement.status is not :held {
-      any each in @blockers { stands_for(@screen, each, entry) }
+      any each in @blockers { stands_for(@screen, each, @floaters, index, entry) }
     }
   }
   claim every at in 0..@settled.size {
@@ -182,7 +203,7 @@ type Board {
     if entry is some(placement) {
       every rival: Rect {
         if rules.passes_over(@screen, @floaters[index], placement, rival) {
-          is_taken(@screen, rival, @areas, @settled, index)
+          is_taken(@screen, rival, @floaters, @areas, @settled, index)
         }
       }
     }
@@ -471,9 +492,15 @@ spec fn starts_with_areas(screen: Screen, blockers: [Blocker], areas: [Area]) ->
   }
 }
 
-spec fn stands_for(screen: Screen, each: Blocker, entry: Placement?) -> Bool {
+spec fn stands_for(
+  screen: Screen,
+  each: Blocker,
+  floaters: [Floater],
+  at: Int,
+  entry: Placement?,
+) -> Bool {
   entry is some(placement)
-    and placement.status is not :held
+    and rules.takes_up_room(floaters, at, placement)
     and each.source == :item(placement.id)
     and each.obstacle.rect == placement.frame.clipped(screen.bounds)
 }
@@ -509,6 +536,7 @@ spec fn is_best_at_any_zoom(screen: Screen, item: Item, frame: Rect, blockers: [
 spec fn is_blocking(
   screen: Screen,
   frame: Rect,
+  floaters: [Floater],
   areas: [Area],
   settled: [Placement?],
   index: Int,
@@ -516,19 +544,22 @@ spec fn is_blocking(
 ) -> Bool {
   (any area in areas { rules.is_area_in_way(screen, frame, area, reason) })
     or any at, entry in settled {
-      at != index and entry is some(other) and rules.is_item_in_way(screen, frame, other, reason)
+      at != index
+        and entry is some(other)
+        and rules.is_item_in_way(screen, frame, floaters, at, other, reason)
     }
 }
 
 spec fn is_taken(
   screen: Screen,
   frame: Rect,
+  floaters: [Floater],
   areas: [Area],
   settled: [Placement?],
   index: Int,
 ) -> Bool {
   (any area in areas { rules.covers(screen, frame, area.rect) }) or any at, entry in settled {
-    at != index and entry is some(other) and rules.stands_on(screen, other, frame)
+    at != index and entry is some(other) and rules.stands_on(screen, floaters, at, other, frame)
   }
 }
 
@@ -536,6 +567,7 @@ spec fn is_taken(
 // that place is there.
 spec fn has_had_its_turn(
   screen: Screen,
+  floaters: [Floater],
   floater: Floater,
   areas: [Area],
   settled: [Placement?],
@@ -548,7 +580,7 @@ spec fn has_had_its_turn(
     or any at, entry in settled {
       at < index
         and entry is some(other)
-        and rules.keeps_its_home(other)
+        and rules.has_a_clear_home(floaters, at, other)
         and rules.covers(screen, home, other.frame)
     }
 }

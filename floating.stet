@@ -297,6 +297,13 @@ pub fn Layout.drag(edit self, id: Str, translation: Vector) fails Problem {
     @is_dragged(id) == ((old self).is_dragged(id) or not rules.is_within_slop(@screen, translation))
   }
 
+  // It rests until then too, unless a pinch has ended that.
+  claim if succeeds {
+    @is_resting(id)
+      == (rules.is_within_slop(@screen, translation)
+        and ((old self).is_resting(id) or not (old @holds).has(id)))
+  }
+
   // A gesture keeps the edge that the item was shown behind when it was picked up.
   claim if succeeds {
     @holds.get(id) is some(now)
@@ -355,6 +362,10 @@ pub fn Layout.drag(edit self, id: Str, translation: Vector) fails Problem {
 pub fn Layout.pinch(edit self, id: Str, scale: F64) fails Problem {
   claim succeeds == ((old @items).has(id) and scale.is_finite() and scale >= 0.0)
   claim if succeeds { @holds.get(id) is some(now) and identical(now.scale, scale) }
+  claim if succeeds {
+    @is_resting(id) == (scale == 1.0 and ((old self).is_resting(id) or not (old @holds).has(id)))
+  }
+
   claim if succeeds {
     @holds.get(id) is some(now)
       and if (old @holds).get(id) is some(was) {
@@ -447,6 +458,14 @@ pub fn Layout.release(edit self, id: Str, velocity: Vector = Vector(0, 0)) fails
       and hold.is_dragged
       and not rules.is_within_slop(@screen, hold.translation) {
     @items[id].home is :tucked(_, _) or not was.may_hide or @brought_out.has(id)
+  }
+
+  // Nor does one that was picked up in view, and is left with a higher zoom.
+  claim if (old @holds).get(id) is some(hold)
+      and (old @items).get(id) is some(was)
+      and not hold.counts_as_tucked(was)
+      and @items[id].zoom > was.zoom {
+    @placement(id).form is not :hidden and (not was.may_hide or @brought_out.has(id))
   }
 
   // Nothing else changes but the zoom, and that only if the person can see it.
@@ -565,6 +584,11 @@ fn Layout.let_clear_items_hide_again(edit self) {
 fn Layout.set_hold(edit self, id: Str, take hold: Hold) {
   proved require @items.has(id)
 
+  claim identical(self, Layout { ..old self, holds: @holds, brought_out: @brought_out })
+  claim identical(@holds.get(id), some(old hold)) and @leaves_others_alone(old self, id)
+  claim every other in @brought_out { (old @brought_out).has(other) }
+  claim every other in old @brought_out { @brought_out.has(other) or (old self).is_clear(other) }
+
   is_under_way = @holds.get(id) is some(was) and was.rest == hold.rest
   if not is_under_way { @let_clear_items_hide_again() }
   @holds[id] = hold
@@ -600,16 +624,17 @@ pub fn Layout.placements(self) -> List<Placement> {
   claim result.size == @items.size
   claim every index, entry in @items.entry_list() {
     rules.is_well_placed(@screen, @floater(entry.key, entry.value), @areas, result[index])
-      and rules.has_true_reasons(@screen, entry.value, @areas, result, index)
-      and rules.gives_way_only_if_it_must(@screen, entry.value, @areas, result, index)
+      and rules.has_true_reasons(@screen, @floaters(), entry.value, @areas, result, index)
+      and rules.gives_way_only_if_it_must(@screen, @floaters(), entry.value, @areas, result, index)
       and rules.takes_a_free_spot_if_it_can(
         @screen,
+        @floaters(),
         @floater(entry.key, entry.value),
         @areas,
         result,
         index,
       )
-      and rules.has_true_covers(@screen, @areas, result, index)
+      and rules.has_true_covers(@screen, @floaters(), @areas, result, index)
       and (result[index].status is :held) == @holds.has(entry.key)
   }
 
@@ -622,7 +647,7 @@ pub fn Layout.placements(self) -> List<Placement> {
   // Whatever has been done to an item, there's some of it on the screen to take hold of.
   claim every placement in result { rules.covers(@screen, placement.frame, @screen.bounds) }
 
-  floaters = @items.map((id, item) => @floater(id, item))
+  floaters = @floaters()
   placements = arrange.arrange(@screen, floaters, @areas)
   prove every index, placement in placements {
     rules.covers(@screen, placement.frame, @screen.bounds)
@@ -634,11 +659,21 @@ pub fn Layout.placements(self) -> List<Placement> {
   placements
 }
 
+fn Layout.floaters(self) -> List<Floater> {
+  claim result.size == @items.size
+  claim every index, entry in @items.entry_list() {
+    identical(result[index], @floater(entry.key, entry.value))
+  }
+
+  @items.map((id, item) => @floater(id, item))
+}
+
 fn Layout.floater(self, id: Str, item: Item) -> Floater {
   proved require item.is_valid()
 
   claim result.id == id and identical(result.item, item)
   claim result.is_brought_out == @brought_out.has(id)
+  claim result.rest == @holds.get(id)?.rest
   claim if result.held is some(frame) {
     @holds.get(id) is some(hold)
       and frame == hold.shown_frame(@screen, item)
@@ -683,6 +718,10 @@ spec fn Layout.is_clear(self, id: Str) -> Bool {
 
 spec fn Layout.is_dragged(self, id: Str) -> Bool {
   @holds.get(id) is some(hold) and hold.is_dragged
+}
+
+spec fn Layout.is_resting(self, id: Str) -> Bool {
+  @holds.get(id) is some(hold) and hold.rest is not none
 }
 
 spec fn Layout.is_sliding(self, id: Str, edge: Edge) -> Bool {

@@ -15,7 +15,7 @@ pub type Hold {
   pub translation: Vector,
   // Whether the finger has ever been outside the slop. Until then, the touch is a tap.
   pub is_dragged: Bool = false,
-  pub scale: Scale = 1.0,
+  pub readonly scale: Scale = 1.0,
   // This is none once the finger has left the slop, or a pinch has had a scale other than 1.
   pub readonly rest: Rest?,
   // The edge that the item was tucked behind when it was picked up. If it was displaced, that may
@@ -79,6 +79,9 @@ pub fn Hold.is_tucked(self, item: Item) -> Bool { item.home is :tucked(_, _) or 
 // The others go on avoiding an item while the touch rests, so it doesn't follow the finger yet.
 pub fn Hold.shown_frame(self, screen: Screen, item: Item) -> Rect {
   proved require item.is_valid()
+
+  claim result.overlaps(screen.bounds)
+  claim if @rest is none { result == @frame(screen, item) }
 
   translation = if @rest is none { @translation } else { @since }
   Hold { ..self, translation }.frame(screen, item)
@@ -396,6 +399,7 @@ pub spec fn Hold.has_fingers_of(self, other: Hold) -> Bool {
   @translation == other.translation
     and @behind == other.behind
     and @is_dragged == other.is_dragged
+    and @rest == other.rest
     and @has_strayed == other.has_strayed
     and identical(@scale, other.scale)
 }

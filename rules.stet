@@ -103,6 +103,7 @@ pub spec fn is_home_or_says_why(screen: Screen, item: Item, placement: Placement
 // reason, so an item whose home is clear is at home.
 pub spec fn has_true_reasons(
   screen: Screen,
+  floaters: [Floater],
   item: Item,
   areas: [Area],
   placements: [Placement],
@@ -110,7 +111,7 @@ pub spec fn has_true_reasons(
 ) -> Bool {
   if placements.get(index) is some(placement) and placement.status is :displaced(reasons) {
     every reason in reasons {
-      is_in_way(screen, home_of(screen, item), areas, placements, index, reason)
+      is_in_way(screen, home_of(screen, item), floaters, areas, placements, index, reason)
     }
   } else {
     true
@@ -118,10 +119,11 @@ pub spec fn has_true_reasons(
 }
 
 // An item keeps its home, with nothing over it, unless an area is there, or an item that was added
-// earlier is keeping its own home there. So two items can't displace each other, and a displaced
-// item can't take a home that's clear.
+// earlier is there and has a clear home of its own. So two items can't displace each other, and a
+// displaced item can't take a home that's clear.
 pub spec fn gives_way_only_if_it_must(
   screen: Screen,
+  floaters: [Floater],
   item: Item,
   areas: [Area],
   placements: [Placement],
@@ -133,12 +135,18 @@ pub spec fn gives_way_only_if_it_must(
       or keeps_its_home(placement)
       or (any area in areas { covers(screen, home, area.rect) })
       or any at, other in placements {
-        at < index and keeps_its_home(other) and covers(screen, home, other.frame)
+        at < index and has_a_clear_home(floaters, at, other) and covers(screen, home, other.frame)
       })
 }
 
 pub spec fn keeps_its_home(placement: Placement) -> Bool {
   placement.status is :at_home and placement.covers.size == 0
+}
+
+// The item is at its clear home, or was when a touch that's still resting picked it up.
+pub spec fn has_a_clear_home(floaters: [Floater], at: Int, placement: Placement) -> Bool {
+  keeps_its_home(placement)
+    or (floaters.get(at) is some(floater) and floater.rest is some(:at_clear_home))
 }
 
 // If two items overlap and neither is held, one of them lists the other.
@@ -154,6 +162,7 @@ pub spec fn lists_any_overlap(screen: Screen, one: Placement, other: Placement) 
 // if one of them has nowhere else to go, and an item makes room only if it has to.
 pub spec fn takes_a_free_spot_if_it_can(
   screen: Screen,
+  floaters: [Floater],
   floater: Floater,
   areas: [Area],
   placements: [Placement],
@@ -161,8 +170,9 @@ pub spec fn takes_a_free_spot_if_it_can(
 ) -> Bool {
   placements.get(index) is some(placement) and every rival: Rect {
     if passes_over(screen, floater, placement, rival) {
-      (any area in areas { covers(screen, rival, area.rect) })
-        or any at, other in placements { at != index and stands_on(screen, other, rival) }
+      (any area in areas { covers(screen, rival, area.rect) }) or any at, other in placements {
+        at != index and stands_on(screen, floaters, at, other, rival)
+      }
     }
   }
 }
@@ -190,20 +200,31 @@ spec fn has_to_cover(placement: Placement) -> Bool {
   placement.status is not :held and placement.covers.size > 0
 }
 
-// A held item is in nobody's way.
-pub spec fn stands_on(screen: Screen, placement: Placement, frame: Rect) -> Bool {
-  placement.status is not :held and covers(screen, frame, placement.frame)
+pub spec fn stands_on(
+  screen: Screen,
+  floaters: [Floater],
+  at: Int,
+  placement: Placement,
+  frame: Rect,
+) -> Bool {
+  takes_up_room(floaters, at, placement) and covers(screen, frame, placement.frame)
+}
+
+// A held item is in nobody's way, unless the touch is resting.
+pub spec fn takes_up_room(floaters: [Floater], at: Int, placement: Placement) -> Bool {
+  placement.status is not :held or (floaters.get(at) is some(floater) and floater.rest is not none)
 }
 
 // An item's `covers` names only what it's over.
 pub spec fn has_true_covers(
   screen: Screen,
+  floaters: [Floater],
   areas: [Area],
   placements: [Placement],
   index: Int,
 ) -> Bool {
   placements.get(index) is some(placement) and every covered in placement.covers {
-    is_in_way(screen, placement.frame, areas, placements, index, covered)
+    is_in_way(screen, placement.frame, floaters, areas, placements, index, covered)
   }
 }
 
@@ -232,13 +253,16 @@ spec fn lists_areas_at(screen: Screen, frame: Rect, areas: [Area], list: [Obstru
 spec fn is_in_way(
   screen: Screen,
   frame: Rect,
+  floaters: [Floater],
   areas: [Area],
   placements: [Placement],
   index: Int,
   named: Obstruction,
 ) -> Bool {
   (any area in areas { is_area_in_way(screen, frame, area, named) })
-    or any at, other in placements { at != index and is_item_in_way(screen, frame, other, named) }
+    or any at, other in placements {
+      at != index and is_item_in_way(screen, frame, floaters, at, other, named)
+    }
 }
 
 pub spec fn is_area_in_way(screen: Screen, frame: Rect, area: Area, named: Obstruction) -> Bool {
@@ -248,10 +272,12 @@ pub spec fn is_area_in_way(screen: Screen, frame: Rect, area: Area, named: Obstr
 pub spec fn is_item_in_way(
   screen: Screen,
   frame: Rect,
+  floaters: [Floater],
+  at: Int,
   other: Placement,
   named: Obstruction,
 ) -> Bool {
-  named == :item(other.id) and stands_on(screen, other, frame)
+  named == :item(other.id) and stands_on(screen, floaters, at, other, frame)
 }
 
 // A touch that ends within the slop of where it began, and is still when it lifts.
