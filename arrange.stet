@@ -1,5 +1,7 @@
 // Decides where every item goes, and why. The answer depends only on how things are now, so an item
 // has no temporary spot to forget when its way home clears.
+part stillness
+
 import ./geometry { Dimensions, Rect }
 import ./item { Form, Item, Zoom }
 import ./rules
@@ -82,6 +84,36 @@ pub fn arrange(screen: Screen, floaters: [Floater], areas: [Area]) -> List<Place
     rules.has_true_covers(screen, floaters, areas, result, index)
   }
 
+  claim is_arrangement(screen, floaters, areas, result)
+
+  board = settled_board(screen, floaters, areas)
+  placements = board.settled.map(entry => {
+    with_all_covers(entry else panic("every item has been settled"), board.blockers)
+  })
+
+  prove every index, placement in placements {
+    every covered in placement.covers {
+      is_blocking(screen, placement.frame, floaters, areas, board.settled, index, covered)
+    }
+  } by {
+    if placement.status is :held { blocks_all_it_overlaps(board, index, placement.frame) }
+  }
+
+  prove is_outcome(board.settled, board.blockers, placements)
+  placements
+}
+
+fn settled_board(screen: Screen, floaters: [Floater], areas: [Area]) -> Board {
+  claim result.screen == screen
+    and identical(result.floaters, floaters)
+    and identical(result.areas, areas)
+  claim every entry in result.settled { entry is not none }
+  claim every index, floater in floaters {
+    has_had_its_turn(screen, floaters, floater, areas, result.settled, index)
+  }
+
+  claim is_played_out(screen, floaters, areas, result.settled, result.blockers)
+
   var board = Board {
     screen,
     floaters,
@@ -89,6 +121,8 @@ pub fn arrange(screen: Screen, floaters: [Floater], areas: [Area]) -> List<Place
     blockers: areas.map(area => blocker(screen, :area(area.name), area.rect, area.rank)),
     settled: List.filled(floaters.size, none),
   }
+
+  spec var early: List<List<Blocker>> = [board.blockers]
 
   // Items whose homes are clear go first, so that a displaced item never takes one of those.
   for index, floater in floaters {
@@ -102,21 +136,42 @@ pub fn arrange(screen: Screen, floaters: [Floater], areas: [Area]) -> List<Place
       has_had_its_turn(screen, floaters, floaters[done], areas, board.settled, done)
     }
 
+    invariant early.size == index + 1 and identical(early[index], board.blockers)
+    invariant is_first_pass(screen, floaters, areas, early, board.settled)
+    invariant every at in 0..index {
+      (board.settled[at] is not none) == goes_first(screen, floaters[at], early[at])
+    }
+
     if goes_first(screen, floater, board.blockers) { board.settle(index) }
+    spec early = early + [board.blockers]
   }
 
+  spec var late: List<List<Blocker>> = [board.blockers]
   for index in 0..floaters.size {
     invariant every done in 0..index { board.settled[done] is not none }
     invariant every done in 0..floaters.size {
       has_had_its_turn(screen, floaters, floaters[done], areas, board.settled, done)
     }
 
+    invariant late.size == index + 1 and identical(late[index], board.blockers)
+    invariant is_first_pass(screen, floaters, areas, early, board.settled)
+    invariant is_second_pass(screen, floaters, areas, early, late, board.settled)
+    invariant every at in index..floaters.size {
+      (board.settled[at] is not none) == goes_first(screen, floaters[at], early[at])
+    }
+
     board.settle(index)
+    spec late = late + [board.blockers]
   }
 
-  board.settled.map(entry => {
-    with_all_covers(entry else panic("every item has been settled"), board.blockers)
+  prove is_run(screen, floaters, areas, Run {
+    early,
+    late,
+    settled: board.settled,
+    blockers: board.blockers,
   })
+
+  board
 }
 
 // An item under a resting touch keeps the turn that it had, so that the others stay as they were.
@@ -215,8 +270,18 @@ fn Board.settle(edit self, index: Size) {
 
   claim @settled[index] is not none
   claim every at, entry in old @settled {
-    if at != index or entry is not none { @settled[at] == entry }
+    if at != index or entry is not none { identical(@settled[at], entry) }
   }
+
+  claim is_turn(
+    @screen,
+    @floaters[index],
+    @areas,
+    (old @settled)[index] is none,
+    old @blockers,
+    @blockers,
+    @settled[index],
+  )
 
   claim if (old @settled)[index] is none
       and @floaters[index].held is none
@@ -583,6 +648,19 @@ spec fn has_had_its_turn(
         and rules.has_a_clear_home(floaters, at, other)
         and rules.covers(screen, home, other.frame)
     }
+}
+
+// Each blocker but an item's own stands for an area or for another item.
+proof fn blocks_all_it_overlaps(board: Board, index: Int, frame: Rect) {
+  claim if board.settled.get(index) is some(some(own)) {
+    every each in board.blockers {
+      if each.source != :item(own.id) and frame.overlaps(each.obstacle.rect) {
+        is_blocking(
+          board.screen, frame, board.floaters, board.areas, board.settled, index, each.source,
+        )
+      }
+    }
+  }
 }
 
 // Each larger spot has one of the smallest size inside it, which covers no more.

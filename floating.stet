@@ -304,6 +304,8 @@ pub fn Layout.drag(edit self, id: Str, translation: Vector) fails Problem {
         and ((old self).is_resting(id) or not (old @holds).has(id)))
   }
 
+  claim if @is_resting(id) { @places_others_as(old self, id) }
+
   // A gesture keeps the edge that the item was shown behind when it was picked up.
   claim if succeeds {
     @holds.get(id) is some(now)
@@ -365,6 +367,8 @@ pub fn Layout.pinch(edit self, id: Str, scale: F64) fails Problem {
   claim if succeeds {
     @is_resting(id) == (scale == 1.0 and ((old self).is_resting(id) or not (old @holds).has(id)))
   }
+
+  claim if @is_resting(id) { @places_others_as(old self, id) }
 
   claim if succeeds {
     @holds.get(id) is some(now)
@@ -588,10 +592,13 @@ fn Layout.set_hold(edit self, id: Str, take hold: Hold) {
   claim identical(@holds.get(id), some(old hold)) and @leaves_others_alone(old self, id)
   claim every other in @brought_out { (old @brought_out).has(other) }
   claim every other in old @brought_out { @brought_out.has(other) or (old self).is_clear(other) }
+  claim if (old self).leaves_in_place(id, old hold) { @places_others_as(old self, id) }
 
+  spec before = self
   is_under_way = @holds.get(id) is some(was) and was.rest == hold.rest
   if not is_under_way { @let_clear_items_hide_again() }
   @holds[id] = hold
+  proof if before.leaves_in_place(id, @holds[id]) { rests_quietly(before, self, id) }
 }
 
 // A gesture starts from where the item is shown, which may not be its home.
@@ -605,6 +612,8 @@ fn Layout.hold_of(self, id: Str) -> Hold fails Problem {
       and result.scale == 1.0
       and @placement(id).frame.has_size(result.unpinched_size(@screen, @items[id]))
   }
+
+  claim if succeeds and not @holds.has(id) { @leaves_in_place(id, result) }
 
   if @holds.get(id) is some(hold) { return hold }
   shown = @placement(id)
@@ -622,6 +631,7 @@ pub fn Layout.item(self, id: Str) -> Item? {
 // Returns where each item belongs now, in the order that they were added.
 pub fn Layout.placements(self) -> List<Placement> {
   claim result.size == @items.size
+  claim arrange.is_arrangement(@screen, @floaters(), @areas, result)
   claim every index, entry in @items.entry_list() {
     rules.is_well_placed(@screen, @floater(entry.key, entry.value), @areas, result[index])
       and rules.has_true_reasons(@screen, @floaters(), entry.value, @areas, result, index)
@@ -710,6 +720,20 @@ spec fn Layout.leaves_others_alone(self, before: Layout, id: Str) -> Bool {
   }
 }
 
+// Whether every other item has the same frame, form, status, reasons and covers as before, and this
+// one has the same frame.
+spec fn Layout.places_others_as(self, before: Layout, id: Str) -> Bool {
+  opaque
+
+  if @placements() returns now {
+    if before.placements() returns earlier {
+      now.size == earlier.size and every at, was in earlier {
+        if was.id == id { now[at].frame == was.frame } else { identical(now[at], was) }
+      }
+    }
+  }
+}
+
 spec fn Layout.is_clear(self, id: Str) -> Bool {
   any placement in @placements() {
     placement.id == id and placement.status is not :held and placement.covers.size == 0
@@ -722,6 +746,59 @@ spec fn Layout.is_dragged(self, id: Str) -> Bool {
 
 spec fn Layout.is_resting(self, id: Str) -> Bool {
   @holds.get(id) is some(hold) and hold.rest is not none
+}
+
+// Whether this is a resting touch that has the item just where it's shown now.
+spec fn Layout.leaves_in_place(self, id: Str, hold: Hold) -> Bool {
+  @items.get(id) is some(item)
+    and hold.rest is not none
+    and if @holds.get(id) is some(was) {
+      hold.rest == was.rest and hold.shown_frame(@screen, item) == was.shown_frame(@screen, item)
+    } else {
+      every shown in @placements() {
+        if shown.id == id {
+          hold.rest == shown.rest() and hold.shown_frame(@screen, item) == shown.frame
+        }
+      }
+    }
+}
+
+proof fn rests_quietly(before: Layout, after: Layout, id: Str) {
+  require identical(after, Layout { ..before, holds: after.holds, brought_out: after.brought_out })
+  require after.leaves_others_alone(before, id)
+  require after.holds.get(id) is some(hold) and before.leaves_in_place(id, hold)
+  require every other in after.brought_out { before.brought_out.has(other) }
+  require every other in before.brought_out {
+    after.brought_out.has(other) or before.is_clear(other)
+  }
+
+  claim after.places_others_as(before, id)
+
+  if before.placements() returns _ and after.placements() returns _ {
+    was = before.placements()
+    now = after.placements()
+    prove every at, entry in before.items.entry_list() { was[at].id == entry.key }
+    prove every at, entry in before.items.entry_list() {
+      if before.is_clear(entry.key) { was[at].covers.size == 0 }
+    }
+
+    prove every at, entry in before.items.entry_list() {
+      arrange.is_as_placed(
+        before.floater(entry.key, entry.value),
+        was[at],
+        after.floater(entry.key, entry.value),
+      )
+    }
+
+    arrange.keeps_others_still(
+      before.screen,
+      before.floaters(),
+      after.floaters(),
+      before.areas,
+      was,
+      now,
+    )
+  }
 }
 
 spec fn Layout.is_sliding(self, id: Str, edge: Edge) -> Bool {

@@ -29,6 +29,7 @@ pub type Hold {
   // been pushed there. That can only happen after a pinch.
   carried_past: List<Edge> = [],
 }
+  claim @rest is none or @scale == 1.0
 
 pub fn Hold.new(screen: Screen, frame: Rect, form: Form, rest: Rest) -> Hold {
   proved require frame.is_within(max_coordinate)
@@ -64,6 +65,8 @@ pub fn Hold.drag(edit self, screen: Screen, translation: Vector) {
 }
 
 pub fn Hold.pinch(edit self, scale: Scale) {
+  claim if @rest is not none { identical(self, old self) }
+
   @scale = scale
   if scale != 1.0 { @rest = none }
 }
@@ -450,4 +453,7 @@ pub proof fn picks_up_as_shown(screen: Screen, item: Item, frame: Rect, form: Fo
 
   claim frame.is_within(max_coordinate)
     and Hold(screen, frame, form, rest).starts_from(screen, item, frame)
+  claim if item.is_valid() {
+    Hold(screen, frame, form, rest).shown_frame(screen, item) == frame
+  }
 }
