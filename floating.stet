@@ -76,6 +76,7 @@ pub type Layout {
 }
   claim every _, item in @items { item.is_valid() }
   claim every id, _ in @holds { @items.has(id) }
+  claim every _, hold in @holds { hold.rest is none or hold.scale == 1.0 }
   claim every at in 0..@areas.size {
     every earlier in 0..at { @areas[earlier].name != @areas[at].name }
   }
@@ -586,7 +587,7 @@ fn Layout.let_clear_items_hide_again(edit self) {
 
 // Only the start of a gesture and the end of its rest can change what an item that's out covers.
 fn Layout.set_hold(edit self, id: Str, take hold: Hold) {
-  proved require @items.has(id)
+  proved require @items.has(id), hold.rest is none or hold.scale == 1.0
 
   claim identical(self, Layout { ..old self, holds: @holds, brought_out: @brought_out })
   claim identical(@holds.get(id), some(old hold)) and @leaves_others_alone(old self, id)
@@ -662,8 +663,7 @@ pub fn Layout.placements(self) -> List<Placement> {
   prove every index, placement in placements {
     rules.covers(@screen, placement.frame, @screen.bounds)
   } by {
-    prove rules.is_well_placed(@screen, floaters[index], @areas, placement)
-    cases floaters[index].held is none
+    is_in_sight(@screen, floaters[index], @areas, placement)
   }
 
   placements
@@ -761,6 +761,13 @@ spec fn Layout.leaves_in_place(self, id: Str, hold: Hold) -> Bool {
         }
       }
     }
+}
+
+proof fn is_in_sight(screen: Screen, floater: Floater, areas: [Area], placement: Placement) {
+  require rules.is_well_placed(screen, floater, areas, placement)
+  require if floater.held is some(frame) { frame.overlaps(screen.bounds) }
+
+  claim rules.covers(screen, placement.frame, screen.bounds)
 }
 
 proof fn rests_quietly(before: Layout, after: Layout, id: Str) {

@@ -29,7 +29,6 @@ pub type Hold {
   // been pushed there. That can only happen after a pinch.
   carried_past: List<Edge> = [],
 }
-  claim @rest is none or @scale == 1.0
 
 pub fn Hold.new(screen: Screen, frame: Rect, form: Form, rest: Rest) -> Hold {
   proved require frame.is_within(max_coordinate)
@@ -65,7 +64,7 @@ pub fn Hold.drag(edit self, screen: Screen, translation: Vector) {
 }
 
 pub fn Hold.pinch(edit self, scale: Scale) {
-  claim if @rest is not none { identical(self, old self) }
+  claim if @rest is not none and old @scale == 1.0 { identical(self, old self) }
 
   @scale = scale
   if scale != 1.0 { @rest = none }
