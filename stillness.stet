@@ -234,7 +234,6 @@ proof fn first_passes_agree(
     first_passes_agree(screen, before, after, areas, was, one, other, at)
     is_first = goes_first(screen, before[at], one.early[at])
     shows_its_turn(screen, before, areas, one, was, at)
-    prove is_first == goes_first(screen, after[at], other.early[at])
     turns_agree(
       screen,
       before[at],
@@ -321,6 +320,7 @@ proof fn stays_blocked(frame: Rect, stages: [List<Blocker>], from: Int, to: Int)
   if from < to { stays_blocked(frame, stages, from, to - 1) }
 }
 
+// An item that covers nothing is in the same place whether or not it counts as brought out.
 proof fn turns_agree(
   screen: Screen,
   was: Floater,
@@ -341,16 +341,4 @@ proof fn turns_agree(
 
   claim identical(one, other)
   claim if is_due and now.held == was.held { identical(one_entry, other_entry) }
-
-  if is_due and now.held is none { needs_no_hiding(screen, was, now, blockers) }
-}
-
-// An item that covers nothing is in the same place whether or not it may hide.
-proof fn needs_no_hiding(screen: Screen, was: Floater, now: Floater, blockers: [Blocker]) {
-  require identical(was.item, now.item)
-
-  claim if was.is_brought_out == now.is_brought_out
-      or (was.is_brought_out and not is_blocked_at(target(screen, was, blockers).frame, blockers)) {
-    identical(target(screen, now, blockers), target(screen, was, blockers))
-  }
 }
