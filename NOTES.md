@@ -78,7 +78,7 @@ ends outside the slop.
 - A touch is resting from when it picks an item up until the finger first leaves the slop, or a pinch
   first has a scale other than 1, even one that can't resize the item. It never rests again.
 - The item is reported as held, and stays where it was picked up without following the finger. A
-  rotation or a new shape carries it over like any held item.
+  rotation or a new shape carries it over like any held item, from where the finger has come to.
 - It keeps its place among the others, so their frames, forms, status, reasons and covers don't change.
 - It keeps its turn too, whatever else changes. If it was at its clear home when it was picked up, it's
   placed with the items that are, and otherwise with the displaced ones. Those that are placed after

@@ -81,6 +81,15 @@ A tucked item needs a real pull to **come out**. At the edge that it was shown b
 if no more than its handle plus the `slop` would show, and a flick along that edge may drift inward.
 NOTES.md has the exact rules.
 
+## A resting touch
+A touch is **resting** from when it picks an item up until the finger first leaves the `slop`, or a
+pinch first has a scale other than 1. The item is `:held`, but it stays where it is and keeps its place
+among the others, so a tap moves nothing. Once the touch stops resting, the item follows the finger,
+and the others ignore it for the rest of that gesture.
+
+If an area or the screen changes meanwhile, the item stays under the finger, and the others go by
+where it's shown.
+
 ## Making room
 When an item's home isn't tucked and no spot is free at its usual size:
 - With `may_shrink`, it's shown at the largest size that has a free spot, or at `min_zoom` if none
@@ -110,21 +119,26 @@ test "a call makes room" {
 ```
 
 The person has the last word. `untuck` brings a hidden item out and leaves its home alone, and a drag
-treats it like any tucked item. Once it's been brought out, it doesn't hide until some call has left
-it not held and covering nothing. A shrunken item is dragged at the size that it was picked up at,
-and a pinch starts from there.
+treats it like any tucked item. An item that was picked up in view also counts as brought out if its
+release raises its zoom. Once it's been brought out, it may still shrink, but doesn't hide until some
+call has left it not held and covering nothing. A shrunken item is dragged at the size that it was
+picked up at, and a pinch starts from there.
 
 ## What's proved
 These hold after any sequence of calls. The claims are in floating.stet. Their terms are defined in
 rules.stet and spots.stet, which say where a home and the allowed spots are without using the
-package's geometry, and at the end of gesture.stet.
+package's geometry, and at the ends of floating.stet and gesture.stet.
 
 **Calls**
+- A touch rests until a `drag` leaves the slop or a `pinch` has a scale other than 1, and never again
+  in that gesture. A `drag` or `pinch` that leaves it resting changes nothing in any other item's
+  placement, held or not, and doesn't move the touched item. stillness.stet has the proof.
 - Only `release` after a drag that has left the slop, and `untuck` of a tucked item, change a home.
   So a tap or a pinch in place doesn't, however fast the fingers lift.
 - An item that's dragged and let go outside the slop gets a tucked home only at an edge that it was
   already over, and would be over at its unpinched size with its center in the same place. Only
-  `drag` and `pinch` take a held item over an edge.
+  `drag` and `pinch` take a held item over an edge, though a resting one isn't shown there until it
+  catches up with the finger.
 - A pinch alone never leads to a tucked home. `release` gives an item a new tucked home only at an
   edge that it was picked up from behind, or that a `drag` moved it toward.
 - A tucked item that's slid along the edge that it's shown behind, never straying more than the slop,
@@ -138,8 +152,8 @@ package's geometry, and at the end of gesture.stet.
 - Only `release` changes an item's zoom, and only after a pinch that changed the size that it was
   held at. Spreading the fingers never lowers it. So making room changes neither a home nor a zoom.
 - After `untuck`, a tucked or hidden item that isn't held is wholly in view. One that's dragged out
-  and let go outside the slop doesn't hide again at once. Neither hides until it has been left not
-  held and covering nothing.
+  and let go outside the slop doesn't hide again at once. Nor does one that was picked up in view, if
+  its release raises its zoom. None of them hides until it has been left not held and covering nothing.
 - A call about one item leaves every other's home, size, zoom and gesture alone, though their
   placements may move. An item is held from `drag` or `pinch` until its own `release`, `cancel` or
   `remove`, and `cancel` changes nothing else.
@@ -153,11 +167,14 @@ package's geometry, and at the end of gesture.stet.
   code.
 
 **An item that isn't held**
+
+Here an item that's under a resting touch can be in the way, and any other held item can't.
 - It's at its home, and lists nothing in `covers`, unless an area is there, or an item that was
-  added earlier is at its own clear home there. An item with no free spot may still overlap it.
+  added earlier is there and is at its own clear home, or was when a resting touch picked it up. An
+  item with no free spot may still overlap it.
 - It's in one of its allowed spots, and covers no area if any of those is free of areas. If it covers
   an area, then every allowed spot would cover one that ranks at least as high.
-- If two overlap, one of them lists the other in `covers`, and each allowed spot of that one has an
+- If two that aren't held overlap, one of them lists the other in `covers`, and each allowed spot of that one has an
   area or another item over it.
 - It shrinks or hides only if it may, its home isn't tucked, and each spot at its usual size has an
   area or another item over it. It hides only if that's true at every zoom that it may shrink to as
@@ -179,6 +196,8 @@ tries each pixel (tests/sessions.tests). They, and the examples in tests/, are a
 - That a pull past the slop brings a tucked item out, and that a drag over an edge counts as a push.
   It's proved that an item which counts as pushed does tuck if enough of it is hidden, which for a
   tucked one is all but its handle plus the slop.
+- That lifting a resting finger moves nothing, if nothing else has changed. Also that the others avoid
+  a resting item after something has, and that `untuck` doesn't move them until the finger lifts.
 - Just where a held item is, as it follows the finger, or its size or the screen changes.
 - The sizes that come from zooming, pinching and shrinking to fit. The proofs take those from the
   code, so they hold for an item at whatever size it's shown.
@@ -203,4 +222,5 @@ wide took 0.4 ms a frame among 20 areas, and 6 ms among 100.
 
 `placement(id)`, the first `drag` or `pinch` of a gesture, and `untuck` of an item that may hide, cost
 as much as `placements()`. While an item that may hide is staying out because the person brought it
-out, each call that changes the layout costs that much more, apart from the later moves of a gesture.
+out, each call that changes the layout costs that much more. Of a gesture's moves, that's only the
+first, and the one that ends its rest.
