@@ -87,8 +87,9 @@ pinch first has a scale other than 1. The item is `:held`, but it stays where it
 among the others, so a tap moves nothing. Once the touch stops resting, the item follows the finger,
 and the others ignore it for the rest of that gesture.
 
-If an area or the screen changes meanwhile, the item stays under the finger, and the others go by
-where it's shown.
+If an area or the screen changes meanwhile, the item stays under the finger. Items that would give way
+to it avoid it where it's shown, but one that it would give way to may move on top of it. The others
+may then move again when the finger lifts.
 
 ## Making room
 When an item's home isn't tucked and no spot is free at its usual size:
@@ -125,38 +126,40 @@ call has left it not held and covering nothing. A shrunken item is dragged at th
 picked up at, and a pinch starts from there.
 
 ## What's proved
-These hold after any sequence of calls. The claims are in floating.stet. Their terms are defined in
-rules.stet and spots.stet, which say where a home and the allowed spots are without using the
-package's geometry, and at the ends of floating.stet and gesture.stet.
+These hold after any sequence of calls. The claims are in floating.stet, and their terms are defined
+there and in rules.stet, spots.stet and gesture.stet.
 
-**Calls**
+**Touches and homes**
 - A touch rests until a `drag` leaves the slop or a `pinch` has a scale other than 1, and never again
-  in that gesture. A `drag` or `pinch` that leaves it resting changes nothing in any other item's
-  placement, held or not, and doesn't move the touched item. stillness.stet has the proof.
+  in that gesture. A `drag` or `pinch` that leaves it resting doesn't move the touched item, and
+  changes nothing in any other item's placement. stillness.stet has the proof.
 - Only `release` after a drag that has left the slop, and `untuck` of a tucked item, change a home.
   So a tap or a pinch in place doesn't, however fast the fingers lift.
-- An item that's dragged and let go outside the slop gets a tucked home only at an edge that it was
-  already over, and would be over at its unpinched size with its center in the same place. Only
-  `drag` and `pinch` take a held item over an edge, though a resting one isn't shown there until it
-  catches up with the finger.
-- A pinch alone never leads to a tucked home. `release` gives an item a new tucked home only at an
-  edge that it was picked up from behind, or that a `drag` moved it toward.
-- A tucked item that's slid along the edge that it's shown behind, never straying more than the slop,
-  stays tucked if it's let go at rest while it's still over that edge. That holds through
-  `set_screen` and `set_size`, but doesn't cover a gesture with a `pinch` or an `untuck` in it. In a
-  corner, it may end up tucked at the other edge. A hidden item gets a tucked home that way, unless
-  it's let go within the slop of where it began.
-- An item that's dragged and let go outside the slop gets a tucked home only if half of it would be
-  hidden once it has glided, leaving out drift. The one exception is a tucked or hidden item, at the
-  edge that it was picked up from behind.
 - Only `release` changes an item's zoom, and only after a pinch that changed the size that it was
   held at. Spreading the fingers never lowers it. So making room changes neither a home nor a zoom.
-- After `untuck`, a tucked or hidden item that isn't held is wholly in view. One that's dragged out
-  and let go outside the slop doesn't hide again at once. Nor does one that was picked up in view, if
-  its release raises its zoom. None of them hides until it has been left not held and covering nothing.
+
+**Tucking and coming out**
+
+Here a *drop* is the release of an item that has been dragged, with the finger outside the slop. That
+a `pinch` doesn't undo the drag before it is only tested.
+- A drop tucks an item only at an edge that it's already over, and would be over without its pinch.
+- A drop tucks an item only if half of it would be hidden once it has glided, leaving out drift. The
+  one exception is a tucked or hidden item, at the edge that it was picked up from behind.
+- An item gets a new tucked home only at an edge that it was picked up from behind, or that a `drag`
+  moved it toward. So a pinch, a rotation or a new shape never gives it one.
+- A tucked item that's slid along its edge, never straying more than the slop, stays tucked if it's
+  let go at rest while it's still over that edge. In a corner, it may tuck at the other edge. That
+  holds through `set_screen` and `set_size`, but not for a gesture with a `pinch` or an `untuck` in it.
+  A hidden item that's dropped that way gets a tucked home.
+- After `untuck`, a tucked or hidden item that isn't held is wholly in view.
+- An item counts as brought out after `untuck` of its handle, after a drop that pulls it out, or if it
+  was picked up in view and its release raises its zoom. It then doesn't hide until some call has left
+  it not held and covering nothing. That this outlasts the `remove` of another item is only tested.
+
+**Calls**
 - A call about one item leaves every other's home, size, zoom and gesture alone, though their
   placements may move. An item is held from `drag` or `pinch` until its own `release`, `cancel` or
-  `remove`, and `cancel` changes nothing else.
+  `remove`, and `cancel` leaves its home and zoom alone.
 - `keep_clear` leaves nothing of the area that it replaces, and `remove_area` removes just the one.
   No call changes the settings, or reorders the items.
 - `placement(id)` is that item's entry in `placements()`. What `item(id)` returns is always valid for
@@ -169,16 +172,17 @@ package's geometry, and at the ends of floating.stet and gesture.stet.
 **An item that isn't held**
 
 Here an item that's under a resting touch can be in the way, and any other held item can't.
-- It's at its home, and lists nothing in `covers`, unless an area is there, or an item that was
-  added earlier is there and is at its own clear home, or was when a resting touch picked it up. An
-  item with no free spot may still overlap it.
+- It's at its home, with nothing in `covers`, unless an area is there, or an item that was added
+  earlier is there and has a clear home of its own. One that a resting touch picked up from its clear
+  home still counts as that. Another item may overlap it if that one has no free spot, or is held.
 - It's in one of its allowed spots, and covers no area if any of those is free of areas. If it covers
   an area, then every allowed spot would cover one that ranks at least as high.
-- If two that aren't held overlap, one of them lists the other in `covers`, and each allowed spot of that one has an
-  area or another item over it.
-- It shrinks or hides only if it may, its home isn't tucked, and each spot at its usual size has an
-  area or another item over it. It hides only if that's true at every zoom that it may shrink to as
-  well. It never shrinks below `min_zoom`.
+- If two that aren't held overlap, one of them lists the other in `covers`, and each allowed spot of
+  that one has an area or another item over it.
+- It shrinks or hides to make room only if it may, its home isn't tucked, and each spot at its usual
+  size has an area or another item over it. It hides only if that's true at every zoom that it may
+  shrink to as well. Making room never takes it below `min_zoom`. But an item that's too large for the
+  screen is always scaled down to fit, whatever its `may_shrink` and `min_zoom`.
 - If it's away from home, shrunk or hidden, it has at least one reason. Each reason names something
   that is over its home, and every area that's there is named.
 - A parked item is wholly on the screen. A tucked one shows a handle along all of one side. That's
@@ -196,15 +200,16 @@ tries each pixel (tests/sessions.tests). They, and the examples in tests/, are a
 - That a pull past the slop brings a tucked item out, and that a drag over an edge counts as a push.
   It's proved that an item which counts as pushed does tuck if enough of it is hidden, which for a
   tucked one is all but its handle plus the slop.
-- That lifting a resting finger moves nothing, if nothing else has changed. Also that the others avoid
-  a resting item after something has, and that `untuck` doesn't move them until the finger lifts.
+- That lifting a resting finger moves nothing, if nothing else has changed. Also which items avoid a
+  resting one after something has, and that `untuck` doesn't move them until the finger lifts.
 - Just where a held item is, as it follows the finger, or its size or the screen changes.
 - The sizes that come from zooming, pinching and shrinking to fit. The proofs take those from the
   code, so they hold for an item at whatever size it's shown.
 - That a shrunken item has the largest size that's free, and that it doesn't make room for an item
   that's placed after it.
-- Whether an item hides when its handle would cover the same highest rank, and that one which was
-  brought out may hide again once it has covered nothing.
+- Whether an item hides when its handle would cover the same highest rank.
+- That no other release or tap counts as bringing an item out, and that one which was brought out may
+  hide again once it has covered nothing.
 - That the temporary spot covers the fewest pixels and is otherwise the nearest, and the margin
   that's left around it. Also which of two displaced items has first choice.
 - The order of the reasons and of `covers`, that no item is missing from the reasons, and that none
