@@ -1,12 +1,7 @@
 # Notes
 
 ## Open questions
-- If something else changes while a touch is resting, should the others go where they'd be with no
-  touch? For now they go by where the touched item really is. Saving the spot that it would move to
-  could keep another item from an empty home, against rules 2 and 6. So if a keyboard comes or goes
-  under a resting finger, others may move again when the finger lifts and the item moves.
-- Should a held item's `covers` list an item that another touch is resting on? For now it does, so
-  that the second touch changes nothing that the first item reports.
+None.
 
 ## Rules that must always hold
 1. Only my own gesture changes my window's home.
@@ -45,9 +40,11 @@ ends outside the slop.
   took that place first. One that only moves there after the item has left isn't a reason.
 - Other items ignore a held one once its touch has stopped resting, so one that was waiting for its
   place moves in. A held item's `covers` lists all that it's over, apart from items that are ignored.
+  So it lists an item that another touch is resting on.
 - An item tucks if it's over the edge when it's let go, and at least half of it would be once it has
   glided. A throw never tucks it at an edge that it hadn't reached, and the outward drift of a throw
-  along an edge doesn't count. An item that's wholly on the screen when it's let go never tucks.
+  along an edge doesn't count. An item that's wholly on the screen when it's let go never tucks,
+  but a drag that's put back leaves a tucked or hidden item so, even if it was wholly in view.
 - An item whose home is tucked needs a real pull to come out from the edge that it was shown behind
   when it was picked up, which may not be its home's edge. It also stays there if, once it has glided,
   no more of it would show than its handle plus the slop. A glide that goes on past full view counts
@@ -78,11 +75,14 @@ ends outside the slop.
 - A touch is resting from when it picks an item up until the finger first leaves the slop, or a pinch
   first has a scale other than 1, even one that can't resize the item. It never rests again.
 - The item is reported as held, and stays where it was picked up without following the finger. A
-  rotation or a new shape carries it over like any held item, from where the finger has come to.
+  rotation or a new shape carries it over like any held item, from where the finger has come to. So it
+  keeps its place in proportion, and doesn't stay under the finger.
 - It keeps its place among the others, so their frames, forms, status, reasons and covers don't change.
 - It keeps its turn too, whatever else changes. If it was at its clear home when it was picked up, it's
   placed with the items that are, and otherwise with the displaced ones. Those that are placed after
   it avoid it where it's shown.
+- If something else changes meanwhile, the others go by where the touched item really is, and not by
+  where it would be with no touch. So they may move again when the finger lifts.
 
 ### Making room
 - An item shrinks or hides only if it may, its home isn't tucked, and none of its usual spots is

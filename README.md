@@ -79,17 +79,20 @@ An item **tucks** if it's over an edge when it's let go, and at least half of it
 it has glided. Growing isn't pushing, so it has to be over that edge without the gesture's pinch too.
 A tucked item needs a real pull to **come out**. At the edge that it was shown behind, it also stays
 if no more than its handle plus the `slop` would show, and a flick along that edge may drift inward.
+A drag that's put back leaves a tucked or hidden item so, even if it was wholly in view.
 NOTES.md has the exact rules.
 
 ## A resting touch
 A touch is **resting** from when it picks an item up until the finger first leaves the `slop`, or a
 pinch first has a scale other than 1. The item is `:held`, but it stays where it is and keeps its place
 among the others, so a tap moves nothing. Once the touch stops resting, the item follows the finger,
-and the others ignore it for the rest of that gesture.
+and the others ignore it for the rest of that gesture. Until then, another held item that's over it
+lists it in `covers`.
 
-If an area or the screen changes meanwhile, the item stays under the finger. Items that would give way
-to it avoid it where it's shown, but one that it would give way to may move on top of it. The others
-may then move again when the finger lifts.
+If an area changes meanwhile, the item stays where it is. If the screen changes, it keeps its place in
+proportion, and doesn't stay under the finger. The others go by where it really is. Those that would
+give way to it avoid it there, but one that it would give way to may move on top of it. They may then
+move again when the finger lifts.
 
 ## Making room
 When an item's home isn't tucked and no spot is free at its usual size:

@@ -178,6 +178,19 @@ test "a button that a rotation brings wholly into view isn't hidden again" {
   expect not after(layout, Vector(-8, 100)).0
 }
 
+test "a drag that's put back leaves a tucked or hidden video so, even if it was wholly in view" {
+  tucked = Item { ..video, home: :tucked(:right, halfway) }
+  item = each(tucked, Item { ..video, may_hide: true })
+  var layout = showing(item)
+  layout.keep_clear("sheet", Rect(0, 0, 800, 800))
+  layout.drag("it", Vector(-300, 0))
+  layout.set_screen(landscape)
+  layout.drag("it", Vector(0, 0))
+  expect layout.placement("it").visible == layout.placement("it").frame
+  layout.release("it")
+  expect layout.placement("it").is_tucked and layout.item("it") == item
+}
+
 test "a rotation or a new shape doesn't turn a pinch into a push" {
   var layout = showing(Item { ..video, max_zoom: 4.0 }, landscape)
   layout.pinch("it", 4.0)

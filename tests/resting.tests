@@ -139,6 +139,16 @@ test "an item stays under a resting finger when the keyboard comes, and the othe
   mute = layout.placement("mute")
   expect mute.frame == Rect(336, 436, 48, 48)
   expect mute.status == :displaced([:area("keyboard"), :item("video")])
+
+  layout.release("video")
+  expect layout.placement("mute").frame == Rect(336, 330, 48, 48)
+}
+
+test "a resting item keeps its place in proportion when the screen changes" {
+  var layout = call_with_button()
+  layout.touch("video")
+  layout.set_screen(Rect(0, 0, 400, 1600))
+  expect layout.placement("video").frame == Rect(224, 1433, 160, 90)
 }
 
 test "a resting item doesn't keep another from a home that it isn't over" {
