@@ -1,6 +1,6 @@
 // An item that may shrink and hide, on a phone that's held sideways.
 import floating { Dimensions, Fraction, Item, Layout, Rect, Vector }
-import ./phone { landscape, move_field, rigid, typing_sideways }
+import ./phone { landscape, move_field, portrait, rigid, typing_sideways }
 
 const flexible = Item { ..rigid, may_shrink: true, may_hide: true }
 
@@ -138,6 +138,53 @@ test "a pinch that shows no change leaves a shrunken item's zoom alone" {
   layout.pinch("call", scale)
   layout.release("call")
   expect layout.item("call") == flexible
+}
+
+fn beside_panel() -> Layout {
+  var layout = Layout(landscape)
+  layout.keep_clear("panel", Rect(0, 0, 684, 400))
+  layout.add("call", Item { ..rigid, may_shrink: true })
+  layout
+}
+
+test "a pinch that takes no more than the slop off a shrunken video leaves its zoom alone" {
+  (scale, width, height) = each((0.99, 99, 56), (0.92, 92, 52))
+  var layout = beside_panel()
+  layout.pinch("call", scale)
+  held = layout.placement("call").frame
+  expect held.width == width and held.height == height
+
+  layout.release("call")
+  expect layout.placement("call").frame == Rect(684, 328, 100, 56) and layout.zoom() == 1.0
+  layout.remove_area("panel")
+  expect layout.placement("call").frame == Rect(624, 294, 160, 90)
+}
+
+test "nor does a video that's too large for the screen lose its zoom that way" {
+  var layout = Layout(portrait)
+  layout.add("call", Item { size: Dimensions(1280, 720), min_zoom: 0.25, max_zoom: 2.0 })
+  expect layout.placement("call").frame == Rect(16, 577, 368, 207)
+  layout.pinch("call", 0.99)
+  layout.release("call")
+  layout.set_screen(landscape)
+  expect layout.placement("call").frame == Rect(130, 16, 654, 368) and layout.zoom() == 1.0
+}
+
+test "a pinch that takes more than the slop off a shrunken video lowers its zoom" {
+  var layout = beside_panel()
+  layout.pinch("call", 0.91)
+  layout.release("call")
+  layout.remove_area("panel")
+  expect layout.placement("call").frame == Rect(693, 333, 91, 51)
+  expect (layout.zoom() - 0.56875).abs() < 1e-9
+}
+
+test "a slight pinch lowers the zoom of a video that's shown at its zoom" {
+  var layout = beside_panel()
+  layout.remove_area("panel")
+  layout.pinch("call", 0.99)
+  layout.release("call")
+  expect layout.placement("call").frame == Rect(626, 295, 158, 89) and layout.zoom() == 0.99
 }
 
 test "a video that's millions of pixels wide shrinks to the pixel" {
