@@ -491,6 +491,14 @@ pub fn Layout.release(edit self, id: Str, velocity: Vector = Vector(0, 0)) fails
       and (hold.scale < 1.0 or (hold.scale > 1.0 and now.zoom > was.zoom))
   }
 
+  // An item that's shown smaller than its zoom loses that zoom only to a pinch that's plainly meant.
+  claim if (old @holds).get(id) is some(hold)
+      and (old @items).get(id) is some(was)
+      and (hold.form is :shrunk(_) or @screen.fitted_zoom(was, was.zoom) < was.zoom)
+      and @items[id].zoom < was.zoom {
+    rules.is_plainly_smaller(@screen, hold.frame(@screen, was), hold.unpinched_size(@screen, was))
+  }
+
   claim @leaves_others_alone(old self, id)
 
   item = @item(id) else fail :unknown_item(id)

@@ -290,6 +290,11 @@ pub spec fn is_within_slop(screen: Screen, translation: Vector) -> Bool {
   -slop <= translation.x <= slop and -slop <= translation.y <= slop
 }
 
+// Whether a frame's longer side is more than the slop shorter than this size's.
+pub spec fn is_plainly_smaller(screen: Screen, frame: Rect, size: Dimensions) -> Bool {
+  max(frame.width, frame.height) + screen.settings.slop < max(size.width, size.height)
+}
+
 // Whether some of a frame is past one of the screen's edges.
 pub spec fn is_over(screen: Screen, edge: Edge, frame: Rect) -> Bool {
   match edge {

@@ -121,7 +121,12 @@ pub fn released(model: Model, held: Item, grip: Grip, velocity: Vector) -> Item 
   item = Item { ..shown, home: new_home(model, held, grip, velocity) else held.home }
   is_resized = model.size(item) != model.size(picked_up(held, grip))
   is_lowered_by_spreading = grip.scale > 1.0 and item.zoom < held.zoom
-  if is_resized and not is_lowered_by_spreading { item } else { Item { ..item, zoom: held.zoom } }
+  is_shown_small = grip.small_zoom is not none or held.zoom > model.largest_zoom(held)
+  (before, after) = (model.size(picked_up(held, grip)), model.size(item))
+  taken_off = max(before.width, before.height) - max(after.width, after.height)
+  is_slight = is_shown_small and grip.scale < 1.0 and taken_off <= model.settings.slop
+  has_new_zoom = is_resized and not is_lowered_by_spreading and not is_slight
+  if has_new_zoom { item } else { Item { ..item, zoom: held.zoom } }
 }
 
 // Whether letting go brings a tucked or hidden item out.
