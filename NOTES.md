@@ -60,7 +60,7 @@ ends outside the slop.
   drag that's let go within the slop of where it began, unless it's thrown on from there.
 - An item that's dropped on a protected area has its home there, and waits nearby until that clears.
 - An item that's too large for the screen shrinks in proportion, until there's room again. A pinch
-  that changes its size meanwhile sets a new zoom, starting from the size that's shown.
+  meanwhile starts from the size that's shown.
 - The margin is never more than a quarter of the screen's shorter side.
 - If the screen or the item's size changes during a gesture, the item stays held, at the same place
   in proportion. But it's moved in from an edge if more of it would be hidden there than before.
@@ -111,3 +111,6 @@ ends outside the slop.
   a new shape. A pinch starts from that zoom, and a drop is judged at the size that's shown.
 - Only a pinch that changes the size that's shown sets a new zoom, and spreading the fingers never
   lowers an item's zoom.
+- If an item is shown smaller than its zoom, because it has shrunk or is too large for the screen, a
+  pinch lowers its zoom only if it takes more than the slop off the longer side that it would have
+  without the pinch. While it's held, it follows any pinch.

@@ -126,7 +126,8 @@ The person has the last word. `untuck` brings a hidden item out and leaves its h
 treats it like any tucked item. An item that was picked up in view also counts as brought out if its
 release raises its zoom. Once it's been brought out, it may still shrink, but doesn't hide until some
 call has left it not held and covering nothing. A shrunken item is dragged at the size that it was
-picked up at, and a pinch starts from there.
+picked up at, and a pinch starts from there. That lowers its zoom only if it takes more than the `slop`
+off its longer side, and the same goes for an item that's too large for the screen.
 
 ## What's proved
 These hold after any sequence of calls. The claims are in floating.stet, and their terms are defined

@@ -491,7 +491,8 @@ pub fn Layout.release(edit self, id: Str, velocity: Vector = Vector(0, 0)) fails
       and (hold.scale < 1.0 or (hold.scale > 1.0 and now.zoom > was.zoom))
   }
 
-  // An item that's shown smaller than its zoom loses that zoom only to a pinch that's plainly meant.
+  // An item that's shown smaller than its zoom loses that zoom only to a pinch that's plainly
+  // meant.
   claim if (old @holds).get(id) is some(hold)
       and (old @items).get(id) is some(was)
       and (hold.form is :shrunk(_) or @screen.fitted_zoom(was, was.zoom) < was.zoom)

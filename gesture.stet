@@ -143,15 +143,21 @@ fn Hold.pinched(self, screen: Screen, item: Item) -> Item {
 }
 
 // The zoom that the item is left with. One that was shown smaller than its zoom keeps the zoom that
-// it will grow back to, unless it's pinched visibly smaller or spread past that.
+// it will grow back to, unless it's pinched smaller by more than the slop, or spread past that.
 fn Hold.final_zoom(self, screen: Screen, item: Item) -> F64 {
   proved require item.is_valid()
 
   claim item.min_zoom <= result <= item.max_zoom and result.is_finite()
 
   pinched = @pinched(screen, item)
-  if screen.size_of(pinched) == @unpinched_size(screen, item) { return item.zoom }
-  if @scale > 1.0 { max(pinched.zoom, item.zoom) } else { pinched.zoom }
+  size = screen.size_of(pinched)
+  unpinched = @unpinched_size(screen, item)
+  if size == unpinched { return item.zoom }
+  if @scale > 1.0 { return max(pinched.zoom, item.zoom) }
+
+  is_shown_small = @form is :shrunk(_) or screen.fitted_zoom(item, item.zoom) < item.zoom
+  is_slight = unpinched.longer_side() - size.longer_side() <= screen.settings.slop
+  if is_shown_small and is_slight { item.zoom } else { pinched.zoom }
 }
 
 // Keeps the item at the same place in proportion when the screen or its own size has changed, but
