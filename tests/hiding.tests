@@ -148,6 +148,26 @@ test "an item stays out if the way clears only while it's held" {
   expect not layout.placement("call").is_tucked
 }
 
+test "an item that was brought out stays so while another is nudged, until it has covered nothing" {
+  menu = Rect(600, 0, 200, 210)
+  var layout = Layout(landscape)
+  layout.keep_clear("panel", Rect(0, 0, 600, 400))
+  layout.keep_clear("menu", menu)
+  for id in ["first", "second"] { layout.add(id, shy) }
+  expect layout.placement("second").frame == Rect(776, 210, 160, 90)
+  layout.untuck("second")
+  expect layout.placement("second").visible == Rect(600, 210, 160, 90)
+
+  layout.drag("first", Vector(-9, 0))
+  if each(true, false) { layout.cancel("first") } else { layout.release("first") }
+  expect layout.placement("second").visible == Rect(600, 210, 160, 90)
+
+  layout.remove_area("menu")
+  layout.keep_clear("menu", menu)
+  second = layout.placement("second")
+  expect second.frame == Rect(776, 210, 160, 90) and second.form == :hidden
+}
+
 test "the options are saved with an item, and having been brought out isn't" {
   var layout = typing_sideways(shy)
   layout.untuck("call")
