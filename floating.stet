@@ -116,7 +116,8 @@ pub type Layout {
       if (old @holds).get(id) is some(was) { hold.form == was.form }
     }
   }
-  // Only the person brings an item out, and it stays out until it has covered nothing.
+  // Only the person brings an item out, and it stays out until it has covered nothing while no item
+  // was held.
   claim every pub method except [release, untuck] {
     every id in @brought_out { (old @brought_out).has(id) }
   }
@@ -276,6 +277,9 @@ pub fn Layout.remove(edit self, id: Str) fails Problem {
   claim succeeds == (old @items).has(id)
   claim @items.keys() == (old @items).keys().filter(other => other != id)
   claim @leaves_others_alone(old self, id)
+  claim every other in old @brought_out {
+    other == id or @brought_out.has(other) or (old self).is_clear(other)
+  }
 
   if not @items.has(id) { fail :unknown_item(id) }
   @let_clear_items_hide_again()
@@ -744,8 +748,8 @@ spec fn Layout.places_others_as(self, before: Layout, id: Str) -> Bool {
 }
 
 spec fn Layout.is_clear(self, id: Str) -> Bool {
-  any placement in @placements() {
-    placement.id == id and placement.status is not :held and placement.covers.size == 0
+  @holds.is_empty() and any placement in @placements() {
+    placement.id == id and placement.covers.size == 0
   }
 }
 

@@ -96,7 +96,7 @@ fn Session.follow(edit self, step: Step, before: Layout) {
 
   // The model can't place items on a huge screen, so this asks the layout what they cover.
   for placement in @layout.placements() {
-    if placement.status is not :held and placement.covers.is_empty() {
+    if @grips.is_empty() and placement.covers.is_empty() {
       _ = @model.brought_out.swap_remove(placement.id)
     }
   }
@@ -434,6 +434,27 @@ test "an item that's in view never hides as a pinch that raised its zoom is let 
   }
 
   expect kept_out > 50
+}
+
+test "picking an item up and letting it go never hides another that's been brought out" {
+  var rng = random.new(8), watched = 0
+  for _ in 0..2000 {
+    var session = crowded_session(edit rng)
+    for name in Name.all { session.play(:cancel(name)) }
+    for name in session.free_names() { session.play(:untuck(name)) }
+    for name in session.free_names() {
+      out = session.model.brought_out.keys().filter(id => id != name.name)
+      ending: Step = if rng.below(2) == 0 { :cancel(name) } else { :release(name, Vector(0, 0)) }
+      for step in [Step.drag(name, Vector(rng.below(17) - 8, rng.below(17) - 8)), ending] {
+        session.play(step)
+        for id in out { expect session.layout.placement(id).form is not :hidden }
+      }
+
+      watched += out.size
+    }
+  }
+
+  expect watched > 300
 }
 
 test "no numbers that a caller can pass lose an item or cause a panic" (
