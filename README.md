@@ -125,9 +125,11 @@ test "a call makes room" {
 The person has the last word. `untuck` brings a hidden item out and leaves its home alone, and a drag
 treats it like any tucked item. An item that was picked up in view also counts as brought out if its
 release raises its zoom. Once it's been brought out, it may still shrink, but doesn't hide until some
-call has left it not held and covering nothing. A shrunken item is dragged at the size that it was
-picked up at, and a pinch starts from there. That lowers its zoom only if it takes more than the `slop`
-off its longer side, and the same goes for an item that's too large for the screen.
+call has left it covering nothing while no item is held, even by a resting touch.
+
+A shrunken item is dragged at the size that it was picked up at, and a pinch starts from there. That
+lowers its zoom only if it takes more than the `slop` off its longer side, and the same goes for an
+item that's too large for the screen.
 
 ## What's proved
 These hold after any sequence of calls. The claims are in floating.stet, and their terms are defined
@@ -158,7 +160,7 @@ a `pinch` doesn't undo the drag before it is only tested.
 - After `untuck`, a tucked or hidden item that isn't held is wholly in view.
 - An item counts as brought out after `untuck` of its handle, after a drop that pulls it out, or if it
   was picked up in view and its release raises its zoom. It then doesn't hide until some call has left
-  it not held and covering nothing. That this outlasts the `remove` of another item is only tested.
+  it covering nothing while no item is held.
 
 **Calls**
 - A call about one item leaves every other's home, size, zoom and gesture alone, though their
@@ -231,5 +233,4 @@ wide took 0.4 ms a frame among 20 areas, and 6 ms among 100.
 
 `placement(id)`, the first `drag` or `pinch` of a gesture, and `untuck` of an item that may hide, cost
 as much as `placements()`. While an item that may hide is staying out because the person brought it
-out, each call that changes the layout costs that much more. Of a gesture's moves, that's only the
-first, and the one that ends its rest.
+out, each call that changes the layout costs that much more, unless an item is already held.

@@ -507,7 +507,6 @@ pub fn Layout.release(edit self, id: Str, velocity: Vector = Vector(0, 0)) fails
   claim @leaves_others_alone(old self, id)
 
   item = @item(id) else fail :unknown_item(id)
-  @let_clear_items_hide_again()
   hold = @holds.swap_remove(id) else return
   released = hold.released(@screen, item, velocity)
   is_pulled_out = hold.is_tucked(item)
@@ -525,7 +524,6 @@ pub fn Layout.cancel(edit self, id: Str) fails Problem {
   claim @leaves_others_alone(old self, id)
 
   if not @items.has(id) { fail :unknown_item(id) }
-  @let_clear_items_hide_again()
   _ = @holds.swap_remove(id)
 }
 
@@ -583,22 +581,20 @@ fn Layout.is_hiding(self, id: Str) -> Bool fails Problem {
   @item(id) is some(item) and item.may_hide and @placement(id).form is :hidden
 }
 
-// An item stays out until a call leaves it not held and covering nothing. It has no need to hide
-// just then, so that's noted by the next call, before it changes anything that could move an item.
+// An item stays out until a call leaves it covering nothing while no item is held. It has no need
+// to hide just then, so that's noted by the next call, before it changes anything that could move
+// one.
 fn Layout.let_clear_items_hide_again(edit self) {
   claim identical(self, Layout { ..old self, brought_out: @brought_out })
   claim every id in @brought_out { (old @brought_out).has(id) }
   claim every id in old @brought_out { @brought_out.has(id) or (old self).is_clear(id) }
 
-  if @brought_out.all(id => @holds.has(id)) { return }
+  if @brought_out.is_empty() or not @holds.is_empty() { return }
   for placement in @placements() {
-    if placement.status is not :held and placement.covers.is_empty() {
-      _ = @brought_out.swap_remove(placement.id)
-    }
+    if placement.covers.is_empty() { _ = @brought_out.swap_remove(placement.id) }
   }
 }
 
-// Only the start of a gesture and the end of its rest can change what an item that's out covers.
 fn Layout.set_hold(edit self, id: Str, take hold: Hold) {
   proved require @items.has(id), hold.rest is none or hold.scale == 1.0
 
@@ -609,8 +605,7 @@ fn Layout.set_hold(edit self, id: Str, take hold: Hold) {
   claim if (old self).leaves_in_place(id, old hold) { @places_others_as(old self, id) }
 
   spec before = self
-  is_under_way = @holds.get(id) is some(was) and was.rest == hold.rest
-  if not is_under_way { @let_clear_items_hide_again() }
+  @let_clear_items_hide_again()
   @holds[id] = hold
   proof if before.leaves_in_place(id, @holds[id]) { rests_quietly(before, self, id) }
 }
@@ -748,9 +743,8 @@ spec fn Layout.places_others_as(self, before: Layout, id: Str) -> Bool {
 }
 
 spec fn Layout.is_clear(self, id: Str) -> Bool {
-  @holds.is_empty() and any placement in @placements() {
-    placement.id == id and placement.covers.size == 0
-  }
+  @holds.is_empty()
+    and any placement in @placements() { placement.id == id and placement.covers.size == 0 }
 }
 
 spec fn Layout.is_dragged(self, id: Str) -> Bool {

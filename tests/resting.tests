@@ -167,7 +167,7 @@ test "a button doesn't slide under a resting finger when an area reaches the vid
   expect layout.placement("mute").frame == above_video
 }
 
-test "an item that was brought out may hide again if it covered nothing while a touch rested" {
+test "an item that was brought out stays so if it covered nothing only while a touch rested" {
   var layout = Layout(landscape)
   layout.keep_clear("page", Rect(0, 0, 800, 290))
   layout.keep_clear("list", Rect(0, 0, 730, 400))
@@ -188,5 +188,6 @@ test "an item that was brought out may hide again if it covered nothing while a 
 
   // The film then goes home, which leaves the call no free spot.
   if each(true, false) { layout.drag("mute", Vector(0, -9)) } else { layout.pinch("mute", 1.1) }
-  expect layout.placement("call").form == :hidden
+  call = layout.placement("call")
+  expect call.visible == call.frame and not call.covers.is_empty()
 }
