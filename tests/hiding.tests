@@ -247,3 +247,47 @@ test "a pinch that doesn't raise an item's zoom doesn't keep it from hiding" {
   if is_canceled { layout.cancel("call") } else { layout.release("call") }
   expect layout.placement("call").form == :hidden
 }
+
+const banner = Rect(0, 70, 800, 210)
+
+// The only free spot is the corner, which the button takes as soon as the video's home is
+// elsewhere.
+fn video_with_button() -> Layout {
+  var layout = Layout(landscape)
+  layout.keep_clear("panel", Rect(0, 0, 610, 400))
+  layout.keep_clear("banner", banner)
+  layout.add("call", shy)
+  layout.add("mute", Item { size: Dimensions(48, 48) })
+  layout
+}
+
+test "a video that's dropped or thrown to a parked home stays in view, until it has covered nothing" {
+  (translation, velocity) = each((Vector(0, -270), Vector(0, 0)), (Vector(0, 0), Vector(0, -2000)))
+  var layout = video_with_button()
+  layout.drag("call", Vector(0, -9))
+  layout.drag("call", translation)
+  layout.release("call", velocity)
+  expect layout.item("call")?.home == :corner(:top_right)
+  call = layout.placement("call")
+  expect call.visible == Rect(610, 280, 160, 90) and call.covers == [:item("mute")]
+
+  layout.remove_area("banner")
+  layout.keep_clear("banner", banner)
+  expect layout.placement("call").frame == Rect(776, 280, 160, 90)
+  expect layout.placement("call").form == :hidden
+}
+
+test "a drop at the home that an item had brings it out, and a tap, a put-back or a cancel doesn't" {
+  (path, is_canceled, stays) = each(
+    ([0, 200], false, true),
+    ([0, 8], false, false),
+    ([200, 8], false, false),
+    ([0, 200], true, false),
+  )
+  var layout = typing_sideways(shy)
+  layout.remove_area("field")
+  for down in path { layout.drag("call", Vector(0, down)) }
+  move_field(edit layout, 130)
+  if is_canceled { layout.cancel("call") } else { layout.release("call") }
+  expect layout.item("call") == shy and layout.placement("call").is_tucked != stays
+}
