@@ -460,13 +460,12 @@ pub fn Layout.release(edit self, id: Str, velocity: Vector = Vector(0, 0)) fails
     }
   }
 
-  // An item that's pulled out doesn't hide again at once.
+  // An item never hides itself as it's parked.
   claim if (old @holds).get(id) is some(hold)
-      and (old @items).get(id) is some(was)
-      and hold.counts_as_tucked(was)
       and hold.is_dragged
-      and not rules.is_within_slop(@screen, hold.translation) {
-    @items[id].home is :tucked(_, _) or not was.may_hide or @brought_out.has(id)
+      and rules.is_drop_or_throw(@screen, hold.translation, velocity)
+      and @items[id].home is not :tucked(_, _) {
+    not @placement(id).is_tucked and (not @items[id].may_hide or @brought_out.has(id))
   }
 
   // Nor does one that was picked up in view, and is left with a higher zoom.

@@ -285,6 +285,13 @@ pub spec fn is_put_back(screen: Screen, translation: Vector, velocity: Vector) -
   is_within_slop(screen, translation) and velocity.x == 0 and velocity.y == 0
 }
 
+// A drag that's let go outside the slop, or that would glide out of it.
+pub spec fn is_drop_or_throw(screen: Screen, translation: Vector, velocity: Vector) -> Bool {
+  x = translation.x + glide(screen, velocity.x)
+  y = translation.y + glide(screen, velocity.y)
+  not is_within_slop(screen, translation) or max(max(x, -x), max(y, -y)) > screen.settings.slop
+}
+
 pub spec fn is_within_slop(screen: Screen, translation: Vector) -> Bool {
   slop = screen.settings.slop
   -slop <= translation.x <= slop and -slop <= translation.y <= slop

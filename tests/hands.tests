@@ -129,10 +129,9 @@ pub fn released(model: Model, held: Item, grip: Grip, velocity: Vector) -> Item 
   if has_new_zoom { item } else { Item { ..item, zoom: held.zoom } }
 }
 
-// Whether letting go brings a tucked or hidden item out.
-pub fn is_pulled_out(model: Model, held: Item, grip: Grip, velocity: Vector) -> Bool {
-  (held.home is :tucked(_, _) or grip.is_hidden)
-    and new_home(model, held, grip, velocity) is some(:corner(_) | :edge(_, _))
+// Whether letting go is a drop or a throw that gives the item a parked home.
+pub fn is_parked(model: Model, held: Item, grip: Grip, velocity: Vector) -> Bool {
+  new_home(model, held, grip, velocity) is some(:corner(_) | :edge(_, _))
 }
 
 // Whether letting go raises the zoom of an item that was picked up in view.

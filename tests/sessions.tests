@@ -76,7 +76,7 @@ fn Session.follow(edit self, step: Step, before: Layout) {
       @grips[id.name] = Grip { ..grip, scale, has_pinched: grip.has_pinched or scale != 1.0 }
     }
     :release(id, velocity) => if @grips.swap_remove(id.name) is some(grip) {
-      if hands.is_pulled_out(@model, @model.items[id.name], grip, velocity)
+      if hands.is_parked(@model, @model.items[id.name], grip, velocity)
           or hands.is_spread(@model, @model.items[id.name], grip, velocity) {
         @model.brought_out.add(id.name)
       }
