@@ -20,6 +20,7 @@ None.
 12. Merely resting my finger on one window never moves another.
 13. A window that's in view never hides itself as I let go of a pinch that raised its zoom.
 14. While a window counts as brought out, picking another up and letting it go never hides it.
+15. A window never hides itself as I park it.
 
 Rules 2 to 4, 6 and 9 are about an item that no finger is holding. In rules 3 and 4, its allowed
 spots include the smaller and hidden ones that it may use. Rule 7 covers a hidden item once the slide
@@ -103,11 +104,13 @@ ends outside the slop.
 - For a drag, a hidden item is like one whose home is tucked. If the drag leaves it tucked, that
   becomes its home. A drag that's put back or canceled doesn't bring it out, but it comes into view
   if room has come meanwhile.
+- Any drop or throw that gives an item a parked home brings it out, even if that's the home it had. A
+  tap, a cancel or a drag that's put back doesn't, apart from a tap on a handle.
 - An item also counts as brought out if it was neither tucked nor hidden when it was picked up, and
-  its release raises its zoom. It may still shrink.
-- An item that has been brought out, by that or by a tap or a drag from hiding or from a tucked home,
-  doesn't hide until some call has left it covering nothing while no item at all is held. A resting
-  touch counts as holding. That state isn't part of `item(id)`.
+  its release raises its zoom.
+- An item that has been brought out may still shrink. It doesn't hide until some call has left it
+  covering nothing while no item at all is held. A resting touch counts as holding. That state isn't
+  part of `item(id)`.
 - A shrunken item keeps the zoom that it was picked up at while it's held, even through a rotation or
   a new shape. A pinch starts from that zoom, and a drop is judged at the size that's shown.
 - Only a pinch that changes the size that's shown sets a new zoom, and spreading the fingers never

@@ -123,9 +123,10 @@ test "a call makes room" {
 ```
 
 The person has the last word. `untuck` brings a hidden item out and leaves its home alone, and a drag
-treats it like any tucked item. An item that was picked up in view also counts as brought out if its
-release raises its zoom. Once it's been brought out, it may still shrink, but doesn't hide until some
-call has left it covering nothing while no item is held, even by a resting touch.
+treats it like any tucked item. An item also counts as brought out after any drop or throw that gives it
+a parked home, even the one that it had, or if it was picked up in view and its release raises its
+zoom. Once it's been brought out, it may still shrink, but doesn't hide until some call has left it
+covering nothing while no item is held. A resting touch counts as holding.
 
 A shrunken item is dragged at the size that it was picked up at, and a pinch starts from there. That
 lowers its zoom only if it takes more than the `slop` off its longer side, and the same goes for an

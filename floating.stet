@@ -508,11 +508,9 @@ pub fn Layout.release(edit self, id: Str, velocity: Vector = Vector(0, 0)) fails
   item = @item(id) else fail :unknown_item(id)
   hold = @holds.swap_remove(id) else return
   released = hold.released(@screen, item, velocity)
-  is_pulled_out = hold.is_tucked(item)
-    and hold.picks_a_home(@screen, velocity)
-    and released.home is not :tucked(_, _)
+  is_parked = hold.picks_a_home(@screen, velocity) and released.home is not :tucked(_, _)
   is_spread = not hold.is_tucked(item) and released.zoom > item.zoom
-  if (is_pulled_out or is_spread) and item.may_hide { @brought_out.add(id) }
+  if (is_parked or is_spread) and item.may_hide { @brought_out.add(id) }
   @items[id] = released
 }
 
