@@ -1,6 +1,7 @@
 // A held item, while the screen or its own size changes in many small steps. These use the default
 // settings.
-import floating { Dimensions, Fraction, Item, Layout, Rect, Vector }
+import floating { Corner, Dimensions, Fraction, Item, Layout, Rect, Vector }
+import random
 import ./phone { portrait, rigid }
 
 fn holding(item: Item, translation: Vector, bounds: Rect = portrait) -> Layout {
@@ -55,4 +56,134 @@ test "a held video that grows smoothly has the same share of it hidden" {
   layout.release("it", Vector(400, 0))
   expect layout.item("it")?.home == :corner(:bottom_right)
   expect layout.frame() == Rect(64, 694, 320, 90)
+}
+
+fn between(edit rng: random.Rng, low: Int, high: Int) -> Int { low + rng.below(high - low + 1) }
+
+fn any_size(edit rng: random.Rng, low: Int, high: Int) -> Dimensions {
+  Dimensions(between(edit rng, low, high), between(edit rng, low, high))
+}
+
+// Sizes that only grow, or only shrink. The sides take turns, in steps that are mostly small.
+fn one_way_sizes(edit rng: random.Rng) -> List<Dimensions> {
+  var size = any_size(edit rng, 1, 500), sizes = List<Dimensions>()
+  for _ in 0..6 {
+    (across, down) = [(1, 0), (0, 1), (1, 1), (2, 1), (9, 0), (0, 9)][rng.below(6)]
+    for _ in 0..=rng.below(60) {
+      sizes.push(size)
+      size = Dimensions(size.width + across, size.height + down)
+    }
+  }
+
+  if rng.below(2) == 0 { sizes } else { sizes.reversed() }
+}
+
+// An item that's held anywhere. It may be resting, pinched, over an edge or too large for the
+// screen.
+fn any_hold(edit rng: random.Rng, size: Dimensions, screen: Dimensions) -> Layout {
+  item = Item { ..rigid, size, home: :corner(Corner.all[rng.below(4)]) }
+  far = [8, 100, 600][rng.below(3)]
+  translation = Vector(between(edit rng, -far, far), between(edit rng, -far, far))
+  var layout = holding(item, translation, Rect(-7, 30, screen.width, screen.height))
+  if rng.below(3) == 0 { layout.pinch("it", 0.5 + 1.5 * rng.float()) }
+  layout
+}
+
+fn Layout.resize(edit self, is_screen: Bool, size: Dimensions) {
+  if is_screen { @set_screen(Rect(-7, 30, size.width, size.height)) } else { @set_size("it", size) }
+}
+
+test "a screen or an item that only grows or only shrinks ends as it would after one call" {
+  is_screen = each(true, false)
+  var rng = random.new(1)
+  for _ in 0..2000 {
+    sizes = one_way_sizes(edit rng)
+    other = any_size(edit rng, 1, 1300)
+    (size, screen) = if is_screen { (other, sizes[0]) } else { (sizes[0], other) }
+    var stepped = any_hold(edit rng, size, screen)
+
+    // It makes no difference what the gesture has been through before.
+    if rng.below(2) == 0 {
+      stepped.resize(is_screen, any_size(edit rng, 1, 1300))
+      stepped.resize(is_screen, sizes[0])
+    }
+
+    var at_once = copy stepped
+    for next in sizes { stepped.resize(is_screen, next) }
+    at_once.resize(is_screen, sizes[sizes.size - 1])
+    expect stepped.is_near(at_once.frame().x, at_once.frame().y)
+  }
+}
+
+test "an item that's clear of the edges keeps its exact place, whatever comes between the steps" {
+  var rng = random.new(2)
+  for _ in 0..100 {
+    var screen = Dimensions(2000, 2000), moved = Vector(0, 0), x = 1000.0, y = 1000.0
+    var layout = Layout(Rect(0, 0, 2000, 2000))
+    layout.add("it", rigid)
+    start = Vector(1000 - layout.frame().x - 80, 1000 - layout.frame().y - 45)
+    layout.drag("it", start)
+    for _ in 0..1000 {
+      change = Vector(between(edit rng, -3, 3), between(edit rng, -3, 3))
+      match rng.below(5) {
+        0 => {
+          moved = Vector(moved.x + change.x, moved.y + change.y)
+          layout.drag("it", Vector(start.x + moved.x, start.y + moved.y))
+          x += F64(change.x)
+          y += F64(change.y)
+        }
+        1 => layout.pinch("it", 0.5 + rng.float())
+        2 => layout.set_size("it", any_size(edit rng, 80, 200))
+        else => {
+          next = Dimensions(screen.width + change.x, screen.height + change.y)
+          layout.set_screen(Rect(0, 0, next.width, next.height))
+          x *= F64(next.width) / F64(screen.width)
+          y *= F64(next.height) / F64(screen.height)
+          screen = next
+        }
+      }
+
+      frame = layout.frame()
+      expect (F64(frame.x) + F64(frame.width) / 2.0 - x).abs() <= 2.0
+      expect (F64(frame.y) + F64(frame.height) / 2.0 - y).abs() <= 2.0
+    }
+  }
+}
+
+test "an item that grows over an edge keeps its hidden share, whatever comes between the steps" {
+  var rng = random.new(3)
+  for _ in 0..300 {
+    (width, zoom) = (between(edit rng, 100, 200), 0.8 + 0.4 * rng.float())
+    (home, outward) = [(Corner.bottom_left, -1), (Corner.bottom_right, 1)][rng.below(2)]
+    item = Item { ..rigid, size: Dimensions(width, 90), zoom, home: :corner(home) }
+    across = outward * between(edit rng, 16, 50)
+    var stepped = holding(item, Vector(across, -300), Rect(0, 0, 1600, 800))
+    var at_once = copy stepped
+    scales = [1.0, [1.0, 1.003, 1.5, 1.0 + 0.5 * rng.float()][rng.below(4)]]
+    for step in 1..=400 {
+      stepped.set_size("it", Dimensions(width + step, 90))
+      stepped.drag("it", Vector(across, -300 - step % 2))
+      stepped.pinch("it", scales[step % 2])
+    }
+
+    at_once.set_size("it", Dimensions(width + 400, 90))
+    expect stepped.is_near(at_once.frame().x, at_once.frame().y)
+  }
+}
+
+test "so does one that's too large for the screen, and grows with it" {
+  var rng = random.new(4)
+  for _ in 0..300 {
+    item = Item { size: Dimensions(between(edit rng, 1300, 3000), 3000) }
+    across = between(edit rng, 16, 70)
+    var stepped = holding(item, Vector(across, -20), Rect(0, 0, 400, 400))
+    var at_once = copy stepped
+    for step in 1..=400 {
+      stepped.set_screen(Rect(0, 0, 400 + step, 400 + step))
+      stepped.drag("it", Vector(across, -20 - step % 2))
+    }
+
+    at_once.set_screen(Rect(0, 0, 800, 800))
+    expect (stepped.frame().x - at_once.frame().x).abs() <= 2
+  }
 }
