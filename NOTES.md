@@ -21,10 +21,12 @@ None.
 13. A window that's in view never hides itself as I let go of a pinch that raised its zoom.
 14. While a window counts as brought out, picking another up and letting it go never hides it.
 15. A window never hides itself as I park it.
+16. If the screen or my held window only grows, or only shrinks, the window ends within two pixels of
+    the same place, whether that comes in one step or in many.
 
 Rules 2 to 4, 6 and 9 are about an item that no finger is holding. In rules 3 and 4, its allowed
 spots include the smaller and hidden ones that it may use. Rule 7 covers a hidden item once the slide
-ends outside the slop.
+ends outside the slop. Rule 16 is about steps that have no finger movement between them.
 
 ## Other rules
 - An item's allowed spots are all the places along the edges that the caller allows, and as far in
@@ -69,6 +71,11 @@ ends outside the slop.
   Rules 7 and 8 hold through such a change. A slide stays tucked however much the change has brought
   into view, unless that's all of it. And at an edge that the item wasn't over without its pinch, it
   can't tuck until the finger is further toward that edge than it was at the change.
+- Steps in which just the screen, or just the item, only grows or only shrinks are one change, until
+  the fingers move. So an item that such a step has brought into view goes back over the edge if one
+  call would have left it there. Otherwise, one that has been moved in doesn't go back out.
+- A held item is shown at the pixel that's nearest to its exact place. Rounding never adds up, however
+  many changes there are, and whatever drags and pinches come between them.
 - Only the part of an area that's on the screen is protected. Touching an area isn't covering it.
   A pixel that's in two areas counts twice toward how much is covered.
 - A screen that's empty, or reaches past ±2^28, is refused, and the previous one stays in use.

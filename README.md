@@ -82,6 +82,12 @@ if no more than its handle plus the `slop` would show, and a flick along that ed
 A drag that's put back leaves a tucked or hidden item so, even if it was wholly in view.
 NOTES.md has the exact rules.
 
+## Resizing during a gesture
+If the screen or a held item's size changes, the item keeps its place in proportion, and is moved in
+from an edge if a larger share of it would be hidden there. You can report each frame of an animation,
+since rounding never adds up, even with drags and pinches in between. If the screen or the item only
+grows, or only shrinks, and the fingers stay still, the item ends where one call would have put it.
+
 ## A resting touch
 A touch is **resting** from when it picks an item up until the finger first leaves the `slop`, or a
 pinch first has a scale other than 1. The item is `:held`, but it stays where it is and keeps its place

@@ -134,11 +134,12 @@ pub type Layout {
       if @is_dragged(id) { (old self).is_dragged(id) }
     }
   }
-  // Only fingers take a held item over an edge, which is where it can be tucked.
+  // Only fingers take a held item over an edge, which is where it can be tucked. A resize that has
+  // brought it in may take it back over, if that's where one call would have left it.
   claim every pub method except [drag, pinch] {
     every id, _ in @holds {
       every edge: Edge {
-        if @is_held_over(id, edge) { (old self).is_held_over(id, edge) }
+        if @is_left_over(id, edge) { (old self).is_left_over(id, edge) }
       }
     }
   }
@@ -198,12 +199,10 @@ pub fn Layout.set_screen(edit self, bounds: Rect) fails Problem {
         } else {
           @items.get(other) is some(done)
             and every edge: Edge {
-              if rules.is_over(screen, edge, hold.frame(screen, done)) {
-                rules.is_over(@screen, edge, was.frame(@screen, done))
-              }
+              if hold.is_left_over(screen, done, edge) { was.is_left_over(@screen, done, edge) }
             }
             and every edge: Edge {
-              if hold.is_pushed_over(screen, done, edge) { was.is_pushed_over(@screen, done, edge) }
+              if hold.is_left_pushed(screen, done, edge) { was.is_left_pushed(@screen, done, edge) }
             }
         }
     }
@@ -432,7 +431,7 @@ pub fn Layout.release(edit self, id: Str, velocity: Vector = Vector(0, 0)) fails
           hold.frame(@screen, was),
           hold.unpinched_size(@screen, was),
         )
-        and (old self).is_pushed_over(id, edge))
+        and hold.is_pushed_over(@screen, was, edge))
       or (now.home == was.home
         and (not hold.is_dragged or rules.is_within_slop(@screen, hold.translation)))
   }
@@ -823,7 +822,13 @@ spec fn Layout.is_sliding(self, id: Str, edge: Edge) -> Bool {
 spec fn Layout.is_pushed_over(self, id: Str, edge: Edge) -> Bool {
   @holds.get(id) is some(hold)
     and @items.get(id) is some(item)
-    and hold.is_pushed_over(@screen, item, edge)
+    and hold.is_left_pushed(@screen, item, edge)
+}
+
+spec fn Layout.is_left_over(self, id: Str, edge: Edge) -> Bool {
+  @holds.get(id) is some(hold)
+    and @items.get(id) is some(item)
+    and hold.is_left_over(@screen, item, edge)
 }
 
 spec fn Layout.is_held_over(self, id: Str, edge: Edge) -> Bool {

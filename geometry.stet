@@ -36,6 +36,10 @@ internal fn Dimensions.depth(self, edge: Edge) -> Length {
 
 internal fn Dimensions.longer_side(self) -> Length { max(@width, @height) }
 
+internal fn Dimensions.fits_in(self, other: Dimensions) -> Bool {
+  @width <= other.width and @height <= other.height
+}
+
 pub fn Rect.new(x: Coordinate, y: Coordinate, width: Distance, height: Distance) -> Rect {
   Rect { x, y, width, height }
 }

@@ -1,6 +1,7 @@
 // Follows an item while a person holds it, and picks its home when they let go.
 import ./arrange { Rest }
-import ./geometry { Coordinate, Corner, Dimensions, Edge, Length, Rect, Vector, max_coordinate }
+import ./carry { Anchor, Place }
+import ./geometry { Corner, Dimensions, Edge, Rect, Vector, max_coordinate }
 import ./item { Form, Home, Item }
 import ./rules
 import ./screen { Screen }
@@ -28,6 +29,10 @@ pub type Hold {
   // The edges that a rotation or a new shape left it over, even without its pinch, though it hadn't
   // been pushed there. That can only happen after a pinch.
   carried_past: List<Edge> = [],
+  // Where the last change to the screen or its size left the item. `center` is rounded from this.
+  place: Place? = none,
+  // Where that resize began. This is none once the fingers have moved.
+  anchor: Anchor? = none,
 }
 
 pub fn Hold.new(screen: Screen, frame: Rect, form: Form, rest: Rest) -> Hold {
@@ -51,6 +56,7 @@ pub fn Hold.new(screen: Screen, frame: Rect, form: Form, rest: Rest) -> Hold {
 }
 
 pub fn Hold.drag(edit self, screen: Screen, translation: Vector) {
+  if translation != @translation { @anchor = none }
   @translation = translation
   if not is_within_slop(screen, translation.x, translation.y) {
     @is_dragged = true
@@ -66,6 +72,7 @@ pub fn Hold.drag(edit self, screen: Screen, translation: Vector) {
 pub fn Hold.pinch(edit self, scale: Scale) {
   claim if @rest is not none and old @scale == 1.0 { identical(self, old self) }
 
+  if scale != @scale { @anchor = none }
   @scale = scale
   if scale != 1.0 { @rest = none }
 }
@@ -122,8 +129,7 @@ pub fn Hold.unpinched_size(self, screen: Screen, item: Item) -> Dimensions {
   screen.size_of(item.sized_for(@form))
 }
 
-// The item at the zoom that it's held at. A pinch starts from the size that's shown and stops at
-// what fits, so it has no slack to take up.
+// The item at the zoom that it's held at.
 fn Hold.pinched(self, screen: Screen, item: Item) -> Item {
   proved require item.is_valid()
 
@@ -132,14 +138,19 @@ fn Hold.pinched(self, screen: Screen, item: Item) -> Item {
   claim if @scale == 1.0 { identical(result, item.sized_for(@form)) }
 
   unpinched = item.sized_for(@form)
-  shown = screen.fitted_zoom(item, unpinched.zoom)
-  wanted = screen.fitted_zoom(item, shown * @scale)
-  zoomed = Item { ..item, zoom: wanted.clamp(item.min_zoom, item.max_zoom) }
+  zoomed = @zoomed(screen, item)
   if @scale == 1.0 or screen.size_of(zoomed) == screen.size_of(unpinched) {
     unpinched
   } else {
     zoomed
   }
+}
+
+// A pinch starts from the size that's shown and stops at what fits, so it has no slack to take up.
+fn Hold.zoomed(self, screen: Screen, item: Item) -> Item {
+  shown = screen.fitted_zoom(item, item.sized_for(@form).zoom)
+  wanted = screen.fitted_zoom(item, shown * @scale)
+  Item { ..item, zoom: wanted.clamp(item.min_zoom, item.max_zoom) }
 }
 
 // The zoom that the item is left with. One that was shown smaller than its zoom keeps the zoom that
@@ -171,53 +182,44 @@ pub fn Hold.carry_over(edit self, from: Screen, was: Item, to: Screen, item: Ite
   }
 
   claim every edge: Edge {
-    if rules.is_over(to, edge, @frame(to, item)) {
-      rules.is_over(from, edge, (old self).frame(from, was))
-    }
+    if @is_left_over(to, item, edge) { (old self).is_left_over(from, was, edge) }
   }
 
   claim every edge: Edge {
-    if @is_pushed_over(to, item, edge) { (old self).is_pushed_over(from, was, edge) }
+    if @is_left_pushed(to, item, edge) { (old self).is_left_pushed(from, was, edge) }
   }
 
-  shown = @frame(from, was)
-  size = to.size_of(@pinched(to, item))
-  center = shown.center()
-  bounds = to.bounds
-  x = bounds.x + rescaled(center.x - from.bounds.x, from.bounds.width, bounds.width)
-  y = bounds.y + rescaled(center.y - from.bounds.y, from.bounds.height, bounds.height)
-  left = (x - size.width / 2).clamp(
-    bounds.x - overhang_at_size(from, :left, shown, size),
-    bounds.right() - size.width + overhang_at_size(from, :right, shown, size),
-  )
-  top = (y - size.height / 2).clamp(
-    bounds.y - overhang_at_size(from, :top, shown, size),
-    bounds.bottom() - size.height + overhang_at_size(from, :bottom, shown, size),
-  )
+  anchor = if @anchor is some(kept)
+      and kept.is_continued_by((from.size(), to.size()), (was.size, item.size)) {
+    kept
+  } else {
+    @anchor_on(from, was)
+  }
 
-  unpushed = Edge.all.filter(edge => not @is_pushed_over(from, was, edge))
-  @center = Vector(left + size.width / 2, top + size.height / 2)
+  exact_size = to.exact_size_of(@zoomed(to, item))
+  (place, frame) = anchor.carried_to(to, exact_size, to.size_of(@pinched(to, item)))
+  @place = place
+  @center = frame.center()
   @since = @translation
-  @carried_past = unpushed.filter(edge => @is_over_unpinched(to, item, edge))
+  @carried_past = anchor.unpushed.filter(edge => @is_over_unpinched(to, item, edge))
+  @anchor = anchor
 }
 
-// How far an item of this size hangs over an edge, if the same share of it does as of `frame`. It's
-// rounded up, so that an item which was half hidden still is.
-fn overhang_at_size(screen: Screen, edge: Edge, frame: Rect, size: Dimensions) -> Int {
-  proved require frame.overlaps(screen.bounds)
+// A resize starts from the last one's place, and not from the frame that was rounded from it.
+fn Hold.anchor_on(self, screen: Screen, item: Item) -> Anchor {
+  proved require item.is_valid()
 
-  claim result >= 0 and (result == 0 or rules.is_over(screen, edge, frame))
-
-  overhang = max(-screen.bounds.gap(edge, frame), 0)
-  (overhang * size.depth(edge)).ceil_div(Dimensions(frame.width, frame.height).depth(edge))
-}
-
-// Any part of the offset that's off the screen isn't scaled.
-fn rescaled(offset: Coordinate, from: Length, to: Length) -> Int {
-  claim min(offset, 0) <= result <= to + max(offset - from, 0)
-
-  inside = offset.clamp(0, from)
-  inside * to / from + offset - inside
+  frame = @frame(screen, item)
+  center = frame.center()
+  exact_size = screen.exact_size_of(@zoomed(screen, item))
+  moved = @place.map(place => place.moved(center.x - @center.x, center.y - @center.y, exact_size))
+  Anchor {
+    screen: screen.size(),
+    size: item.size,
+    place: moved else Place(screen, frame),
+    over: Edge.all.filter(edge => screen.bounds.gap(edge, frame) < 0),
+    unpushed: Edge.all.filter(edge => not @is_pushed_over(screen, item, edge)),
+  }
 }
 
 // Returns the item as it is once it has been let go.
@@ -398,7 +400,26 @@ pub spec fn Hold.counts_as_tucked(self, item: Item) -> Bool {
 
 // Whether the item was picked up from behind this edge, and has only been slid along it since.
 pub spec fn Hold.is_sliding(self, edge: Edge) -> Bool {
-  @behind == edge and not @has_strayed and @scale == 1.0 and @carried_past.is_empty()
+  @behind == edge
+    and not @has_strayed
+    and @scale == 1.0
+    and @carried_past.is_empty()
+    and if @anchor is some(anchor) {
+      every each: Edge { not (anchor.over.has(each) and anchor.unpushed.has(each)) }
+    } else {
+      true
+    }
+}
+
+// Whether the item is over an edge, or was before a resize that may still be going on.
+pub spec fn Hold.is_left_over(self, screen: Screen, item: Item, edge: Edge) -> Bool {
+  rules.is_over(screen, edge, @frame(screen, item))
+    or (@anchor is some(anchor) and anchor.over.has(edge))
+}
+
+// The same, for having been pushed there.
+pub spec fn Hold.is_left_pushed(self, screen: Screen, item: Item, edge: Edge) -> Bool {
+  @is_pushed_over(screen, item, edge) or (@anchor is some(anchor) and not anchor.unpushed.has(edge))
 }
 
 // Whether two holds agree on where they began, and on all that the caller has said about the
@@ -446,7 +467,7 @@ pub spec fn Hold.starts_from(self, screen: Screen, item: Item, frame: Rect) -> B
     if rules.is_over(screen, edge, frame) {
       @is_sliding(edge) and @counts_as_tucked(item) and item.can_tuck(edge)
     } else {
-      @behind != edge and not @is_pushed_over(screen, item, edge)
+      @behind != edge and not @is_left_pushed(screen, item, edge)
     }
   }
     and @translation == Vector(0, 0)

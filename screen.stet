@@ -27,6 +27,8 @@ pub data Settings {
 
 pub data Screen { bounds: Rect, settings: Settings } where is_usable(bounds)
 
+pub fn Screen.size(self) -> Dimensions { Dimensions(@bounds.width, @bounds.height) }
+
 // On a tiny screen the margin gives way, so that there's always some room inside it.
 pub fn Screen.margin(self) -> Distance {
   min(@settings.margin, min(@bounds.width, @bounds.height) / 4)
@@ -54,6 +56,12 @@ pub fn Screen.size_of(self, item: Item) -> Dimensions {
     width: scaled(item.size.width, zoom, @room().width),
     height: scaled(item.size.height, zoom, @room().height),
   }
+}
+
+// That width and height before they're rounded.
+pub fn Screen.exact_size_of(self, item: Item) -> (F64, F64) {
+  zoom = @fitted_zoom(item, item.zoom)
+  (max(F64(item.size.width) * zoom, 1.0), max(F64(item.size.height) * zoom, 1.0))
 }
 
 fn scaled(length: Length, zoom: F64, limit: Length) -> Length {

@@ -8,7 +8,8 @@ import ./model { Model, depth, usage }
 // changed, how far the finger had then come toward that edge. `small_zoom` is the zoom that it had
 // shrunk to when it was picked up, and `is_hidden` is whether it had hidden and hasn't been tapped.
 // `has_pinched` is whether the scale has ever been other than 1, and `still` is the translation
-// when the screen or the item's size last changed.
+// when the screen or the item's size last changed. `exact` is where that change left the item, with
+// the center that it was shown at, and `resize` has the changes since the fingers last moved.
 pub data Grip {
   start: (Int, Int),
   behind: List<Edge>,
@@ -21,6 +22,23 @@ pub data Grip {
   has_pinched: Bool = false,
   still: Vector = Vector(0, 0),
   lines: List<(Edge, Int)> = [],
+  exact: (Exact, (Int, Int))? = none,
+  resize: List<Stage> = [],
+}
+
+// An item's center before it's rounded, from the screen's top left corner. `odd` has the half pixel
+// that an odd size first put between that and the point that's kept in proportion.
+pub data Exact { center: [F64; 2], odd: [F64; 2] }
+
+// How things were just before a change. `gaps` has how far inside each edge the center was, if
+// the item was over that edge.
+pub data Stage {
+  screen: Dimensions,
+  size: Dimensions,
+  exact: Exact,
+  lengths: List<F64>,
+  gaps: List<F64?>,
+  unpushed: List<Edge>,
 }
 
 pub fn grip_on(model: Model, shown: Placement) -> Grip {
@@ -38,6 +56,16 @@ fn middle(frame: Rect) -> (Int, Int) { (frame.x + frame.width / 2, frame.y + fra
 
 fn Grip.moved(self) -> Vector { @path.last() else Vector(0, 0) }
 
+pub fn Grip.dragged_to(self, translation: Vector) -> Grip {
+  resize: List<Stage> = if translation == @moved() { @resize } else { [] }
+  Grip { ..self, path: @path + [translation], resize }
+}
+
+pub fn Grip.pinched_to(self, scale: F64) -> Grip {
+  resize: List<Stage> = if scale == @scale { @resize } else { [] }
+  Grip { ..self, scale, has_pinched: @has_pinched or scale != 1.0, resize }
+}
+
 fn Grip.moved_toward(self, edge: Edge) -> Int {
   [-@moved().x, Int(@moved().x), -@moved().y, Int(@moved().y)][Int(edge)]
 }
@@ -52,11 +80,21 @@ fn picked_up(item: Item, grip: Grip) -> Item {
   Item { ..item, zoom: grip.small_zoom else item.zoom }
 }
 
+fn pinched_zoom(model: Model, item: Item, grip: Grip) -> F64 {
+  shown = min(picked_up(item, grip).zoom, model.largest_zoom(item))
+  min(shown * grip.scale, model.largest_zoom(item)).clamp(item.min_zoom, item.max_zoom)
+}
+
+fn unrounded_size(model: Model, item: Item, grip: Grip) -> List<F64> {
+  zoom = min(pinched_zoom(model, item, grip), model.largest_zoom(item))
+  sides(item.size).map(side => max(side * zoom, 1.0))
+}
+
+fn sides(size: Dimensions) -> [F64; 2] { [F64(size.width), F64(size.height)] }
+
 fn pinched(model: Model, held: Item, grip: Grip) -> Item {
   item = picked_up(held, grip)
-  shown = min(item.zoom, model.largest_zoom(item))
-  zoom = min(shown * grip.scale, model.largest_zoom(item))
-  zoomed = Item { ..item, zoom: zoom.clamp(item.min_zoom, item.max_zoom) }
+  zoomed = Item { ..item, zoom: pinched_zoom(model, held, grip) }
   if model.size(zoomed) == model.size(item) { item } else { zoomed }
 }
 
@@ -90,30 +128,98 @@ fn held_frame(model: Model, item: Item, grip: Grip) -> Rect {
 // The same grip, at the same place in proportion, once the screen or the item's size has changed.
 // It's moved in from an edge where a larger share of the item would be hidden than before.
 pub fn carried_over(before: Model, after: Model, id: Str, grip: Grip) -> Grip {
-  (from, to) = (before.bounds, after.bounds)
-  if from == to and before.items[id] == after.items[id] { return grip }
-  was = held_frame(before, before.items[id], grip)
-  Dimensions { width, height } = after.size(pinched(after, after.items[id], grip))
-  (from_x, from_y) = middle(was)
-  x = to.x + in_proportion(from_x - from.x, from.width, to.width)
-  y = to.y + in_proportion(from_y - from.y, from.height, to.height)
-  now = Rect(x - width / 2, y - height / 2, width, height)
-  excess = Edge.all.map(edge => {
-    allowed = (max(-before.gap(was, edge), 0) * depth(now, edge)).ceil_div(depth(was, edge))
-    max(-after.gap(now, edge) - allowed, 0)
-  })
+  item = after.items[id]
+  if before.bounds == after.bounds and before.items[id] == item { return grip }
 
-  unpushed = Edge.all.filter(edge => not is_pushed_over(before, before.items[id], grip, edge))
+  screen = Dimensions(after.bounds.width, after.bounds.height)
+  last = stage_of(before, before.items[id], grip)
+  stages = grip.resize + [last]
+  screens = stages.map(stage => stage.screen) + [screen]
+  sizes = stages.map(stage => stage.size) + [item.size]
+  is_one_resize = (goes_one_way(screens) and sizes.all(size => size == item.size))
+    or (goes_one_way(sizes) and screens.all(each => each == screen))
+  resize: List<Stage> = if is_one_resize { stages } else { [last] }
+
+  first = resize[0]
+  lengths = unrounded_size(after, item, grip)
+  var exact = first.exact
+  for axis in 0..2 {
+    (from, to) = (sides(first.screen)[axis], sides(screen)[axis])
+    wanted = in_proportion(exact.center[axis] - exact.odd[axis], from, to) + exact.odd[axis]
+    least = [2 * axis, 2 * axis + 1].map(side => {
+      half = lengths[axis] / 2.0
+      first.gaps[side].map(gap => min(gap * lengths[axis] / first.lengths[axis], half)) else half
+    })
+
+    exact.center[axis] = wanted.clamp(least[0], to - least[1])
+  }
+
+  Dimensions { width, height } = after.size(pinched(after, item, grip))
+  center = (
+    after.bounds.x + rounded(exact.center[0], width),
+    after.bounds.y + rounded(exact.center[1], height),
+  )
   Grip {
     ..grip,
     still: grip.moved(),
-    lines: unpushed.map(edge => (edge, grip.moved_toward(edge))),
-    start: (x + excess[0] - excess[1] - grip.moved().x, y + excess[2] - excess[3] - grip.moved().y),
+    lines: first.unpushed.map(edge => (edge, grip.moved_toward(edge))),
+    start: (center.0 - grip.moved().x, center.1 - grip.moved().y),
+    exact: (exact, center),
+    resize,
   }
 }
 
-fn in_proportion(offset: Int, from: Int, to: Int) -> Int {
-  if offset < 0 { offset } else if offset > from { to + offset - from } else { offset * to / from }
+fn stage_of(model: Model, item: Item, grip: Grip) -> Stage {
+  frame = held_frame(model, item, grip)
+  screen = Dimensions(model.bounds.width, model.bounds.height)
+  (x, y) = middle(frame)
+  odd = [F64(frame.width % 2) / 2.0, F64(frame.height % 2) / 2.0]
+  var lengths: List<F64> = [F64(frame.width), F64(frame.height)]
+  var exact = Exact {
+    center: [F64(x - model.bounds.x) + odd[0], F64(y - model.bounds.y) + odd[1]],
+    odd,
+  }
+
+  if grip.exact is some((earlier, (was_x, was_y))) {
+    lengths = unrounded_size(model, item, grip)
+    center = [earlier.center[0] + F64(x - was_x), earlier.center[1] + F64(y - was_y)]
+    exact = Exact { ..earlier, center }
+  }
+
+  gaps = Edge.all.map(edge => {
+    axis = Int(edge) / 2
+    gap = if edge is :left | :top {
+      exact.center[axis]
+    } else {
+      sides(screen)[axis] - exact.center[axis]
+    }
+
+    if model.gap(frame, edge) < 0 { some(gap) } else { none }
+  })
+
+  unpushed = Edge.all.filter(edge => not is_pushed_over(model, item, grip, edge))
+  Stage { screen, size: item.size, exact, lengths, gaps, unpushed }
+}
+
+fn goes_one_way(sizes: [Dimensions]) -> Bool {
+  (widths, heights) = (sizes.map(size => size.width), sizes.map(size => size.height))
+  (widths.is_sorted() and heights.is_sorted())
+    or (widths.reversed().is_sorted() and heights.reversed().is_sorted())
+}
+
+fn in_proportion(offset: F64, from: F64, to: F64) -> F64 {
+  if offset < 0.0 {
+    offset
+  } else if offset > from {
+    to + offset - from
+  } else {
+    offset * to / from
+  }
+}
+
+// The center of the nearest frame that starts on a whole pixel.
+fn rounded(center: F64, length: Int) -> Int {
+  (center - F64(length) / 2.0).round().to_int_clamped() + length / 2
 }
 
 pub fn released(model: Model, held: Item, grip: Grip, velocity: Vector) -> Item {

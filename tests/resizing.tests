@@ -58,6 +58,25 @@ test "a held video that grows smoothly has the same share of it hidden" {
   expect layout.frame() == Rect(64, 694, 320, 90)
 }
 
+test "a video that a wider screen has brought into view stays there when the screen narrows again" {
+  var layout = holding(rigid, Vector(26, -300))
+  layout.set_screen(Rect(0, 0, 800, 800))
+  layout.set_screen(portrait)
+  expect layout.frame() == Rect(240, 394, 160, 90)
+}
+
+test "a screen that only grows leaves a video over the edge as one call would, even via full view" {
+  var layout = holding(Item { size: Dimensions(1280, 720) }, Vector(26, 0), Rect(0, 0, 400, 122))
+  expect layout.frame() == Rect(250, 16, 160, 90)
+  if each(false, true) {
+    layout.set_screen(Rect(0, 0, 800, 122))
+    expect layout.frame() == Rect(580, 16, 160, 90)
+  }
+
+  layout.set_screen(Rect(0, 0, 800, 302))
+  expect layout.frame() == Rect(350, 16, 480, 270)
+}
+
 fn between(edit rng: random.Rng, low: Int, high: Int) -> Int { low + rng.below(high - low + 1) }
 
 fn any_size(edit rng: random.Rng, low: Int, high: Int) -> Dimensions {
@@ -160,14 +179,20 @@ test "an item that grows over an edge keeps its hidden share, whatever comes bet
     var stepped = holding(item, Vector(across, -300), Rect(0, 0, 1600, 800))
     var at_once = copy stepped
     scales = [1.0, [1.0, 1.003, 1.5, 1.0 + 0.5 * rng.float()][rng.below(4)]]
+    var has_come_in = false
     for step in 1..=400 {
+      if stepped.placement("it").visible == stepped.frame() { has_come_in = true }
       stepped.set_size("it", Dimensions(width + step, 90))
       stepped.drag("it", Vector(across, -300 - step % 2))
       stepped.pinch("it", scales[step % 2])
     }
 
     at_once.set_size("it", Dimensions(width + 400, 90))
-    expect stepped.is_near(at_once.frame().x, at_once.frame().y)
+
+    // A pinch can bring in an item that's a pixel over the edge. Its hidden share is then none.
+    frame = at_once.frame()
+    x = if has_come_in { frame.x.clamp(0, 1600 - frame.width) } else { Int(frame.x) }
+    expect stepped.is_near(x, frame.y) and (x - frame.x).abs() <= 5
   }
 }
 

@@ -69,11 +69,11 @@ fn Session.follow(edit self, step: Step, before: Layout) {
     :remove_area(area) => @model.areas.retain((other, _) => other != area.name)
     :drag(id, translation) => {
       grip = @grip(id.name, before)
-      @grips[id.name] = Grip { ..grip, path: grip.path + [translation] }
+      @grips[id.name] = grip.dragged_to(translation)
     }
     :pinch(id, scale) => {
       grip = @grip(id.name, before)
-      @grips[id.name] = Grip { ..grip, scale, has_pinched: grip.has_pinched or scale != 1.0 }
+      @grips[id.name] = grip.pinched_to(scale)
     }
     :release(id, velocity) => if @grips.swap_remove(id.name) is some(grip) {
       if hands.is_parked(@model, @model.items[id.name], grip, velocity)
