@@ -140,7 +140,7 @@ item that's too large for the screen.
 
 ## What's proved
 These hold after any sequence of calls. The claims are in floating.stet, and their terms are defined
-there and in rules.stet, spots.stet and gesture.stet.
+there and in rules.stet, spots.stet and gesture.stet. Those that compare calls are in proved.stet.
 
 **Touches and homes**
 - A touch rests until a `drag` leaves the slop or a `pinch` has a scale other than 1, and never again
@@ -150,6 +150,9 @@ there and in rules.stet, spots.stet and gesture.stet.
   So a tap or a pinch in place doesn't, however fast the fingers lift.
 - Only `release` changes an item's zoom, and only after a pinch that changed the size that it was
   held at. Spreading the fingers never lowers it. So making room changes neither a home nor a zoom.
+- If the screen or a held item grows twice, or shrinks twice, with the fingers still, carrying the
+  gesture through both steps gives exactly what one would. So any number of steps do. That
+  `set_screen` and `set_size` give that code the right sizes is only tested.
 
 **Tucking and coming out**
 
@@ -215,7 +218,9 @@ tries each pixel (tests/sessions.tests). They, and the examples in tests/, are a
   tucked one is all but its handle plus the slop.
 - That lifting a resting finger moves nothing, if nothing else has changed. Also which items avoid a
   resting one after something has, and that `untuck` doesn't move them until the finger lifts.
-- Just where a held item is, as it follows the finger, or its size or the screen changes.
+- Just where a held item is, as it follows the finger, or its size or the screen changes. That
+  includes that rounding doesn't add up when a resize turns back, or has drags and pinches in it.
+  tests/resizing.tests compares those with exact arithmetic, and with one call.
 - The sizes that come from zooming, pinching and shrinking to fit. The proofs take those from the
   code, so they hold for an item at whatever size it's shown.
 - That a shrunken item has the largest size that's free, and that it doesn't make room for an item
