@@ -150,6 +150,8 @@ there and in rules.stet, spots.stet and gesture.stet. Those that compare calls a
   So a tap or a pinch in place doesn't, however fast the fingers lift.
 - Only `release` changes an item's zoom, and only after a pinch that changed the size that it was
   held at. Spreading the fingers never lowers it. So making room changes neither a home nor a zoom.
+- If an item was picked up shrunk, or is too large for the screen, `release` lowers its zoom only if the
+  pinch has taken more than the slop off its longer side. That such a pinch does lower it is only tested.
 - If the screen or a held item grows twice, or shrinks twice, with the fingers still, carrying the
   gesture through both steps gives exactly what one would. So any number of steps do. That
   `set_screen` and `set_size` give that code the right sizes is only tested.
@@ -168,9 +170,10 @@ a `pinch` doesn't undo the drag before it is only tested.
   holds through `set_screen` and `set_size`, but not for a gesture with a `pinch` or an `untuck` in it.
   A hidden item that's dropped that way gets a tucked home.
 - After `untuck`, a tucked or hidden item that isn't held is wholly in view.
-- An item counts as brought out after `untuck` of its handle, after a drop that pulls it out, or if it
-  was picked up in view and its release raises its zoom. It then doesn't hide until some call has left
-  it covering nothing while no item is held.
+- An item counts as brought out after `untuck` of its handle, after a drop or a throw that gives it
+  a parked home, or if it was picked up in view and its release raises its zoom. It then doesn't hide
+  until some call has left it covering nothing while no item is held. So it never hides as it's parked,
+  or because another item is picked up and let go.
 
 **Calls**
 - A call about one item leaves every other's home, size, zoom and gesture alone, though their
