@@ -148,7 +148,7 @@ pub type Layout {
   claim every pub method except [drag] {
     every id, _ in old @holds {
       every edge: Edge {
-        if @is_pushed_over(id, edge) { (old self).is_pushed_over(id, edge) }
+        if @is_left_pushed(id, edge) { (old self).is_left_pushed(id, edge) }
       }
     }
   }
@@ -345,9 +345,9 @@ pub fn Layout.drag(edit self, id: Str, translation: Vector) fails Problem {
 
   // It pushes an item only over an edge that the finger moves toward.
   claim every edge: Edge {
-    if @is_pushed_over(id, edge) {
+    if @is_left_pushed(id, edge) {
       if (old @holds).get(id) is some(was) {
-        (old self).is_pushed_over(id, edge)
+        (old self).is_left_pushed(id, edge)
           or rules.outward(edge, translation) > rules.outward(edge, was.translation)
       } else {
         rules.is_over(@screen, edge, (old self).placement(id).frame)
@@ -390,7 +390,7 @@ pub fn Layout.pinch(edit self, id: Str, scale: F64) fails Problem {
   }
 
   claim every edge: Edge {
-    if @is_pushed_over(id, edge) and not (old @holds).has(id) {
+    if @is_left_pushed(id, edge) and not (old @holds).has(id) {
       rules.is_over(@screen, edge, (old self).placement(id).frame)
     }
   }
@@ -819,7 +819,7 @@ spec fn Layout.is_sliding(self, id: Str, edge: Edge) -> Bool {
     and item.can_tuck(edge)
 }
 
-spec fn Layout.is_pushed_over(self, id: Str, edge: Edge) -> Bool {
+spec fn Layout.is_left_pushed(self, id: Str, edge: Edge) -> Bool {
   @holds.get(id) is some(hold)
     and @items.get(id) is some(item)
     and hold.is_left_pushed(@screen, item, edge)
