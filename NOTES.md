@@ -1,7 +1,9 @@
 # Notes
 
 ## Open questions
-None.
+- Should rule 16 hold even if the fingers move between the steps? For now each move starts a new
+  change, from where the item is. Rounding still doesn't add up. But an item that's too large for the
+  screen may be moved in from an edge partway, and then ends further in than one call would put it.
 
 ## Rules that must always hold
 1. Only my own gesture changes my window's home.
