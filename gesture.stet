@@ -252,8 +252,7 @@ pub fn Hold.released(self, screen: Screen, item: Item, velocity: Vector) -> Item
   if not @picks_a_home(screen, velocity) { return Item { ..item, zoom } }
 
   glide = Glide(screen, velocity)
-  tucking = Edge.all.filter(edge => @would_tuck(screen, item, edge, glide))
-  prove every edge in tucking { @would_tuck(screen, item, edge, glide) }
+  tucking = @tucking_edges(screen, item, glide)
   home = thrown_home(screen, @pinched(screen, item), @frame(screen, item), glide, tucking)
   Item { ..item, home, zoom }
 }
@@ -317,6 +316,24 @@ fn thrown_home(screen: Screen, item: Item, frame: Rect, glide: Glide, tucking: [
   }
 
   parked_home(screen, item, landing)
+}
+
+// This is a loop because the prover can't follow `filter` through a test as long as `would_tuck`.
+fn Hold.tucking_edges(self, screen: Screen, item: Item, glide: Glide) -> List<Edge> {
+  proved require item.is_valid()
+
+  claim every edge: Edge { result.has(edge) == @would_tuck(screen, item, edge, glide) }
+
+  var edges = List<Edge>()
+  for at, edge in Edge.all {
+    invariant every each: Edge {
+      edges.has(each) == (Int(each) < at and @would_tuck(screen, item, each, glide))
+    }
+
+    if @would_tuck(screen, item, edge, glide) { edges.push(edge) }
+  }
+
+  edges
 }
 
 // An item has to be over the edge already when it's let go, so that a hard throw across the screen
