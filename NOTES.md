@@ -1,10 +1,5 @@
 # Notes
 
-## Open questions
-- Should rule 16 hold even if the fingers move between the steps? For now each move starts a new
-  change, from where the item is. Rounding still doesn't add up. But an item that's too large for the
-  screen may be moved in from an edge partway, and then ends further in than one call would put it.
-
 ## Rules that must always hold
 1. Only my own gesture changes my window's home.
 2. My window is back at its home whenever nothing is in the way there.
@@ -28,7 +23,8 @@
 
 Rules 2 to 4, 6 and 9 are about an item that no finger is holding. In rules 3 and 4, its allowed
 spots include the smaller and hidden ones that it may use. Rule 7 covers a hidden item once the slide
-ends outside the slop. Rule 16 is about steps that have no finger movement between them.
+ends outside the slop. Rule 16 is about steps with the fingers still, and a finger that moves starts a
+new change.
 
 ## Other rules
 - An item's allowed spots are all the places along the edges that the caller allows, and as far in
