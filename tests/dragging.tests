@@ -1,5 +1,7 @@
 import floating { Dimensions, Edges, Fraction, Home, Item, Layout, Rect, Settings, Vector }
-import ./phone { button, button_home, keyboard, landscape, phone_with, portrait, video, video_home }
+import ./phone {
+  button, button_home, keyboard, landscape, phone_with, portrait, rigid, video, video_home,
+}
 
 fn home_after(item: Item, translation: Vector, velocity: Vector = Vector(0, 0)) -> Home? {
   var layout = phone_with("it", item)
@@ -227,4 +229,16 @@ test "the largest numbers that a window system has are accepted" {
   layout.drag("call", Vector(most, least))
   layout.release("call", Vector(most, least))
   expect layout.placement("call").visible == Rect(376, 16, 24, 368)
+}
+
+test "a corner needs only one open edge" {
+  (edges, home, frame) = each(
+    (Edges { top: :closed }, Home.corner(:top_right), Rect(224, 16, 160, 90)),
+    (Edges { top: :closed, right: :closed }, Home.corner(:top_left), Rect(16, 16, 160, 90)),
+  )
+  var layout = Layout(portrait)
+  layout.add("call", Item { ..rigid, edges })
+  layout.drag("call", Vector(0, -40))
+  layout.release("call", Vector(0, -2000))
+  expect layout.item("call")?.home == home and layout.placement("call").frame == frame
 }

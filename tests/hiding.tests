@@ -1,5 +1,5 @@
 // An item that may hide, on a phone that's held sideways.
-import floating { Dimensions, Edges, Fraction, Item, Layout, Rect, Vector }
+import floating { Dimensions, Edges, Form, Fraction, Item, Layout, Rect, Vector }
 import ./phone { landscape, move_field, open_keyboard, rigid, typing_sideways }
 
 const shy = Item { ..rigid, may_hide: true }
@@ -290,4 +290,34 @@ test "a drop at the home that an item had brings it out, and a tap, a put-back o
   move_field(edit layout, 130)
   if is_canceled { layout.cancel("call") } else { layout.release("call") }
   expect layout.item("call") == shy and layout.placement("call").is_tucked != stays
+}
+
+// The panel leaves no room for the video, whose handle has been tapped.
+fn tapped_beside_panel() -> Layout {
+  var layout = Layout(landscape)
+  layout.keep_clear("panel", Rect(0, 0, 720, 400))
+  layout.add("call", shy)
+  layout.untuck("call")
+  expect layout.placement("call").visible == Rect(624, 294, 160, 90)
+  layout
+}
+
+test "a video may hide again once a wider screen has left it clear, unless a touch rested on it" {
+  (is_touched, frame, form) =
+    each((false, Rect(776, 294, 160, 90), Form.hidden), (true, Rect(624, 294, 160, 90), Form.usual))
+  var layout = tapped_beside_panel()
+  if is_touched { layout.drag("call", Vector(0, 0)) }
+  layout.set_screen(Rect(0, 0, 1000, 400))
+  layout.set_screen(landscape)
+  if is_touched { layout.cancel("call") }
+  expect layout.placement("call").frame == frame and layout.placement("call").form == form
+}
+
+test "a video that was brought out stays so while a button comes and goes" {
+  var layout = tapped_beside_panel()
+  layout.add("mute", Item { size: Dimensions(48, 48) })
+  expect layout.placement("call").visible == Rect(624, 246, 160, 90)
+  layout.remove("mute")
+  call = layout.placement("call")
+  expect call.visible == Rect(624, 294, 160, 90) and call.covers == [:area("panel")]
 }

@@ -76,3 +76,15 @@ test "an id names one item, until it's removed" {
   expect layout.remove("call") fails :unknown_item("call")
   expect layout.placement("call") fails :unknown_item("call")
 }
+
+test "a problem's text says what was wrong" {
+  var layout = phone_with("call", video), texts = List<Text>()
+  layout.add("call", video) catch problem { texts.push("{problem}") }
+  layout.remove("film") catch problem { texts.push("{problem}") }
+  layout.pinch("call", -1.0) catch problem { texts.push("{problem}") }
+  expect texts == [
+    "there's already an item called call",
+    "there's no item called film",
+    "a pinch can't have a scale of -1",
+  ]
+}

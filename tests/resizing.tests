@@ -77,6 +77,16 @@ test "a screen that only grows leaves a video over the edge as one call would, e
   expect layout.frame() == Rect(350, 16, 480, 270)
 }
 
+test "a finger that moves between the steps of a resize starts a new one" {
+  (translation, frame) =
+    each((Vector(26, 1), Rect(320, 18, 480, 270)), (Vector(26, 0), Rect(350, 16, 480, 270)))
+  var layout = holding(Item { size: Dimensions(1280, 720) }, Vector(26, 0), Rect(0, 0, 400, 122))
+  layout.set_screen(Rect(0, 0, 800, 122))
+  layout.drag("it", translation)
+  layout.set_screen(Rect(0, 0, 800, 302))
+  expect layout.frame() == frame
+}
+
 fn between(edit rng: random.Rng, low: Int, high: Int) -> Int { low + rng.below(high - low + 1) }
 
 fn any_size(edit rng: random.Rng, low: Int, high: Int) -> Dimensions {

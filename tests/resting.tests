@@ -191,3 +191,16 @@ test "an item that was brought out stays so if it covered nothing only while a t
   call = layout.placement("call")
   expect call.visible == call.frame and not call.covers.is_empty()
 }
+
+test "a video may move onto a touched button that would give way to it" {
+  var layout = call_with_button()
+  layout.touch("mute")
+  layout.keep_clear("toolbar", Rect(0, 720, 400, 80))
+  video = layout.placement("video")
+  expect video.frame == Rect(224, 614, 160, 90) and video.covers == []
+  mute = layout.placement("mute")
+  expect mute.frame == above_video and mute.covers == [:item("video")]
+
+  layout.release("mute")
+  expect layout.placement("mute").frame == Rect(336, 550, 48, 48)
+}

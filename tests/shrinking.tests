@@ -193,3 +193,30 @@ test "a video that's millions of pixels wide shrinks to the pixel" {
   layout.add("call", Item { ..flexible, size: Dimensions(160_000_000, 90_000_000) })
   expect layout.placement("call").frame.width == 200_000_000 - 76_543_211 - 16
 }
+
+test "min_zoom counts from an item's own size, and not from the size that fits the screen" {
+  (min_zoom, frame, is_hidden) =
+    each((0.5, Rect(-344, 16, 368, 207), true), (0.25, Rect(56, 16, 328, 184), false))
+  var layout = Layout(portrait)
+  layout.add("call", Item { ..flexible, size: Dimensions(1280, 720), min_zoom })
+  expect layout.placement("call").frame == Rect(16, 577, 368, 207)
+
+  layout.keep_clear("keyboard", Rect(0, 200, 400, 600))
+  call = layout.placement("call")
+  expect call.frame == frame
+  expect if is_hidden { call.form is :hidden } else { call.form is :shrunk(_) }
+}
+
+test "a video that's spread out of its corner may end up smaller than it began" {
+  var layout = Layout(landscape)
+  layout.keep_clear("panel", Rect(0, 0, 610, 400))
+  layout.keep_clear("banner", Rect(0, 70, 800, 210))
+  layout.add("call", Item { ..rigid, may_shrink: true })
+  layout.add("mute", Item { size: Dimensions(48, 48) })
+  layout.pinch("call", 1.2)
+  layout.release("call")
+  mute = layout.placement("mute")
+  expect mute.frame == Rect(736, 336, 48, 48) and mute.status == :at_home
+  call = layout.placement("call")
+  expect call.frame == Rect(610, 313, 126, 71) and call.form is :shrunk(_) and layout.zoom() == 1.2
+}
