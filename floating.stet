@@ -12,6 +12,7 @@ must not panic
 import ./arrange { Area, Floater }
 import ./geometry
 import ./gesture { Hold }
+import ./homes
 import ./item as items
 import ./rules
 import ./screen as screens { Screen }
@@ -441,7 +442,7 @@ pub fn Layout.release(edit self, id: Str, velocity: Vector = Vector(0, 0)) fails
       and @items.get(id) is some(now)
       and hold.is_dragged
       and not rules.is_within_slop(@screen, hold.translation) {
-    hold.tucks_as_it_should(@screen, was, velocity, now.home)
+    homes.tucks_as_it_should(hold, @screen, was, velocity, now.home)
   }
 
   // A tucked item that has only been slid stays tucked, unless it's thrown or is wholly in view. A
@@ -506,8 +507,8 @@ pub fn Layout.release(edit self, id: Str, velocity: Vector = Vector(0, 0)) fails
 
   item = @item(id) else fail :unknown_item(id)
   hold = @holds.swap_remove(id) else return
-  released = hold.released(@screen, item, velocity)
-  is_parked = hold.picks_a_home(@screen, velocity) and released.home is not :tucked(_, _)
+  released = homes.released(hold, @screen, item, velocity)
+  is_parked = homes.picks_a_home(hold, @screen, velocity) and released.home is not :tucked(_, _)
   is_spread = not hold.is_tucked(item) and released.zoom > item.zoom
   if (is_parked or is_spread) and item.may_hide { @brought_out.add(id) }
   @items[id] = released
@@ -564,7 +565,7 @@ pub fn Layout.untuck(edit self, id: Str) fails Problem {
 
   @let_clear_items_hide_again()
   if has_tucked_home {
-    @items[id] = Item { ..item, home: gesture.untucked_home(@screen, item) }
+    @items[id] = Item { ..item, home: homes.untucked_home(@screen, item) }
   }
 
   if edit @holds.get(id) is some(hold) { hold.bring_out() }

@@ -7,6 +7,9 @@ pub type Coordinate = Int where -max_coordinate - 1 <= it <= max_coordinate
 pub type Distance = Int where 0 <= it <= max_coordinate
 pub type Length = Int where 1 <= it <= max_coordinate
 
+// This has room for the fastest velocity over the longest glide.
+pub type Travel = Int where -(1 << 53) <= it <= 1 << 53
+
 pub data Vector { x: Coordinate, y: Coordinate }
 pub data Dimensions { width: Length, height: Length }
 pub data Rect { x: Coordinate, y: Coordinate, width: Distance, height: Distance }
@@ -23,6 +26,16 @@ pub table Corner | side: Edge | end: Edge {
   top_right      | :right     | :top
   bottom_left    | :left      | :bottom
   bottom_right   | :right     | :bottom
+}
+
+// The part of a movement that's toward this edge.
+internal fn Edge.outward(self, across: Travel, down: Travel) -> Int {
+  match self {
+    :left => -across
+    :right => across
+    :top => -down
+    :bottom => down
+  }
 }
 
 pub fn Vector.new(x: Coordinate, y: Coordinate) -> Vector { Vector { x, y } }

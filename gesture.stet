@@ -1,8 +1,8 @@
-// Follows an item while a person holds it, and picks its home when they let go.
+// Follows an item while a person holds it.
 import ./arrange { Rest }
 import ./carry { Anchor, Place }
-import ./geometry { Corner, Dimensions, Edge, Rect, Vector, max_coordinate }
-import ./item { Form, Home, Item }
+import ./geometry { Dimensions, Edge, Rect, Vector, max_coordinate }
+import ./item { Form, Item }
 import ./rules
 import ./screen { Screen }
 import ./spots
@@ -58,13 +58,13 @@ pub fn Hold.new(screen: Screen, frame: Rect, form: Form, rest: Rest) -> Hold {
 pub fn Hold.drag(edit self, screen: Screen, translation: Vector) {
   if translation != @translation { @anchor = none }
   @translation = translation
-  if not is_within_slop(screen, translation.x, translation.y) {
+  if not screen.is_within_slop(translation.x, translation.y) {
     @is_dragged = true
     @rest = none
   }
 
   if @behind is some(edge)
-      and toward(edge, translation.x, translation.y).abs() > screen.settings.slop {
+      and edge.outward(translation.x, translation.y).abs() > screen.settings.slop {
     @has_strayed = true
   }
 }
@@ -116,7 +116,7 @@ fn Hold.frame_at_size(self, screen: Screen, size: Dimensions) -> Rect {
 
 // Whether the item is over an edge that it has been moved over. Growing isn't pushing.
 pub fn Hold.is_pushed_over(self, screen: Screen, item: Item, edge: Edge) -> Bool {
-  has_moved_out = toward(edge, @translation.x - @since.x, @translation.y - @since.y) > 0
+  has_moved_out = edge.outward(@translation.x - @since.x, @translation.y - @since.y) > 0
   @is_over_unpinched(screen, item, edge) and (has_moved_out or not @carried_past.has(edge))
 }
 
@@ -130,7 +130,7 @@ pub fn Hold.unpinched_size(self, screen: Screen, item: Item) -> Dimensions {
 }
 
 // The item at the zoom that it's held at.
-fn Hold.pinched(self, screen: Screen, item: Item) -> Item {
+pub fn Hold.pinched(self, screen: Screen, item: Item) -> Item {
   proved require item.is_valid()
 
   claim identical(result, Item { ..item, zoom: result.zoom })
@@ -155,7 +155,7 @@ fn Hold.zoomed(self, screen: Screen, item: Item) -> Item {
 
 // The zoom that the item is left with. One that was shown smaller than its zoom keeps the zoom that
 // it will grow back to, unless it's pinched smaller by more than the slop, or spread past that.
-fn Hold.final_zoom(self, screen: Screen, item: Item) -> F64 {
+pub fn Hold.final_zoom(self, screen: Screen, item: Item) -> F64 {
   proved require item.is_valid()
 
   claim item.min_zoom <= result <= item.max_zoom and result.is_finite()
@@ -222,195 +222,6 @@ fn Hold.anchor_on(self, screen: Screen, item: Item) -> Anchor {
   }
 }
 
-// Returns the item as it is once it has been let go.
-pub fn Hold.released(self, screen: Screen, item: Item, velocity: Vector) -> Item {
-  proved require item.is_valid()
-
-  claim result.is_valid()
-  claim if result.home is :tucked(edge, _) {
-    (rules.is_over(screen, edge, @frame(screen, item)) and @is_pushed_over(screen, item, edge))
-      or (result.home == item.home
-        and (not @is_dragged or rules.is_within_slop(screen, @translation)))
-  }
-
-  claim every edge: Edge {
-    if @is_sliding(edge)
-        and @counts_as_tucked(item)
-        and item.can_tuck(edge)
-        and rules.is_over(screen, edge, @frame(screen, item))
-        and velocity == Vector(0, 0) {
-      result.home is :tucked(_, _)
-        or (@form is :hidden and not @picks_a_home(screen, velocity) and result.home == item.home)
-    }
-  }
-
-  claim if @is_dragged and not rules.is_within_slop(screen, @translation) {
-    @tucks_as_it_should(screen, item, velocity, result.home)
-  }
-
-  zoom = @final_zoom(screen, item)
-  if not @picks_a_home(screen, velocity) { return Item { ..item, zoom } }
-
-  glide = Glide(screen, velocity)
-  tucking = @tucking_edges(screen, item, glide)
-  home = thrown_home(screen, @pinched(screen, item), @frame(screen, item), glide, tucking)
-  Item { ..item, home, zoom }
-}
-
-// A tap, a pinch or a drag that's taken back mustn't make a home of a temporary spot. Fingers are
-// still moving when they lift from a tap or a pinch, and that isn't a throw.
-pub fn Hold.picks_a_home(self, screen: Screen, velocity: Vector) -> Bool {
-  glide = Glide(screen, velocity)
-  is_put_back = is_within_slop(screen, @translation.x, @translation.y)
-    and is_within_slop(screen, @translation.x + glide.x, @translation.y + glide.y)
-  @is_dragged and not is_put_back
-}
-
-fn is_within_slop(screen: Screen, across: Int, down: Int) -> Bool {
-  slop = screen.settings.slop
-  -slop <= across <= slop and -slop <= down <= slop
-}
-
-// Returns the home that a tucked item comes out to.
-pub fn untucked_home(screen: Screen, item: Item) -> Home {
-  proved require item.is_valid()
-
-  frame = screen.home_frame(item)
-  parked_home(screen, item, screen.room().nearest_inside(frame.x, frame.y, screen.size_of(item)))
-}
-
-// How far a throw would carry an item if the screen had no edges.
-data Glide { x: Travel, y: Travel }
-
-// This has room for the fastest velocity over the longest glide.
-type Travel = Int where -(1 << 53) <= it <= 1 << 53
-
-fn Glide.new(screen: Screen, velocity: Vector) -> Glide {
-  Glide {
-    x: velocity.x * screen.settings.glide_ms / 1000,
-    y: velocity.y * screen.settings.glide_ms / 1000,
-  }
-}
-
-fn Glide.toward(self, edge: Edge) -> Int { toward(edge, @x, @y) }
-
-fn toward(edge: Edge, across: Travel, down: Travel) -> Int {
-  match edge {
-    :left => -across
-    :right => across
-    :top => -down
-    :bottom => down
-  }
-}
-
-// `tucking` lists the edges that would tuck the item. It goes to the one that it's furthest over.
-fn thrown_home(screen: Screen, item: Item, frame: Rect, glide: Glide, tucking: [Edge]) -> Home {
-  proved require item.allows(item.home), tucking.all(edge => item.can_tuck(edge))
-
-  claim item.allows(result)
-  claim if result is :tucked(edge, _) { tucking.has(edge) } else { tucking.is_empty() }
-
-  landing = screen.room().nearest_inside(frame.x + glide.x, frame.y + glide.y, screen.size_of(item))
-  if tucking.min_by(edge => screen.bounds.gap(edge, frame) - glide.toward(edge)) is some(edge) {
-    return :tucked(edge, screen.fraction_along(edge, landing))
-  }
-
-  parked_home(screen, item, landing)
-}
-
-// This is a loop because the prover can't follow `filter` through a test as long as `would_tuck`.
-fn Hold.tucking_edges(self, screen: Screen, item: Item, glide: Glide) -> List<Edge> {
-  proved require item.is_valid()
-
-  claim every edge: Edge { result.has(edge) == @would_tuck(screen, item, edge, glide) }
-
-  var edges = List<Edge>()
-  for at, edge in Edge.all {
-    invariant every each: Edge {
-      edges.has(each) == (Int(each) < at and @would_tuck(screen, item, each, glide))
-    }
-
-    if @would_tuck(screen, item, edge, glide) { edges.push(edge) }
-  }
-
-  edges
-}
-
-// An item has to be over the edge already when it's let go, so that a hard throw across the screen
-// doesn't hide it. Nor does a throw that runs mostly along the edge, and drifts outward.
-fn Hold.would_tuck(self, screen: Screen, item: Item, edge: Edge, glide: Glide) -> Bool {
-  proved require item.is_valid()
-
-  claim if result {
-    item.can_tuck(edge)
-      and rules.is_over(screen, edge, @frame(screen, item))
-      and @is_pushed_over(screen, item, edge)
-  }
-
-  claim if @is_sliding(edge)
-      and @counts_as_tucked(item)
-      and item.can_tuck(edge)
-      and rules.is_over(screen, edge, @frame(screen, item))
-      and glide.x == 0
-      and glide.y == 0 {
-    result
-  }
-
-  frame = @frame(screen, item)
-  overhang = -screen.bounds.gap(edge, frame)
-  if not item.can_tuck(edge) or overhang <= 0 or not @is_pushed_over(screen, item, edge) {
-    return false
-  }
-
-  size = Dimensions(frame.width, frame.height)
-  was_tucked_here = @is_tucked(item) and @behind == edge
-  sideways = (if edge.is_vertical { glide.y } else { glide.x }).abs()
-  outward = glide.toward(edge)
-  is_drift = 0 < outward < sideways or (was_tucked_here and 0 < -2 * outward < sideways)
-  push = if is_drift { 0 } else { outward }
-  hidden = overhang + push
-  if 2 * hidden >= size.depth(edge) { return true }
-
-  // No finger runs straight, so it takes a real pull to bring a tucked item out. A rotation or a
-  // new shape can show more of an item that has only been slid, and that isn't a pull.
-  is_near = size.depth(edge) - hidden <= screen.handle(size, edge) + screen.settings.slop
-  is_only_slid = not @has_strayed and push >= 0 and size == @unpinched_size(screen, item)
-  was_tucked_here and (is_near or is_only_slid)
-}
-
-// Picks the nearest allowed home. A tie goes to the edges that the item already has its home on, so
-// that one which fills the screen's width keeps its side.
-fn parked_home(screen: Screen, item: Item, landing: Rect) -> Home {
-  proved require item.allows(item.home), screen.room().contains(landing)
-
-  claim item.allows(result) and result is not :tucked(_, _)
-
-  if item.snap is :corners { return :corner(nearest_corner(screen, item, landing)) }
-
-  edges = Edge.all.filter(each => item.can_park(each))
-  edge = edges.min_by(each => (screen.room().gap(each, landing), not item.home.is_on(each)))
-    else panic("an item can park on the edge that its home is on")
-  along = screen.fraction_along(edge, landing)
-  parked = screen.parked_frame(screen.size_of(item), edge, along)
-  corner = nearest_corner(screen, item, parked)
-  if distance_to(screen, corner, parked) <= screen.settings.corner_pull { return :corner(corner) }
-  :edge(edge, along)
-}
-
-fn nearest_corner(screen: Screen, item: Item, frame: Rect) -> Corner {
-  proved require item.allows(item.home)
-
-  corners = Corner.all.filter(corner => item.allows(:corner(corner)))
-  corners.min_by(corner => {
-    new_edges = [corner.side, corner.end].count(edge => not item.home.is_on(edge))
-    (distance_to(screen, corner, frame), new_edges)
-  }) else panic("an item can park at the ends of the edge that its home is on")
-}
-
-fn distance_to(screen: Screen, corner: Corner, frame: Rect) -> Int {
-  screen.room().gap(corner.side, frame) + screen.room().gap(corner.end, frame)
-}
-
 pub spec fn Hold.counts_as_tucked(self, item: Item) -> Bool {
   item.home is :tucked(_, _) or @form is :hidden
 }
@@ -452,30 +263,6 @@ pub spec fn Hold.has_fingers_of(self, other: Hold) -> Bool {
 
 pub spec fn Hold.is_same_but_for_form(self, other: Hold) -> Bool {
   identical(self, Hold { ..other, form: @form })
-}
-
-// A throw tucks an item if enough of it is hidden at an edge that it has been pushed over. It
-// doesn't otherwise, except at the edge that it has been slid along.
-pub spec fn Hold.tucks_as_it_should(
-  self,
-  screen: Screen,
-  item: Item,
-  velocity: Vector,
-  home: Home,
-) -> Bool {
-  frame = @frame(screen, item)
-  is_tucked = @counts_as_tucked(item)
-  if home is :tucked(edge, _) {
-    rules.is_hidden_enough(screen, edge, frame, velocity, is_tucked and @behind == edge)
-      or (is_tucked and @behind == edge and not @has_strayed)
-  } else {
-    every edge: Edge {
-      not (item.can_tuck(edge)
-        and rules.is_over(screen, edge, frame)
-        and @is_pushed_over(screen, item, edge)
-        and rules.is_hidden_enough(screen, edge, frame, velocity, is_tucked and @behind == edge))
-    }
-  }
 }
 
 // Whether this is a new hold on an item that's shown in `frame`. Only a tucked one is over an edge.

@@ -29,6 +29,11 @@ pub data Screen { bounds: Rect, settings: Settings } where is_usable(bounds)
 
 pub fn Screen.size(self) -> Dimensions { Dimensions(@bounds.width, @bounds.height) }
 
+pub fn Screen.is_within_slop(self, across: Int, down: Int) -> Bool {
+  slop = @settings.slop
+  -slop <= across <= slop and -slop <= down <= slop
+}
+
 // On a tiny screen the margin gives way, so that there's always some room inside it.
 pub fn Screen.margin(self) -> Distance {
   min(@settings.margin, min(@bounds.width, @bounds.height) / 4)
