@@ -140,7 +140,7 @@ pub type Layout {
   claim every pub method except [drag, pinch] {
     every id, _ in @holds {
       every edge: Edge {
-        if @is_left_over(id, edge) { (old self).is_left_over(id, edge) }
+        if @counts_as_over(id, edge) { (old self).counts_as_over(id, edge) }
       }
     }
   }
@@ -149,7 +149,7 @@ pub type Layout {
   claim every pub method except [drag] {
     every id, _ in old @holds {
       every edge: Edge {
-        if @is_left_pushed(id, edge) { (old self).is_left_pushed(id, edge) }
+        if @counts_as_pushed(id, edge) { (old self).counts_as_pushed(id, edge) }
       }
     }
   }
@@ -192,18 +192,20 @@ pub fn Layout.set_screen(edit self, bounds: Rect) fails Problem {
       (old @holds).get(other) is some(was)
         and hold.has_fingers_of(was)
         and hold.form == was.form
-        and (every edge: Edge {
-          if was.is_sliding(edge) { hold.is_sliding(edge) }
-        })
         and if _rest.has(other) {
           identical(hold, was)
         } else {
           @items.get(other) is some(done)
             and every edge: Edge {
-              if hold.is_left_over(screen, done, edge) { was.is_left_over(@screen, done, edge) }
+              if was.is_sliding(@screen, done, edge) { hold.is_sliding(screen, done, edge) }
             }
             and every edge: Edge {
-              if hold.is_left_pushed(screen, done, edge) { was.is_left_pushed(@screen, done, edge) }
+              if hold.counts_as_over(screen, done, edge) { was.counts_as_over(@screen, done, edge) }
+            }
+            and every edge: Edge {
+              if hold.counts_as_pushed(screen, done, edge) {
+                was.counts_as_pushed(@screen, done, edge)
+              }
             }
         }
     }
@@ -346,9 +348,9 @@ pub fn Layout.drag(edit self, id: Str, translation: Vector) fails Problem {
 
   // It pushes an item only over an edge that the finger moves toward.
   claim every edge: Edge {
-    if @is_left_pushed(id, edge) {
+    if @counts_as_pushed(id, edge) {
       if (old @holds).get(id) is some(was) {
-        (old self).is_left_pushed(id, edge)
+        (old self).counts_as_pushed(id, edge)
           or rules.outward(edge, translation) > rules.outward(edge, was.translation)
       } else {
         rules.is_over(@screen, edge, (old self).placement(id).frame)
@@ -391,7 +393,7 @@ pub fn Layout.pinch(edit self, id: Str, scale: F64) fails Problem {
   }
 
   claim every edge: Edge {
-    if @is_left_pushed(id, edge) and not (old @holds).has(id) {
+    if @counts_as_pushed(id, edge) and not (old @holds).has(id) {
       rules.is_over(@screen, edge, (old self).placement(id).frame)
     }
   }
@@ -814,22 +816,22 @@ proof fn rests_quietly(before: Layout, after: Layout, id: Str) {
 
 spec fn Layout.is_sliding(self, id: Str, edge: Edge) -> Bool {
   @holds.get(id) is some(hold)
-    and hold.is_sliding(edge)
     and @items.get(id) is some(item)
+    and hold.is_sliding(@screen, item, edge)
     and hold.counts_as_tucked(item)
     and item.can_tuck(edge)
 }
 
-spec fn Layout.is_left_pushed(self, id: Str, edge: Edge) -> Bool {
+spec fn Layout.counts_as_pushed(self, id: Str, edge: Edge) -> Bool {
   @holds.get(id) is some(hold)
     and @items.get(id) is some(item)
-    and hold.is_left_pushed(@screen, item, edge)
+    and hold.counts_as_pushed(@screen, item, edge)
 }
 
-spec fn Layout.is_left_over(self, id: Str, edge: Edge) -> Bool {
+spec fn Layout.counts_as_over(self, id: Str, edge: Edge) -> Bool {
   @holds.get(id) is some(hold)
     and @items.get(id) is some(item)
-    and hold.is_left_over(@screen, item, edge)
+    and hold.counts_as_over(@screen, item, edge)
 }
 
 spec fn Layout.is_held_over(self, id: Str, edge: Edge) -> Bool {

@@ -1,10 +1,11 @@
 // Follows an item while a person holds it.
+part resize
+
 import ./arrange { Rest }
-import ./carry { Anchor, Place }
-import ./geometry { Dimensions, Edge, Rect, Vector, max_coordinate }
+import ./geometry { Dimensions, Edge, Length, Rect, Vector, max_coordinate }
 import ./item { Form, Item }
 import ./rules
-import ./screen { Screen }
+import ./screen { ExactSize, Screen }
 import ./spots
 
 type Scale = F64 where it.is_finite() and it >= 0.0
@@ -26,13 +27,8 @@ pub type Hold {
   pub readonly form: Form,
   // Whether the finger has ever been more than the slop toward or away from that edge.
   pub readonly has_strayed: Bool = false,
-  // The edges that a rotation or a new shape left it over, even without its pinch, though it hadn't
-  // been pushed there. That can only happen after a pinch.
-  carried_past: List<Edge> = [],
-  // Where the last change to the screen or its size left the item. `center` is rounded from this.
-  place: Place? = none,
-  // Where that resize began. This is none once the fingers have moved.
-  anchor: Anchor? = none,
+  // The last change to the screen or to the item's size.
+  resize: Resize? = none,
 }
 
 pub fn Hold.new(screen: Screen, frame: Rect, form: Form, rest: Rest) -> Hold {
@@ -56,7 +52,7 @@ pub fn Hold.new(screen: Screen, frame: Rect, form: Form, rest: Rest) -> Hold {
 }
 
 pub fn Hold.drag(edit self, screen: Screen, translation: Vector) {
-  if translation != @translation { @anchor = none }
+  if translation != @translation { @end_resize() }
   @translation = translation
   if not screen.is_within_slop(translation.x, translation.y) {
     @is_dragged = true
@@ -72,7 +68,7 @@ pub fn Hold.drag(edit self, screen: Screen, translation: Vector) {
 pub fn Hold.pinch(edit self, scale: Scale) {
   claim if @rest is not none and old @scale == 1.0 { identical(self, old self) }
 
-  if scale != @scale { @anchor = none }
+  if scale != @scale { @end_resize() }
   @scale = scale
   if scale != 1.0 { @rest = none }
 }
@@ -114,10 +110,12 @@ fn Hold.frame_at_size(self, screen: Screen, size: Dimensions) -> Rect {
   screen.limits(size).nearest_inside(x, y, size)
 }
 
-// Whether the item is over an edge that it has been moved over. Growing isn't pushing.
+// Whether the item is over an edge that it has been moved over. Growing isn't pushing, and nor is
+// being carried there by a resize.
 pub fn Hold.is_pushed_over(self, screen: Screen, item: Item, edge: Edge) -> Bool {
   has_moved_out = edge.outward(@translation.x - @since.x, @translation.y - @since.y) > 0
-  @is_over_unpinched(screen, item, edge) and (has_moved_out or not @carried_past.has(edge))
+  needs_a_push = @resize is some(resize) and not resize.before(edge).is_pushed
+  @is_over_unpinched(screen, item, edge) and (has_moved_out or not needs_a_push)
 }
 
 fn Hold.is_over_unpinched(self, screen: Screen, item: Item, edge: Edge) -> Bool {
@@ -171,83 +169,18 @@ pub fn Hold.final_zoom(self, screen: Screen, item: Item) -> F64 {
   if is_shown_small and is_slight { item.zoom } else { pinched.zoom }
 }
 
-// Keeps the item at the same place in proportion when the screen or its own size has changed, but
-// with no more of it over an edge than the person had pushed there.
-pub fn Hold.carry_over(edit self, from: Screen, was: Item, to: Screen, item: Item) {
-  proved require was.is_valid(), item.is_valid()
-
-  claim @has_fingers_of(old self) and @form == old @form
-  claim every edge: Edge {
-    if (old self).is_sliding(edge) { @is_sliding(edge) }
-  }
-
-  claim every edge: Edge {
-    if @is_left_over(to, item, edge) { (old self).is_left_over(from, was, edge) }
-  }
-
-  claim every edge: Edge {
-    if @is_left_pushed(to, item, edge) { (old self).is_left_pushed(from, was, edge) }
-  }
-
-  anchor = if @anchor is some(kept)
-      and kept.is_continued_by((from.size(), to.size()), (was.size, item.size)) {
-    kept
-  } else {
-    @anchor_on(from, was)
-  }
-
-  exact_size = to.exact_size_of(@zoomed(to, item))
-  (place, frame) = anchor.carried_to(to, exact_size, to.size_of(@pinched(to, item)))
-  @place = place
-  @center = frame.center()
-  @since = @translation
-  @carried_past = anchor.unpushed.filter(edge => @is_over_unpinched(to, item, edge))
-  @anchor = anchor
-}
-
-// A resize starts from the last one's place, and not from the frame that was rounded from it.
-fn Hold.anchor_on(self, screen: Screen, item: Item) -> Anchor {
-  proved require item.is_valid()
-
-  frame = @frame(screen, item)
-  center = frame.center()
-  exact_size = screen.exact_size_of(@zoomed(screen, item))
-  moved = @place.map(place => place.moved(center.x - @center.x, center.y - @center.y, exact_size))
-  Anchor {
-    screen: screen.size(),
-    size: item.size,
-    place: moved else Place(screen, frame),
-    over: Edge.all.filter(edge => screen.bounds.gap(edge, frame) < 0),
-    unpushed: Edge.all.filter(edge => not @is_pushed_over(screen, item, edge)),
-  }
-}
+// The rest is only for the claims.
 
 pub spec fn Hold.counts_as_tucked(self, item: Item) -> Bool {
   item.home is :tucked(_, _) or @form is :hidden
 }
 
 // Whether the item was picked up from behind this edge, and has only been slid along it since.
-pub spec fn Hold.is_sliding(self, edge: Edge) -> Bool {
+pub spec fn Hold.is_sliding(self, screen: Screen, item: Item, edge: Edge) -> Bool {
   @behind == edge
     and not @has_strayed
     and @scale == 1.0
-    and @carried_past.is_empty()
-    and if @anchor is some(anchor) {
-      every each: Edge { not (anchor.over.has(each) and anchor.unpushed.has(each)) }
-    } else {
-      true
-    }
-}
-
-// Whether the item is over an edge, or was before a resize that may still be going on.
-pub spec fn Hold.is_left_over(self, screen: Screen, item: Item, edge: Edge) -> Bool {
-  rules.is_over(screen, edge, @frame(screen, item))
-    or (@anchor is some(anchor) and anchor.over.has(edge))
-}
-
-// The same, for having been pushed there.
-pub spec fn Hold.is_left_pushed(self, screen: Screen, item: Item, edge: Edge) -> Bool {
-  @is_pushed_over(screen, item, edge) or (@anchor is some(anchor) and not anchor.unpushed.has(edge))
+    and every each: Edge { not @was_carried_past(screen, item, each) }
 }
 
 // Whether two holds agree on where they began, and on all that the caller has said about the
@@ -269,9 +202,9 @@ pub spec fn Hold.is_same_but_for_form(self, other: Hold) -> Bool {
 pub spec fn Hold.starts_from(self, screen: Screen, item: Item, frame: Rect) -> Bool {
   every edge: Edge {
     if rules.is_over(screen, edge, frame) {
-      @is_sliding(edge) and @counts_as_tucked(item) and item.can_tuck(edge)
+      @is_sliding(screen, item, edge) and @counts_as_tucked(item) and item.can_tuck(edge)
     } else {
-      @behind != edge and not @is_left_pushed(screen, item, edge)
+      @behind != edge and not @counts_as_pushed(screen, item, edge)
     }
   }
     and @translation == Vector(0, 0)

@@ -18,7 +18,7 @@ pub fn released(hold: Hold, screen: Screen, item: Item, velocity: Vector) -> Ite
   }
 
   claim every edge: Edge {
-    if hold.is_sliding(edge)
+    if hold.is_sliding(screen, item, edge)
         and hold.counts_as_tucked(item)
         and item.can_tuck(edge)
         and rules.is_over(screen, edge, hold.frame(screen, item))
@@ -118,7 +118,7 @@ fn would_tuck(hold: Hold, screen: Screen, item: Item, edge: Edge, glide: Glide) 
       and hold.is_pushed_over(screen, item, edge)
   }
 
-  claim if hold.is_sliding(edge)
+  claim if hold.is_sliding(screen, item, edge)
       and hold.counts_as_tucked(item)
       and item.can_tuck(edge)
       and rules.is_over(screen, edge, hold.frame(screen, item))

@@ -63,10 +63,15 @@ pub fn Screen.size_of(self, item: Item) -> Dimensions {
   }
 }
 
-// That width and height before they're rounded.
-pub fn Screen.exact_size_of(self, item: Item) -> (F64, F64) {
+pub data ExactSize { width: F64, height: F64 }
+
+// The size that an item is shown at, before it's rounded.
+pub fn Screen.exact_size_of(self, item: Item) -> ExactSize {
   zoom = @fitted_zoom(item, item.zoom)
-  (max(F64(item.size.width) * zoom, 1.0), max(F64(item.size.height) * zoom, 1.0))
+  ExactSize {
+    width: max(F64(item.size.width) * zoom, 1.0),
+    height: max(F64(item.size.height) * zoom, 1.0),
+  }
 }
 
 fn scaled(length: Length, zoom: F64, limit: Length) -> Length {
