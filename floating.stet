@@ -4,8 +4,13 @@
 //
 // Tell a Layout what happens, and then ask it for `placements()`. It draws nothing and keeps no
 // time, so animating an item toward its rectangle is up to you.
+//
+// This file has the calls, and what each one promises. layout.stet has what all of them keep true,
+// and promises.stet defines the terms.
 
 pub module
+
+part layout, promises, proofs/lemmas
 
 must not panic
 
@@ -65,105 +70,6 @@ Problem is Shown {
     }
   }
 }
-
-// One screen, the items that float on it, and the areas that they keep clear.
-pub type Layout {
-  screen: Screen,
-  items: Map<Text, Item>,
-  holds: Map<Text, Hold>,
-  areas: List<Area>,
-  // The items that may hide, but that the person has brought out.
-  brought_out: Set<Text> = Set(),
-}
-  claim every _, item in @items { item.is_valid() }
-  claim every id, _ in @holds { @items.has(id) }
-  claim every _, hold in @holds { hold.rest is none or hold.scale == 1.0 }
-  claim every at in 0..@areas.size {
-    every earlier in 0..at { @areas[earlier].name != @areas[at].name }
-  }
-  // Only the person's own gesture changes a home.
-  claim every pub method except [release, untuck] {
-    every id, item in @items {
-      if (old @items).get(id) is some(was) { item.home == was.home }
-    }
-  }
-  claim every pub method except [remove] {
-    every id, _ in old @items { @items.has(id) }
-  }
-  // The order of the items decides which of them gives way.
-  claim every pub method except [add, remove] { @items.keys() == (old @items).keys() }
-  claim every pub method except [add, remove, set_size, release, untuck] {
-    identical(@items, old @items)
-  }
-  claim every pub method except [keep_clear, remove_area] { @areas == old @areas }
-  claim every pub method except [set_screen] { @screen.bounds == old @screen.bounds }
-  claim every pub method { @screen.settings == old @screen.settings }
-  claim every pub method except [release, cancel, remove] {
-    every id, _ in old @holds { @holds.has(id) }
-  }
-  claim every pub method except [
-    drag,
-    pinch,
-    release,
-    cancel,
-    remove,
-    set_screen,
-    set_size,
-    untuck,
-  ] { identical(@holds, old @holds) }
-  // A held item keeps the form that it was picked up in, unless a tap brings it out.
-  claim every pub method except [untuck] {
-    every id, hold in @holds {
-      if (old @holds).get(id) is some(was) { hold.form == was.form }
-    }
-  }
-  // Only the person brings an item out, and it stays out until it has covered nothing while no item
-  // was held.
-  claim every pub method except [release, untuck] {
-    every id in @brought_out { (old @brought_out).has(id) }
-  }
-  claim every pub method except [remove] {
-    every id in old @brought_out { @brought_out.has(id) or (old self).is_clear(id) }
-  }
-  claim every pub method except [drag, pinch] {
-    every id, hold in @holds {
-      (old @holds).get(id) is some(was) and hold.has_fingers_of(was)
-    }
-  }
-  claim every pub method except [drag] {
-    every id, _ in @holds {
-      if @is_dragged(id) { (old self).is_dragged(id) }
-    }
-  }
-  // Only fingers take a held item over an edge, which is where it can be tucked. A resize that has
-  // brought it in may take it back over, if that's where one call would have left it.
-  claim every pub method except [drag, pinch] {
-    every id, _ in @holds {
-      every edge: Edge {
-        if @counts_as_over(id, edge) { (old self).counts_as_over(id, edge) }
-      }
-    }
-  }
-  // Only a drag pushes an item over an edge, and `release` tucks it nowhere else. A pinch that
-  // picks an item up has a claim of its own.
-  claim every pub method except [drag] {
-    every id, _ in old @holds {
-      every edge: Edge {
-        if @counts_as_pushed(id, edge) { (old self).counts_as_pushed(id, edge) }
-      }
-    }
-  }
-  // A slide that `drag` has begun goes on until `release`, which leaves the item tucked.
-  claim every pub method except [drag, pinch, release, cancel, remove, untuck] {
-    every id, _ in old @holds {
-      every edge: Edge {
-        if (old self).is_sliding(id, edge) { @is_sliding(id, edge) }
-      }
-    }
-  }
-  claim every pub method {
-    if fails { identical(self, old self) }
-  }
 
 pub fn Layout.new(bounds: Rect, settings: Settings = Settings {}) -> Layout fails Problem {
   claim succeeds == spots.is_usable_screen(bounds)
@@ -574,61 +480,6 @@ pub fn Layout.untuck(edit self, id: Str) fails Problem {
   if item.may_hide { @brought_out.add(id) }
 }
 
-// Whether an item has hidden itself, or had when it was picked up.
-fn Layout.is_hiding(self, id: Str) -> Bool fails Problem {
-  if @holds.get(id) is some(hold) { return hold.form is :hidden }
-  @item(id) is some(item) and item.may_hide and @placement(id).form is :hidden
-}
-
-// An item stays out until a call leaves it covering nothing while no item is held. It has no need
-// to hide just then, so that's noted by the next call, before it changes anything that could move
-// one.
-fn Layout.let_clear_items_hide_again(edit self) {
-  claim identical(self, Layout { ..old self, brought_out: @brought_out })
-  claim every id in @brought_out { (old @brought_out).has(id) }
-  claim every id in old @brought_out { @brought_out.has(id) or (old self).is_clear(id) }
-
-  if @brought_out.is_empty() or not @holds.is_empty() { return }
-  for placement in @placements() {
-    if placement.covers.is_empty() { _ = @brought_out.swap_remove(placement.id) }
-  }
-}
-
-fn Layout.set_hold(edit self, id: Str, take hold: Hold) {
-  proved require @items.has(id), hold.rest is none or hold.scale == 1.0
-
-  claim identical(self, Layout { ..old self, holds: @holds, brought_out: @brought_out })
-  claim identical(@holds.get(id), some(old hold)) and @leaves_others_alone(old self, id)
-  claim every other in @brought_out { (old @brought_out).has(other) }
-  claim every other in old @brought_out { @brought_out.has(other) or (old self).is_clear(other) }
-  claim if (old self).leaves_in_place(id, old hold) { @places_others_as(old self, id) }
-
-  spec before = self
-  @let_clear_items_hide_again()
-  @holds[id] = hold
-  proof if before.leaves_in_place(id, @holds[id]) { rests_quietly(before, self, id) }
-}
-
-// A gesture starts from where the item is shown, which may not be its home.
-fn Layout.hold_of(self, id: Str) -> Hold fails Problem {
-  claim if succeeds and not @holds.has(id) {
-    @items.get(id) is some(item) and result.starts_from(@screen, item, @placement(id).frame)
-  }
-
-  claim if succeeds and not @holds.has(id) {
-    result.form == @placement(id).form
-      and result.scale == 1.0
-      and @placement(id).frame.has_size(result.unpinched_size(@screen, @items[id]))
-  }
-
-  claim if succeeds and not @holds.has(id) { @leaves_in_place(id, result) }
-
-  if @holds.get(id) is some(hold) { return hold }
-  shown = @placement(id)
-  proof gesture.picks_up_as_shown(@screen, @items[id], shown.frame, shown.form, shown.rest())
-  Hold(@screen, shown.frame, shown.form, shown.rest())
-}
-
 // Returns the item as it is now. Adding that to a later Layout puts it back where it was left.
 pub fn Layout.item(self, id: Str) -> Item? {
   claim identical(result, @items.get(id))
@@ -676,33 +527,6 @@ pub fn Layout.placements(self) -> List<Placement> {
   placements
 }
 
-fn Layout.floaters(self) -> List<Floater> {
-  claim result.size == @items.size
-  claim every index, entry in @items.entry_list() {
-    identical(result[index], @floater(entry.key, entry.value))
-  }
-
-  @items.map((id, item) => @floater(id, item))
-}
-
-fn Layout.floater(self, id: Str, item: Item) -> Floater {
-  proved require item.is_valid()
-
-  claim result.id == id and identical(result.item, item)
-  claim result.is_brought_out == @brought_out.has(id)
-  claim result.rest == @holds.get(id)?.rest
-  claim if result.held is some(frame) {
-    @holds.get(id) is some(hold)
-      and frame == hold.shown_frame(@screen, item)
-      and frame.overlaps(@screen.bounds)
-  } else {
-    not @holds.has(id)
-  }
-
-  held = @holds.get(id).map(hold => hold.shown_frame(@screen, item))
-  Floater { id, item, held, rest: @holds.get(id)?.rest, is_brought_out: @brought_out.has(id) }
-}
-
 // Returns one of `placements()`, at the cost of working out all of them.
 pub fn Layout.placement(self, id: Str) -> Placement fails Problem {
   claim succeeds == @items.has(id)
@@ -713,129 +537,4 @@ pub fn Layout.placement(self, id: Str) -> Placement fails Problem {
   }
 
   @placements().first_where(placement => placement.id == id) else fail :unknown_item(id)
-}
-
-// The rest is only for the claims.
-
-// Whether every item but one is as it was, along with any gesture that's holding it.
-spec fn Layout.leaves_others_alone(self, before: Layout, id: Str) -> Bool {
-  every other: Text {
-    if other != id {
-      identical(@items.get(other), before.items.get(other))
-        and identical(@holds.get(other), before.holds.get(other))
-    }
-  }
-}
-
-// Whether every other item has the same frame, form, status, reasons and covers as before, and this
-// one has the same frame.
-spec fn Layout.places_others_as(self, before: Layout, id: Str) -> Bool {
-  opaque
-
-  if @placements() returns now {
-    if before.placements() returns earlier {
-      now.size == earlier.size and every at, was in earlier {
-        if was.id == id { now[at].frame == was.frame } else { identical(now[at], was) }
-      }
-    }
-  }
-}
-
-spec fn Layout.is_clear(self, id: Str) -> Bool {
-  @holds.is_empty()
-    and any placement in @placements() { placement.id == id and placement.covers.size == 0 }
-}
-
-spec fn Layout.is_dragged(self, id: Str) -> Bool {
-  @holds.get(id) is some(hold) and hold.is_dragged
-}
-
-spec fn Layout.is_resting(self, id: Str) -> Bool {
-  @holds.get(id) is some(hold) and hold.rest is not none
-}
-
-// Whether this is a resting touch that has the item just where it's shown now.
-spec fn Layout.leaves_in_place(self, id: Str, hold: Hold) -> Bool {
-  @items.get(id) is some(item)
-    and hold.rest is not none
-    and if @holds.get(id) is some(was) {
-      hold.rest == was.rest and hold.shown_frame(@screen, item) == was.shown_frame(@screen, item)
-    } else {
-      every shown in @placements() {
-        if shown.id == id {
-          hold.rest == shown.rest() and hold.shown_frame(@screen, item) == shown.frame
-        }
-      }
-    }
-}
-
-proof fn is_in_sight(screen: Screen, floater: Floater, areas: [Area], placement: Placement) {
-  require rules.is_well_placed(screen, floater, areas, placement)
-  require if floater.held is some(frame) { frame.overlaps(screen.bounds) }
-
-  claim rules.covers(screen, placement.frame, screen.bounds)
-}
-
-proof fn rests_quietly(before: Layout, after: Layout, id: Str) {
-  require identical(after, Layout { ..before, holds: after.holds, brought_out: after.brought_out })
-  require after.leaves_others_alone(before, id)
-  require after.holds.get(id) is some(hold) and before.leaves_in_place(id, hold)
-  require every other in after.brought_out { before.brought_out.has(other) }
-  require every other in before.brought_out {
-    after.brought_out.has(other) or before.is_clear(other)
-  }
-
-  claim after.places_others_as(before, id)
-
-  if before.placements() returns _ and after.placements() returns _ {
-    was = before.placements()
-    now = after.placements()
-    prove every at, entry in before.items.entry_list() { was[at].id == entry.key }
-    prove every at, entry in before.items.entry_list() {
-      if before.is_clear(entry.key) { was[at].covers.size == 0 }
-    }
-
-    prove every at, entry in before.items.entry_list() {
-      arrange.is_as_placed(
-        before.floater(entry.key, entry.value),
-        was[at],
-        after.floater(entry.key, entry.value),
-      )
-    }
-
-    arrange.keeps_others_still(
-      before.screen,
-      before.floaters(),
-      after.floaters(),
-      before.areas,
-      was,
-      now,
-    )
-  }
-}
-
-spec fn Layout.is_sliding(self, id: Str, edge: Edge) -> Bool {
-  @holds.get(id) is some(hold)
-    and @items.get(id) is some(item)
-    and hold.is_sliding(@screen, item, edge)
-    and hold.counts_as_tucked(item)
-    and item.can_tuck(edge)
-}
-
-spec fn Layout.counts_as_pushed(self, id: Str, edge: Edge) -> Bool {
-  @holds.get(id) is some(hold)
-    and @items.get(id) is some(item)
-    and hold.counts_as_pushed(@screen, item, edge)
-}
-
-spec fn Layout.counts_as_over(self, id: Str, edge: Edge) -> Bool {
-  @holds.get(id) is some(hold)
-    and @items.get(id) is some(item)
-    and hold.counts_as_over(@screen, item, edge)
-}
-
-spec fn Layout.is_held_over(self, id: Str, edge: Edge) -> Bool {
-  @holds.get(id) is some(hold)
-    and @items.get(id) is some(item)
-    and rules.is_over(@screen, edge, hold.frame(@screen, item))
 }
