@@ -319,96 +319,22 @@ pub fn Layout.release(edit self, id: Str, velocity: Vector = Vector(0, 0)) fails
   claim succeeds == (old @items).has(id)
   claim not @holds.has(id)
   claim if not (old @holds).has(id) { identical(@item(id), (old self).item(id)) }
-  claim if not (old self).is_dragged(id) { @item(id)?.home == (old self).item(id)?.home }
-
-  // A drag that's taken back leaves the home alone too.
-  claim if (old @holds).get(id) is some(hold)
-      and rules.is_put_back(@screen, hold.translation, velocity) {
-    @item(id)?.home == (old self).item(id)?.home
+  claim if @release_since(old self, id, velocity) is some(release) {
+    release.keeps_home_after_tap_or_put_back()
+      and release.tucks_only_where_pushed()
+      and release.tucks_if_hidden_enough()
+      and release.leaves_a_slide_tucked()
   }
 
-  // An item is hidden only behind an edge that it was over when it was let go, and not just because
-  // of a pinch, unless it was tucked already and has hardly been moved.
-  claim if (old @holds).get(id) is some(hold)
-      and (old @items).get(id) is some(was)
-      and @items.get(id) is some(now)
-      and now.home is :tucked(edge, _) {
-    (rules.is_over(@screen, edge, hold.frame(@screen, was))
-        and rules.is_over_at_size(
-          @screen,
-          edge,
-          hold.frame(@screen, was),
-          hold.unpinched_size(@screen, was),
-        )
-        and hold.is_pushed_over(@screen, was, edge))
-      or (now.home == was.home
-        and (not hold.is_dragged or rules.is_within_slop(@screen, hold.translation)))
+  claim if @release_since(old self, id, velocity) is some(release) {
+    release.stays_in_view_if_parked(@placement(id))
+      and release.stays_in_view_if_spread(@placement(id))
   }
 
-  claim if (old @holds).get(id) is some(hold)
-      and (old @items).get(id) is some(was)
-      and @items.get(id) is some(now)
-      and hold.is_dragged
-      and not rules.is_within_slop(@screen, hold.translation) {
-    homes.tucks_as_it_should(hold, @screen, was, velocity, now.home)
-  }
-
-  // A tucked item that has only been slid stays tucked, unless it's thrown or is wholly in view. A
-  // hidden one that's put back is left as it was.
-  claim every edge: Edge {
-    if (old self).is_sliding(id, edge)
-        and (old self).is_held_over(id, edge)
-        and velocity == Vector(0, 0) {
-      @item(id)?.home is some(:tucked(_, _))
-        or ((old @holds).get(id) is some(hold)
-          and hold.form is :hidden
-          and (not hold.is_dragged or rules.is_within_slop(@screen, hold.translation))
-          and @item(id)?.home == (old self).item(id)?.home
-          and (not @brought_out.has(id) or (old @brought_out).has(id)))
-    }
-  }
-
-  // An item never hides itself as it's parked.
-  claim if (old @holds).get(id) is some(hold)
-      and hold.is_dragged
-      and rules.is_drop_or_throw(@screen, hold.translation, velocity)
-      and @items[id].home is not :tucked(_, _) {
-    not @placement(id).is_tucked and (not @items[id].may_hide or @brought_out.has(id))
-  }
-
-  // Nor does one that was picked up in view, and is left with a higher zoom.
-  claim if (old @holds).get(id) is some(hold)
-      and (old @items).get(id) is some(was)
-      and not hold.counts_as_tucked(was)
-      and @items[id].zoom > was.zoom {
-    @placement(id).form is not :hidden and (not was.may_hide or @brought_out.has(id))
-  }
-
-  // Nothing else changes but the zoom, and that only if the person can see it.
-  claim if (old self).item(id) is some(was) {
-    @item(id) is some(now)
-      and identical(now, Item { ..was, home: now.home, zoom: now.zoom })
-      and (now.zoom == was.zoom
-        or @screen.size_of(now) != @screen.size_of(was)
-        or (old @holds).get(id)?.form is some(:shrunk(_)))
-  }
-
-  // It takes a pinch that changes the size that's shown, and spreading never lowers the zoom.
-  claim if (old @holds).get(id) is some(hold)
-      and (old @items).get(id) is some(was)
-      and @items.get(id) is some(now)
-      and now.zoom != was.zoom {
-    not hold.frame(@screen, was).has_size(hold.unpinched_size(@screen, was))
-      and (hold.scale < 1.0 or (hold.scale > 1.0 and now.zoom > was.zoom))
-  }
-
-  // An item that's shown smaller than its zoom loses that zoom only to a pinch that's plainly
-  // meant.
-  claim if (old @holds).get(id) is some(hold)
-      and (old @items).get(id) is some(was)
-      and (hold.form is :shrunk(_) or @screen.fitted_zoom(was, was.zoom) < was.zoom)
-      and @items[id].zoom < was.zoom {
-    rules.is_plainly_smaller(@screen, hold.frame(@screen, was), hold.unpinched_size(@screen, was))
+  claim if @release_since(old self, id, velocity) is some(release) {
+    release.changes_only_home_and_zoom()
+      and release.zooms_only_by_a_visible_pinch()
+      and release.keeps_zoom_after_slight_pinch()
   }
 
   claim @leaves_others_alone(old self, id)

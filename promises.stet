@@ -41,9 +41,12 @@ spec fn Layout.is_resting(self, id: Str) -> Bool {
 spec fn Layout.is_sliding(self, id: Str, edge: Edge) -> Bool {
   @holds.get(id) is some(hold)
     and @items.get(id) is some(item)
-    and hold.is_sliding(@screen, item, edge)
-    and hold.counts_as_tucked(item)
-    and item.can_tuck(edge)
+    and is_slide(@screen, item, hold, edge)
+}
+
+// Whether a tucked or hidden item has only been slid along an edge where it may tuck.
+spec fn is_slide(screen: Screen, item: Item, hold: Hold, edge: Edge) -> Bool {
+  hold.is_sliding(screen, item, edge) and hold.counts_as_tucked(item) and item.can_tuck(edge)
 }
 
 spec fn Layout.counts_as_pushed(self, id: Str, edge: Edge) -> Bool {
@@ -52,8 +55,114 @@ spec fn Layout.counts_as_pushed(self, id: Str, edge: Edge) -> Bool {
     and hold.counts_as_pushed(@screen, item, edge)
 }
 
-spec fn Layout.is_held_over(self, id: Str, edge: Edge) -> Bool {
-  @holds.get(id) is some(hold)
-    and @items.get(id) is some(item)
-    and rules.is_over(@screen, edge, hold.frame(@screen, item))
+// An item that was let go, as it was before and as it is now.
+spec data Release {
+  screen: Screen,
+  hold: Hold,
+  velocity: Vector,
+  was: Item,
+  now: Item,
+  was_brought_out: Bool,
+  is_brought_out: Bool,
+} where was.is_valid()
+
+// This is none if the item wasn't held.
+spec fn Layout.release_since(self, before: Layout, id: Str, velocity: Vector) -> Release? {
+  hold = try before.holds.get(id)
+  Release {
+    screen: @screen,
+    hold,
+    velocity,
+    was: before.items[id],
+    now: try @items.get(id),
+    was_brought_out: before.brought_out.has(id),
+    is_brought_out: @brought_out.has(id),
+  }
+}
+
+// Where the item was as it was let go.
+spec fn Release.frame(self) -> Rect { @hold.frame(@screen, @was) }
+
+spec fn Release.unpinched_size(self) -> Dimensions { @hold.unpinched_size(@screen, @was) }
+
+// Whether it ends a drag, with the finger outside the slop.
+spec fn Release.is_drop(self) -> Bool {
+  @hold.is_dragged and not rules.is_within_slop(@screen, @hold.translation)
+}
+
+spec fn Release.changes_only_home_and_zoom(self) -> Bool {
+  identical(@now, Item { ..@was, home: @now.home, zoom: @now.zoom })
+}
+
+spec fn Release.keeps_home_after_tap_or_put_back(self) -> Bool {
+  if not @hold.is_dragged or rules.is_put_back(@screen, @hold.translation, @velocity) {
+    @now.home == @was.home
+  }
+}
+
+// An item tucks only behind an edge that it was over when it was let go, and not just because of a
+// pinch, unless it was tucked already and has hardly been moved.
+spec fn Release.tucks_only_where_pushed(self) -> Bool {
+  if @now.home is :tucked(edge, _) {
+    (rules.is_over(@screen, edge, @frame())
+        and rules.is_over_at_size(@screen, edge, @frame(), @unpinched_size())
+        and @hold.is_pushed_over(@screen, @was, edge))
+      or (@now.home == @was.home and not @is_drop())
+  }
+}
+
+spec fn Release.tucks_if_hidden_enough(self) -> Bool {
+  if @is_drop() {
+    homes.tucks_as_it_should(@hold, @screen, @was, @velocity, @now.home)
+  }
+}
+
+// A tucked item that has only been slid stays tucked, unless it's thrown or is wholly in view. A
+// hidden one that's put back is left as it was.
+spec fn Release.leaves_a_slide_tucked(self) -> Bool {
+  every edge: Edge {
+    if is_slide(@screen, @was, @hold, edge)
+        and rules.is_over(@screen, edge, @frame())
+        and @velocity == Vector(0, 0) {
+      @now.home is :tucked(_, _)
+        or (@hold.form is :hidden
+          and not @is_drop()
+          and @now.home == @was.home
+          and (not @is_brought_out or @was_brought_out))
+    }
+  }
+}
+
+// An item never hides itself as a drop or a throw parks it.
+spec fn Release.stays_in_view_if_parked(self, shown: Placement) -> Bool {
+  if @hold.is_dragged
+      and rules.is_drop_or_throw(@screen, @hold.translation, @velocity)
+      and @now.home is not :tucked(_, _) {
+    not shown.is_tucked and (not @now.may_hide or @is_brought_out)
+  }
+}
+
+// An item that was picked up in view never hides itself as it's left with a higher zoom.
+spec fn Release.stays_in_view_if_spread(self, shown: Placement) -> Bool {
+  if not @hold.counts_as_tucked(@was) and @now.zoom > @was.zoom {
+    shown.form is not :hidden and (not @was.may_hide or @is_brought_out)
+  }
+}
+
+// A new zoom takes a pinch that changed the size that the item was held at. It changes the item's
+// usual size too, unless the item had shrunk. Spreading never lowers it.
+spec fn Release.zooms_only_by_a_visible_pinch(self) -> Bool {
+  if @now.zoom != @was.zoom {
+    not @frame().has_size(@unpinched_size())
+      and (@screen.size_of(@now) != @screen.size_of(@was) or @hold.form is :shrunk(_))
+      and (@hold.scale < 1.0 or (@hold.scale > 1.0 and @now.zoom > @was.zoom))
+  }
+}
+
+// An item that's shown smaller than its zoom loses that zoom only to a pinch that's plainly meant.
+spec fn Release.keeps_zoom_after_slight_pinch(self) -> Bool {
+  is_shown_small = @hold.form is :shrunk(_) or @screen.fitted_zoom(@was, @was.zoom) < @was.zoom
+  if is_shown_small and @now.zoom < @was.zoom {
+    rules.is_plainly_smaller(@screen, @frame(), @unpinched_size())
+  }
 }
