@@ -200,8 +200,11 @@ pub fn Layout.remove(edit self, id: Str) fails Problem {
 // since the gesture began. Nothing moves until that leaves the slop, or a pinch changes the scale.
 pub fn Layout.drag(edit self, id: Str, translation: Vector) fails Problem {
   claim succeeds == (old @items).has(id)
+  claim if succeeds and not (old @holds).has(id) { @picks_up(id, (old self).placement(id)) }
+  claim @continues_gesture(old self, id)
+  claim if @is_resting(id) { @places_others_as(old self, id) }
   claim if succeeds {
-    @holds.get(id) is some(now) and now.translation == translation
+    @holds[id].translation == translation and identical(@holds[id].scale, (old self).scale(id))
   }
 
   // A touch is a tap until it first leaves the slop, and a drag from then on. Only a drag lets
@@ -217,30 +220,6 @@ pub fn Layout.drag(edit self, id: Str, translation: Vector) fails Problem {
         and ((old self).is_resting(id) or not (old @holds).has(id)))
   }
 
-  claim if @is_resting(id) { @places_others_as(old self, id) }
-
-  // A gesture keeps the edge that the item was shown behind when it was picked up.
-  claim if succeeds {
-    @holds.get(id) is some(now)
-      and if (old @holds).get(id) is some(was) {
-        now.behind == was.behind
-      } else {
-        every edge: Edge {
-          (now.behind == edge) == rules.is_over(@screen, edge, (old self).placement(id).frame)
-        }
-      }
-  }
-
-  // It's picked up in the form that it's shown in, and a drag isn't a pinch.
-  claim if succeeds {
-    @holds.get(id) is some(now)
-      and if (old @holds).get(id) is some(was) {
-        identical(now.scale, was.scale)
-      } else {
-        now.scale == 1.0 and now.form == (old self).placement(id).form
-      }
-  }
-
   // A tucked item is being slid for as long as the finger strays no more than the slop.
   claim every edge: Edge {
     if succeeds
@@ -249,19 +228,6 @@ pub fn Layout.drag(edit self, id: Str, translation: Vector) fails Problem {
           or (not (old @holds).has(id)
             and rules.is_over(@screen, edge, (old self).placement(id).frame))) {
       @is_sliding(id, edge)
-    }
-  }
-
-  // It pushes an item only over an edge that the finger moves toward.
-  claim every edge: Edge {
-    if @counts_as_pushed(id, edge) {
-      if (old @holds).get(id) is some(was) {
-        (old self).counts_as_pushed(id, edge)
-          or rules.outward(edge, translation) > rules.outward(edge, was.translation)
-      } else {
-        rules.is_over(@screen, edge, (old self).placement(id).frame)
-          or rules.outward(edge, translation) > 0
-      }
     }
   }
 
@@ -276,32 +242,16 @@ pub fn Layout.drag(edit self, id: Str, translation: Vector) fails Problem {
 // fingers have spread since the gesture began. One gesture may both drag and pinch.
 pub fn Layout.pinch(edit self, id: Str, scale: F64) fails Problem {
   claim succeeds == ((old @items).has(id) and scale.is_finite() and scale >= 0.0)
-  claim if succeeds { @holds.get(id) is some(now) and identical(now.scale, scale) }
+  claim if succeeds and not (old @holds).has(id) { @picks_up(id, (old self).placement(id)) }
+  claim @continues_gesture(old self, id)
+  claim if @is_resting(id) { @places_others_as(old self, id) }
+  claim if succeeds {
+    identical(@holds[id].scale, scale) and @holds[id].translation == (old self).translation(id)
+  }
+
+  // A touch rests until a pinch first has a scale other than 1, unless a drag has ended that.
   claim if succeeds {
     @is_resting(id) == (scale == 1.0 and ((old self).is_resting(id) or not (old @holds).has(id)))
-  }
-
-  claim if @is_resting(id) { @places_others_as(old self, id) }
-
-  claim if succeeds {
-    @holds.get(id) is some(now)
-      and if (old @holds).get(id) is some(was) {
-        now.behind == was.behind
-      } else {
-        every edge: Edge {
-          (now.behind == edge) == rules.is_over(@screen, edge, (old self).placement(id).frame)
-        }
-      }
-  }
-
-  claim if succeeds and not (old @holds).has(id) {
-    @holds.get(id) is some(now) and now.form == (old self).placement(id).form
-  }
-
-  claim every edge: Edge {
-    if @counts_as_pushed(id, edge) and not (old @holds).has(id) {
-      rules.is_over(@screen, edge, (old self).placement(id).frame)
-    }
   }
 
   claim @leaves_others_alone(old self, id)

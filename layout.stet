@@ -81,8 +81,8 @@ pub type Layout {
       }
     }
   }
-  // Only a drag pushes an item over an edge, and `release` tucks it nowhere else. A pinch that
-  // picks an item up has a claim of its own.
+  // Only a drag pushes an item over an edge, and `release` tucks it nowhere else. `picks_up`
+  // covers a pinch that picks an item up.
   claim every pub method except [drag] {
     every id, _ in old @holds {
       every edge: Edge {

@@ -25,6 +25,36 @@ spec fn Layout.places_others_as(self, before: Layout, id: Str) -> Bool {
   }
 }
 
+// An item is picked up in the form that it's shown in, and from behind any edge that it's over.
+// It's pushed over no other edge, unless the finger moves toward that.
+spec fn Layout.picks_up(self, id: Str, shown: Placement) -> Bool {
+  @holds.get(id) is some(now) and now.form == shown.form and every edge: Edge {
+    is_over = rules.is_over(@screen, edge, shown.frame)
+    (now.behind == edge) == is_over
+      and if @counts_as_pushed(id, edge) { is_over or rules.outward(edge, now.translation) > 0 }
+  }
+}
+
+// A gesture that had begun keeps the edge that it began behind, and pushes its item only over an
+// edge that the finger moves toward.
+spec fn Layout.continues_gesture(self, before: Layout, id: Str) -> Bool {
+  if before.holds.get(id) is some(was) {
+    @holds.get(id) is some(now) and now.behind == was.behind and every edge: Edge {
+      if @counts_as_pushed(id, edge) {
+        before.counts_as_pushed(id, edge)
+          or rules.outward(edge, now.translation) > rules.outward(edge, was.translation)
+      }
+    }
+  }
+}
+
+// The totals of an item's gesture so far.
+spec fn Layout.translation(self, id: Str) -> Vector {
+  @holds.get(id)?.translation else Vector(0, 0)
+}
+
+spec fn Layout.scale(self, id: Str) -> F64 { @holds.get(id)?.scale else 1.0 }
+
 spec fn Layout.is_clear(self, id: Str) -> Bool {
   @holds.is_empty()
     and any placement in @placements() { placement.id == id and placement.covers.size == 0 }
