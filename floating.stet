@@ -6,11 +6,11 @@
 // time, so animating an item toward its rectangle is up to you.
 //
 // This file has the calls, and what each one promises. layout.stet has what all of them keep true,
-// and promises.stet defines the terms.
+// promises.stet defines the terms, and changes.stet carries the calls out.
 
 pub module
 
-part layout, promises, proofs/lemmas
+part changes, layout, promises, proofs/lemmas
 
 must not panic
 
@@ -89,37 +89,7 @@ pub fn Layout.set_screen(edit self, bounds: Rect) fails Problem {
   claim if spots.is_usable_screen(bounds) { succeeds and @screen.bounds == bounds } else { fails }
 
   if not screens.is_usable(bounds) { fail :unusable_screen(bounds) }
-  if bounds == @screen.bounds { return }
-
-  @let_clear_items_hide_again()
-  screen = Screen { ..@screen, bounds }
-  for id, item in @items {
-    invariant every other, hold in @holds {
-      (old @holds).get(other) is some(was)
-        and hold.has_fingers_of(was)
-        and hold.form == was.form
-        and if _rest.has(other) {
-          identical(hold, was)
-        } else {
-          @items.get(other) is some(done)
-            and every edge: Edge {
-              if was.is_sliding(@screen, done, edge) { hold.is_sliding(screen, done, edge) }
-            }
-            and every edge: Edge {
-              if hold.counts_as_over(screen, done, edge) { was.counts_as_over(@screen, done, edge) }
-            }
-            and every edge: Edge {
-              if hold.counts_as_pushed(screen, done, edge) {
-                was.counts_as_pushed(@screen, done, edge)
-              }
-            }
-        }
-    }
-
-    if edit @holds.get(id) is some(hold) { hold.carry_over(@screen, item, screen, item) }
-  }
-
-  @screen = screen
+  if bounds != @screen.bounds { @apply(:screen(Screen { ..@screen, bounds })) }
 }
 
 // Adds an area for items to avoid, or replaces the one that has this name.
@@ -135,21 +105,14 @@ pub fn Layout.keep_clear(edit self, name: Str, rect: Rect, rank: Rank = 0) {
 
   claim every kept in old @areas { kept.name == name or @areas.has(kept) }
 
-  @let_clear_items_hide_again()
-  area = Area { name, rect, rank }
-  if @areas.find_where(other => other.name == name) is some(at) {
-    @areas[at] = area
-  } else {
-    @areas.push(area)
-  }
+  @apply(:area(Area { name, rect, rank }))
 }
 
 // It's fine if there's no such area, since a system may say twice that its keyboard has gone.
 pub fn Layout.remove_area(edit self, name: Str) {
   claim @areas == (old @areas).filter(area => area.name != name)
 
-  @let_clear_items_hide_again()
-  @areas.retain(area => area.name != name)
+  @apply(:area_removed(name))
 }
 
 // When two items want the same place, the one that was added first gets it.
@@ -162,8 +125,7 @@ pub fn Layout.add(edit self, id: Str, item: Item) fails Problem {
   if @items.has(id) { fail :duplicate_item(id) }
   if not item.allows(item.home) { fail :home_not_allowed(id) }
   if not item.has_valid_zoom() { fail :invalid_zoom(id) }
-  @let_clear_items_hide_again()
-  @items[id] = item
+  @apply(:item_added(id, item))
 }
 
 // Changes an item's size before its zoom, as when the other end of a call turns their camera.
@@ -173,27 +135,16 @@ pub fn Layout.set_size(edit self, id: Str, size: Dimensions) fails Problem {
   claim @leaves_others_alone(old self, id)
 
   item = @item(id) else fail :unknown_item(id)
-  if size == item.size { return }
-
-  @let_clear_items_hide_again()
-  resized = Item { ..item, size }
-  if edit @holds.get(id) is some(hold) { hold.carry_over(@screen, item, @screen, resized) }
-  @items[id] = resized
+  if size != item.size { @apply(:item_resized(id, size)) }
 }
 
 pub fn Layout.remove(edit self, id: Str) fails Problem {
   claim succeeds == (old @items).has(id)
   claim @items.keys() == (old @items).keys().filter(other => other != id)
   claim @leaves_others_alone(old self, id)
-  claim every other in old @brought_out {
-    other == id or @brought_out.has(other) or (old self).is_clear(other)
-  }
 
   if not @items.has(id) { fail :unknown_item(id) }
-  @let_clear_items_hide_again()
-  @items.retain((other, _) => other != id)
-  _ = @holds.swap_remove(id)
-  _ = @brought_out.swap_remove(id)
+  @apply(:item_removed(id))
 }
 
 // Picks an item up if it isn't held yet, and moves it. `translation` is how far the finger has come
@@ -235,7 +186,7 @@ pub fn Layout.drag(edit self, id: Str, translation: Vector) fails Problem {
 
   var hold = @hold_of(id)
   hold.drag(@screen, translation)
-  @set_hold(id, hold)
+  @apply(:held(id, hold))
 }
 
 // Picks an item up if it isn't held yet, and resizes it about its center. `scale` is how much the
@@ -259,7 +210,7 @@ pub fn Layout.pinch(edit self, id: Str, scale: F64) fails Problem {
   if not scale.is_finite() or scale < 0.0 { fail :invalid_scale(scale) }
   var hold = @hold_of(id)
   hold.pinch(scale)
-  @set_hold(id, hold)
+  @apply(:held(id, hold))
 }
 
 // Ends a gesture, and gives the item the home that it was dropped or thrown toward. `velocity` is
@@ -290,12 +241,14 @@ pub fn Layout.release(edit self, id: Str, velocity: Vector = Vector(0, 0)) fails
   claim @leaves_others_alone(old self, id)
 
   item = @item(id) else fail :unknown_item(id)
-  hold = @holds.swap_remove(id) else return
+  hold = @holds.get(id) else return
   released = homes.released(hold, @screen, item, velocity)
   is_parked = homes.picks_a_home(hold, @screen, velocity) and released.home is not :tucked(_, _)
   is_spread = not hold.is_tucked(item) and released.zoom > item.zoom
-  if (is_parked or is_spread) and item.may_hide { @brought_out.add(id) }
-  @items[id] = released
+  @apply(:released(id, released, is_brought_out: is_parked or is_spread))
+
+  // Without this, the proof that the item stays in view takes a long search.
+  prove identical(@items.get(id), some(released)) and not @holds.has(id)
 }
 
 // Ends a gesture as if it had never begun, as when the system takes the touch away.
@@ -305,7 +258,7 @@ pub fn Layout.cancel(edit self, id: Str) fails Problem {
   claim @leaves_others_alone(old self, id)
 
   if not @items.has(id) { fail :unknown_item(id) }
-  _ = @holds.swap_remove(id)
+  if @holds.has(id) { @apply(:canceled(id)) }
 }
 
 // Brings a tucked item out. Call it when the person taps the handle. One that had hidden itself
@@ -326,6 +279,7 @@ pub fn Layout.untuck(edit self, id: Str) fails Problem {
     not @placement(id).is_tucked and @placement(id).visible == @placement(id).frame
   }
 
+  // It then counts as brought out, so it doesn't hide again at once.
   claim if succeeds
       and (old @items).get(id) is some(was)
       and was.may_hide
@@ -334,6 +288,7 @@ pub fn Layout.untuck(edit self, id: Str) fails Problem {
     @brought_out.has(id)
   }
 
+  // A touch that's still holding the item goes on, and a hidden item comes out when that ends.
   claim if (old @holds).get(id) is some(was) {
     @holds.get(id) is some(now)
       and now.is_same_but_for_form(was)
@@ -344,16 +299,11 @@ pub fn Layout.untuck(edit self, id: Str) fails Problem {
   claim @leaves_others_alone(old self, id)
 
   item = @item(id) else fail :unknown_item(id)
-  has_tucked_home = item.home is :tucked(_, _)
-  if not has_tucked_home and not @is_hiding(id) { return }
-
-  @let_clear_items_hide_again()
-  if has_tucked_home {
-    @items[id] = Item { ..item, home: homes.untucked_home(@screen, item) }
+  if item.home is :tucked(_, _) {
+    @apply(:untucked(id, homes.untucked_home(@screen, item)))
+  } else if @is_hiding(id) {
+    @apply(:untucked(id, item.home))
   }
-
-  if edit @holds.get(id) is some(hold) { hold.bring_out() }
-  if item.may_hide { @brought_out.add(id) }
 }
 
 // Returns the item as it is now. Adding that to a later Layout puts it back where it was left.

@@ -73,8 +73,9 @@ pub fn Hold.pinch(edit self, scale: Scale) {
   if scale != 1.0 { @rest = none }
 }
 
-// A tap can be reported while the touch still holds the item.
-pub fn Hold.bring_out(edit self) {
+// A tap on a handle can be reported while the touch still holds the item, which from then on is
+// dragged and let go like one that had never hidden.
+pub fn Hold.clear_hidden_form(edit self) {
   if @form is :hidden { @form = :usual }
 }
 

@@ -7,7 +7,7 @@ pub type Layout {
   items: Map<Text, Item>,
   holds: Map<Text, Hold>,
   areas: List<Area>,
-  // The items that may hide, but that the person has brought out.
+  // The items that may hide, but that the person has brought out. See `is_brought_out`.
   brought_out: Set<Text> = Set(),
 }
   claim every _, item in @items { item.is_valid() }
@@ -52,13 +52,18 @@ pub type Layout {
       if (old @holds).get(id) is some(was) { hold.form == was.form }
     }
   }
-  // Only the person brings an item out, and it stays out until it has covered nothing while no item
-  // was held.
+  // Only the person brings an item out, and one that a call left clear may hide at the next change.
+  // A new call that fails this has probably changed a field without going through `apply`.
   claim every pub method except [release, untuck] {
-    every id in @brought_out { (old @brought_out).has(id) }
+    identical(self, old self) or every id in @brought_out { (old self).is_brought_out(id) }
   }
-  claim every pub method except [remove] {
-    every id in old @brought_out { @brought_out.has(id) or (old self).is_clear(id) }
+  // An item stays out until then, unless it's removed.
+  claim every pub method {
+    every id in old @brought_out {
+      if (old self).is_brought_out(id) {
+        @brought_out.has(id) or ((old @items).has(id) and not @items.has(id))
+      }
+    }
   }
   claim every pub method except [drag, pinch] {
     every id, hold in @holds {
@@ -106,35 +111,6 @@ pub type Layout {
 fn Layout.is_hiding(self, id: Str) -> Bool fails Problem {
   if @holds.get(id) is some(hold) { return hold.form is :hidden }
   @item(id) is some(item) and item.may_hide and @placement(id).form is :hidden
-}
-
-// An item stays out until a call leaves it covering nothing while no item is held. It has no need
-// to hide just then, so that's noted by the next call, before it changes anything that could move
-// one.
-fn Layout.let_clear_items_hide_again(edit self) {
-  claim identical(self, Layout { ..old self, brought_out: @brought_out })
-  claim every id in @brought_out { (old @brought_out).has(id) }
-  claim every id in old @brought_out { @brought_out.has(id) or (old self).is_clear(id) }
-
-  if @brought_out.is_empty() or not @holds.is_empty() { return }
-  for placement in @placements() {
-    if placement.covers.is_empty() { _ = @brought_out.swap_remove(placement.id) }
-  }
-}
-
-fn Layout.set_hold(edit self, id: Str, take hold: Hold) {
-  proved require @items.has(id), hold.rest is none or hold.scale == 1.0
-
-  claim identical(self, Layout { ..old self, holds: @holds, brought_out: @brought_out })
-  claim identical(@holds.get(id), some(old hold)) and @leaves_others_alone(old self, id)
-  claim every other in @brought_out { (old @brought_out).has(other) }
-  claim every other in old @brought_out { @brought_out.has(other) or (old self).is_clear(other) }
-  claim if (old self).leaves_in_place(id, old hold) { @places_others_as(old self, id) }
-
-  spec before = self
-  @let_clear_items_hide_again()
-  @holds[id] = hold
-  proof if before.leaves_in_place(id, @holds[id]) { rests_quietly(before, self, id) }
 }
 
 // A gesture starts from where the item is shown, which may not be its home.

@@ -55,6 +55,10 @@ spec fn Layout.translation(self, id: Str) -> Vector {
 
 spec fn Layout.scale(self, id: Str) -> F64 { @holds.get(id)?.scale else 1.0 }
 
+// An item that the person has brought out counts as that until a call leaves it clear.
+spec fn Layout.is_brought_out(self, id: Str) -> Bool { @brought_out.has(id) and not @is_clear(id) }
+
+// Whether an item covers nothing while no item is held.
 spec fn Layout.is_clear(self, id: Str) -> Bool {
   @holds.is_empty()
     and any placement in @placements() { placement.id == id and placement.covers.size == 0 }

@@ -1,6 +1,11 @@
 // Steps in the proofs of the calls' claims. Nothing here is compiled.
 part of floating
 
+// Whether the list of items that were brought out has just those that still counted as that before.
+spec fn Layout.lists_what_is_out_in(self, before: Layout) -> Bool {
+  every id: Text { @brought_out.has(id) == before.is_brought_out(id) }
+}
+
 // Whether this is a resting touch that has the item just where it's shown now.
 spec fn Layout.leaves_in_place(self, id: Str, hold: Hold) -> Bool {
   @items.get(id) is some(item)
@@ -27,10 +32,7 @@ proof fn rests_quietly(before: Layout, after: Layout, id: Str) {
   require identical(after, Layout { ..before, holds: after.holds, brought_out: after.brought_out })
   require after.leaves_others_alone(before, id)
   require after.holds.get(id) is some(hold) and before.leaves_in_place(id, hold)
-  require every other in after.brought_out { before.brought_out.has(other) }
-  require every other in before.brought_out {
-    after.brought_out.has(other) or before.is_clear(other)
-  }
+  require after.lists_what_is_out_in(before)
 
   claim after.places_others_as(before, id)
 
