@@ -1,17 +1,11 @@
 import floating { Dimensions, Edges, Fraction, Home, Item, Layout, Rect, Settings, Vector }
 import ./phone {
-  button, button_home, keyboard, landscape, phone_with, portrait, rigid, video, video_home,
-}
-
-fn home_after(item: Item, translation: Vector, velocity: Vector = Vector(0, 0)) -> Home? {
-  var layout = phone_with("it", item)
-  layout.drag("it", translation)
-  layout.release("it", velocity)
-  layout.item("it")?.home
+  edge_button, edge_button_home, home_after, keyboard, landscape, phone_with, portrait, video,
+  video_home, zoomable,
 }
 
 test "a held item follows the finger from where it's shown, even over an area" {
-  var layout = phone_with("call", video)
+  var layout = phone_with("call", video, margin: 10)
   layout.keep_clear("keyboard", keyboard)
   layout.drag("call", Vector(-5, 5))
   layout.drag("call", Vector(-100, 150))
@@ -24,21 +18,21 @@ test "a held item follows the finger from where it's shown, even over an area" {
 }
 
 test "a held item can't be dragged out of sight" {
-  var layout = phone_with("call", video)
+  var layout = phone_with("call", video, margin: 10)
   layout.drag("call", Vector(2_000_000_000, -2_000_000_000))
   expect layout.placement("call").visible == Rect(376, 0, 24, 24)
 }
 
 test "other items stay still as a held one passes over them" {
-  var layout = phone_with("call", video)
-  layout.add("chat", button)
+  var layout = phone_with("call", video, margin: 10)
+  layout.add("chat", edge_button)
   layout.drag("call", Vector(-220, -330))
-  expect layout.placement("chat").frame == button_home
+  expect layout.placement("chat").frame == edge_button_home
 }
 
 test "a held item lists the items that it's over, whichever was added first" {
-  var layout = phone_with("call", video)
-  layout.add("chat", button)
+  var layout = phone_with("call", video, margin: 10)
+  layout.add("chat", edge_button)
   (id, translation, other) =
     each(("call", Vector(-220, -330), "chat"), ("chat", Vector(220, 330), "call"))
   layout.drag(id, translation)
@@ -47,54 +41,63 @@ test "a held item lists the items that it's over, whichever was added first" {
 }
 
 test "a dropped video goes to the nearest corner that it allows" {
-  expect home_after(video, Vector(-100, -300)) == :corner(:bottom_right)
-  expect home_after(video, Vector(-120, -400)) == :corner(:top_left)
+  call = phone_with("it", video, margin: 10)
+  expect home_after(call, Vector(-100, -300)) == :corner(:bottom_right)
+  expect home_after(call, Vector(-120, -400)) == :corner(:top_left)
   right_only = Item { ..video, edges: Edges { left: :closed, top: :closed, bottom: :closed } }
-  expect home_after(right_only, Vector(-220, -400)) == :corner(:top_right)
+  one_sided = phone_with("it", right_only, margin: 10)
+  expect home_after(one_sided, Vector(-220, -400)) == :corner(:top_right)
 }
 
 test "a video that fills the width keeps its side" {
-  expect home_after(Item { ..video, size: Dimensions(380, 200) }, Vector(0, -500))
-    == :corner(:top_right)
+  layout = phone_with("it", Item { ..video, size: Dimensions(380, 200) }, margin: 10)
+  expect home_after(layout, Vector(0, -500)) == :corner(:top_right)
 }
 
 test "a dropped button goes straight to the nearest edge, or to a corner that's close" {
-  var layout = phone_with("chat", button)
+  var layout = phone_with("chat", edge_button, margin: 10)
   layout.drag("chat", Vector(250, -137))
   layout.release("chat")
   expect layout.placement("chat").frame == Rect(330, 233, 60, 60)
-  expect home_after(button, Vector(160, -330)) == :edge(:top, Fraction(1, 2))
-  expect home_after(button, Vector(10, -336)) == :corner(:top_left)
-  expect home_after(button, Vector(10, -335)) == :edge(:left, Fraction(25, 720))
+  chat = phone_with("it", edge_button, margin: 10)
+  expect home_after(chat, Vector(160, -330)) == :edge(:top, Fraction(1, 2))
+  expect home_after(chat, Vector(10, -336)) == :corner(:top_left)
+  expect home_after(chat, Vector(10, -335)) == :edge(:left, Fraction(25, 720))
 }
 
 test "a throw carries an item on, and however hard it is, doesn't tuck it" {
-  expect home_after(video, Vector(-20, -20), Vector(-100, -100)) == :corner(:bottom_right)
-  expect home_after(video, Vector(-20, -20), Vector(0, -2000)) == :corner(:top_right)
-  expect home_after(video, Vector(-20, 0), Vector(-2_000_000_000, 0)) == :corner(:bottom_left)
+  call = phone_with("it", video, margin: 10)
+  expect home_after(call, Vector(-20, -20), Vector(-100, -100)) == :corner(:bottom_right)
+  expect home_after(call, Vector(-20, -20), Vector(0, -2000)) == :corner(:top_right)
+  expect home_after(call, Vector(-20, 0), Vector(-2_000_000_000, 0)) == :corner(:bottom_left)
 }
 
 test "an item tucks when half of it is pushed or flicked over an edge that allows that" {
-  expect home_after(button, Vector(-39, 0)) == button.home
-  expect home_after(button, Vector(-40, 0)) == :tucked(:left, Fraction(1, 2))
-  expect home_after(button, Vector(-12, 0), Vector(-400, 0)) == :tucked(:left, Fraction(1, 2))
-  expect home_after(video, Vector(0, 500)) == video.home
+  chat = phone_with("it", edge_button, margin: 10)
+  expect home_after(chat, Vector(-39, 0)) == edge_button.home
+  expect home_after(chat, Vector(-40, 0)) == :tucked(:left, Fraction(1, 2))
+  expect home_after(chat, Vector(-12, 0), Vector(-400, 0)) == :tucked(:left, Fraction(1, 2))
+  call = phone_with("it", video, margin: 10)
+  expect home_after(call, Vector(0, 500)) == video.home
 }
 
 test "a throw along an edge doesn't tuck an item by drifting outward" {
-  expect home_after(video, Vector(15, -80), Vector(600, -3000)) == :corner(:top_right)
+  call = phone_with("it", video, margin: 10)
+  expect home_after(call, Vector(15, -80), Vector(600, -3000)) == :corner(:top_right)
 }
 
 test "a tucked item can be slid along its edge, pulled out or flicked out" {
-  tucked = Item { ..button, home: :tucked(:left, Fraction(1, 2)) }
-  expect home_after(tucked, Vector(3, 100)) == :tucked(:left, Fraction(460, 720))
-  expect home_after(tucked, Vector(20, 0)) == button.home
-  expect home_after(tucked, Vector(3, 100), Vector(200, 0)) == :edge(:left, Fraction(460, 720))
+  tucked = Item { ..edge_button, home: :tucked(:left, Fraction(1, 2)) }
+  layout = phone_with("it", tucked, margin: 10)
+  expect home_after(layout, Vector(3, 100)) == :tucked(:left, Fraction(460, 720))
+  expect home_after(layout, Vector(20, 0)) == edge_button.home
+  expect home_after(layout, Vector(3, 100), Vector(200, 0)) == :edge(:left, Fraction(460, 720))
 }
 
 test "a drag that comes back to its start is a throw only if it's still moving" {
-  (velocity, home) = each((Vector(0, 0), button.home), (Vector(0, -9000), Home.corner(:top_left)))
-  var layout = phone_with("chat", button)
+  (velocity, home) =
+    each((Vector(0, 0), edge_button.home), (Vector(0, -9000), Home.corner(:top_left)))
+  var layout = phone_with("chat", edge_button, margin: 10)
   layout.drag("chat", Vector(0, 9))
   layout.drag("chat", Vector(0, 0))
   layout.release("chat", velocity)
@@ -103,27 +106,28 @@ test "a drag that comes back to its start is a throw only if it's still moving" 
 
 test "an item that's pulled into full view stays out, wherever a throw would have landed it" {
   tucked = Item { ..video, home: :tucked(:right, Fraction(1, 1)) }
-  expect home_after(tucked, Vector(-200, 0), Vector(each(760, 800, 840), 0)) == video.home
+  layout = phone_with("it", tucked, margin: 10)
+  expect home_after(layout, Vector(-200, 0), Vector(each(760, 800, 840), 0)) == video.home
 }
 
 test "a tap on the handle brings an item out" {
-  (item, frame) = each((video, video_home), (button, Rect(330, 550, 60, 60)))
-  var layout = phone_with("it", Item { ..item, home: :tucked(:right, Fraction(3, 4)) })
+  (item, frame) = each((video, video_home), (edge_button, Rect(330, 550, 60, 60)))
+  var layout = phone_with("it", Item { ..item, home: :tucked(:right, Fraction(3, 4)) }, margin: 10)
   layout.untuck("it")
   expect layout.placement("it").frame == frame
 }
 
 test "an item that isn't tucked keeps its home when it's told to come out" {
   // This is within a corner's pull, so picking its home again would move it.
-  near_corner = Item { ..button, home: :edge(:left, Fraction(1, 100)) }
-  var layout = phone_with("chat", near_corner)
+  near_corner = Item { ..edge_button, home: :edge(:left, Fraction(1, 100)) }
+  var layout = phone_with("chat", near_corner, margin: 10)
   layout.untuck("chat")
   expect layout.item("chat") == near_corner
 }
 
 test "ending one gesture leaves another item in the other hand" {
-  var layout = phone_with("call", video)
-  layout.add("chat", button)
+  var layout = phone_with("call", video, margin: 10)
+  layout.add("chat", edge_button)
   layout.drag("call", Vector(0, -100))
   layout.drag("chat", Vector(20, 50))
   match each(0..3) {
@@ -138,7 +142,7 @@ test "ending one gesture leaves another item in the other hand" {
 
 test "the settings for gestures still apply after a rotation" {
   (settings, translation, velocity, home) = each(
-    (Settings { slop: 50 }, Vector(0, 50), Vector(0, 0), button.home),
+    (Settings { slop: 50 }, Vector(0, 50), Vector(0, 0), edge_button.home),
     (
       Settings { glide_ms: 0 },
       Vector(0, 9),
@@ -148,7 +152,7 @@ test "the settings for gestures still apply after a rotation" {
     (Settings { corner_pull: 200 }, Vector(0, -200), Vector(0, 0), Home.corner(:top_left)),
   )
   var layout = Layout(landscape, settings)
-  layout.add("chat", button)
+  layout.add("chat", edge_button)
   layout.set_screen(portrait)
   layout.drag("chat", translation)
   layout.release("chat", velocity)
@@ -156,15 +160,15 @@ test "the settings for gestures still apply after a rotation" {
 }
 
 test "a tap on a displaced item leaves its home alone" {
-  var layout = phone_with("chat", button)
+  var layout = phone_with("chat", edge_button, margin: 10)
   layout.keep_clear("sheet", Rect(0, 200, 400, 600))
   layout.drag("chat", each(Vector(1, 0), Vector(8, -8)))
   layout.release("chat", each(Vector(0, 0), Vector(40, 0), Vector(0, -3000)))
-  expect layout.item("chat") == button
+  expect layout.item("chat") == edge_button
 }
 
 test "an item that's dropped on the keyboard waits above it, and then goes where it was dropped" {
-  var layout = phone_with("chat", button)
+  var layout = phone_with("chat", edge_button, margin: 10)
   layout.keep_clear("keyboard", keyboard)
   layout.drag("chat", Vector(0, 230))
   layout.release("chat")
@@ -200,7 +204,8 @@ test "a rotation or a new shape doesn't leave a held item where a flick would hi
 }
 
 test "a tucked item that's being slid stays tucked through a rotation or a new shape" {
-  var layout = phone_with("call", Item { ..video, home: :tucked(:right, Fraction(1, 2)) })
+  var layout =
+    phone_with("call", Item { ..video, home: :tucked(:right, Fraction(1, 2)) }, margin: 10)
   layout.drag("call", Vector(0, -20))
   layout.set_screen(each(portrait, landscape))
   layout.set_size("call", each(video.size, Dimensions(90, 160), Dimensions(360, 90)))
@@ -209,7 +214,7 @@ test "a tucked item that's being slid stays tucked through a rotation or a new s
 }
 
 test "an item that's removed takes its gesture with it" {
-  var layout = phone_with("call", video)
+  var layout = phone_with("call", video, margin: 10)
   layout.drag("call", Vector(-200, 0))
   layout.remove("call")
   expect layout.drag("call", Vector(0, 0)) fails :unknown_item("call")
@@ -237,7 +242,7 @@ test "a corner needs only one open edge" {
     (Edges { top: :closed, right: :closed }, Home.corner(:top_left), Rect(16, 16, 160, 90)),
   )
   var layout = Layout(portrait)
-  layout.add("call", Item { ..rigid, edges })
+  layout.add("call", Item { ..zoomable, edges })
   layout.drag("call", Vector(0, -40))
   layout.release("call", Vector(0, -2000))
   expect layout.item("call")?.home == home and layout.placement("call").frame == frame

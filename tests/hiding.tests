@@ -1,8 +1,8 @@
 // An item that may hide, on a phone that's held sideways.
 import floating { Dimensions, Edges, Form, Fraction, Item, Layout, Rect, Vector }
-import ./phone { landscape, move_field, open_keyboard, rigid, typing_sideways }
+import ./phone { button, landscape, move_field, open_keyboard, typing_sideways, zoomable }
 
-const shy = Item { ..rigid, may_hide: true }
+const shy = Item { ..zoomable, may_hide: true }
 
 test "an item hides if its handle covers less, and comes back when the keyboard goes" {
   var layout = typing_sideways(shy)
@@ -40,7 +40,7 @@ test "an item hides only at an edge where it may tuck" {
   left_only = typing_sideways(Item { ..shy, edges: Edges { right: :park } })
   expect left_only.placement("call").frame == Rect(-136, 40, 160, 90)
   nowhere = typing_sideways(Item { ..shy, edges: Edges { left: :park, right: :park } })
-  expect nowhere.placements() == typing_sideways(rigid).placements()
+  expect nowhere.placements() == typing_sideways(zoomable).placements()
 }
 
 test "an item doesn't make room for one that's placed after it" {
@@ -48,7 +48,7 @@ test "an item doesn't make room for one that's placed after it" {
   layout.keep_clear("panel", Rect(0, 0, 800, 290))
   layout.keep_clear("list", Rect(0, 0, 600, 400))
   layout.add("call", Item { ..shy, may_shrink: true })
-  layout.add("film", rigid)
+  layout.add("film", zoomable)
   expect layout.placement("call").status == :at_home
   expect layout.placement("film").covers == [:item("call")]
 }
@@ -257,7 +257,7 @@ fn video_with_button() -> Layout {
   layout.keep_clear("panel", Rect(0, 0, 610, 400))
   layout.keep_clear("banner", banner)
   layout.add("call", shy)
-  layout.add("mute", Item { size: Dimensions(48, 48) })
+  layout.add("mute", button)
   layout
 }
 
@@ -315,7 +315,7 @@ test "a video may hide again once a wider screen has left it clear, unless a tou
 
 test "a video that was brought out stays so while a button comes and goes" {
   var layout = tapped_beside_panel()
-  layout.add("mute", Item { size: Dimensions(48, 48) })
+  layout.add("mute", button)
   expect layout.placement("call").visible == Rect(624, 246, 160, 90)
   layout.remove("mute")
   call = layout.placement("call")

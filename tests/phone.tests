@@ -1,24 +1,59 @@
-// The screen and the items that most of the examples use.
-import floating { Dimensions, Fraction, Item, Layout, Rect, Settings }
+// The screens, the items and the helpers that the examples share.
+import floating {
+  Dimensions, Distance, Edges, Fraction, Home, Item, Layout, Rect, Settings, Vector,
+}
 
 pub const portrait = Rect(0, 0, 400, 800)
 pub const landscape = Rect(0, 0, 800, 400)
 
 pub const keyboard = Rect(0, 500, 400, 300)
 
-pub const video = Item { size: Dimensions(160, 90) }
-pub const video_home = Rect(230, 700, 160, 90)
+pub const halfway = Fraction(1, 2)
+pub const tucks_everywhere = Edges { top: :park_or_tuck, bottom: :park_or_tuck }
 
-pub const button = Item {
-  size: Dimensions(60, 60),
-  home: :edge(:left, Fraction(1, 2)),
+pub const video = Item { size: Dimensions(160, 90) }
+pub const zoomable = Item { ..video, min_zoom: 0.5, max_zoom: 2.0 }
+
+pub const button = Item { size: Dimensions(48, 48) }
+pub const edge_button = Item { size: Dimensions(60, 60), home: :edge(:left, halfway), snap: :edges }
+
+pub const tucked_button = Item {
+  size: Dimensions(40, 40),
+  home: :tucked(:right, halfway),
   snap: :edges,
 }
 
-pub const button_home = Rect(10, 370, 60, 60)
+// Where `video` and `edge_button` are at home on an upright phone, with a margin of 10.
+pub const video_home = Rect(230, 700, 160, 90)
+pub const edge_button_home = Rect(10, 370, 60, 60)
 
-// A video that's given neither way to make room.
-pub const rigid = Item { ..video, min_zoom: 0.5, max_zoom: 2.0 }
+// A screen with one item. The settings are the defaults, unless a test gives a margin.
+pub fn phone_with(id: Str, item: Item, bounds: Rect = portrait, margin: Distance = 16) -> Layout {
+  var layout = Layout(bounds, Settings { margin })
+  layout.add(id, item)
+  layout
+}
+
+// Drags the item that's called "it", and lets it go.
+fn after_drop(take layout: Layout, drag: Vector, velocity: Vector) -> Layout {
+  layout.drag("it", drag)
+  layout.release("it", velocity)
+  layout
+}
+
+pub fn home_after(layout: Layout, drag: Vector, velocity: Vector = Vector(0, 0)) -> Home? {
+  after_drop(layout, drag, velocity).item("it")?.home
+}
+
+// Whether the item is tucked after a drop, and its top left corner.
+pub fn place_after(
+  layout: Layout,
+  drag: Vector,
+  velocity: Vector = Vector(0, 0),
+) -> (Bool, Int, Int) {
+  placed = after_drop(layout, drag, velocity).placement("it")
+  (placed.is_tucked, placed.frame.x, placed.frame.y)
+}
 
 // The strip between the toolbar and the field is thinner than the video.
 pub fn typing_sideways(item: Item) -> Layout {
@@ -36,10 +71,4 @@ pub fn move_field(edit layout: Layout, top: Int) {
 
 pub fn open_keyboard(edit layout: Layout) {
   layout.keep_clear("keyboard", Rect(0, 180, 800, 220), rank: 2)
-}
-
-pub fn phone_with(id: Str, item: Item) -> Layout {
-  var layout = Layout(portrait, Settings { margin: 10 })
-  layout.add(id, item)
-  layout
 }

@@ -1,7 +1,7 @@
 import floating { Dimensions, Fraction, Item, Layout, Rect, Vector }
-import ./phone { landscape, phone_with, portrait, video, video_home }
+import ./phone { landscape, phone_with, portrait, video, video_home, zoomable }
 
-const zoomable = Item { ..video, min_zoom: 0.5, max_zoom: 4.0 }
+const very_zoomable = Item { ..zoomable, max_zoom: 4.0 }
 
 fn pinch_and_release(edit layout: Layout, scale: F64) -> Rect {
   layout.pinch("call", scale)
@@ -10,14 +10,14 @@ fn pinch_and_release(edit layout: Layout, scale: F64) -> Rect {
 }
 
 test "a pinched item grows about its center, and then settles into its corner" {
-  var layout = phone_with("call", zoomable)
+  var layout = phone_with("call", very_zoomable, margin: 10)
   layout.pinch("call", 1.5)
   expect layout.placement("call").frame == Rect(190, 678, 240, 135)
   expect pinch_and_release(edit layout, 2.0) == Rect(70, 610, 320, 180)
 }
 
 test "a pinch stops at the item's limits and at the screen's" {
-  var layout = phone_with("call", zoomable)
+  var layout = phone_with("call", very_zoomable, margin: 10)
   expect pinch_and_release(edit layout, 0.0).width == 80
   expect pinch_and_release(edit layout, 1e308).width == 380
   expect pinch_and_release(edit layout, 0.5).width == 190
@@ -26,35 +26,35 @@ test "a pinch stops at the item's limits and at the screen's" {
 }
 
 test "an item keeps its size unless it's given a range of zooms" {
-  var layout = phone_with("call", video)
+  var layout = phone_with("call", video, margin: 10)
   expect pinch_and_release(edit layout, each(0.5, 2.0)) == video_home
 }
 
 test "a pinch on a displaced item leaves its home alone" {
-  var layout = phone_with("call", zoomable)
+  var layout = phone_with("call", very_zoomable, margin: 10)
   layout.keep_clear("sheet", Rect(0, 200, 400, 600))
   expect pinch_and_release(edit layout, 1.5) == Rect(150, 55, 240, 135)
   expect layout.item("call")?.home == video.home
 }
 
 test "a pinch without a drag isn't a throw, however fast the fingers lift" {
-  var layout = phone_with("call", zoomable)
+  var layout = phone_with("call", very_zoomable, margin: 10)
   layout.keep_clear("sheet", Rect(0, 200, 400, 600))
   layout.pinch("call", 1.5)
   layout.release("call", each(Vector(40, 0), Vector(-3000, -3000)))
-  expect layout.item("call") == Item { ..zoomable, zoom: 1.5 }
+  expect layout.item("call") == Item { ..very_zoomable, zoom: 1.5 }
 }
 
 test "a pinch whose center wobbles doesn't hide the item that it has grown over the edge" {
-  var layout = phone_with("call", zoomable)
+  var layout = phone_with("call", very_zoomable, margin: 10)
   layout.pinch("call", 2.0)
   layout.drag("call", Vector(2, 0))
   layout.release("call", Vector(400, 0))
-  expect layout.item("call") == Item { ..zoomable, zoom: 2.0 }
+  expect layout.item("call") == Item { ..very_zoomable, zoom: 2.0 }
 }
 
 test "one gesture can drag and pinch, and canceling undoes both" {
-  var layout = phone_with("call", zoomable)
+  var layout = phone_with("call", very_zoomable, margin: 10)
   layout.drag("call", Vector(-200, -600))
   layout.pinch("call", 2.0)
   var canceled = copy layout
@@ -65,7 +65,7 @@ test "one gesture can drag and pinch, and canceling undoes both" {
 }
 
 test "a drag on a small screen doesn't lose the zoom that was chosen on a large one" {
-  var layout = phone_with("call", Item { ..zoomable, zoom: 4.0 })
+  var layout = phone_with("call", Item { ..very_zoomable, zoom: 4.0 }, margin: 10)
   layout.drag("call", Vector(0, -500))
   layout.release("call")
   layout.set_screen(landscape)
@@ -74,7 +74,7 @@ test "a drag on a small screen doesn't lose the zoom that was chosen on a large 
 
 test "a pinch that shows no change doesn't lose the zoom that was chosen on a large screen" {
   (min_zoom, scale) = each((3.0, 0.5), (0.5, 0.9999))
-  var layout = phone_with("call", Item { ..zoomable, zoom: 4.0, min_zoom })
+  var layout = phone_with("call", Item { ..very_zoomable, zoom: 4.0, min_zoom }, margin: 10)
   before = layout.placement("call").frame
   expect pinch_and_release(edit layout, scale) == before
   layout.set_screen(landscape)
@@ -82,13 +82,14 @@ test "a pinch that shows no change doesn't lose the zoom that was chosen on a la
 }
 
 test "a tucked item keeps its handle as it's pinched smaller" {
-  var layout = phone_with("call", Item { ..zoomable, home: :tucked(:left, Fraction(1, 2)) })
+  var layout =
+    phone_with("call", Item { ..very_zoomable, home: :tucked(:left, Fraction(1, 2)) }, margin: 10)
   layout.pinch("call", 0.5)
   expect layout.placement("call").visible.width == 24
 }
 
 test "a video that changes shape keeps its home and its zoom" {
-  var layout = phone_with("call", Item { ..zoomable, zoom: 2.0 })
+  var layout = phone_with("call", Item { ..very_zoomable, zoom: 2.0 }, margin: 10)
   layout.set_size("call", Dimensions(90, 160))
   expect layout.placement("call").frame == Rect(210, 470, 180, 320)
   expect layout.set_size("film", video.size) fails :unknown_item("film")
@@ -96,15 +97,15 @@ test "a video that changes shape keeps its home and its zoom" {
 
 test "a scale or a zoom that makes no sense is refused" {
   bad = each(-1.0, 0.0 / 0.0, F64.infinity())
-  var layout = phone_with("call", zoomable)
+  var layout = phone_with("call", very_zoomable, margin: 10)
   expect layout.pinch("call", bad) fails :invalid_scale(_)
   expect layout.placement("call").status == :at_home
-  expect layout.add("film", Item { ..zoomable, zoom: bad }) fails :invalid_zoom("film")
+  expect layout.add("film", Item { ..very_zoomable, zoom: bad }) fails :invalid_zoom("film")
 }
 
 test "an item that's added to a new layout is where it was left" {
   var layout = Layout(portrait), restored = Layout(portrait)
-  layout.add("call", zoomable)
+  layout.add("call", very_zoomable)
   layout.drag("call", Vector(150, -333))
   _ = pinch_and_release(edit layout, 1.3)
   restored.add("call", layout.item("call") else panic("it was added above"))
@@ -112,5 +113,9 @@ test "an item that's added to a new layout is where it was left" {
 }
 
 test "an item whose zoom could reach zero is refused" {
-  expect phone_with("call", Item { ..zoomable, min_zoom: 0.0 }) fails :invalid_zoom("call")
+  expect phone_with(
+    "call",
+    Item { ..very_zoomable, min_zoom: 0.0 },
+    margin: 10,
+  ) fails :invalid_zoom("call")
 }

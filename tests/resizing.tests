@@ -2,14 +2,7 @@
 // settings.
 import floating { Corner, Dimensions, Fraction, Item, Layout, Rect, Vector }
 import random
-import ./phone { portrait, rigid }
-
-fn holding(item: Item, translation: Vector, bounds: Rect = portrait) -> Layout {
-  var layout = Layout(bounds)
-  layout.add("it", item)
-  layout.drag("it", translation)
-  layout
-}
+import ./phone { button, phone_with, portrait, zoomable }
 
 fn Layout.frame(self) -> Rect { @placement("it").frame }
 
@@ -20,7 +13,8 @@ fn Layout.is_near(self, x: Int, y: Int) -> Bool {
 
 test "a held video is where it was once the screen has shrunk and grown back" {
   is_jittering = each(false, true)
-  var layout = holding(rigid, Vector(0, -300))
+  var layout = phone_with("it", zoomable)
+  layout.drag("it", Vector(0, -300))
   for step in 1..=120 {
     layout.set_screen(Rect(0, 0, 400, 740 + (60 - step).abs()))
     if is_jittering { layout.drag("it", Vector(0, -300 - step % 2)) }
@@ -28,20 +22,22 @@ test "a held video is where it was once the screen has shrunk and grown back" {
 
   expect layout.is_near(224, 394)
   layout.release("it")
-  expect layout.item("it") == rigid
+  expect layout.item("it") == zoomable
 }
 
 test "a held video keeps up with a screen that widens a pixel at a time" {
-  var layout = holding(rigid, Vector(-100, 0), Rect(0, 0, 800, 600))
+  var layout = phone_with("it", zoomable, Rect(0, 0, 800, 600))
+  layout.drag("it", Vector(-100, 0))
   for width in 801..=1300 { layout.set_screen(Rect(0, 0, width, 600)) }
   expect layout.is_near(901, 494)
   layout.release("it")
-  expect layout.item("it") == rigid
+  expect layout.item("it") == zoomable
 }
 
 test "a touched button is where it was once a keyboard has slid in and out" {
-  button = Item { size: Dimensions(48, 48), snap: :edges, home: :edge(:right, Fraction(1, 5)) }
-  var layout = holding(button, Vector(0, 0))
+  item = Item { ..button, snap: :edges, home: :edge(:right, Fraction(1, 5)) }
+  var layout = phone_with("it", item)
+  layout.drag("it", Vector(0, 0))
   expect layout.frame() == Rect(336, 160, 48, 48)
   for n in 1..=36 { layout.set_screen(Rect(0, 0, 400, 800 - 300 * n / 36)) }
   for n in 1..=36 { layout.set_screen(Rect(0, 0, 400, 500 + 300 * n / 36)) }
@@ -49,7 +45,8 @@ test "a touched button is where it was once a keyboard has slid in and out" {
 }
 
 test "a held video that grows smoothly has the same share of it hidden" {
-  var layout = holding(rigid, Vector(26, -300))
+  var layout = phone_with("it", zoomable)
+  layout.drag("it", Vector(26, -300))
   expect layout.frame() == Rect(250, 394, 160, 90)
   for width in 162..=320 by 2 { layout.set_size("it", Dimensions(width, 90)) }
   expect layout.is_near(100, 394)
@@ -59,14 +56,16 @@ test "a held video that grows smoothly has the same share of it hidden" {
 }
 
 test "a video that a wider screen has brought into view stays there when the screen narrows again" {
-  var layout = holding(rigid, Vector(26, -300))
+  var layout = phone_with("it", zoomable)
+  layout.drag("it", Vector(26, -300))
   layout.set_screen(Rect(0, 0, 800, 800))
   layout.set_screen(portrait)
   expect layout.frame() == Rect(240, 394, 160, 90)
 }
 
 test "a screen that only grows leaves a video over the edge as one call would, even via full view" {
-  var layout = holding(Item { size: Dimensions(1280, 720) }, Vector(26, 0), Rect(0, 0, 400, 122))
+  var layout = phone_with("it", Item { size: Dimensions(1280, 720) }, Rect(0, 0, 400, 122))
+  layout.drag("it", Vector(26, 0))
   expect layout.frame() == Rect(250, 16, 160, 90)
   if each(false, true) {
     layout.set_screen(Rect(0, 0, 800, 122))
@@ -80,7 +79,8 @@ test "a screen that only grows leaves a video over the edge as one call would, e
 test "a finger that moves between the steps of a resize starts a new one" {
   (translation, frame) =
     each((Vector(26, 1), Rect(320, 18, 480, 270)), (Vector(26, 0), Rect(350, 16, 480, 270)))
-  var layout = holding(Item { size: Dimensions(1280, 720) }, Vector(26, 0), Rect(0, 0, 400, 122))
+  var layout = phone_with("it", Item { size: Dimensions(1280, 720) }, Rect(0, 0, 400, 122))
+  layout.drag("it", Vector(26, 0))
   layout.set_screen(Rect(0, 0, 800, 122))
   layout.drag("it", translation)
   layout.set_screen(Rect(0, 0, 800, 302))
@@ -110,10 +110,11 @@ fn one_way_sizes(edit rng: random.Rng) -> List<Dimensions> {
 // An item that's held anywhere. It may be resting, pinched, over an edge or too large for the
 // screen.
 fn any_hold(edit rng: random.Rng, size: Dimensions, screen: Dimensions) -> Layout {
-  item = Item { ..rigid, size, home: :corner(Corner.all[rng.below(4)]) }
+  item = Item { ..zoomable, size, home: :corner(Corner.all[rng.below(4)]) }
   far = [8, 100, 600][rng.below(3)]
   translation = Vector(between(edit rng, -far, far), between(edit rng, -far, far))
-  var layout = holding(item, translation, Rect(-7, 30, screen.width, screen.height))
+  var layout = phone_with("it", item, Rect(-7, 30, screen.width, screen.height))
+  layout.drag("it", translation)
   if rng.below(3) == 0 { layout.pinch("it", 0.5 + 1.5 * rng.float()) }
   layout
 }
@@ -149,7 +150,7 @@ test "an item that's clear of the edges keeps its exact place, whatever comes be
   for _ in 0..100 {
     var screen = Dimensions(2000, 2000), moved = Vector(0, 0), x = 1000.0, y = 1000.0
     var layout = Layout(Rect(0, 0, 2000, 2000))
-    layout.add("it", rigid)
+    layout.add("it", zoomable)
     start = Vector(1000 - layout.frame().x - 80, 1000 - layout.frame().y - 45)
     layout.drag("it", start)
     for _ in 0..1000 {
@@ -184,9 +185,10 @@ test "an item that grows over an edge keeps its hidden share, whatever comes bet
   for _ in 0..300 {
     (width, zoom) = (between(edit rng, 100, 200), 0.8 + 0.4 * rng.float())
     (home, outward) = [(Corner.bottom_left, -1), (Corner.bottom_right, 1)][rng.below(2)]
-    item = Item { ..rigid, size: Dimensions(width, 90), zoom, home: :corner(home) }
+    item = Item { ..zoomable, size: Dimensions(width, 90), zoom, home: :corner(home) }
     across = outward * between(edit rng, 16, 50)
-    var stepped = holding(item, Vector(across, -300), Rect(0, 0, 1600, 800))
+    var stepped = phone_with("it", item, Rect(0, 0, 1600, 800))
+    stepped.drag("it", Vector(across, -300))
     var at_once = copy stepped
     scales = [1.0, [1.0, 1.003, 1.5, 1.0 + 0.5 * rng.float()][rng.below(4)]]
     var has_come_in = false
@@ -211,7 +213,8 @@ test "so does one that's too large for the screen, and grows with it" {
   for _ in 0..300 {
     item = Item { size: Dimensions(between(edit rng, 1300, 3000), 3000) }
     across = between(edit rng, 16, 70)
-    var stepped = holding(item, Vector(across, -20), Rect(0, 0, 400, 400))
+    var stepped = phone_with("it", item, Rect(0, 0, 400, 400))
+    stepped.drag("it", Vector(across, -20))
     var at_once = copy stepped
     for step in 1..=400 {
       stepped.set_screen(Rect(0, 0, 400 + step, 400 + step))

@@ -1,14 +1,12 @@
 // A touch that rests on one item leaves the others still. These use the default settings.
 import floating { Dimensions, Form, Fraction, Item, Layout, Placement, Rect, Vector }
-import ./phone { keyboard, landscape, portrait, rigid }
+import ./phone { button, keyboard, landscape, phone_with, zoomable }
 
-const button = Item { size: Dimensions(48, 48) }
-const button_home = Rect(336, 736, 48, 48)
+const button_corner = Rect(336, 736, 48, 48)
 const above_video = Rect(336, 630, 48, 48)
 
-fn call_with_button(video: Item = rigid) -> Layout {
-  var layout = Layout(portrait)
-  layout.add("video", video)
+fn call_with_button(video: Item = zoomable) -> Layout {
+  var layout = phone_with("video", video)
   layout.add("mute", button)
   layout
 }
@@ -38,16 +36,16 @@ test "a drag that leaves the slop ends the rest for good" {
   if each(false, true) { layout.touch("video") }
   layout.drag("video", Vector(0, -9))
   expect layout.placement("video").frame == Rect(224, 685, 160, 90)
-  expect layout.placement("mute").frame == button_home
+  expect layout.placement("mute").frame == button_corner
   layout.drag("video", Vector(0, 0))
-  expect layout.placement("mute").frame == button_home
+  expect layout.placement("mute").frame == button_corner
   layout.release("video")
   expect layout.placement("mute").frame == above_video
 }
 
 test "so does a pinch with a scale other than 1, even if it can't resize the item" {
-  var layout = call_with_button(each(rigid, Item { ..rigid, max_zoom: 1.0 }))
-  for (scale, frame) in [(1.0, above_video), (1.1, button_home), (1.0, button_home)] {
+  var layout = call_with_button(each(zoomable, Item { ..zoomable, max_zoom: 1.0 }))
+  for (scale, frame) in [(1.0, above_video), (1.1, button_corner), (1.0, button_corner)] {
     layout.pinch("video", scale)
     expect layout.placement("mute").frame == frame
   }
@@ -77,7 +75,7 @@ test "touching a shrunken or hidden item leaves the next one shrunk or hidden" {
   var layout = Layout(landscape)
   layout.keep_clear("panel", Rect(0, 0, width, 400))
   for id in ["first", "second"] {
-    layout.add(id, Item { ..rigid, may_shrink: true, may_hide: true })
+    layout.add(id, Item { ..zoomable, may_shrink: true, may_hide: true })
   }
 
   before = layout.placement("first")
@@ -91,7 +89,7 @@ test "touching a shrunken or hidden item leaves the next one shrunk or hidden" {
 
 fn overlapping_videos() -> Layout {
   var layout = Layout(Rect(0, 0, 300, 150))
-  for id in ["first", "second"] { layout.add(id, rigid) }
+  for id in ["first", "second"] { layout.add(id, zoomable) }
   layout
 }
 
@@ -120,7 +118,7 @@ test "a held item lists another that's held only while that touch rests" {
 }
 
 test "a tap on a handle moves nothing until the finger lifts" {
-  tucked = Item { ..rigid, home: :tucked(:right, Fraction(1, 1)) }
+  tucked = Item { ..zoomable, home: :tucked(:right, Fraction(1, 1)) }
   var layout = call_with_button(tucked)
   before = layout.others("video")
   expect layout.placement("mute").status == :displaced([:item("video")])
@@ -174,7 +172,7 @@ test "an item that was brought out stays so if it covered nothing only while a t
   layout.add("mute", button)
   layout.add("film", Item { size: Dimensions(280, 90) })
   layout.add("call", Item {
-    ..rigid,
+    ..zoomable,
     home: :edge(:bottom, Fraction(5, 6)),
     snap: :edges,
     may_hide: true,

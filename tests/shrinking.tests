@@ -1,11 +1,11 @@
 // An item that may shrink and hide, on a phone that's held sideways.
 import floating { Dimensions, Fraction, Item, Layout, Rect, Vector }
-import ./phone { landscape, move_field, portrait, rigid, typing_sideways }
+import ./phone { button, landscape, move_field, portrait, typing_sideways, zoomable }
 
-const flexible = Item { ..rigid, may_shrink: true, may_hide: true }
+const flexible = Item { ..zoomable, may_shrink: true, may_hide: true }
 
 test "an item that may not make room covers the toolbar" {
-  call = typing_sideways(rigid).placement("call")
+  call = typing_sideways(zoomable).placement("call")
   expect call.frame == Rect(624, 40, 160, 90) and call.covers == [:area("toolbar")]
   expect call.form == :usual
 }
@@ -143,7 +143,7 @@ test "a pinch that shows no change leaves a shrunken item's zoom alone" {
 fn beside_panel() -> Layout {
   var layout = Layout(landscape)
   layout.keep_clear("panel", Rect(0, 0, 684, 400))
-  layout.add("call", Item { ..rigid, may_shrink: true })
+  layout.add("call", Item { ..zoomable, may_shrink: true })
   layout
 }
 
@@ -211,8 +211,8 @@ test "a video that's spread out of its corner may end up smaller than it began" 
   var layout = Layout(landscape)
   layout.keep_clear("panel", Rect(0, 0, 610, 400))
   layout.keep_clear("banner", Rect(0, 70, 800, 210))
-  layout.add("call", Item { ..rigid, may_shrink: true })
-  layout.add("mute", Item { size: Dimensions(48, 48) })
+  layout.add("call", Item { ..zoomable, may_shrink: true })
+  layout.add("mute", button)
   layout.pinch("call", 1.2)
   layout.release("call")
   mute = layout.placement("mute")
