@@ -1,6 +1,6 @@
 // An item moves clear of areas and other items. With no margin, it stands right against them.
-import floating { Edges, Fraction, Item, Rect }
-import ./phone { edge_button, keyboard, phone_with, portrait, video, video_home }
+import floating { Edges, Item, Rect }
+import ./phone { edge_button, halfway, keyboard, phone_with, portrait, video, video_home }
 
 test "a video rides above the keyboard, and goes home when that leaves" {
   var layout = phone_with("call", video, margin: 0)
@@ -89,7 +89,7 @@ test "a displaced item doesn't push a later one from its home" {
     layout.add("button {number}", Item { ..edge_button, home: :corner(:top_left) })
   }
 
-  layout.add("chat", Item { ..edge_button, home: :edge(:right, Fraction(1, 2)) })
+  layout.add("chat", Item { ..edge_button, home: :edge(:right, halfway) })
   layout.keep_clear("keyboard", keyboard)
   expect layout.placement("chat").status == :at_home
   expect layout.placement("call").frame == Rect(240, 280, 160, 90)

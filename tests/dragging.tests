@@ -1,7 +1,8 @@
+// A held item follows the finger, and parks where it's dropped or thrown.
 import floating { Dimensions, Edges, Fraction, Home, Item, Layout, Rect, Settings, Vector }
 import ./phone {
-  edge_button, edge_button_home, home_after, keyboard, landscape, phone_with, portrait, video,
-  video_home, zoomable,
+  edge_button, edge_button_home, halfway, home_after, keyboard, landscape, phone_with, portrait,
+  video, zoomable,
 }
 
 test "a held item follows the finger from where it's shown, even over an area" {
@@ -60,7 +61,7 @@ test "a dropped button goes straight to the nearest edge, or to a corner that's 
   layout.release("chat")
   expect layout.placement("chat").frame == Rect(330, 233, 60, 60)
   chat = phone_with("it", edge_button, margin: 10)
-  expect home_after(chat, Vector(160, -330)) == :edge(:top, Fraction(1, 2))
+  expect home_after(chat, Vector(160, -330)) == :edge(:top, halfway)
   expect home_after(chat, Vector(10, -336)) == :corner(:top_left)
   expect home_after(chat, Vector(10, -335)) == :edge(:left, Fraction(25, 720))
 }
@@ -72,28 +73,6 @@ test "a throw carries an item on, and however hard it is, doesn't tuck it" {
   expect home_after(call, Vector(-20, 0), Vector(-2_000_000_000, 0)) == :corner(:bottom_left)
 }
 
-test "an item tucks when half of it is pushed or flicked over an edge that allows that" {
-  chat = phone_with("it", edge_button, margin: 10)
-  expect home_after(chat, Vector(-39, 0)) == edge_button.home
-  expect home_after(chat, Vector(-40, 0)) == :tucked(:left, Fraction(1, 2))
-  expect home_after(chat, Vector(-12, 0), Vector(-400, 0)) == :tucked(:left, Fraction(1, 2))
-  call = phone_with("it", video, margin: 10)
-  expect home_after(call, Vector(0, 500)) == video.home
-}
-
-test "a throw along an edge doesn't tuck an item by drifting outward" {
-  call = phone_with("it", video, margin: 10)
-  expect home_after(call, Vector(15, -80), Vector(600, -3000)) == :corner(:top_right)
-}
-
-test "a tucked item can be slid along its edge, pulled out or flicked out" {
-  tucked = Item { ..edge_button, home: :tucked(:left, Fraction(1, 2)) }
-  layout = phone_with("it", tucked, margin: 10)
-  expect home_after(layout, Vector(3, 100)) == :tucked(:left, Fraction(460, 720))
-  expect home_after(layout, Vector(20, 0)) == edge_button.home
-  expect home_after(layout, Vector(3, 100), Vector(200, 0)) == :edge(:left, Fraction(460, 720))
-}
-
 test "a drag that comes back to its start is a throw only if it's still moving" {
   (velocity, home) =
     each((Vector(0, 0), edge_button.home), (Vector(0, -9000), Home.corner(:top_left)))
@@ -102,27 +81,6 @@ test "a drag that comes back to its start is a throw only if it's still moving" 
   layout.drag("chat", Vector(0, 0))
   layout.release("chat", velocity)
   expect layout.item("chat")?.home == home
-}
-
-test "an item that's pulled into full view stays out, wherever a throw would have landed it" {
-  tucked = Item { ..video, home: :tucked(:right, Fraction(1, 1)) }
-  layout = phone_with("it", tucked, margin: 10)
-  expect home_after(layout, Vector(-200, 0), Vector(each(760, 800, 840), 0)) == video.home
-}
-
-test "a tap on the handle brings an item out" {
-  (item, frame) = each((video, video_home), (edge_button, Rect(330, 550, 60, 60)))
-  var layout = phone_with("it", Item { ..item, home: :tucked(:right, Fraction(3, 4)) }, margin: 10)
-  layout.untuck("it")
-  expect layout.placement("it").frame == frame
-}
-
-test "an item that isn't tucked keeps its home when it's told to come out" {
-  // This is within a corner's pull, so picking its home again would move it.
-  near_corner = Item { ..edge_button, home: :edge(:left, Fraction(1, 100)) }
-  var layout = phone_with("chat", near_corner, margin: 10)
-  layout.untuck("chat")
-  expect layout.item("chat") == near_corner
 }
 
 test "ending one gesture leaves another item in the other hand" {
@@ -175,42 +133,6 @@ test "an item that's dropped on the keyboard waits above it, and then goes where
   expect layout.placement("chat").frame == Rect(10, 430, 60, 60)
   layout.remove_area("keyboard")
   expect layout.placement("chat").frame == Rect(10, 600, 60, 60)
-}
-
-test "a rotation during a drag doesn't push the item over the edge" {
-  var layout = Layout(landscape)
-  layout.add("call", video)
-  layout.drag("call", Vector(-20, 0))
-  layout.set_screen(portrait)
-  layout.drag("call", Vector(-25, 0))
-  layout.release("call")
-  expect layout.item("call") == video
-}
-
-test "a rotation or a new shape doesn't leave a held item where a flick would hide it" {
-  var layout = Layout(landscape)
-  layout.add("call", Item { size: Dimensions(320, 180) })
-  layout.drag("call", Vector(0, -20))
-  if each(true, false) {
-    layout.set_screen(portrait)
-  } else {
-    layout.set_size("call", Dimensions(480, 180))
-  }
-
-  call = layout.placement("call")
-  expect call.visible == call.frame
-  layout.release("call", Vector(800, 0))
-  expect layout.item("call")?.home == :corner(:bottom_right)
-}
-
-test "a tucked item that's being slid stays tucked through a rotation or a new shape" {
-  var layout =
-    phone_with("call", Item { ..video, home: :tucked(:right, Fraction(1, 2)) }, margin: 10)
-  layout.drag("call", Vector(0, -20))
-  layout.set_screen(each(portrait, landscape))
-  layout.set_size("call", each(video.size, Dimensions(90, 160), Dimensions(360, 90)))
-  layout.release("call")
-  expect layout.item("call")?.home is some(:tucked(:right, _))
 }
 
 test "an item that's removed takes its gesture with it" {

@@ -1,3 +1,4 @@
+// An item parks at its home, and a call that makes no sense is refused.
 import floating { Corner, Edge, Edges, Fraction, Item, Layout, Rect }
 import ./phone { edge_button, edge_button_home, landscape, phone_with, portrait, video, video_home }
 

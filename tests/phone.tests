@@ -13,6 +13,7 @@ pub const tucks_everywhere = Edges { top: :park_or_tuck, bottom: :park_or_tuck }
 
 pub const video = Item { size: Dimensions(160, 90) }
 pub const zoomable = Item { ..video, min_zoom: 0.5, max_zoom: 2.0 }
+pub const very_zoomable = Item { ..zoomable, max_zoom: 4.0 }
 
 pub const button = Item { size: Dimensions(48, 48) }
 pub const edge_button = Item { size: Dimensions(60, 60), home: :edge(:left, halfway), snap: :edges }

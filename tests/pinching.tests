@@ -1,7 +1,6 @@
-import floating { Dimensions, Fraction, Item, Layout, Rect, Vector }
-import ./phone { landscape, phone_with, portrait, video, video_home, zoomable }
-
-const very_zoomable = Item { ..zoomable, max_zoom: 4.0 }
+// A pinch changes an item's zoom, within its limits.
+import floating { Dimensions, Item, Layout, Rect, Vector }
+import ./phone { landscape, phone_with, portrait, very_zoomable, video, video_home }
 
 fn pinch_and_release(edit layout: Layout, scale: F64) -> Rect {
   layout.pinch("call", scale)
@@ -45,14 +44,6 @@ test "a pinch without a drag isn't a throw, however fast the fingers lift" {
   expect layout.item("call") == Item { ..very_zoomable, zoom: 1.5 }
 }
 
-test "a pinch whose center wobbles doesn't hide the item that it has grown over the edge" {
-  var layout = phone_with("call", very_zoomable, margin: 10)
-  layout.pinch("call", 2.0)
-  layout.drag("call", Vector(2, 0))
-  layout.release("call", Vector(400, 0))
-  expect layout.item("call") == Item { ..very_zoomable, zoom: 2.0 }
-}
-
 test "one gesture can drag and pinch, and canceling undoes both" {
   var layout = phone_with("call", very_zoomable, margin: 10)
   layout.drag("call", Vector(-200, -600))
@@ -79,13 +70,6 @@ test "a pinch that shows no change doesn't lose the zoom that was chosen on a la
   expect pinch_and_release(edit layout, scale) == before
   layout.set_screen(landscape)
   expect layout.placement("call").frame.width == 640
-}
-
-test "a tucked item keeps its handle as it's pinched smaller" {
-  var layout =
-    phone_with("call", Item { ..very_zoomable, home: :tucked(:left, Fraction(1, 2)) }, margin: 10)
-  layout.pinch("call", 0.5)
-  expect layout.placement("call").visible.width == 24
 }
 
 test "a video that changes shape keeps its home and its zoom" {

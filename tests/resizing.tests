@@ -1,14 +1,118 @@
-// A held item, while the screen or its own size changes in many small steps. These use the default
-// settings.
+// A held item, while the screen or its own size changes, in one step or in many.
 import floating { Corner, Dimensions, Fraction, Item, Layout, Rect, Vector }
 import random
-import ./phone { button, phone_with, portrait, zoomable }
+import ./phone {
+  button, halfway, landscape, phone_with, place_after, portrait, tucked_button, video, zoomable,
+}
 
 fn Layout.frame(self) -> Rect { @placement("it").frame }
 
 // Whether the item's top left corner is within two pixels of a place.
 fn Layout.is_near(self, x: Int, y: Int) -> Bool {
   (@frame().x - x).abs() <= 2 and (@frame().y - y).abs() <= 2
+}
+
+test "a rotation during a drag doesn't push the item over the edge" {
+  var layout = Layout(landscape)
+  layout.add("call", video)
+  layout.drag("call", Vector(-20, 0))
+  layout.set_screen(portrait)
+  layout.drag("call", Vector(-25, 0))
+  layout.release("call")
+  expect layout.item("call") == video
+}
+
+test "a rotation or a new shape doesn't leave a held item where a flick would hide it" {
+  var layout = Layout(landscape)
+  layout.add("call", Item { size: Dimensions(320, 180) })
+  layout.drag("call", Vector(0, -20))
+  if each(true, false) {
+    layout.set_screen(portrait)
+  } else {
+    layout.set_size("call", Dimensions(480, 180))
+  }
+
+  call = layout.placement("call")
+  expect call.visible == call.frame
+  layout.release("call", Vector(800, 0))
+  expect layout.item("call")?.home == :corner(:bottom_right)
+}
+
+test "a tucked item that's being slid stays tucked through a rotation or a new shape" {
+  var layout = phone_with("call", Item { ..video, home: :tucked(:right, halfway) }, margin: 10)
+  layout.drag("call", Vector(0, -20))
+  layout.set_screen(each(portrait, landscape))
+  layout.set_size("call", each(video.size, Dimensions(90, 160), Dimensions(360, 90)))
+  layout.release("call")
+  expect layout.item("call")?.home is some(:tucked(:right, _))
+}
+
+test "a slide stays tucked though a rotation or a new shape shows more of the button" {
+  var layout = phone_with("it", tucked_button)
+  layout.drag("it", Vector(-8, 100))
+  if each(true, false) {
+    layout.set_screen(landscape)
+  } else {
+    layout.set_size("it", Dimensions(80, 40))
+  }
+
+  expect layout.placement("it").visible.width > 24 + 8
+  expect place_after(layout, Vector(-8, 100)).0
+  expect not place_after(layout, Vector(-9, 100)).0
+  expect not place_after(layout, Vector(-8, 100), Vector(-200, 0)).0
+}
+
+test "a drag that has strayed isn't a slide, even if it ends in line with its start" {
+  var layout = phone_with("it", tucked_button)
+  layout.drag("it", Vector(15, 100))
+  layout.set_screen(landscape)
+  expect not place_after(layout, Vector(0, 100)).0
+}
+
+test "a button that a rotation brings wholly into view isn't hidden again" {
+  var layout = phone_with("it", Item { ..tucked_button, size: Dimensions(20, 20) })
+  layout.drag("it", Vector(-8, 100))
+  layout.set_screen(landscape)
+  expect layout.placement("it").visible.width == 20
+  expect not place_after(layout, Vector(-8, 100)).0
+}
+
+test "a drag that's put back leaves a tucked or hidden video so, even if it was wholly in view" {
+  tucked = Item { ..zoomable, home: :tucked(:right, halfway) }
+  item = each(tucked, Item { ..zoomable, may_hide: true })
+  var layout = phone_with("it", item)
+  layout.keep_clear("sheet", Rect(0, 0, 800, 800))
+  layout.drag("it", Vector(-300, 0))
+  layout.set_screen(landscape)
+  layout.drag("it", Vector(0, 0))
+  expect layout.placement("it").visible == layout.placement("it").frame
+  layout.release("it")
+  expect layout.placement("it").is_tucked and layout.item("it") == item
+}
+
+test "a rotation or a new shape doesn't turn a pinch into a push" {
+  var layout = phone_with("it", Item { ..zoomable, max_zoom: 4.0 }, landscape)
+  layout.pinch("it", 4.0)
+  layout.drag("it", Vector(0, -20))
+
+  // Each leaves the pinch less room, so the video is then over the edge even at its first zoom.
+  if each(true, false) {
+    layout.set_screen(portrait)
+  } else {
+    layout.set_size("it", Dimensions(320, 90))
+  }
+
+  if each(false, true) { layout.set_screen(Rect(0, 0, 400, 700)) }
+  expect not place_after(layout, Vector(0, -20), Vector(2000, 0)).0
+  expect place_after(layout, Vector(10, -20), Vector(2000, 0)).0
+}
+
+test "a video that's pushed over the edge as it's pinched still tucks after a rotation" {
+  var layout = phone_with("it", Item { ..zoomable, max_zoom: 4.0 }, landscape)
+  layout.pinch("it", 4.0)
+  layout.drag("it", Vector(20, 0))
+  layout.set_screen(portrait)
+  expect place_after(layout, Vector(20, 0), Vector(2000, 0)).0
 }
 
 test "a held video is where it was once the screen has shrunk and grown back" {
@@ -208,7 +312,7 @@ test "an item that grows over an edge keeps its hidden share, whatever comes bet
   }
 }
 
-test "so does one that's too large for the screen, and grows with it" {
+test "an item that's too large for the screen keeps its hidden share as the screen grows" {
   var rng = random.new(4)
   for _ in 0..300 {
     item = Item { size: Dimensions(between(edit rng, 1300, 3000), 3000) }

@@ -43,7 +43,7 @@ test "a drag that leaves the slop ends the rest for good" {
   expect layout.placement("mute").frame == above_video
 }
 
-test "so does a pinch with a scale other than 1, even if it can't resize the item" {
+test "a pinch with a scale other than 1 ends the rest for good, even if it can't resize the item" {
   var layout = call_with_button(each(zoomable, Item { ..zoomable, max_zoom: 1.0 }))
   for (scale, frame) in [(1.0, above_video), (1.1, button_corner), (1.0, button_corner)] {
     layout.pinch("video", scale)

@@ -471,7 +471,7 @@ test "no numbers that a caller can pass lose an item or cause a panic" (
   }
 }
 
-test "nor do they when the screen is crowded and the items make room" (
+test "no numbers lose an item or cause a panic when the screen is crowded and items make room" (
   settings: Settings,
   size: Dimensions,
   gap: Distance,

@@ -160,7 +160,7 @@ test "a pinch that takes no more than the slop off a shrunken video leaves its z
   expect layout.placement("call").frame == Rect(624, 294, 160, 90)
 }
 
-test "nor does a video that's too large for the screen lose its zoom that way" {
+test "a slight pinch leaves the zoom of a video that's too large for the screen alone" {
   var layout = Layout(portrait)
   layout.add("call", Item { size: Dimensions(1280, 720), min_zoom: 0.25, max_zoom: 2.0 })
   expect layout.placement("call").frame == Rect(16, 577, 368, 207)
