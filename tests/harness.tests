@@ -1,7 +1,7 @@
 // Gives the same calls to a layout and to the plain model.
 import floating { Dimensions, Item, Layout, Placement, Rank, Rect, Settings, Vector }
 import ./checks
-import ./hands { Grip }
+import ./gesture_model { Grip }
 import ./model { Model }
 
 pub type Name = a | b | c | d
@@ -85,12 +85,12 @@ fn Session.follow(edit self, step: Step, before: Layout) {
       @grips[id.name] = grip.pinched_to(scale)
     }
     :release(id, velocity) => if @grips.swap_remove(id.name) is some(grip) {
-      if hands.is_parked(@model, @model.items[id.name], grip, velocity)
-          or hands.is_spread(@model, @model.items[id.name], grip, velocity) {
+      if gesture_model.is_parked(@model, @model.items[id.name], grip, velocity)
+          or gesture_model.is_spread(@model, @model.items[id.name], grip, velocity) {
         @model.brought_out.add(id.name)
       }
 
-      @model.items[id.name] = hands.released(@model, @model.items[id.name], grip, velocity)
+      @model.items[id.name] = gesture_model.released(@model, @model.items[id.name], grip, velocity)
     }
     :cancel(id) => _ = @grips.swap_remove(id.name)
     :untuck(id) => {
@@ -99,7 +99,7 @@ fn Session.follow(edit self, step: Step, before: Layout) {
       }
 
       if edit @grips.get(id.name) is some(grip) { grip.is_hidden = false }
-      @model.items[id.name] = hands.untucked(@model, @model.items[id.name])
+      @model.items[id.name] = gesture_model.untucked(@model, @model.items[id.name])
     }
   }
 
@@ -112,25 +112,27 @@ fn Session.follow(edit self, step: Step, before: Layout) {
 }
 
 fn Session.carry_grips_over(edit self, was: Model) {
-  for id in @grips.keys() { @grips[id] = hands.carried_over(was, @model, id, @grips[id]) }
+  for id in @grips.keys() {
+    @grips[id] = gesture_model.carried_over(was, @model, id, @grips[id])
+  }
 }
 
 // A gesture starts from where the item was shown.
 fn Session.grip(self, id: Str, before: Layout) -> Grip {
-  @grips.get(id) else hands.grip_on(@model, before.placement(id))
+  @grips.get(id) else gesture_model.grip_on(@model, before.placement(id))
 }
 
 pub fn Session.held_frames(self) -> Map<Text, Rect> {
-  Map.of(@grips.keys(), id => (id, hands.shown_frame(@model, @model.items[id], @grips[id])))
+  Map.of(@grips.keys(), id => (id, gesture_model.shown_frame(@model, @model.items[id], @grips[id])))
 }
 
 pub fn Session.is_resting(self, id: Str) -> Bool {
-  @grips.get(id) is some(grip) and hands.is_resting(@model, grip)
+  @grips.get(id) is some(grip) and gesture_model.is_resting(@model, grip)
 }
 
 pub fn Session.modeled_placements(self) -> List<Placement> {
   resting = @grips.keys().filter(id => @is_resting(id))
-  @model.placements(@held_frames(), Map.of(resting, id => (id, @grips[id].had_clear_home)))
+  @model.placements(@held_frames(), Map.of(resting, id => (id, @grips[id].pickup.had_clear_home)))
 }
 
 pub fn Session.item(self, id: Str) -> Item { @layout.item(id) else panic("{id} has been added") }

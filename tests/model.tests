@@ -1,7 +1,8 @@
 // A slow, plain version of the layout, written from README.md and NOTES.md. It tries every pixel,
-// and shares no geometry with the package.
+// and shares no geometry with the package. gesture_model.tests has the part that follows a gesture.
 import floating {
   Dimensions, Edge, EdgeUse, Form, Fraction, Item, Obstruction, Placement, Rank, Rect, Settings,
+  Status,
 }
 
 // What a layout has been told. Ranks go up to 2.
@@ -149,29 +150,31 @@ pub fn Model.placements(self, held: Map<Text, Rect>, resting: Map<Text, Bool>) -
         in_view
       }
 
-      placed[id] = Placement {
-        ..@held_at(id, frame, things),
-        is_tucked: item.home is :tucked(_, _) or form is :hidden,
-        status: if frame == home { :at_home } else { :displaced(reasons) },
-        form,
-      }
-
+      status: Status = if frame == home { :at_home } else { :displaced(reasons) }
+      placed[id] = @placement_at(id, frame, status, form, things)
       things.push(Thing { name: :item(id), rect: frame, rank: -1 })
     }
   }
 
-  @items.map((id, _) => placed.get(id) else @held_at(id, held[id], things))
+  @items.map((id, _) => placed.get(id) else @placement_at(id, held[id], :held, :usual, things))
 }
 
-fn Model.held_at(self, id: Str, frame: Rect, things: [Thing]) -> Placement {
-  visible = common_part([frame, @bounds]) else panic("every item is in sight")
+fn Model.placement_at(
+  self,
+  id: Str,
+  frame: Rect,
+  status: Status,
+  form: Form,
+  things: [Thing],
+) -> Placement {
   Placement {
     id,
     frame,
-    visible,
-    is_tucked: false,
-    status: :held,
+    visible: common_part([frame, @bounds]) else panic("every item is in sight"),
+    is_tucked: status is not :held and (@items[id].home is :tucked(_, _) or form is :hidden),
+    status,
     covers: @things_at(frame, things.filter(thing => thing.name != :item(id))),
+    form,
   }
 }
 

@@ -2,54 +2,69 @@
 import floating { Corner, Dimensions, Edge, Fraction, Home, Item, Placement, Rect, Vector }
 import ./model { Model, depth, usage }
 
-// A gesture that's under way. With no translation, the item's center would be at `start`.
-// `path` has each translation so far, and `behind` the edges that hid it when it was picked up.
-// `lines` has, for each edge that it hadn't been pushed over when the screen or its size last
-// changed, how far the finger had then come toward that edge. `small_zoom` is the zoom that it had
-// shrunk to when it was picked up, and `is_hidden` is whether it had hidden and hasn't been tapped.
-// `has_pinched` is whether the scale has ever been other than 1, and `still` is the translation
-// when the screen or the item's size last changed. `exact` is where that change left the item, with
-// the center that it was shown at, and `resize` has the changes since the fingers last moved.
+// A gesture that's under way.
 pub data Grip {
+  // Where the item's center would be with no translation.
   start: (Int, Int),
-  behind: List<Edge>,
-  small_zoom: F64?,
+  pickup: Pickup,
+  // Whether the item had hidden itself, and its handle hasn't been tapped since.
   is_hidden: Bool,
-  was_in_view: Bool,
-  had_clear_home: Bool,
+  // Each translation so far.
   path: List<Vector> = [],
   scale: F64 = 1.0,
+  // Whether the scale has ever been other than 1.
   has_pinched: Bool = false,
-  still: Vector = Vector(0, 0),
-  lines: List<(Edge, Int)> = [],
-  exact: (Exact, (Int, Int))? = none,
+  last_change: Change? = none,
+  // The steps of the resize that's under way. It ends when the fingers move.
   resize: List<Stage> = [],
+}
+
+// How an item was shown when it was picked up.
+pub data Pickup {
+  // The edges that hid some of it.
+  behind: List<Edge>,
+  // The zoom that it had shrunk to.
+  small_zoom: F64?,
+  was_in_view: Bool,
+  had_clear_home: Bool,
+}
+
+// How a change to the screen or to the item's size left a gesture.
+pub data Change {
+  // The translation at the time.
+  moved: Vector,
+  // The edges that the item hadn't been pushed over.
+  unpushed: List<Edge>,
+  exact: Exact,
+  // The center that the item was shown at.
+  center: (Int, Int),
 }
 
 // An item's center before it's rounded, from the screen's top left corner. `odd` has the half pixel
 // that an odd size first put between that and the point that's kept in proportion.
 pub data Exact { center: [F64; 2], odd: [F64; 2] }
 
-// How things were just before a change. `gaps` has how far inside each edge the center was, if
-// the item was over that edge.
+// How things were just before a change.
 pub data Stage {
   screen: Dimensions,
   size: Dimensions,
   exact: Exact,
+  // The width and the height that the item was held at.
   lengths: List<F64>,
+  // How far inside each edge the center was, if the item was over that edge.
   gaps: List<F64?>,
   unpushed: List<Edge>,
 }
 
 pub fn grip_on(model: Model, shown: Placement) -> Grip {
-  Grip {
-    start: middle(shown.frame),
+  pickup = Pickup {
     behind: Edge.all.filter(edge => model.gap(shown.frame, edge) < 0),
     small_zoom: if shown.form is :shrunk(zoom) { zoom } else { none },
-    is_hidden: shown.form is :hidden,
     was_in_view: not shown.is_tucked,
     had_clear_home: shown.status == :at_home and shown.covers == [],
   }
+
+  Grip { start: middle(shown.frame), pickup, is_hidden: shown.form is :hidden }
 }
 
 fn middle(frame: Rect) -> (Int, Int) { (frame.x + frame.width / 2, frame.y + frame.height / 2) }
@@ -66,18 +81,19 @@ pub fn Grip.pinched_to(self, scale: F64) -> Grip {
   Grip { ..self, scale, has_pinched: @has_pinched or scale != 1.0, resize }
 }
 
-fn Grip.moved_toward(self, edge: Edge) -> Int {
-  [-@moved().x, Int(@moved().x), -@moved().y, Int(@moved().y)][Int(edge)]
+fn toward(edge: Edge, moved: Vector) -> Int {
+  [-moved.x, Int(moved.x), -moved.y, Int(moved.y)][Int(edge)]
 }
 
 // Whether the item would be over an edge with no pinch, and the finger is what put it there.
 fn is_pushed_over(model: Model, item: Item, grip: Grip, edge: Edge) -> Bool {
-  model.gap(held_frame(model, item, Grip { ..grip, scale: 1.0 }), edge) < 0
-    and grip.lines.all(((at, line)) => at != edge or grip.moved_toward(edge) > line)
+  if model.gap(held_frame(model, item, Grip { ..grip, scale: 1.0 }), edge) >= 0 { return false }
+  change = grip.last_change else return true
+  not change.unpushed.has(edge) or toward(edge, grip.moved()) > toward(edge, change.moved)
 }
 
 fn picked_up(item: Item, grip: Grip) -> Item {
-  Item { ..item, zoom: grip.small_zoom else item.zoom }
+  Item { ..item, zoom: grip.pickup.small_zoom else item.zoom }
 }
 
 fn pinched_zoom(model: Model, item: Item, grip: Grip) -> F64 {
@@ -105,11 +121,8 @@ pub fn is_resting(model: Model, grip: Grip) -> Bool {
 
 // An item doesn't follow a resting finger.
 pub fn shown_frame(model: Model, item: Item, grip: Grip) -> Rect {
-  held_frame(
-    model,
-    item,
-    if is_resting(model, grip) { Grip { ..grip, path: [grip.still] } } else { grip },
-  )
+  if not is_resting(model, grip) { return held_frame(model, item, grip) }
+  held_frame(model, item, Grip { ..grip, path: [grip.last_change?.moved else Vector(0, 0)] })
 }
 
 fn held_frame(model: Model, item: Item, grip: Grip) -> Rect {
@@ -161,10 +174,8 @@ pub fn carried_over(before: Model, after: Model, id: Str, grip: Grip) -> Grip {
   )
   Grip {
     ..grip,
-    still: grip.moved(),
-    lines: first.unpushed.map(edge => (edge, grip.moved_toward(edge))),
     start: (center.0 - grip.moved().x, center.1 - grip.moved().y),
-    exact: (exact, center),
+    last_change: Change { moved: grip.moved(), unpushed: first.unpushed, exact, center },
     resize,
   }
 }
@@ -180,7 +191,7 @@ fn stage_of(model: Model, item: Item, grip: Grip) -> Stage {
     odd,
   }
 
-  if grip.exact is some((earlier, (was_x, was_y))) {
+  if grip.last_change is some(Change { exact: earlier, center: (was_x, was_y), .. }) {
     lengths = unrounded_size(model, item, grip)
     center = [earlier.center[0] + F64(x - was_x), earlier.center[1] + F64(y - was_y)]
     exact = Exact { ..earlier, center }
@@ -227,7 +238,7 @@ pub fn released(model: Model, held: Item, grip: Grip, velocity: Vector) -> Item 
   item = Item { ..shown, home: new_home(model, held, grip, velocity) else held.home }
   is_resized = model.size(item) != model.size(picked_up(held, grip))
   is_lowered_by_spreading = grip.scale > 1.0 and item.zoom < held.zoom
-  is_shown_small = grip.small_zoom is not none or held.zoom > model.largest_zoom(held)
+  is_shown_small = grip.pickup.small_zoom is not none or held.zoom > model.largest_zoom(held)
   (before, after) = (model.size(picked_up(held, grip)), model.size(item))
   taken_off = max(before.width, before.height) - max(after.width, after.height)
   is_slight = is_shown_small and grip.scale < 1.0 and taken_off <= model.settings.slop
@@ -242,7 +253,7 @@ pub fn is_parked(model: Model, held: Item, grip: Grip, velocity: Vector) -> Bool
 
 // Whether letting go raises the zoom of an item that was picked up in view.
 pub fn is_spread(model: Model, held: Item, grip: Grip, velocity: Vector) -> Bool {
-  grip.was_in_view and released(model, held, grip, velocity).zoom > held.zoom
+  grip.pickup.was_in_view and released(model, held, grip, velocity).zoom > held.zoom
 }
 
 // This is none for a tap, or for a drag that's put back.
@@ -261,7 +272,7 @@ fn new_home(model: Model, held: Item, grip: Grip, velocity: Vector) -> Home? {
   landing = landed(model, frame, across, down)
   outward = [-across, across, -down, down]
   pushed = Edge.all.filter(edge => {
-    needs_pull = (held.home is :tucked(_, _) or grip.is_hidden) and grip.behind.has(edge)
+    needs_pull = (held.home is :tucked(_, _) or grip.is_hidden) and grip.pickup.behind.has(edge)
     glide = outward[Int(edge)]
     lengthwise = (if edge is :left | :right { down } else { across }).abs()
     is_drift = if glide > 0 {
