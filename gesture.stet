@@ -5,7 +5,7 @@ import ./arrange { Rest }
 import ./geometry { Dimensions, Edge, Length, Rect, Vector, max_coordinate }
 import ./item { Form, Item }
 import ./rules
-import ./screen { ExactSize, Screen }
+import ./screen { ExactSize, Screen, max_frame_coordinate }
 import ./spots
 
 type Scale = F64 where it.is_finite() and it >= 0.0

@@ -130,7 +130,7 @@ fn is_one_way(first: Dimensions, next: Dimensions, last: Dimensions) -> Bool {
 fn Resize.frame_on(self, screen: Screen, size: Dimensions) -> Rect {
   proved require screen.bounds.has_room_for(size)
 
-  claim result.has_size(size) and result.is_within(1 << 30)
+  claim result.has_size(size) and result.is_within(max_frame_coordinate)
   claim every edge: Edge {
     if rules.is_over(screen, edge, result) { @before(edge).is_over }
   }

@@ -7,6 +7,17 @@ import ./spots
 // This leaves room around the screen, within 32 bits, for items that hang off it.
 pub const max_screen_coordinate = 1 << 28
 
+// An item is no larger than the screen, so one that hangs off it reaches no further than this.
+pub const max_frame_coordinate = 3 * max_screen_coordinate
+
+// An item that just fits has a fitted zoom of 1, but the prover allows for a rounding error in the
+// division. This leaves room for that, and is too near to 1 to take a pixel off any length.
+const nearly_one = 0.999999999999
+
+// Proofs about floats need a range. This is a round number above the zoom at which one pixel would
+// fill the largest screen, which is 2^29 pixels wide.
+const max_fitted_zoom = 1e9
+
 pub fn is_usable(bounds: Rect) -> Bool {
   bounds.width > 0 and bounds.height > 0 and bounds.is_within(max_screen_coordinate)
 }
@@ -76,17 +87,17 @@ pub fn Screen.exact_size_of(self, item: Item) -> ExactSize {
 
 fn scaled(length: Length, zoom: F64, limit: Length) -> Length {
   claim result <= limit
-  claim if length <= limit and 0.999999999999 <= zoom <= 1.0 { result == length }
+  claim if length <= limit and nearly_one <= zoom <= 1.0 { result == length }
 
   rounded = (F64(length) * zoom).round()
-  prove if 0.999999999999 <= zoom <= 1.0 { F64(length) - 1.0 < rounded < F64(length) + 1.0 }
+  prove if nearly_one <= zoom <= 1.0 { F64(length) - 1.0 < rounded < F64(length) + 1.0 }
   rounded.to_int_clamped(1, limit)
 }
 
 // Lowers a zoom until the item fits in the room.
 pub fn Screen.fitted_zoom(self, item: Item, zoom: F64) -> F64 {
-  claim if zoom >= 0.0 { 0.0 <= result <= 1e9 }
-  claim if zoom == 1.0 and spots.has_room_for(self, item.size) { 0.999999999999 <= result <= 1.0 }
+  claim if zoom >= 0.0 { 0.0 <= result <= max_fitted_zoom }
+  claim if zoom == 1.0 and spots.has_room_for(self, item.size) { nearly_one <= result <= 1.0 }
 
   across = F64(@room().width) / F64(item.size.width)
   down = F64(@room().height) / F64(item.size.height)
@@ -227,10 +238,11 @@ pub proof fn shrinks_with_zoom(screen: Screen, item: Item, low: F64, high: F64) 
 }
 
 proof fn scales_in_order(length: Length, low: F64, high: F64, limit: Length) {
-  require 0.0 <= low <= high <= 1e9
+  require 0.0 <= low <= high <= max_fitted_zoom
 
   claim scaled(length, low, limit) <= scaled(length, high, limit)
 
+  // The prover needs some limit, and any length at `max_fitted_zoom` is well under this one.
   prove 0.0 <= (F64(length) * low).round() <= (F64(length) * high).round() <= 1e21
 }
 

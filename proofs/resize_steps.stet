@@ -1,8 +1,8 @@
-// Rules that take several calls to state. Nothing calls these.
-import ./geometry { Dimensions }
-import ./gesture { Hold }
-import ./item { Item }
-import ./screen { Screen }
+// Proves that a resize in steps leaves a gesture as one step would. Nothing calls these.
+import ../geometry { Dimensions }
+import ../gesture { Hold }
+import ../item { Item }
+import ../screen { Screen }
 
 // A screen that grows twice, or shrinks twice, leaves a gesture just as one change would. So any
 // number of steps do.
