@@ -1,5 +1,5 @@
 // Follows an item while a person holds it.
-part resize
+part proofs/resize_steps, resize
 
 import ./arrange { Rest }
 import ./geometry { Dimensions, Edge, Length, Rect, Vector, max_coordinate }

@@ -1,8 +1,5 @@
 // Proves that a resize in steps leaves a gesture as one step would. Nothing calls these.
-import ../geometry { Dimensions }
-import ../gesture { Hold }
-import ../item { Item }
-import ../screen { Screen }
+part of gesture
 
 // A screen that grows twice, or shrinks twice, leaves a gesture just as one change would. So any
 // number of steps do.
@@ -24,7 +21,7 @@ pub fn screen_steps_add_up(
   proof_only(identical(stepped, at_once))
 }
 
-// So does an item that grows twice, or shrinks twice.
+// The same goes for an item that grows twice, or shrinks twice.
 pub fn size_steps_add_up(
   hold: Hold,
   screen: Screen,
