@@ -15,6 +15,22 @@ test "an item hides if its handle covers less, and comes back when the keyboard 
   expect layout.placement("call").status == :at_home and not layout.placement("call").is_tucked
 }
 
+test "an item shrinks and then hides as a panel widens, and comes back unchanged" {
+  var layout = Layout(landscape)
+  item = Item { size: Dimensions(160, 90), min_zoom: 0.5, may_shrink: true, may_hide: true }
+  layout.add("call", item)
+
+  layout.keep_clear("panel", Rect(0, 0, 684, 400))
+  expect layout.placement("call").frame == Rect(684, 328, 100, 56)
+  expect layout.placement("call").form == :shrunk(0.625)  // This is the zoom that it's shown at.
+
+  layout.keep_clear("panel", Rect(0, 0, 720, 400))
+  expect layout.placement("call").form == :hidden
+
+  layout.remove_area("panel")
+  expect layout.placement("call").form == :usual and layout.item("call") == item
+}
+
 test "items shrink in turn, and hide when no size has room" {
   var layout = Layout(landscape)
   layout.keep_clear("panel", Rect(0, 0, 684, 400))
